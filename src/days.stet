@@ -1,0 +1,79 @@
+// Runs of calendar days.
+import time { Date }
+
+pub type Day = time.DayNumber
+
+// The days from `first` to `last`, including both.
+pub data Span { first: Day, last: Day } where first <= last
+
+// Every day that a Date can name.
+pub const all_time = Span { first: -719_528, last: 2_932_896 }
+
+pub fn Span.between(from: Date, to: Date) -> Span {
+  Span { first: from.day_number(), last: to.day_number() }
+}
+
+pub fn Span.from(self) -> Date { Date.from_day_number(@first) }
+pub fn Span.to(self) -> Date { Date.from_day_number(@last) }
+
+pub Span is Shown {
+  fn text(self) -> Text { "{@from()} to {@to()}" }
+}
+
+pub fn Span.day_count(self) -> Int { @last - @first + 1 }
+pub fn Span.has(self, day: Int) -> Bool { @first <= day <= @last }
+pub fn Span.covers(self, other: Span) -> Bool { @first <= other.first and other.last <= @last }
+pub fn Span.overlaps(self, other: Span) -> Bool { @first <= other.last and other.first <= @last }
+
+// Returns the days that are in both spans.
+pub fn Span.overlap(self, other: Span) -> Span? {
+  claim every day: Day {
+    (result is some(both) and both.has(day)) == (@has(day) and other.has(day))
+  }
+
+  if not @overlaps(other) { return none }
+  Span { first: max(@first, other.first), last: min(@last, other.last) }
+}
+
+// Cuts this span wherever one of `others` begins or ends, so that each piece is wholly inside or
+// wholly outside each of them.
+pub fn Span.cut_by(self, others: [Span]) -> List<Span> {
+  // No day is in two pieces.
+  claim are_in_order(result)
+
+  var starts = others.map(other => Int(other.first)) + others.map(other => other.last + 1)
+  starts.sort()
+
+  var pieces = List<Span>(), first: Day = @first
+  for start in starts {
+    invariant are_in_order(pieces) and every piece in pieces { piece.last < first }
+
+    if first < start <= @last {
+      pieces.push(Span { first, last: start - 1 })
+      first = start
+    }
+  }
+
+  pieces.push(Span { first, last: @last })
+  pieces
+}
+
+pub spec fn are_in_order(spans: [Span]) -> Bool {
+  every later in 0..spans.size {
+    every earlier in 0..later { spans[earlier].last < spans[later].first }
+  }
+}
+
+// Returns the same days in order, in as few spans as possible.
+pub fn merged(spans: [Span]) -> List<Span> {
+  var runs = List<Span>()
+  for span in spans.sorted_by(span => span.first) {
+    if runs.last() is some(run) and span.first <= run.last + 1 {
+      runs[runs.size - 1] = Span { first: run.first, last: max(run.last, span.last) }
+    } else {
+      runs.push(span)
+    }
+  }
+
+  runs
+}
