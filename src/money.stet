@@ -4,7 +4,7 @@ import ./days { Span }
 pub type Money = Decimal(2)
 pub type Amount = Money where it >= 0
 
-type Percentage = Decimal(6)
+pub type Percentage = Decimal(6)
 pub type Percent = Percentage where 0 <= it <= 100
 
 // The `units` of 100%.

@@ -1,0 +1,45 @@
+// Short ways for the tests to write down a group.
+import time { Date }
+import ./days { Span }
+import ./group { CheckedGroup, Company, EarlierLoss, Group, Holding, Period, Rules }
+import ./money { Amount, Money, Percent }
+
+pub const usual_rules = Rules { ownership: :at_least(75) }
+
+pub fn date(text: Str) -> Date { Date.parse(text) else panic("not a date") }
+pub fn span(from: Str, to: Str) -> Span { Span.between(date(from), date(to)) }
+
+pub fn period(from: Str, to: Str, result: Money, tax_rate: Percent = 25) -> Period {
+  Period { from: date(from), to: date(to), result, tax_rate }
+}
+
+pub fn year(number: Int, result: Money, tax_rate: Percent = 25) -> Period {
+  period("{number}-01-01", "{number}-12-31", result, tax_rate)
+}
+
+pub fn loss_of(number: Int, amount: Amount, expires: Str? = none) -> EarlierLoss {
+  arose = year(number, 0)
+  EarlierLoss { from: arose.from, to: arose.to, amount, expires: expires.map(date) }
+}
+
+pub fn company(name: Str, periods: [Period] = [], brought_forward: [EarlierLoss] = []) -> Company {
+  Company { name, periods, brought_forward }
+}
+
+pub fn holds(
+  owner: Str,
+  percent: Percent,
+  held: Str,
+  from: Str = "2000-01-01",
+  to: Str? = none,
+) -> Holding {
+  Holding { owner, company: held, percent, from: date(from), to: to.map(date) }
+}
+
+pub fn group_of(
+  companies: [Company],
+  holdings: [Holding] = [],
+  rules: Rules = usual_rules,
+) -> CheckedGroup {
+  Group { rules, companies, holdings }.checked()
+}

@@ -1,0 +1,159 @@
+// What the accountants supply: a group's companies and shareholdings, and its jurisdiction's rules.
+import json { Json }
+import time { Date }
+import ./days { Span }
+import ./money { Amount, Money, Percent }
+
+pub data Group { rules: Rules, companies: List<Company>, holdings: List<Holding> }
+
+pub Group is Json
+
+pub data Rules {
+  ownership: Threshold,
+  carry_forward_years: Years? = none,  // With none, losses never expire.
+  carried_losses: CarriedLosses = :same_group,
+  profit_cap: ProfitCap = ProfitCap { percent: 100 },
+  compensation: Compensation = :tax_saved,
+}
+
+pub type Years = Int where it >= 0
+
+// "At least 0%" would put strangers in one group, so it can't be written.
+pub type Threshold = at_least(PositivePercent) | more_than(Percent)
+pub type PositivePercent = Percent where it > 0, "must be more than 0"
+
+// Which other companies may use a loss after the period in which it arose.
+pub type CarriedLosses =
+  | not_shared
+  | same_group  // those that qualified both when the loss arose and when the profit was earned
+  | any_group   // those that qualified when the profit was earned
+
+// Losses may relieve all of a company's profit up to the allowance, and `percent` of the rest.
+pub data ProfitCap { yearly_allowance: Amount = 0, percent: Percent }
+
+// What a company pays for another's loss.
+pub type Compensation = tax_saved | percent_of_loss(Percent)
+
+pub data Company { name: Name, periods: List<Period> = [], brought_forward: List<EarlierLoss> = [] }
+
+pub type Name = Text where not it.is_blank(), "can't be blank"
+
+// A company's position in `Group.companies`.
+pub type CompanyId = Size
+
+// An accounting period. A result below zero is a loss.
+pub data Period { from: Date, to: Date, result: Money, tax_rate: Percent }
+  where from <= to, "ends before it begins"
+
+// What's left of a loss that arose before a company's first period. `expires` is the last day whose
+// profit it may relieve, if that isn't the day that the rules would give.
+pub data EarlierLoss { from: Date, to: Date, amount: Amount, expires: Date? = none }
+  where from <= to, "ends before it begins"
+
+// Shares that are held on each day from `from` to `to`, or still held if there's no `to`. Holdings
+// with the same owner and company add up.
+pub data Holding { owner: Name, company: Name, percent: Percent, from: Date, to: Date? = none }
+  where from <= (to else from), "ends before it begins"
+
+pub fn Period.days(self) -> Span { Span.between(@from, @to) }
+pub fn EarlierLoss.days(self) -> Span { Span.between(@from, @to) }
+pub fn Holding.days(self) -> Span { Span.between(@from, @to else days.all_time.to()) }
+
+pub type Problem =
+  | repeated_company(name: Text)
+  | unknown_company(name: Text)
+  | overlapping_periods(name: Text, on: Date)
+  | loss_without_period(name: Text)
+  | loss_not_earlier(name: Text, arose: Span)
+  | loss_expires_early(name: Text, arose: Span)
+  | over_owned(name: Text, on: Date)
+  | amounts_too_large
+
+pub Problem is Shown {
+  fn text(self) -> Text {
+    match self {
+      :repeated_company(name) => "{name} is listed twice"
+      :unknown_company(name) => "a holding names {name}, which isn't one of the companies"
+      :overlapping_periods(name, on) => "{name} has two accounting periods on {on}"
+      :loss_without_period(name) => "{name} brings a loss forward, but has no accounting period"
+      :loss_not_earlier(name, arose) =>
+        "{name} brings forward a loss of {arose}, which isn't before its first period"
+      :loss_expires_early(name, arose) =>
+        "{name} brings forward a loss of {arose}, which expires before that period ends"
+      :over_owned(name, on) => "more than 100% of {name} is held on {on}"
+      :amounts_too_large => "the profits and losses add up to more than {most_money}"
+    }
+  }
+}
+
+const most_money = Money.units(Int.max_value())
+
+// A misspelled field is refused, since skipping it could drop one of the jurisdiction's limits.
+pub fn Group.from_json(source: [u8]) -> Group fails json.Error { json.decode_strict<Group>(source) }
+
+// A group whose parts agree with each other, and whose amounts can be added up without overflow.
+pub type CheckedGroup {
+  pub readonly rules: Rules,
+  pub readonly companies: List<Company>,
+  pub readonly links: List<Link>,
+}
+
+// A holding whose names have been looked up.
+pub data Link { owner: CompanyId, company: CompanyId, percent: Percent, days: Span }
+
+pub fn Group.checked(self) -> CheckedGroup fails Problem {
+  claim if succeeds { result.rules == @rules and result.companies == @companies }
+
+  var ids = Map<Text, CompanyId>()
+  for id, company in @companies {
+    if ids.put(company.name, id) is not none { fail :repeated_company(company.name) }
+    check_dates(company)
+  }
+
+  var links = List<Link>()
+  for holding in @holdings {
+    owner = ids.get(holding.owner) else fail :unknown_company(holding.owner)
+    company = ids.get(holding.company) else fail :unknown_company(holding.company)
+    links.push(Link { owner, company, percent: holding.percent, days: holding.days() })
+  }
+
+  for _, holdings in @holdings.group_by(holding => holding.company) { check_shares(holdings) }
+  check_total(@companies)
+  CheckedGroup { rules: @rules, companies: @companies, links }
+}
+
+fn check_dates(company: Company) fails Problem {
+  periods = company.periods.sorted_by(period => period.from)
+  for at in 1..periods.size {
+    if periods[at].from <= periods[at - 1].to {
+      fail :overlapping_periods(company.name, periods[at].from)
+    }
+  }
+
+  for loss in company.brought_forward {
+    first = periods.first() else fail :loss_without_period(company.name)
+    if loss.to >= first.from { fail :loss_not_earlier(company.name, loss.days()) }
+    if loss.expires is some(expires) and expires < loss.to {
+      fail :loss_expires_early(company.name, loss.days())
+    }
+  }
+}
+
+// Takes the holdings in one company. Their total can only rise on a day when one of them begins.
+fn check_shares(holdings: [Holding]) fails Problem {
+  for newest in holdings {
+    day = newest.from.day_number()
+    held = holdings.sum(holding => if holding.days().has(day) { holding.percent.units } else { 0 })
+    if held > money.whole_units { fail :over_owned(newest.company, newest.from) }
+  }
+}
+
+fn check_total(companies: [Company]) fails Problem {
+  var cents: i128 = 0
+  for company in companies {
+    for period in company.periods { cents += i128(period.result.units).abs() }
+    for loss in company.brought_forward { cents += loss.amount.units }
+  }
+
+  if cents > most_money.units { fail :amounts_too_large }
+}

@@ -1,0 +1,62 @@
+import ./builders { company, date, group_of, holds, loss_of, period, year }
+
+test "each company is listed once" {
+  expect group_of([company("A"), company("A")]) fails :repeated_company("A")
+  expect group_of([company("A")], [holds("A", 80, "B")]) fails :unknown_company("B")
+  expect group_of([company("A")], [holds("B", 80, "A")]) fails :unknown_company("B")
+}
+
+test "periods may be in any order and have gaps, but may not share a day" {
+  _ = group_of([company("A", [year(2026, 1), year(2023, 1), year(2024, 1)])])
+  expect group_of([
+    company("A", [period("2024-12-31", "2025-06-30", 1), year(2024, 1)]),
+  ]) fails :overlapping_periods("A", Date { year: 2024, month: 12, day: 31 })
+}
+
+test "a loss is brought forward from before the first period" {
+  years = [year(2025, 0), year(2024, -1)]
+  _ = group_of([company("A", years, [loss_of(2023, 1, "2023-12-31")])])
+  expect group_of([company("A", [], [loss_of(2023, 1)])]) fails :loss_without_period("A")
+  expect group_of([company("A", years, [loss_of(2024, 1)])]) fails :loss_not_earlier("A", _)
+  expect group_of([
+    company("A", years, [loss_of(2023, 1, "2023-12-30")]),
+  ]) fails :loss_expires_early("A", _)
+}
+
+test "a buyer and a seller can't both hold the shares on the day of the sale" {
+  companies = [company("A"), company("B"), company("C")]
+  sold = holds("A", 100, "C", to: "2024-06-30")
+  _ = group_of(companies, [sold, holds("B", 100, "C", "2024-07-01")])
+  expect group_of(companies, [sold, holds("B", 0.000001, "C", "2024-06-30")]) fails :over_owned(
+    "C",
+    Date { year: 2024, month: 6, day: 30 },
+  )
+}
+
+test "amounts that can't be added up are refused" {
+  _ = group_of([company("A", [year(2024, most_money)])])
+  expect group_of([
+    company("A", [year(2024, most_money)], [loss_of(2023, 0.01)]),
+  ]) fails :amounts_too_large
+  expect group_of([
+    company("A", [year(2024, Money.units(Int.min_value()))]),
+  ]) fails :amounts_too_large
+}
+
+fn refusal(rules: Str, holding: Str = "") -> Text {
+  source = `{"rules":` + rules + `,"companies":[],"holdings":[` + holding + "]}"
+  _ = Group.from_json(source) catch e { return "{e}" }
+  "accepted"
+}
+
+test "JSON that's out of range or misspelled is refused, with its place" {
+  rules = `{"ownership":{"at_least":75}}`
+  expect refusal(rules) == "accepted"
+  expect refusal(rules.replace("75", "0")) == `"rules.ownership.at_least": must be more than 0`
+  expect refusal(rules.replace("75", "101")) == `"rules.ownership.at_least": must be 0 to 100`
+  expect refusal(`{"ownership":{"at_least":75},"carry_years":5}`)
+    == `"rules": line 1: the name at column 39 isn't allowed here`
+
+  backward = `{"owner":"A","company":"B","percent":9,"from":"2024-02-02","to":"2024-02-01"}`
+  expect refusal(rules, backward) == `"holdings[0]": ends before it begins`
+}
