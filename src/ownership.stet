@@ -1,0 +1,110 @@
+// Traces who owns how much of whom on one day, directly or through other companies.
+import graph { Graph }
+import ./days { Day }
+import ./fraction { Fraction }
+import ./group { CheckedGroup, CompanyId, Threshold }
+
+// The shareholdings on one day.
+pub type Register {
+  shareholders: List<List<Shareholder>>,  // by company
+  holds_shares_in: Graph,
+  // Companies that hold shares in each other form a ring, and any other company is a ring by
+  // itself. Each ring comes after those that own part of it.
+  rings: List<List<Int>>,
+}
+
+data Shareholder { owner: CompanyId, share: Fraction }
+
+pub fn Register.on(group: CheckedGroup, day: Day) -> Register {
+  var shareholders = List.filled(group.companies.size, List<Shareholder>())
+  var held = List.filled(group.companies.size, List<Int>())
+  for link in group.links {
+    if not link.days.has(day) or link.percent == 0 { continue }
+    share = Fraction.of_percent(link.percent)
+    shareholders[link.company].push(Shareholder { owner: link.owner, share })
+    held[link.owner].push(link.company)
+  }
+
+  holds_shares_in = Graph.of_lists(held)
+  rings = holds_shares_in.strongly_connected_components().to_lists().reversed()
+  Register { shareholders, holds_shares_in, rings }
+}
+
+// Returns the stake that `owner` has in each company that it owns any of, counting all of itself.
+// Shares multiply along a chain of holdings, and separate chains add up.
+pub fn Register.stakes_of(self, owner: CompanyId) -> Map<Int, Fraction> {
+  is_owned = @holds_shares_in.reached([owner])
+  var stakes = Map<Int, Fraction>()
+  stakes[owner] = Fraction.one()
+  for ring in @rings {
+    if is_owned[ring[0]] {
+      @trace_ring(ring.filter(member => member != owner), edit stakes)
+    }
+  }
+
+  stakes
+}
+
+// Adds the stakes in a ring's members, given those in the companies above it.
+fn Register.trace_ring(self, members: [Int], edit stakes: Map<Int, Fraction>) {
+  var equations = members.map(member => @equation_for(member, members, stakes))
+  solve(edit equations)
+  for at, member in members { stakes[member] = equations[at].known }
+}
+
+// The stake in one member of a ring is `known`, plus `through[i]` of the stake in member i.
+data Equation { known: Fraction, through: List<Fraction> }
+
+fn Register.equation_for(
+  self,
+  company: Int,
+  members: [Int],
+  stakes: Map<Int, Fraction>,
+) -> Equation {
+  var known = Fraction.zero(), through = List.filled(members.size, Fraction.zero())
+  for holder in @shareholders[company] {
+    if members.find(holder.owner) is some(at) {
+      through[at] = through[at].plus(holder.share)
+    } else if stakes.get(holder.owner) is some(stake) {
+      known = known.plus(stake.times(holder.share))
+    }
+  }
+
+  Equation { known, through }
+}
+
+// Eliminates each member in turn, which leaves every stake in its equation's `known`.
+fn solve(edit equations: List<Equation>) {
+  for member in 0..equations.size {
+    own_share = replace(edit equations[member].through[member], Fraction.zero())
+    if not own_share.is_zero() {
+      rounds = own_share.sum_of_powers() else panic("part of a traced ring is held from outside it")
+      equations[member].scale(rounds)
+    }
+
+    solved = copy equations[member]
+    for edit equation in equations {
+      share = replace(edit equation.through[member], Fraction.zero())
+      if not share.is_zero() { equation.add(share, solved) }
+    }
+  }
+}
+
+fn Equation.scale(edit self, factor: Fraction) {
+  @known = @known.times(factor)
+  for edit share in @through { share = share.times(factor) }
+}
+
+fn Equation.add(edit self, factor: Fraction, other: Equation) {
+  @known = @known.plus(other.known.times(factor))
+  for at, share in other.through {
+    if not share.is_zero() { @through[at] = @through[at].plus(share.times(factor)) }
+  }
+}
+
+pub fn meets(stake: Fraction, threshold: Threshold) -> Bool {
+  match threshold {
+    :at_least(percent) => stake.compare(Fraction.of_percent(percent)) >= 0
+    :more_than(percent) => stake.compare(Fraction.of_percent(percent)) > 0
+  }
+}
