@@ -33,6 +33,7 @@ pub fn Register.on(group: CheckedGroup, day: Day) -> Register {
 // Returns the stake that `owner` has in each company that it owns any of, counting all of itself.
 // Shares multiply along a chain of holdings, and separate chains add up.
 pub fn Register.stakes_of(self, owner: CompanyId) -> Map<Int, Fraction> {
+  // allow(slow-guard): the list that it checks has one item.
   is_owned = @holds_shares_in.reached([owner])
   var stakes = Map<Int, Fraction>()
   stakes[owner] = Fraction.one()

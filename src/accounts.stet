@@ -1,0 +1,126 @@
+// A group's losses and profits, with the jurisdiction's limits worked out for each.
+import time { Date }
+import ./days { Span }
+import ./group { CheckedGroup, Company, CompanyId, ProfitCap, Rules, Years }
+import ./membership { Membership }
+import ./money { Amount, Money, Percent }
+
+pub data Loss {
+  company: CompanyId,
+  days: Span,  // when it arose
+  amount: Amount,
+  expires: Date?,  // the last day whose profit it may relieve
+  // Whether it has expired by the end of its company's last period, so that none can be carried.
+  lapses: Bool,
+}
+
+pub data Profit {
+  company: CompanyId,
+  days: Span,
+  amount: Amount,
+  tax_rate: Percent,
+  relief_cap: Amount,
+}
+
+// Positions in `Accounts.losses`, `Accounts.profits` and `Accounts.stretches`.
+pub type LossId = Size
+pub type ProfitId = Size
+pub type StretchId = Size
+
+pub type Accounts {
+  pub readonly rules: Rules,
+  pub readonly membership: Membership,
+  pub readonly losses: List<Loss>,
+  pub readonly profits: List<Profit>,
+  pub readonly periods: List<List<Span>>,  // by company
+  // The calendar, cut wherever a period, a loss's life or an era of membership begins or ends. All
+  // the days of a stretch are alike, so relief is worked out by stretches.
+  pub readonly stretches: List<Span>,
+}
+  // No day is in two stretches.
+  claim days.are_in_order(@stretches)
+  // A cap never allows more relief than there is profit.
+  claim every profit in @profits { profit.relief_cap <= profit.amount }
+
+pub fn Accounts.of(group: CheckedGroup) -> Accounts {
+  var losses = List<Loss>(), profits = List<Profit>()
+  for id, company in group.companies {
+    losses.append(losses_of(id, company, group.rules.carry_forward_years))
+    profits.append(profits_of(id, company, group.rules.profit_cap))
+  }
+
+  members = Membership.of(group)
+  periods = group.companies.map(company => company.periods.map(period => period.days()))
+  boundaries = members.eras.map(era => era.days)
+    + periods.flat_map(spans => spans)
+    + losses.map(loss => loss.days)
+    + losses.map(loss => loss.life())
+  stretches = days.all_time.cut_by(boundaries)
+  Accounts { rules: group.rules, membership: members, losses, profits, periods, stretches }
+}
+
+// The days from when a loss began to arise until it expires.
+fn Loss.life(self) -> Span { Span.between(@days.from(), @expires else days.all_time.to()) }
+
+fn losses_of(id: CompanyId, company: Company, life: Years?) -> List<Loss> {
+  var losses = List<Loss>()
+  for loss in company.brought_forward {
+    expires = loss.expires else expiry(loss.to, life)
+    lapses = has_reached(company, expires)
+    losses.push(Loss { company: id, days: loss.days(), amount: loss.amount, expires, lapses })
+  }
+
+  for period in company.periods {
+    if period.result >= 0 { continue }
+    expires = expiry(period.to, life)
+    lapses = has_reached(company, expires)
+    losses.push(Loss { company: id, days: period.days(), amount: -period.result, expires, lapses })
+  }
+
+  losses
+}
+
+fn has_reached(company: Company, expires: Date?) -> Bool {
+  expires is some(date) and company.periods.any(period => period.to >= date)
+}
+
+// A month's end stays a month's end, so that a leap day isn't lost. A loss that would outlast the
+// year 9999 outlasts every period that can be given, so it never expires.
+fn expiry(period_end: Date, life: Years?) -> Date? {
+  months = try (try life).checked_mul(12)
+  date = try period_end.plus_months(months)
+  if period_end == period_end.year_month().last_day() { date.year_month().last_day() } else { date }
+}
+
+fn profits_of(id: CompanyId, company: Company, cap: ProfitCap) -> List<Profit> {
+  claim every profit in result { profit.relief_cap <= profit.amount }
+
+  var profits = List<Profit>()
+  for period in company.periods {
+    if period.result <= 0 { continue }
+    profits.push(Profit {
+      company: id,
+      days: period.days(),
+      amount: period.result,
+      tax_rate: period.tax_rate,
+      relief_cap: relief_cap(period.result, period.days(), cap),
+    })
+  }
+
+  profits
+}
+
+// A period that isn't a year long gets its share of the yearly allowance, by days.
+fn relief_cap(profit: Amount, period: Span, cap: ProfitCap) -> Amount {
+  claim result <= profit
+
+  cents = i128(cap.yearly_allowance.units) * period.day_count() / days_in_year_from(period.from())
+  if cents >= profit.units { return profit }
+  allowance = Money.units(Int(cents))
+  allowance + money.percent_of(profit - allowance, cap.percent, :floor)
+}
+
+fn days_in_year_from(start: Date) -> Int {
+  year_of_next_february = if start.month <= 2 { start.year } else { start.year + 1 }
+  if time.days_in_month(year_of_next_february, 2) == 29 { 366 } else { 365 }
+}
