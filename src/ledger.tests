@@ -1,0 +1,73 @@
+import ./builders { company, group_of, holds, usual_rules, year }
+import ./group { CarriedLosses, ProfitCap, Rules }
+
+// The stretches of the group below.
+table When          | stretch: Size {
+  year_before       | 1
+  before_joining    | 2
+  after_joining     | 3
+  year_after        | 4
+  after_last_period | 5
+}
+
+// S loses 1.00 a day in 2025, and joins P for the last 31 days of it. P earns in each of four
+// years.
+fn ledger_with(rules: Rules = usual_rules, yearly_profit: Money = 730) -> Ledger {
+  parent = company("P", [2024, 2025, 2026, 2027].map(number => year(number, yearly_profit)))
+  companies = [parent, company("S", [year(2024, 0), year(2025, -365), year(2026, 0)])]
+  Ledger(Accounts.of(group_of(companies, [holds("P", 100, "S", "2025-12-01")], rules)))
+}
+
+fn entry(arose: When, earned: When, amount: Amount = 1) -> Entry {
+  profit = match earned {
+    :year_before => 0
+    :before_joining | :after_joining => 1
+    :year_after => 2
+    :after_last_period => 3
+  }
+
+  Entry { loss: 0, arose: arose.stretch, profit, earned: earned.stretch, amount }
+}
+
+test "the loss of the overlapping days can be used once" {
+  var ledger = ledger_with()
+  ledger.post(entry(:after_joining, :after_joining, 30))
+  expect ledger.post(entry(:after_joining, :year_after, 1.01)) fails :loss_used_up
+  ledger.post(entry(:after_joining, :year_after, 1))
+}
+
+test "the profit of the overlapping days can be relieved once" {
+  var ledger = ledger_with(yearly_profit: 36.50)
+  ledger.post(entry(:after_joining, :after_joining, 3.10))
+  expect ledger.post(entry(:after_joining, :after_joining, 0.01)) fails :profit_used_up
+}
+
+test "relief stops at the cap" {
+  var ledger = ledger_with(Rules { ..usual_rules, profit_cap: ProfitCap { percent: 1 } })
+  ledger.post(entry(:after_joining, :after_joining, 7.30))
+  expect ledger.post(entry(:after_joining, :after_joining, 0.01)) fails :profit_used_up
+}
+
+test "only these days can be set against each other" {
+  carried_losses = each(CarriedLosses.all)
+  (arose, earned) = (each(When.all), each(When.all))
+  expected = match (arose, earned) {
+    (:after_joining, :after_joining) => true
+    (:after_joining, :year_after) => carried_losses != :not_shared
+    (:before_joining, :year_after) => carried_losses == :any_group
+    else => false
+  }
+
+  var ledger = ledger_with(Rules { ..usual_rules, carried_losses })
+  if expected {
+    ledger.post(entry(arose, earned))
+  } else {
+    expect ledger.post(entry(arose, earned)) fails :not_allowed
+  }
+}
+
+test "an expired loss is refused" {
+  var ledger = ledger_with(Rules { ..usual_rules, carry_forward_years: 0 })
+  ledger.post(entry(:after_joining, :after_joining))
+  expect ledger.post(entry(:after_joining, :year_after)) fails :not_allowed
+}
