@@ -60,7 +60,7 @@ pub fn Accounts.of(group: CheckedGroup) -> Accounts {
 }
 
 // The days from when a loss began to arise until it expires.
-fn Loss.life(self) -> Span { Span.between(@days.from(), @expires else days.all_time.to()) }
+pub fn Loss.life(self) -> Span { Span.between(@days.from(), @expires else days.all_time.to()) }
 
 fn losses_of(id: CompanyId, company: Company, life: Years?) -> List<Loss> {
   var losses = List<Loss>()

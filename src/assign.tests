@@ -1,0 +1,98 @@
+import ./builders { company, group_of, holds, loss_of, period, usual_rules, year }
+import ./group { Company, Holding, ProfitCap, Rules }
+
+// Returns who uses each loss, as in "S 2024 > P 2025: 10.00". A period is named by the year it
+// ends.
+fn uses_of(companies: [Company], holdings: [Holding], rules: Rules = usual_rules) -> List<Text> {
+  book = best_ledger(Accounts.of(group_of(companies, holdings, rules)))
+  var totals = Map<Text, Money>()
+  for entry in book.entries {
+    (loss, profit) = (book.accounts.losses[entry.loss], book.accounts.profits[entry.profit])
+    from = "{companies[loss.company].name} {loss.days.to().year}"
+    to = "{companies[profit.company].name} {profit.days.to().year}"
+    totals.get_or_insert("{from} > {to}", 0) += entry.amount
+  }
+
+  totals.map((pair, amount) => "{pair}: {amount}").sorted()
+}
+
+const p_owns_both = [holds("P", 100, "S"), holds("P", 100, "T")]
+
+test "mismatched periods share only the smaller of their overlapping parts" {
+  loser = company("S", [year(2025, -365)])
+
+  // April to December is 275 days.
+  for (profit, used) in [(Money(3650), "275.00"), (Money(73), "55.00")] {
+    parent = company("P", [period("2025-04-01", "2026-03-31", profit)])
+    expect uses_of([parent, loser], [holds("P", 75, "S")]) == ["S 2025 > P 2026: {used}"]
+  }
+}
+
+test "two companies that join late can't both relieve the same days" {
+  companies = [
+    company("P", [year(2025, 365)]),
+    company("S", [year(2025, -999)]),
+    company("T", [year(2025, -999)]),
+  ]
+  holdings = [holds("P", 100, "S", "2025-12-01"), holds("P", 100, "T", "2025-12-01")]
+  expect uses_of(companies, holdings) == ["S 2025 > P 2025: 31.00"]
+}
+
+test "a loss goes to the highest rate, and the one that expires first is used first" {
+  expect uses_of(
+    [
+      company("P", [year(2025, 80, 19)]),
+      company("S", [year(2025, -100)]),
+      company("T", [year(2025, 80, 30)]),
+    ],
+    p_owns_both,
+  ) == ["S 2025 > P 2025: 20.00", "S 2025 > T 2025: 80.00"]
+
+  old_loss = company("S", [year(2025, 0)], [loss_of(2020, 70)])
+  expiring = company("T", [year(2025, 0)], [loss_of(2023, 70, "2026-12-31")])
+  expect uses_of([company("P", [year(2025, 100)]), old_loss, expiring], p_owns_both)
+    == ["S 2020 > P 2025: 30.00", "T 2023 > P 2025: 70.00"]
+}
+
+test "a loss that could go anywhere leaves room for one that can't" {
+  // Only neighbors in this chain qualify, so U's loss can only go to T.
+  holdings = [holds("P", 80, "S"), holds("S", 80, "T"), holds("T", 80, "U")]
+  companies = [
+    company("P", [year(2025, 100, 20)]),
+    company("S", [year(2025, -100)]),
+    company("T", [year(2025, 100, 30)]),
+    company("U", [year(2025, -100)]),
+  ]
+
+  expect uses_of(companies, holdings) == ["S 2025 > P 2025: 100.00", "U 2025 > T 2025: 100.00"]
+}
+
+test "nothing is transferred if the company's own profit is as good" {
+  companies = [
+    company("P", [year(2025, 100)]),
+    company("S", [year(2025, 100)], [loss_of(2024, 120)]),
+  ]
+  expect uses_of(companies, [holds("P", 100, "S")])
+    == ["S 2024 > P 2025: 20.00", "S 2024 > S 2025: 100.00"]
+}
+
+test "a loss that expires during a period only relieves the days until then" {
+  alone = company("S", [year(2025, 365)], [loss_of(2020, 999, "2025-01-31")])
+  expect uses_of([alone], []) == ["S 2020 > S 2025: 31.00"]
+}
+
+test "the rules say whether a buyer can use the losses from before it bought" {
+  companies = [company("P", [year(2026, 999)]), company("S", [year(2025, -365), year(2026, 0)])]
+  holdings = [holds("P", 100, "S", "2025-12-01")]
+  expect uses_of(companies, holdings) == ["S 2025 > P 2026: 31.00"]
+  expect uses_of(companies, holdings, Rules { ..usual_rules, carried_losses: :any_group })
+    == ["S 2025 > P 2026: 365.00"]
+  expect uses_of(companies, holdings, Rules { ..usual_rules, carried_losses: :not_shared })
+    .is_empty()
+}
+
+test "a capped profit stays partly taxable" {
+  rules = Rules { ..usual_rules, profit_cap: ProfitCap { yearly_allowance: 100, percent: 60 } }
+  companies = [company("P", [year(2025, 300)]), company("S", [year(2025, -999)])]
+  expect uses_of(companies, [holds("P", 100, "S")], rules) == ["S 2025 > P 2025: 220.00"]
+}
