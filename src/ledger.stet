@@ -71,6 +71,9 @@ spec fn relief_in(entries: [Entry], profit: Int, stretch: Int) -> Money {
 
 pub fn Ledger.new(take accounts: Accounts) -> Ledger { Ledger { accounts } }
 
+pub fn Ledger.loss_used(self, id: LossId) -> Money { @used.get(id) else 0 }
+pub fn Ledger.profit_relieved(self, id: ProfitId) -> Money { @relieved.get(id) else 0 }
+
 pub fn Ledger.post(edit self, entry: Entry) fails Refusal {
   claim if succeeds { @entries == old @entries + [entry] } else { identical(self, old self) }
 
@@ -78,12 +81,12 @@ pub fn Ledger.post(edit self, entry: Entry) fails Refusal {
   loss = @accounts.losses[entry.loss]
   profit = @accounts.profits[entry.profit]
 
-  used = (@used.get(entry.loss) else 0) + entry.amount
+  used = @loss_used(entry.loss) + entry.amount
   used_here = (@used_by_stretch.get((entry.loss, entry.arose)) else 0) + entry.amount
   loss_here = money.apportion(loss.amount, loss.days, @accounts.stretches[entry.arose])
   if used > loss.amount or used_here > loss_here { fail :loss_used_up }
 
-  relieved = (@relieved.get(entry.profit) else 0) + entry.amount
+  relieved = @profit_relieved(entry.profit) + entry.amount
   relieved_here = (@relieved_by_stretch.get((entry.profit, entry.earned)) else 0) + entry.amount
   profit_here = money.apportion(profit.amount, profit.days, @accounts.stretches[entry.earned])
   if relieved > profit.relief_cap or relieved_here > profit_here { fail :profit_used_up }

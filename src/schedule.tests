@@ -1,0 +1,36 @@
+import ./builders { company, group_of, holds, loss_of, span, year }
+
+test "a relief lists the days that it covers, either side of a gap" {
+  companies = [company("P", [year(2025, 730)]), company("S", [year(2025, -365)])]
+  holdings = [holds("P", 100, "S", to: "2025-01-31"), holds("P", 100, "S", "2025-12-01")]
+  plan = Schedule.of(group_of(companies, holdings))
+  months = [span("2025-01-01", "2025-01-31"), span("2025-12-01", "2025-12-31")]
+  expect plan.reliefs == [Relief { loss: 0, profit: 0, amount: 62, days: months }]
+  expect plan.profits[0].taxable == 668
+}
+
+test "what's left of a loss expires or is carried" {
+  earlier = [
+    loss_of(2019, 5, "2024-12-31"),
+    loss_of(2020, 50, "2025-12-31"),
+    loss_of(2021, 7, "2026-01-01"),
+  ]
+  plan = Schedule.of(group_of([company("S", [year(2025, 20)], earlier)]))
+  expect plan.losses.map(outcome => "{outcome.used} {outcome.expired} {outcome.carried}")
+    == ["0.00 5.00 0.00", "20.00 30.00 0.00", "0.00 0.00 7.00"]
+}
+
+test "an empty group has an empty schedule" {
+  expect Schedule.of(group_of([])) == Schedule { reliefs: [], losses: [], profits: [] }
+}
+
+test "the largest amounts and the longest periods are exact" {
+  half = Money.units(Int.max_value() / 2)
+  companies = [
+    company("P", [builders.period("0000-01-01", "9999-12-31", half)]),
+    company("S", [builders.period("0000-01-01", "9999-12-31", -half - 0.01)]),
+  ]
+
+  plan = Schedule.of(group_of(companies, [holds("P", 100, "S", "0000-01-01")]))
+  expect plan.losses[0].used == half and plan.losses[0].carried == 0.01
+}
