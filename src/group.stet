@@ -63,7 +63,6 @@ pub type Problem =
   | repeated_company(name: Text)
   | unknown_company(name: Text)
   | overlapping_periods(name: Text, on: Date)
-  | loss_without_period(name: Text)
   | loss_not_earlier(name: Text, arose: Span)
   | loss_expires_early(name: Text, arose: Span)
   | over_owned(name: Text, on: Date)
@@ -75,7 +74,6 @@ pub Problem is Shown {
       :repeated_company(name) => "{name} is listed twice"
       :unknown_company(name) => "a holding names {name}, which isn't one of the companies"
       :overlapping_periods(name, on) => "{name} has two accounting periods on {on}"
-      :loss_without_period(name) => "{name} brings a loss forward, but has no accounting period"
       :loss_not_earlier(name, arose) =>
         "{name} brings forward a loss of {arose}, which isn't before its first period"
       :loss_expires_early(name, arose) =>
@@ -131,8 +129,10 @@ fn check_dates(company: Company) fails Problem {
   }
 
   for loss in company.brought_forward {
-    first = periods.first() else fail :loss_without_period(company.name)
-    if loss.to >= first.from { fail :loss_not_earlier(company.name, loss.days()) }
+    if periods.any(period => period.from <= loss.to) {
+      fail :loss_not_earlier(company.name, loss.days())
+    }
+
     if loss.expires is some(expires) and expires < loss.to {
       fail :loss_expires_early(company.name, loss.days())
     }

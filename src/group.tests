@@ -16,7 +16,7 @@ test "periods may be in any order and have gaps, but may not share a day" {
 test "a loss is brought forward from before the first period" {
   years = [year(2025, 0), year(2024, -1)]
   _ = group_of([company("A", years, [loss_of(2023, 1, "2023-12-31")])])
-  expect group_of([company("A", [], [loss_of(2023, 1)])]) fails :loss_without_period("A")
+  _ = group_of([company("A", [], [loss_of(2023, 1)])])
   expect group_of([company("A", years, [loss_of(2024, 1)])]) fails :loss_not_earlier("A", _)
   expect group_of([
     company("A", years, [loss_of(2023, 1, "2023-12-30")]),

@@ -20,6 +20,12 @@ test "what's left of a loss expires or is carried" {
     == ["0.00 5.00 0.00", "20.00 30.00 0.00", "0.00 0.00 7.00"]
 }
 
+test "a company with no period has no overlapping days, so it keeps its losses" {
+  companies = [company("P", [year(2025, 20)]), company("S", [], [loss_of(2023, 5)])]
+  plan = Schedule.of(group_of(companies, [holds("P", 100, "S")]))
+  expect plan.reliefs.is_empty() and plan.losses[0].carried == 5
+}
+
 test "an empty group has an empty schedule" {
   expect Schedule.of(group_of([])) == Schedule { reliefs: [], losses: [], profits: [] }
 }
