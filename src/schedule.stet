@@ -1,12 +1,13 @@
-// The library's way in: `Schedule.of(group)` gives the transfers, the compensation and what's left.
+// The outcome for a group: which loss relieves which profit, and what's left of each.
 import ./accounts { Accounts, Loss, LossId, Profit, ProfitId }
 import ./assign
 import ./days { Span }
-import ./group { CheckedGroup, CompanyId }
+import ./group { CheckedGroup, Rules }
 import ./ledger { Entry, Ledger, relief_of, used_of }
 import ./money { Amount, Money }
 
 pub type Schedule {
+  pub readonly rules: Rules,
   pub readonly reliefs: List<Relief>,
   pub readonly losses: List<LossOutcome>,
   pub readonly profits: List<ProfitOutcome>,
@@ -54,6 +55,7 @@ fn summarize(book: Ledger) -> Schedule {
   claim result.profits.map(outcome => outcome.profit) == book.accounts.profits
 
   Schedule {
+    rules: book.accounts.rules,
     reliefs: reliefs_of(book),
     losses: List.filled_by(book.accounts.losses.size, id => loss_outcome(book, id)),
     profits: List.filled_by(book.accounts.profits.size, id => profit_outcome(book, id)),

@@ -27,7 +27,8 @@ test "a company with no period has no overlapping days, so it keeps its losses" 
 }
 
 test "an empty group has an empty schedule" {
-  expect Schedule.of(group_of([])) == Schedule { reliefs: [], losses: [], profits: [] }
+  plan = Schedule.of(group_of([]))
+  expect plan.reliefs.is_empty() and plan.losses.is_empty() and plan.profits.is_empty()
 }
 
 test "the largest amounts and the longest periods are exact" {

@@ -1,0 +1,57 @@
+// What each relief is worth, and what the companies pay each other for their losses.
+import ./group { CompanyId }
+import ./money { Amount, Money }
+import ./schedule { Relief, Schedule }
+
+pub type Settlement {
+  pub readonly prices: List<Price>,  // one for each of the schedule's reliefs
+  pub readonly payments: Map<Parties, Money>,
+}
+  // A payment is the compensation for all the reliefs between its two companies, and nothing else.
+  claim every parties: Parties { (@payments.get(parties) else 0) == owed(@prices, parties) }
+
+// The payer's profit was relieved by the payee's loss.
+pub data Parties { payer: CompanyId, payee: CompanyId }
+pub data Price { parties: Parties, tax_saved: Amount, compensation: Amount }
+
+spec fn owed(prices: [Price], parties: Parties) -> Money {
+  prices.sum(price => if price.parties == parties { price.compensation } else { 0 })
+}
+
+pub fn Settlement.of(plan: Schedule) -> Settlement {
+  claim result.prices.size == plan.reliefs.size
+
+  // Nobody pays more than the loss that they were given.
+  claim every at, price in result.prices { price.compensation <= plan.reliefs[at].amount }
+
+  prices = plan.reliefs.map(relief => price_of(plan, relief))
+  var payments = Map<Parties, Money>()
+  for at, price in prices {
+    invariant every parties: Parties {
+      (payments.get(parties) else 0) == owed(prices[..at], parties)
+    }
+
+    if price.compensation > 0 {
+      payments.get_or_insert(price.parties, 0) += price.compensation
+    }
+  }
+
+  Settlement { prices, payments }
+}
+
+// Amounts are rounded down, so that a payer is never charged for tax that it didn't save.
+fn price_of(plan: Schedule, relief: Relief) -> Price {
+  claim result.compensation <= relief.amount
+
+  profit = plan.profits[relief.profit].profit
+  parties = Parties { payer: profit.company, payee: plan.losses[relief.loss].loss.company }
+  tax_saved = money.percent_of(relief.amount, profit.tax_rate, :floor)
+  if parties.payer == parties.payee { return Price { parties, tax_saved, compensation: 0 } }
+
+  compensation = match plan.rules.compensation {
+    :tax_saved => tax_saved
+    :percent_of_loss(percent) => money.percent_of(relief.amount, percent, :floor)
+  }
+
+  Price { parties, tax_saved, compensation }
+}
