@@ -10,6 +10,7 @@ import ./days { Span }
 import ./flow { Network, Node }
 import ./group { CompanyId }
 import ./ledger { Entry, Ledger }
+import ./membership { CircleId }
 import ./money { Money }
 
 pub fn best_ledger(take accounts: Accounts) -> Ledger {
@@ -38,7 +39,7 @@ fn loss_rank(loss: Loss) -> Rank {
 fn profit_rank(profit: Profit) -> Rank { (-profit.tax_rate.units, profit.days.last, 0) }
 
 fn best_entries(accounts: Accounts) -> List<Entry> {
-  var layout = Layout { circles: Circles.of(accounts) }
+  var layout = Layout {}
   for id in 0..accounts.profits.size { layout.add_profit(accounts, id) }
   for id in 0..accounts.losses.size { layout.add_loss(accounts, id) }
 
@@ -52,38 +53,10 @@ fn best_entries(accounts: Accounts) -> List<Entry> {
 
 fn by_rank(nodes: Map<Rank, Node>) -> List<Node> { nodes.keys().sorted().map(rank => nodes[rank]) }
 
-// A company's circle is all the companies that it qualifies with. Equal circles get the same
-// number, so that a whole group can share its pools.
-type Circles {
-  members: List<Set<CompanyId>>,
-  by_era: List<List<CircleId>>,
-  era_of_stretch: List<Size>,
-}
-
-type CircleId = Size
-
-fn Circles.of(accounts: Accounts) -> Circles {
-  eras = accounts.membership.eras
-  var ids = Map<List<CompanyId>, CircleId>()
-  by_era = eras.map(era => List.filled_by(accounts.periods.size, company => {
-    next_id: CircleId = ids.size
-    CircleId(ids.get_or_insert(era.partners_of(company), next_id))
-  }))
-
-  era_of_stretch =
-    accounts.stretches.map(stretch => Size(eras.count(era => era.days.last < stretch.first)))
-  Circles { members: ids.keys().map(partners => Set.of(partners)), by_era, era_of_stretch }
-}
-
-fn Circles.around(self, company: CompanyId, stretch: StretchId) -> CircleId {
-  @by_era[@era_of_stretch[stretch]][company]
-}
-
 // A pool leads to one stretch's profits, of the companies that are in both circles.
 data Pool { earned: StretchId, circle: CircleId, earlier_circle: CircleId }
 
 type Layout {
-  circles: Circles,
   network: Network = Network(),
   sources: Map<Rank, Node> = Map(),
   sinks: Map<Rank, Node> = Map(),
@@ -121,9 +94,9 @@ fn Layout.add_loss(edit self, accounts: Accounts, id: LossId) {
     @network.connect(whole, part, money.apportion(loss.amount, loss.days, stretch).units)
     @loss_at[part] = (id, arose)
 
-    circle = @circles.around(loss.company, arose)
+    circle = accounts.membership.circle_of(loss.company, stretch.first)
     if is_available(accounts, loss, stretch) {
-      @share(part, Pool { earned: arose, circle, earlier_circle: circle })
+      @share(accounts, part, Pool { earned: arose, circle, earlier_circle: circle })
     }
 
     carried = carried_nodes.get_or_insert_by(circle, () => @add_carried(accounts, loss, circle))
@@ -138,11 +111,11 @@ fn Layout.add_carried(edit self, accounts: Accounts, loss: Loss, earlier_circle:
     if stretch.first <= loss.days.last or not is_available(accounts, loss, stretch) { continue }
     if @profit_nodes.get((loss.company, earned)) is some(own) { @network.connect(carried, own) }
 
-    circle = @circles.around(loss.company, earned)
+    circle = accounts.membership.circle_of(loss.company, stretch.first)
     match accounts.rules.carried_losses {
       :not_shared => {}
-      :same_group => @share(carried, Pool { earned, circle, earlier_circle })
-      :any_group => @share(carried, Pool { earned, circle, earlier_circle: circle })
+      :same_group => @share(accounts, carried, Pool { earned, circle, earlier_circle })
+      :any_group => @share(accounts, carried, Pool { earned, circle, earlier_circle: circle })
     }
   }
 
@@ -155,16 +128,16 @@ fn is_available(accounts: Accounts, loss: Loss, stretch: Span) -> Bool {
     and accounts.periods[loss.company].any(period => period.covers(stretch))
 }
 
-fn Layout.share(edit self, from: Node, pool: Pool) {
-  if not @pools.has(pool) { @add_pool(pool) }
+fn Layout.share(edit self, accounts: Accounts, from: Node, pool: Pool) {
+  if not @pools.has(pool) { @add_pool(accounts.membership.circles, pool) }
   @network.connect_as_detour(from, @pools[pool])
 }
 
-fn Layout.add_pool(edit self, pool: Pool) {
+fn Layout.add_pool(edit self, circles: [Set<CompanyId>], pool: Pool) {
   node = @network.add_node()
   @pools[pool] = node
-  for company in @circles.members[pool.circle] {
-    if not @circles.members[pool.earlier_circle].has(company) { continue }
+  for company in circles[pool.circle] {
+    if not circles[pool.earlier_circle].has(company) { continue }
     if @profit_nodes.get((company, pool.earned)) is some(profit) { @network.connect(node, profit) }
   }
 }

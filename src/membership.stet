@@ -4,14 +4,36 @@ import ./days { Day, Span }
 import ./group { CheckedGroup, CompanyId }
 import ./ownership { Register }
 
-// The eras are in order, and cover all of time.
-pub type Membership { pub readonly eras: List<Era> }
+pub type Membership {
+  pub readonly eras: List<Era>,  // They're in order, and cover all of time.
+  // A company's circle is all the companies that it qualifies with, itself included. Each circle is
+  // listed once, however many companies and eras have it.
+  pub readonly circles: List<Set<CompanyId>>,
+  circle_ids: List<List<CircleId>>,  // by era, and then by company
+}
+
+pub type CircleId = Size
 
 // Days on which nobody joined or left a group. A company's parents are those whose stakes in it
 // meet the threshold, and the company itself.
 pub type Era { pub readonly days: Span, parents: List<List<CompanyId>> }
 
 pub fn Membership.of(group: CheckedGroup) -> Membership {
+  eras = eras_of(group)
+  var ids = Map<List<CompanyId>, CircleId>()
+  circle_ids = eras.map(era => List.filled_by(group.companies.size, company => {
+    next_id: CircleId = ids.size
+    CircleId(ids.get_or_insert(era.partners_of(company), next_id))
+  }))
+
+  Membership { eras, circles: ids.keys().map(partners => Set.of(partners)), circle_ids }
+}
+
+pub fn Membership.circle_of(self, company: CompanyId, day: Day) -> CircleId {
+  @circle_ids[@eras.partition_point(era => era.days.last < day)][company]
+}
+
+fn eras_of(group: CheckedGroup) -> List<Era> {
   var eras = List<Era>()
   for span in days.all_time.cut_by(group.links.map(link => link.days)) {
     parents = parents_on(group, span.first)
@@ -22,7 +44,7 @@ pub fn Membership.of(group: CheckedGroup) -> Membership {
     }
   }
 
-  Membership { eras }
+  eras
 }
 
 fn parents_on(group: CheckedGroup, day: Day) -> List<List<CompanyId>> {
@@ -45,8 +67,7 @@ pub fn Era.qualifies(self, one: CompanyId, other: CompanyId) -> Bool {
     and @parents[one].any(parent => @parents[other].has(parent))
 }
 
-// Returns every company that qualifies with this one, which includes itself.
-pub fn Era.partners_of(self, company: CompanyId) -> List<CompanyId> {
+fn Era.partners_of(self, company: CompanyId) -> List<CompanyId> {
   var partners = List<CompanyId>()
   for other in 0..@parents.size {
     if @qualifies(company, other) { partners.push(other) }
