@@ -74,6 +74,10 @@ pub fn Ledger.new(take accounts: Accounts) -> Ledger { Ledger { accounts } }
 pub fn Ledger.loss_used(self, id: LossId) -> Money { @used.get(id) else 0 }
 pub fn Ledger.profit_relieved(self, id: ProfitId) -> Money { @relieved.get(id) else 0 }
 
+pub fn Ledger.loss_used_in(self, id: LossId, arose: StretchId) -> Money {
+  @used_by_stretch.get((id, arose)) else 0
+}
+
 pub fn Ledger.post(edit self, entry: Entry) fails Refusal {
   claim if succeeds { @entries == old @entries + [entry] } else { identical(self, old self) }
 
@@ -82,7 +86,7 @@ pub fn Ledger.post(edit self, entry: Entry) fails Refusal {
   profit = @accounts.profits[entry.profit]
 
   used = @loss_used(entry.loss) + entry.amount
-  used_here = (@used_by_stretch.get((entry.loss, entry.arose)) else 0) + entry.amount
+  used_here = @loss_used_in(entry.loss, entry.arose) + entry.amount
   loss_here = money.apportion(loss.amount, loss.days, @accounts.stretches[entry.arose])
   if used > loss.amount or used_here > loss_here { fail :loss_used_up }
 

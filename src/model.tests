@@ -240,3 +240,15 @@ test "the model agrees that both companies qualified on each day of a relief" (s
     }
   }
 }
+
+test "the parts that are carried add up, even when amounts don't divide by their days" (seed: u64) {
+  var rng = random.new(seed)
+  var input = draw_group(edit rng)
+  for edit company in input.companies {
+    for edit period in company.periods { period.result += Money.units(rng.below(7)) }
+  }
+
+  for outcome in Schedule.of(input.checked()).losses {
+    expect outcome.carried_parts.sum(part => part.amount) == outcome.carried
+  }
+}

@@ -2,7 +2,7 @@
 import ./accounts { Accounts, Loss, LossId, Profit, ProfitId }
 import ./assign
 import ./days { Span }
-import ./group { CheckedGroup, Rules }
+import ./group { CheckedGroup, EarlierLoss, Rules }
 import ./ledger { Entry, Ledger, relief_of, used_of }
 import ./money { Amount, Money }
 
@@ -34,7 +34,14 @@ pub type Schedule {
 // are the days whose profit it relieves.
 pub data Relief { loss: LossId, profit: ProfitId, amount: Amount, days: List<Span> }
 
-pub data LossOutcome { loss: Loss, used: Amount, expired: Amount, carried: Amount }
+pub data LossOutcome {
+  loss: Loss,
+  used: Amount,
+  expired: Amount,
+  carried: Amount,
+  carried_parts: List<EarlierLoss> = [],  // what to give as `brought_forward` next time
+}
+
 pub data ProfitOutcome { profit: Profit, relief: Amount, taxable: Money }
 
 spec fn given(reliefs: [Relief], loss: Int) -> Money {
@@ -99,11 +106,41 @@ fn reliefs_of(book: Ledger) -> List<Relief> {
 fn loss_outcome(book: Ledger, id: LossId) -> LossOutcome {
   loss = book.accounts.losses[id]
   used = book.loss_used(id)
+  left = loss.amount - used
   if loss.lapses {
-    LossOutcome { loss, used, expired: loss.amount - used, carried: 0 }
+    LossOutcome { loss, used, expired: left, carried: 0 }
   } else {
-    LossOutcome { loss, used, expired: 0, carried: loss.amount - used }
+    LossOutcome { loss, used, expired: 0, carried: left, carried_parts: carried_parts(book, id) }
   }
+}
+
+// Splits what's left of a loss wherever the companies that may use it differ. As one amount, the
+// next run would spread it evenly again, and give a buyer part of a loss from before it bought.
+fn carried_parts(book: Ledger, id: LossId) -> List<EarlierLoss> {
+  loss = book.accounts.losses[id]
+  var parts = List<EarlierLoss>()
+  for arose, stretch in book.accounts.stretches {
+    if not loss.days.covers(stretch) { continue }
+    amount = money.apportion(loss.amount, loss.days, stretch) - book.loss_used_in(id, arose)
+    if parts.last() is some(part) and not do_users_change(book.accounts, loss, stretch.first) {
+      parts[parts.size - 1] = EarlierLoss { ..part, to: stretch.to(), amount: part.amount + amount }
+    } else {
+      parts.push(EarlierLoss {
+        from: stretch.from(),
+        to: stretch.to(),
+        amount,
+        expires: loss.expires,
+      })
+    }
+  }
+
+  parts.filter(part => part.amount > 0)
+}
+
+fn do_users_change(accounts: Accounts, loss: Loss, day: days.Day) -> Bool {
+  accounts.rules.carried_losses == :same_group
+    and accounts.membership.circle_of(loss.company, day - 1)
+      != accounts.membership.circle_of(loss.company, day)
 }
 
 fn profit_outcome(book: Ledger, id: ProfitId) -> ProfitOutcome {

@@ -20,6 +20,17 @@ test "what's left of a loss expires or is carried" {
     == ["0.00 5.00 0.00", "20.00 30.00 0.00", "0.00 0.00 7.00"]
 }
 
+test "a loss from before a purchase stays apart when it's brought forward in a later run" {
+  holdings = [holds("P", 100, "S", "2025-12-01")]
+  first_year = [company("P", [year(2025, 36.50)]), company("S", [year(2025, -365)])]
+  parts = Schedule.of(group_of(first_year, holdings)).losses[0].carried_parts
+  expect parts.map(part => "{part.days()}: {part.amount}")
+    == ["2025-01-01 to 2025-11-30: 334.00", "2025-12-01 to 2025-12-31: 27.90"]
+
+  second_year = [company("P", [year(2026, 999)]), company("S", [year(2026, 0)], parts)]
+  expect Schedule.of(group_of(second_year, holdings)).profits[0].relief == 27.90
+}
+
 test "a company with no period has no overlapping days, so it keeps its losses" {
   companies = [company("P", [year(2025, 20)]), company("S", [], [loss_of(2023, 5)])]
   plan = Schedule.of(group_of(companies, [holds("P", 100, "S")]))
