@@ -1,7 +1,7 @@
 // A group's losses and profits, with the jurisdiction's limits worked out for each.
 import time { Date }
 import ./days { Span }
-import ./group { CheckedGroup, Company, CompanyId, ProfitCap, Rules, Years }
+import ./group { CheckedGroup, Company, CompanyId, ProfitCap, Rules, Years, starting_loss }
 import ./membership { Membership }
 import ./money { Amount, Money, Percent }
 
@@ -43,6 +43,9 @@ pub type Accounts {
   claim every profit in @profits { profit.relief_cap <= profit.amount }
 
 pub fn Accounts.of(group: CheckedGroup) -> Accounts {
+  claim result.losses.sum(loss => loss.amount)
+    == group.companies.sum(company => starting_loss(company))
+
   var losses = List<Loss>(), profits = List<Profit>()
   for id, company in group.companies {
     losses.append(losses_of(id, company, group.rules.carry_forward_years))
@@ -63,6 +66,8 @@ pub fn Accounts.of(group: CheckedGroup) -> Accounts {
 pub fn Loss.life(self) -> Span { Span.between(@days.from(), @expires else days.all_time.to()) }
 
 fn losses_of(id: CompanyId, company: Company, life: Years?) -> List<Loss> {
+  claim result.sum(loss => loss.amount) == starting_loss(company)
+
   var losses = List<Loss>()
   for loss in company.brought_forward {
     expires = loss.expires else expiry(loss.to, life)

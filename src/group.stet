@@ -36,6 +36,11 @@ pub type Compensation = tax_saved | percent_of_loss(Percent)
 
 pub data Company { name: Name, periods: List<Period> = [], brought_forward: List<EarlierLoss> = [] }
 
+pub spec fn starting_loss(company: Company) -> Money {
+  company.brought_forward.sum(loss => loss.amount)
+    + company.periods.sum(period => if period.result < 0 { -period.result } else { 0 })
+}
+
 pub type Name = Text where not it.is_blank(), "can't be blank"
 
 // A company's position in `Group.companies`.

@@ -47,6 +47,21 @@ pub data LossRow {
 }
 
 pub fn Report.of(input: Group) -> Report fails Problem {
+  // Every cent of loss that was supplied is reported as used, expired or carried.
+  claim if succeeds {
+    result.losses.sum(row => row.used + row.expired + row.carried)
+      == input.companies.sum(company => group.starting_loss(company))
+  }
+
+  // No row has a taxable profit below zero, or uses more loss than there was.
+  claim if succeeds {
+    every row in result.profits { 0 <= row.taxable <= row.profit }
+  }
+
+  claim if succeeds {
+    every row in result.losses { 0 <= row.used <= row.loss }
+  }
+
   plan = Schedule.of(input.checked())
   settled = Settlement.of(plan)
   names = input.companies.map(company => Text(company.name))
