@@ -3,9 +3,11 @@ import cli
 import io
 import json
 import system
+import time
 import ./group { Group }
 import ./report { Report }
 import ./tables
+import ./workings
 
 // Shares tax losses within a group of companies.
 data Options {
@@ -14,9 +16,16 @@ data Options {
 }
 
 type Command =
-  | schedule(file: cli.FileOrDash)  // list the transfers, the compensation and the losses left
+  | schedule(file: cli.FileOrDash)      // list the transfers, the compensation and the losses left
+  | pairs(file: cli.FileOrDash)         // list the days when each pair of companies qualified
+  | stakes(file: cli.FileOrDash, When)  // list direct and indirect ownership on one day
+
+data When {
+  on: time.Date,  // the day, as in 2025-12-31
+}
 
 Options is cli.Cli { command as "COMMAND" }
+When is cli.Cli { on as "--on DATE" }
 
 fn read_group(file: cli.FileOrDash) -> Group {
   Group.from_json(io.reader_or_stdin(file.path()).read_all())
@@ -27,6 +36,14 @@ fn answer(options: Options) -> Text {
     :schedule(file) => {
       outcome = Report.of(read_group(file))
       if options.json { as_json(outcome) } else { tables.of_report(outcome) }
+    }
+    :pairs(file) => {
+      rows = workings.qualifying_pairs(read_group(file))
+      if options.json { as_json(rows) } else { tables.of_pairs(rows) }
+    }
+    :stakes(file, day) => {
+      rows = workings.stakes_on(read_group(file), day.on)
+      if options.json { as_json(rows) } else { tables.of_stakes(rows) }
     }
   }
 }

@@ -23,6 +23,41 @@ test "the JSON output is the library's report" with scenarios {
   })
 }
 
+test "the demo's qualifying pairs" with scenarios {
+  expected = """
+    Qualifying pairs
+    Company  With    Days
+    Alder    Birch   2015-01-01 to 9999-12-31
+    Alder    Damson  2025-10-01 to 9999-12-31
+    Birch    Cedar   2018-06-01 to 9999-12-31
+    Birch    Damson  2025-10-01 to 9999-12-31
+    """
+
+  with_tool(() => {
+    expect run_command("pairs group.json") == CommandResult { stdout: "{expected}\n" }
+    expect json.decode_strict<List<workings.PairRow>>(
+      run_command("pairs group.json --json").stdout
+    ).size == 4
+  })
+}
+
+test "the demo's stakes" with scenarios {
+  expected = """
+    Stakes
+    Owner  Company  Threshold       Stake
+    Alder  Birch    met        90.000000%
+    Alder  Cedar    not met    72.000000%
+    Birch  Cedar    met        80.000000%
+    """
+
+  with_tool(() => {
+    expect run_command("stakes group.json --on 2025-09-30")
+      == CommandResult { stdout: "{expected}\n" }
+    expect run_command("stakes group.json --on 2014-12-31 --json")
+      == CommandResult { stdout: "[]\n" }
+  })
+}
+
 test "bad input exits with 1, and a missing file with 2" with scenarios {
   with_tool(() => {
     expect run_command("schedule -", input: demo.replace(`"name": "Cedar"`, `"name": "Birch"`))

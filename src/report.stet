@@ -81,7 +81,7 @@ pub fn Report.of(input: Group) -> Report fails Problem {
   }
 }
 
-fn dates(span: Span) -> Dates { Dates { from: span.from(), to: span.to() } }
+pub fn dates(span: Span) -> Dates { Dates { from: span.from(), to: span.to() } }
 
 fn relief_row(names: [Text], plan: Schedule, relief: Relief, price: Price) -> ReliefRow {
   (loss, profit) = (plan.losses[relief.loss].loss, plan.profits[relief.profit].profit)

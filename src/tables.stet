@@ -2,6 +2,7 @@
 import unicode { Align }
 import ./money { Money }
 import ./report { Dates, LossRow, PaymentRow, ProfitRow, ReliefRow, Report }
+import ./workings { PairRow, StakeRow }
 
 pub fn of_report(report: Report) -> Text {
   [
@@ -12,6 +13,22 @@ pub fn of_report(report: Report) -> Text {
     losses(report.losses),
     "Tax saved: {figure(report.tax_saved)}\n",
   ].join("\n")
+}
+
+pub fn of_pairs(rows: [PairRow]) -> Text {
+  cells = rows.map(row => cells_of([row.one, row.other, day_list(row.days)], []))
+  section("Qualifying pairs", ["Company", "With", "Days"], [], cells)
+}
+
+pub fn of_stakes(rows: [StakeRow]) -> Text {
+  cells: List<List<Text>> = rows.map(row => [
+    row.owner,
+    row.company,
+    if row.meets_threshold { "met" } else { "not met" },
+    "{row.percent}%",
+  ])
+
+  section("Stakes", ["Owner", "Company", "Threshold"], ["Stake"], cells)
 }
 
 fn transfers(rows: [ReliefRow]) -> Text {

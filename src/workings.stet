@@ -1,0 +1,53 @@
+// The workings behind a schedule, by names and dates: who owned what, and who qualified when.
+import json { Json }
+import time { Date }
+import ./group { Group, Problem }
+import ./membership { Membership }
+import ./money { Percent }
+import ./ownership { Register }
+import ./report { Dates }
+
+// `percent` is the direct and indirect stake, rounded down. The threshold is tested before that.
+pub data StakeRow { owner: Text, company: Text, percent: Percent, meets_threshold: Bool }
+pub data PairRow { one: Text, other: Text, days: List<Dates> }
+
+pub StakeRow is Json
+pub PairRow is Json
+
+pub fn stakes_on(input: Group, date: Date) -> List<StakeRow> fails Problem {
+  register = Register.on(input.checked(), date.day_number())
+  var rows = List<StakeRow>()
+  for id, owner in input.companies {
+    stakes = register.stakes_of(id)
+    for held in stakes.keys().sorted() {
+      if held == id { continue }
+      rows.push(StakeRow {
+        owner: owner.name,
+        company: input.companies[held].name,
+        percent: stakes[held].to_percent(),
+        meets_threshold: ownership.meets(stakes[held], input.rules.ownership),
+      })
+    }
+  }
+
+  rows
+}
+
+// Lists each pair of companies that ever qualified, once.
+pub fn qualifying_pairs(input: Group) -> List<PairRow> fails Problem {
+  members = Membership.of(input.checked())
+  var rows = List<PairRow>()
+  for id, one in input.companies {
+    for other in id + 1..input.companies.size {
+      spans = members.qualifying_days(id, other)
+      if spans.is_empty() { continue }
+      rows.push(PairRow {
+        one: one.name,
+        other: input.companies[other].name,
+        days: spans.map(report.dates),
+      })
+    }
+  }
+
+  rows
+}
