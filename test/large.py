@@ -1,0 +1,80 @@
+#!/usr/bin/env python3
+"""Runs a large group through each command of $PROGRAM, and adds up the schedule independently."""
+import json
+import os
+import random
+import subprocess
+from collections import Counter
+from datetime import date, timedelta
+from decimal import Decimal
+
+
+def make_group(company_count, year_count, purchase_count):
+    rng = random.Random(1)
+    bought = set(rng.sample(range(1, company_count), purchase_count))
+    companies, holdings = [], []
+    for number in range(company_count):
+        month = rng.choice([1, 1, 1, 4, 7, 10])
+        periods = [
+            {
+                "from": str(date(year, month, 1)),
+                "to": str(date(year + 1, month, 1) - timedelta(1)),
+                "result": rng.randint(-9_000_000, 10_000_000),
+                "tax_rate": rng.choice([19, 25, 25, 28]),
+            }
+            for year in range(2016, 2016 + year_count)
+        ]
+        companies.append({"name": f"C{number}", "periods": periods})
+        if number > 0:
+            delay = rng.randrange(365 * year_count) if number in bought else 0
+            holdings.append({
+                "owner": f"C{rng.randrange(number // 4 + 1)}",
+                "company": f"C{number}",
+                "percent": rng.choice([100, 100, 100, 100, 95, 80]),
+                "from": str(date(2016, 1, 1) + timedelta(delay)),
+            })
+    rules = {
+        "ownership": {"at_least": 75},
+        "carry_forward_years": 3,
+        "profit_cap": {"yearly_allowance": 5_000_000, "percent": 50},
+    }
+    return {"rules": rules, "companies": companies, "holdings": holdings}
+
+
+def run(group, command, *options):
+    arguments = [os.environ["PROGRAM"], command, "-", "--json", *options]
+    output = subprocess.check_output(arguments, input=json.dumps(group).encode())
+    return json.loads(output, parse_float=Decimal)
+
+
+def check_totals(group, report):
+    left = Counter({
+        (company["name"], period["to"]): period["result"]
+        for company in group["companies"]
+        for period in company["periods"]
+    })
+    for row in report["transfers"] + report["own_use"]:
+        left[row["loss_company"], row["loss_period"]["to"]] += row["amount"]
+        left[row["profit_company"], row["profit_period"]["to"]] -= row["amount"]
+    for row in report["losses"]:
+        assert -left.pop((row["company"], row["period"]["to"])) == row["expired"] + row["carried"] >= 0
+    for row in report["profits"]:
+        assert left.pop((row["company"], row["period"]["to"])) == row["taxable"] >= 0
+    assert not any(left.values())
+
+
+def check_days(report, pairs):
+    qualified = {frozenset([pair["one"], pair["other"]]): pair["days"] for pair in pairs}
+    for row in report["transfers"]:
+        spans = qualified[frozenset([row["loss_company"], row["profit_company"]])]
+        for days in row["days_relieved"]:
+            assert any(span["from"] <= days["from"] and days["to"] <= span["to"] for span in spans)
+
+
+if __name__ == "__main__":
+    group = make_group(company_count=300, year_count=6, purchase_count=30)
+    report = run(group, "schedule")
+    assert report["transfers"] and report["own_use"]
+    check_totals(group, report)
+    check_days(report, run(group, "pairs"))
+    assert sum(row["owner"] == "C0" for row in run(group, "stakes", "--on", "2025-01-01")) == 299
