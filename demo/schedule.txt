@@ -1,9 +1,9 @@
 Transfers
-From    Loss ended  To     Days relieved                 Amount  Tax saved
-Birch   2020-01-31  Alder  2025-01-01 to 2025-01-31   25,479.45   6,369.86
-Birch   2025-12-31  Alder  2025-02-01 to 2025-12-31  115,200.00  28,800.00
-Birch   2025-12-31  Cedar  2025-10-01 to 2025-12-31   18,400.00   3,496.00
-Damson  2025-12-31  Alder  2025-10-01 to 2025-12-31   57,216.44  14,304.11
+From    Loss ended  To     Profit ended  Days relieved                 Amount  Tax saved
+Birch   2020-01-31  Alder  2025-12-31    2025-01-01 to 2025-01-31   25,479.45   6,369.86
+Birch   2025-12-31  Alder  2025-12-31    2025-02-01 to 2025-12-31  115,200.00  28,800.00
+Birch   2025-12-31  Cedar  2026-03-31    2025-10-01 to 2025-12-31   18,400.00   3,496.00
+Damson  2025-12-31  Alder  2025-12-31    2025-10-01 to 2025-12-31   57,216.44  14,304.11
 
 Own losses used: none
 

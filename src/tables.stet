@@ -34,14 +34,20 @@ pub fn of_stakes(rows: [StakeRow]) -> Text {
 fn transfers(rows: [ReliefRow]) -> Text {
   cells = rows.map(
     row => cells_of(
-      [row.loss_company, "{row.loss_period.to}", row.profit_company, day_list(row.days_relieved)],
+      [
+        row.loss_company,
+        "{row.loss_period.to}",
+        row.profit_company,
+        "{row.profit_period.to}",
+        day_list(row.days_relieved),
+      ],
       [row.amount, row.tax_saved],
     )
   )
 
   section(
     "Transfers",
-    ["From", "Loss ended", "To", "Days relieved"],
+    ["From", "Loss ended", "To", "Profit ended", "Days relieved"],
     ["Amount", "Tax saved"],
     cells,
   )
