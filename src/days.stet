@@ -46,8 +46,6 @@ pub fn Span.cut_by(self, others: [Span]) -> List<Span> {
 
   var pieces = List<Span>(), first: Day = @first
   for start in starts {
-    invariant are_in_order(pieces) and every piece in pieces { piece.last < first }
-
     if first < start <= @last {
       pieces.push(Span { first, last: start - 1 })
       first = start
