@@ -1,116 +1,152 @@
 // Compares schedules with a slow model that goes a day at a time, and shares no code with the
-// library. Its amounts are whole cents a day and its stakes are quarters, so nothing is rounded.
+// library.
+import arrays
 import graph
-import random { Rng }
+import random
 import time { Date }
-import ./group { CarriedLosses, Company, EarlierLoss, Group, Holding, Period, ProfitCap, Rules }
-import ./money { Money, Percentage }
+import ./drawn { draw_group }
+import ./group { EarlierLoss, Group, Period, Rules }
+import ./money { Money }
 import ./schedule { Schedule }
-
-const company_count = 4
-const day_count = 16
 
 fn date(day: Int) -> Date { Date.from_day_number(day) }
 fn day_of(on: Date) -> Int { on.day_number() }
 
-fn draw_company(edit rng: Rng, id: Int) -> Company {
-  var company = Company { name: "{id}" }
-  for _ in 0..rng.below(3) {
-    expires: Date? = if rng.below(4) == 0 { none } else { date(1 + rng.below(day_count)) }
-    amount = Money.units(2 * rng.below(20))
-    company.brought_forward.push(EarlierLoss { from: date(0), to: date(1), amount, expires })
-  }
+// A number for each pair of the four companies.
+type Grid = [[Int; 4]; 4]
 
-  var first = 2 + rng.below(3)
-  while first < day_count {
-    last = min(first + rng.below(6), day_count - 1)
-    result = Money.units((last - first + 1) * (rng.below(19) - 8))
-    tax_rate = Percentage(10 * rng.below(4))
-    if rng.below(8) > 0 {
-      company.periods.push(Period { from: date(first), to: date(last), result, tax_rate })
-    }
-
-    first = last + 1
-  }
-
-  rng.shuffle(edit company.periods)
-  company
-}
-
-fn draw_holding(edit rng: Rng, held: Int, percent: Int) -> Holding {
-  first = if rng.below(2) == 0 { 0 } else { rng.below(day_count) }
-  to: Date? = if rng.below(2) == 0 { none } else { date(first + rng.below(day_count)) }
-  Holding {
-    owner: "{rng.below(held)}",
-    company: "{held}",
-    percent: Percentage(percent),
-    from: date(first),
-    to,
-  }
-}
-
-fn draw_group(edit rng: Rng) -> Group {
-  rules = Rules {
-    ownership: if rng.below(2) == 0 { :at_least(75) } else { :more_than(50) },
-    carry_forward_years: if rng.below(4) == 0 { 0 } else { none },
-    carried_losses: CarriedLosses.all[rng.below(3)],
-    profit_cap: ProfitCap { percent: if rng.below(2) == 0 { 100 } else { 60 } },
-  }
-
-  var companies = List<Company>(), holdings = List<Holding>()
-  for id in 0..company_count { companies.push(draw_company(edit rng, id)) }
-  for held in 1..company_count {
-    larger = 50 + 25 * rng.below(3)
-    holdings.push(draw_holding(edit rng, held, larger))
-    holdings.push(draw_holding(edit rng, held, 100 - larger))
-  }
-
-  Group { rules, companies, holdings }
-}
-
-fn stake(input: Group, owner: Str, held: Str, day: Int) -> F64 {
-  if owner == held { return 1.0 }
-  var total = 0.0
+// Returns the whole percent of each company that each company holds directly.
+fn shareholders(input: Group, day: Int) -> Grid {
+  var percents: Grid = [[0; 4]; 4]
   for holding in input.holdings {
-    if holding.company == held and holding.from <= date(day) <= (holding.to else date(day)) {
-      total += stake(input, owner, holding.owner, day) * F64(holding.percent) / 100.0
+    if holding.from <= date(day) <= (holding.to else date(day)) {
+      percents[id_of(holding.company)][id_of(holding.owner)] += holding.percent.to_int(:floor)
     }
   }
 
-  total
+  percents
 }
 
-fn controls(input: Group, owner: Str, held: Str, day: Int) -> Bool {
-  match input.rules.ownership {
-    :at_least(percent) => stake(input, owner, held, day) * 100.0 >= F64(percent)
-    :more_than(percent) => stake(input, owner, held, day) * 100.0 > F64(percent)
+fn id_of(name: Str) -> Int {
+  name.to_int() else panic("a drawn company is named by its position")
+}
+
+fn determinant(grid: Grid) -> Int {
+  grid[0][0] * minor(grid, 1, 2, 3)
+    - grid[0][1] * minor(grid, 0, 2, 3)
+    + grid[0][2] * minor(grid, 0, 1, 3)
+    - grid[0][3] * minor(grid, 0, 1, 2)
+}
+
+// The determinant of three columns of the last three rows.
+fn minor(grid: Grid, a: Int, b: Int, c: Int) -> Int {
+  grid[1][a] * (grid[2][b] * grid[3][c] - grid[2][c] * grid[3][b])
+    - grid[1][b] * (grid[2][a] * grid[3][c] - grid[2][c] * grid[3][a])
+    + grid[1][c] * (grid[2][a] * grid[3][b] - grid[2][b] * grid[3][a])
+}
+
+// Returns whether `owner` meets the threshold in each company. Its stake in itself is 1, and its
+// stake in any other is its share of that company's shareholders' holdings. Cramer's rule solves
+// those equations in whole numbers, so a stake that's exactly at the threshold is seen to be.
+fn controlled_by(rules: Rules, percents: Grid, owner: Int) -> List<Bool> {
+  var is_reached = [false; 4], equations: Grid = [[0; 4]; 4]
+  is_reached[owner] = true
+  for _ in 0..3 {
+    for held in 0..4 {
+      for by in 0..4 {
+        if is_reached[by] and percents[held][by] > 0 { is_reached[held] = true }
+      }
+    }
   }
+
+  for held in 0..4 {
+    if is_reached[held] and held != owner {
+      equations[held] = arrays.map(percents[held], percent => -percent)
+    }
+
+    equations[held][held] += 100
+  }
+
+  whole = determinant(equations)
+  List.filled_by(4, held => {
+    var replaced = copy equations
+    for row in 0..4 {
+      replaced[row][held] = if row == owner { 100 } else { 0 }
+    }
+
+    match rules.ownership {
+      :at_least(percent) => determinant(replaced) * 100 >= percent.to_int(:floor) * whole
+      :more_than(percent) => determinant(replaced) * 100 > percent.to_int(:floor) * whole
+    }
+  })
 }
 
-fn are_grouped(input: Group, one: Int, other: Int, day: Int) -> Bool {
-  input.companies.any(
-    top => controls(input, top.name, "{one}", day) and controls(input, top.name, "{other}", day)
+// A group, and who controls whom on each day of its periods and of its losses.
+pub type World { input: Group, control: Map<Int, List<List<Bool>>> }
+
+pub fn World.of(input: Group) -> World {
+  var control = Map<Int, List<List<Bool>>>()
+  for company in input.companies {
+    dates = company.periods.flat_map(period => period.from.through(period.to))
+      + company.brought_forward.flat_map(loss => loss.from.through(loss.to))
+    for day in dates.map(day_of) {
+      if control.has(day) { continue }
+      percents = shareholders(input, day)
+      control[day] = List.filled_by(4, owner => controlled_by(input.rules, percents, owner))
+    }
+  }
+
+  World { input, control }
+}
+
+pub fn World.are_grouped(self, one: Int, other: Int, day: Int) -> Bool {
+  @control[day].any(controls => controls[one] and controls[other])
+}
+
+// The day on which a loss that never expires is said to.
+const for_ever = 9_999_999
+
+fn last_day_of_use(rules: Rules, loss: EarlierLoss) -> Int {
+  if loss.expires is some(expires) { return day_of(expires) }
+  year = loss.to.year + (rules.carry_forward_years else return for_ever)
+  if loss.to.month == 2 and date(day_of(loss.to) + 1).month == 3 {
+    return day_of(Date { year, month: 3, day: 1 }) - 1
+  }
+
+  day_of(Date { ..loss.to, year })
+}
+
+// Returns the most relief that a profit may get, in cents.
+fn cap_of(rules: Rules, period: Period) -> Int {
+  (first, last) = (day_of(period.from), day_of(period.to))
+  year_later = Date.of(period.from.year + 1, period.from.month, period.from.day)
+    else Date { year: period.from.year + 1, month: 3, day: 1 }
+  allowance = min(
+    rules.profit_cap.yearly_allowance.units * (last - first + 1) / (day_of(year_later) - first),
+    period.result.units,
   )
+
+  allowance + (period.result.units - allowance) * rules.profit_cap.percent.to_int(:floor) / 100
 }
 
 // One day of a loss or a profit, and its node in the model's network.
-data Daily { company: Int, day: Int, node: Int, period_end: Int, expires: Int = 999 }
+data Daily { company: Int, day: Int, node: Int, period_end: Int, expires: Int = for_ever }
 
-fn may_relieve(input: Group, loss: Daily, profit: Daily) -> Bool {
-  if not input.companies[loss.company].periods.any(
+fn World.may_relieve(self, loss: Daily, profit: Daily) -> Bool {
+  if not @input.companies[loss.company].periods.any(
     period => period.from <= date(profit.day) <= period.to
   ) {
     return false
   }
 
-  if profit.day > loss.expires or not are_grouped(input, loss.company, profit.company, profit.day) {
+  if profit.day > loss.expires or not @are_grouped(loss.company, profit.company, profit.day) {
     return false
   }
 
   if profit.day <= loss.period_end { return profit.day == loss.day }
-  match input.rules.carried_losses {
+  match @input.rules.carried_losses {
     :not_shared => loss.company == profit.company
-    :same_group => are_grouped(input, loss.company, profit.company, loss.day)
+    :same_group => @are_grouped(loss.company, profit.company, loss.day)
     :any_group => true
   }
 }
@@ -135,8 +171,7 @@ fn Model.new_node(edit self) -> Int { replace(edit @node_count, @node_count + 1)
 // It costs nothing to use a loss that would expire, and 1 to use one that could be carried.
 fn Model.add_loss(edit self, input: Group, company: Int, loss: EarlierLoss) {
   (first, last) = (day_of(loss.from), day_of(loss.to))
-  expires = loss.expires.map(day_of)
-    else if input.rules.carry_forward_years == 0 { last } else { 999 }
+  expires = last_day_of_use(input.rules, loss)
   would_expire = input.companies[company].periods.any(period => day_of(period.to) >= expires)
   whole = @new_node()
   @edges.push(Edge {
@@ -155,7 +190,7 @@ fn Model.add_loss(edit self, input: Group, company: Int, loss: EarlierLoss) {
 
 fn Model.add_profit(edit self, input: Group, company: Int, period: Period) {
   (first, last) = (day_of(period.from), day_of(period.to))
-  capacity = period.result.units * input.rules.profit_cap.percent.to_int(:floor) / 100
+  capacity = cap_of(input.rules, period)
   whole = @new_node()
   @edges.push(Edge { from: whole, to: sink, capacity, cost: 100 - period.tax_rate.to_int(:floor) })
   for day in first..=last {
@@ -182,8 +217,9 @@ fn Model.of(input: Group) -> Model {
     }
   }
 
+  world = World.of(input)
   for loss in model.losses {
-    for profit in model.profits.filter(profit => may_relieve(input, loss, profit)) {
+    for profit in model.profits.filter(profit => world.may_relieve(loss, profit)) {
       model.edges.push(Edge { from: loss.node, to: profit.node, capacity: 1000 })
     }
   }
@@ -220,6 +256,8 @@ fn totals_of(plan: Schedule) -> Totals {
   }
 }
 
+expect determinant([[1, 0, 2, -1], [3, 0, 0, 5], [2, 1, 4, -3], [1, 0, 5, 0]]) == 30
+
 test "a schedule saves as much tax as the model can, and lets as little expire" (seed: u64) {
   var rng = random.new(seed)
   for _ in 0..5 {
@@ -231,12 +269,12 @@ test "a schedule saves as much tax as the model can, and lets as little expire" 
 test "the model agrees that both companies qualified on each day of a relief" (seed: u64) {
   var rng = random.new(seed)
   input = draw_group(edit rng)
-  plan = Schedule.of(input.checked())
+  (plan, world) = (Schedule.of(input.checked()), World.of(input))
   for relief in plan.reliefs {
     (from, to) = (plan.losses[relief.loss].loss.company, plan.profits[relief.profit].profit.company)
     expect relief.amount > 0 and not relief.days.is_empty()
     for span in relief.days {
-      for day in span.first..=span.last { expect are_grouped(input, from, to, day) }
+      for day in span.first..=span.last { expect world.are_grouped(from, to, day) }
     }
   }
 }

@@ -1,0 +1,96 @@
+// Draws small groups for the tests to compare with the model. Their periods are a few days long, so
+// that the model can go a day at a time, and their amounts are whole cents a day.
+import random { Rng }
+import time { Date }
+import ./builders { span }
+import ./days { Span }
+import ./group { CarriedLosses, Company, EarlierLoss, Group, Holding, Period, ProfitCap, Rules }
+import ./money { Money, Percentage }
+
+// A calendar has the days on which something may happen. Losses are brought forward from its first
+// run of days, and the periods are in the others.
+const one_fortnight = [span("2024-01-01", "2024-01-02"), span("2024-01-03", "2024-01-16")]
+
+// Losses that last whole years expire among these days, which include a leap day.
+const four_springs = [
+  span("2022-02-27", "2022-03-01"),
+  span("2023-02-25", "2023-03-02"),
+  span("2024-02-26", "2024-03-02"),
+  span("2025-02-26", "2025-03-02"),
+]
+
+fn date(day: Int) -> Date { Date.from_day_number(day) }
+
+// Returns one of the calendar's days, no earlier than `earliest`.
+fn draw_day(edit rng: Rng, calendar: [Span], earliest: Date) -> Date {
+  dates = calendar.flat_map(run => run.from().through(run.to())).filter(day => day >= earliest)
+  dates[rng.below(dates.size)]
+}
+
+fn draw_company(edit rng: Rng, calendar: [Span], id: Int) -> Company {
+  var company = Company { name: "{id}" }
+  for _ in 0..rng.below(3) {
+    from = calendar[0].from()
+    to = draw_day(edit rng, calendar[..1], from)
+    expires: Date? = if rng.below(3) == 0 { none } else { draw_day(edit rng, calendar, to) }
+    amount = Money.units(Span.between(from, to).day_count() * rng.below(20))
+    company.brought_forward.push(EarlierLoss { from, to, amount, expires })
+  }
+
+  for run in calendar[1..] {
+    var first = run.first + rng.below(3)
+    while first <= run.last {
+      last = min(first + rng.below(6), run.last)
+      result = Money.units((last - first + 1) * (rng.below(19) - 8))
+      tax_rate = Percentage(10 * rng.below(4))
+      if rng.below(8) > 0 {
+        company.periods.push(Period { from: date(first), to: date(last), result, tax_rate })
+      }
+
+      first = last + 1
+    }
+  }
+
+  rng.shuffle(edit company.periods)
+  company
+}
+
+fn draw_holding(edit rng: Rng, calendar: [Span], owner: Int, held: Int, percent: Int) -> Holding {
+  start = calendar[0].from()
+  from = if rng.below(2) == 0 { start } else { draw_day(edit rng, calendar, start) }
+  to: Date? = if rng.below(2) == 0 { none } else { draw_day(edit rng, calendar, from) }
+  Holding { owner: "{owner}", company: "{held}", percent: Percentage(percent), from, to }
+}
+
+fn draw_rules(edit rng: Rng) -> Rules {
+  Rules {
+    ownership: if rng.below(2) == 0 { :at_least(75) } else { :more_than(50) },
+    carry_forward_years: if rng.below(3) == 0 { none } else { rng.below(3) },
+    carried_losses: CarriedLosses.all[rng.below(3)],
+    profit_cap: ProfitCap {
+      // The first of these is a cent a day in a leap year, and a little more in any other.
+      yearly_allowance: [Money(3.66), 3.65, 10, 0, 0][rng.below(5)],
+      percent: if rng.below(2) == 0 { 100 } else { 60 },
+    },
+    compensation: if rng.below(2) == 0 { :tax_saved } else { :percent_of_loss(35) },
+  }
+}
+
+// Returns four companies, named 0 to 3. In half of the groups a company is only held by those
+// before it. In the rest any company may hold any other, or itself.
+pub fn draw_group(edit rng: Rng) -> Group {
+  calendar: [Span] = if rng.below(2) == 0 { one_fortnight[..] } else { four_springs[..] }
+  has_rings = rng.below(2) == 0
+
+  var companies = List<Company>(), holdings = List<Holding>()
+  for id in 0..4 { companies.push(draw_company(edit rng, calendar, id)) }
+  for held in (if has_rings { 0 } else { 1 })..4 {
+    larger = [50, 60, 75, 80, 100][rng.below(5)]
+    for percent in [larger, 100 - larger] {
+      owner = rng.below(if has_rings { 4 } else { held })
+      holdings.push(draw_holding(edit rng, calendar, owner, held, percent))
+    }
+  }
+
+  Group { rules: draw_rules(edit rng), companies, holdings }
+}
