@@ -1,6 +1,7 @@
 # Notes
 
 ## Open questions for the owner
+- **May rounding leave a cent of relief unclaimed?** Rule 6 holds for the shares of each result once they're rounded to cents, and the calendar is cut for that at every company's dates. So losses of 98,000 and 9,000 cancel a profit of 107,000, until an unrelated company with a year from 1 April is listed: then 0.01 expires and 0.01 is taxable. Against exact shares, the loss that's used or expires is off by less than a cent for each time that a cut falls inside a loss or a profit. In a generated group of 300 companies that came to 0.26 of 3.6 billion. Letting each share round up as well would end the shortfall, but would claim more for some days than they earned, so it isn't done.
 - **May a loss from an earlier period go to another company?** The spec has losses that expire, but limits relief to overlapping days. By default it may, if the two companies qualified both on the days that the loss arose and on the days that the profit was earned. The rule `carried_losses` can forbid it, or drop the first condition.
 - **Must a company use its own losses before it shares them?** Some jurisdictions say so, and the spec doesn't. Here it needn't: a loss goes where it saves the most tax.
 - **Which limits does a jurisdiction have?** The spec names none. There are four here: the ownership threshold, the years that a loss lasts, who may use a carried loss, and a cap on the relief of each profit. The cap is for each company and counts all relief. There's no allowance shared by a whole group, no cap on carried losses alone, and no carrying back.

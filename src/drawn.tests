@@ -1,5 +1,5 @@
 // Draws small groups for the tests to compare with the model. Their periods are a few days long, so
-// that the model can go a day at a time, and their amounts are whole cents a day.
+// that the model can go a day at a time.
 import random { Rng }
 import time { Date }
 import ./builders { span }
@@ -76,8 +76,8 @@ fn draw_rules(edit rng: Rng) -> Rules {
   }
 }
 
-// Returns four companies, named 0 to 3. In half of the groups a company is only held by those
-// before it. In the rest any company may hold any other, or itself.
+// Returns four companies, named 0 to 3, whose amounts are whole cents a day. In half of the groups
+// a company is only held by those before it. In the rest any company may hold any other, or itself.
 pub fn draw_group(edit rng: Rng) -> Group {
   calendar: [Span] = if rng.below(2) == 0 { one_fortnight[..] } else { four_springs[..] }
   has_rings = rng.below(2) == 0
@@ -93,4 +93,15 @@ pub fn draw_group(edit rng: Rng) -> Group {
   }
 
   Group { rules: draw_rules(edit rng), companies, holdings }
+}
+
+// Returns a group whose amounts seldom divide by their days.
+pub fn draw_group_with_odd_cents(edit rng: Rng) -> Group {
+  var input = draw_group(edit rng)
+  for edit company in input.companies {
+    for edit period in company.periods { period.result += Money.units(rng.below(7)) }
+    for edit loss in company.brought_forward { loss.amount += Money.units(rng.below(7)) }
+  }
+
+  input
 }

@@ -4,9 +4,11 @@ import arrays
 import graph
 import random
 import time { Date }
-import ./drawn { draw_group }
-import ./group { EarlierLoss, Group, Period, Rules }
+import ./builders
+import ./drawn { draw_group, draw_group_with_odd_cents }
+import ./group { Company, EarlierLoss, Group, Period, Rules }
 import ./money { Money }
+import ./report { Report }
 import ./schedule { Schedule }
 
 fn date(day: Int) -> Date { Date.from_day_number(day) }
@@ -103,6 +105,23 @@ pub fn World.are_grouped(self, one: Int, other: Int, day: Int) -> Bool {
   @control[day].any(controls => controls[one] and controls[other])
 }
 
+// Whether a period, a loss's life or anyone's control of a company changes as this day begins.
+fn World.begins_stretch(self, day: Int) -> Bool {
+  @control.get(day) != @control.get(day - 1) or @input.companies.any(company => {
+    company.periods.any(period => day == day_of(period.from) or day == day_of(period.to) + 1)
+      or losses_of(company).any(loss => {
+        [day_of(loss.from) - 1, day_of(loss.to), last_day_of_use(@input.rules, loss)].has(day - 1)
+      })
+  })
+}
+
+fn losses_of(company: Company) -> List<EarlierLoss> {
+  company.brought_forward
+    + company.periods
+      .filter(period => period.result < 0)
+      .map(period => EarlierLoss { from: period.from, to: period.to, amount: -period.result })
+}
+
 // The day on which a loss that never expires is said to.
 const for_ever = 9_999_999
 
@@ -129,10 +148,10 @@ fn cap_of(rules: Rules, period: Period) -> Int {
   allowance + (period.result.units - allowance) * rules.profit_cap.percent.to_int(:floor) / 100
 }
 
-// One day of a loss or a profit, and its node in the model's network.
-data Daily { company: Int, day: Int, node: Int, period_end: Int, expires: Int = for_ever }
+// One share of a loss or a profit, its first day, and its node in the model's network.
+data Share { company: Int, day: Int, node: Int, period_end: Int, expires: Int = for_ever }
 
-fn World.may_relieve(self, loss: Daily, profit: Daily) -> Bool {
+fn World.may_relieve(self, loss: Share, profit: Share) -> Bool {
   if not @input.companies[loss.company].periods.any(
     period => period.from <= date(profit.day) <= period.to
   ) {
@@ -151,118 +170,215 @@ fn World.may_relieve(self, loss: Daily, profit: Daily) -> Bool {
   }
 }
 
-// In cents, except for the tax saved, which is in hundredths of a cent.
-data Totals { used: Int, expired: Int, carried: Int, tax_saved: Int }
+// NOTES.md gives the order in which losses are used and profits are relieved. Lower goes first.
+data LossRank { can_be_carried: Bool, expires: Int, period_end: Int }
+data ProfitRank { percent_kept: Int, period_end: Int }
 
-data Edge { from: Int, to: Int, capacity: Int, cost: Int = 0 }
+LossRank is Ordered
+ProfitRank is Ordered
+
+// How a result is spread over its days.
+type Spread =
+  | exactly     // a day at a time, with nothing rounded
+  | by_stretch  // with its running total rounded down to a cent where each stretch ends
+
+// The model counts in sixtieths of a cent, which the length of every drawn period divides.
+const cent = 60
+
+// The tax saved is in hundredths of the model's unit.
+data Totals {
+  used: Map<LossRank, Int> = Map(),
+  relieved: Map<ProfitRank, Int> = Map(),
+  expired: Int = 0,
+  carried: Int = 0,
+  tax_saved: Int = 0,
+}
+
+data Edge { from: Int, to: Int, capacity: Int }
 
 const source = 0
 const sink = 1
 
+// The ranks are listed by the edge that carries a whole loss or profit, in the order of the input.
 type Model {
+  world: World,
+  spread: Spread,
+  rounded_off: Int = 0,  // all that was taken off the running totals
   node_count: Int = 2,
   edges: List<Edge> = [],
-  losses: List<Daily> = [],
-  profits: List<Daily> = [],
+  losses: List<Share> = [],
+  profits: List<Share> = [],
+  loss_ranks: Map<Int, LossRank> = Map(),
+  profit_ranks: Map<Int, ProfitRank> = Map(),
 }
 
 fn Model.new_node(edit self) -> Int { replace(edit @node_count, @node_count + 1) }
 
-// It costs nothing to use a loss that would expire, and 1 to use one that could be carried.
-fn Model.add_loss(edit self, input: Group, company: Int, loss: EarlierLoss) {
-  (first, last) = (day_of(loss.from), day_of(loss.to))
-  expires = last_day_of_use(input.rules, loss)
-  would_expire = input.companies[company].periods.any(period => day_of(period.to) >= expires)
-  whole = @new_node()
-  @edges.push(Edge {
-    from: source,
-    to: whole,
-    capacity: loss.amount.units,
-    cost: if would_expire { 0 } else { 1 },
-  })
-
+// Returns the first day and the amount of each share of a result.
+fn Model.shares(edit self, amount: Money, first: Int, last: Int) -> List<(Int, Int)> {
+  var shares = List<(Int, Int)>(), start = first, given = 0
   for day in first..=last {
+    if @spread == :by_stretch and not @world.begins_stretch(day + 1) { continue }
+    exact = amount.units * cent * (day + 1 - first) / (last + 1 - first)
+    odd = if @spread == :by_stretch { exact % cent } else { 0 }
+    shares.push((start, exact - odd - given))
+    (start, given) = (day + 1, exact - odd)
+    @rounded_off += odd
+  }
+
+  expect given == amount.units * cent
+  shares
+}
+
+fn Model.add_loss(edit self, company: Int, loss: EarlierLoss) {
+  period_end = day_of(loss.to)
+  expires = last_day_of_use(@world.input.rules, loss)
+  can_be_carried =
+    @world.input.companies[company].periods.all(period => day_of(period.to) < expires)
+
+  whole = @new_node()
+  @loss_ranks[@edges.size] = LossRank { can_be_carried, expires, period_end }
+  @edges.push(Edge { from: source, to: whole, capacity: loss.amount.units * cent })
+  for (day, capacity) in @shares(loss.amount, day_of(loss.from), period_end) {
     node = @new_node()
-    @edges.push(Edge { from: whole, to: node, capacity: loss.amount.units / (last - first + 1) })
-    @losses.push(Daily { company, day, node, period_end: last, expires })
+    @edges.push(Edge { from: whole, to: node, capacity })
+    @losses.push(Share { company, day, node, period_end, expires })
   }
 }
 
-fn Model.add_profit(edit self, input: Group, company: Int, period: Period) {
-  (first, last) = (day_of(period.from), day_of(period.to))
-  capacity = cap_of(input.rules, period)
+fn Model.add_profit(edit self, company: Int, period: Period) {
+  period_end = day_of(period.to)
+  percent_kept = 100 - period.tax_rate.to_int(:floor)
   whole = @new_node()
-  @edges.push(Edge { from: whole, to: sink, capacity, cost: 100 - period.tax_rate.to_int(:floor) })
-  for day in first..=last {
+  @profit_ranks[@edges.size] = ProfitRank { percent_kept, period_end }
+  @edges.push(Edge { from: whole, to: sink, capacity: cap_of(@world.input.rules, period) * cent })
+  for (day, capacity) in @shares(period.result, day_of(period.from), period_end) {
     node = @new_node()
-    @edges.push(Edge { from: node, to: whole, capacity: period.result.units / (last - first + 1) })
-    @profits.push(Daily { company, day, node, period_end: last })
+    @edges.push(Edge { from: node, to: whole, capacity })
+    @profits.push(Share { company, day, node, period_end })
   }
 }
 
-fn Model.of(input: Group) -> Model {
-  var model = Model {}
+fn Model.of(input: Group, spread: Spread = :exactly, allows_transfers: Bool = true) -> Model {
+  var model = Model { world: World.of(input), spread }
   for id, company in input.companies {
-    for loss in company.brought_forward { model.add_loss(input, id, loss) }
+    for loss in losses_of(company) { model.add_loss(id, loss) }
     for period in company.periods {
-      if period.result >= 0 {
-        model.add_profit(input, id, period)
-      } else {
-        model.add_loss(input, id, EarlierLoss {
-          from: period.from,
-          to: period.to,
-          amount: -period.result,
-        })
-      }
+      if period.result > 0 { model.add_profit(id, period) }
     }
   }
 
-  world = World.of(input)
   for loss in model.losses {
-    for profit in model.profits.filter(profit => world.may_relieve(loss, profit)) {
-      model.edges.push(Edge { from: loss.node, to: profit.node, capacity: 1000 })
+    for profit in model.profits.filter(profit => model.world.may_relieve(loss, profit)) {
+      if allows_transfers or loss.company == profit.company {
+        model.edges.push(Edge { from: loss.node, to: profit.node, capacity: 1_000_000 })
+      }
     }
   }
 
   model
 }
 
+// Finds the cheapest of the largest flows, where a loss or a profit costs more for each that's
+// ranked before it.
 fn Model.best_totals(self) -> Totals {
+  var costs = List.filled(@edges.size, u32(0))
+  for at, rank in @loss_ranks {
+    costs[at] = u32(@loss_ranks.count((_, other) => other < rank))
+  }
+
+  for at, rank in @profit_ranks {
+    costs[at] = u32(@profit_ranks.count((_, other) => other < rank))
+  }
+
   network = graph.Network.from_edges(@node_count, @edges.map(edge => (edge.from, edge.to)))
     else panic("every node was counted")
   capacities = @edges.map(edge => u32(edge.capacity))
-  best =
-    network.min_cost_flow(source, sink, capacities, @edges.map(edge => u32(edge.cost)), 100_000)
+  flows = network.min_cost_flow(source, sink, capacities, costs, Int.max_value()).edge_flows
 
-  var totals = Totals { used: best.total, expired: 0, carried: 0, tax_saved: 0 }
-  for at, edge in @edges {
-    amount = Int(best.edge_flows[at])
-    if edge.to == sink { totals.tax_saved += amount * (100 - edge.cost) }
-    if edge.from == source and edge.cost == 0 { totals.expired += edge.capacity - amount }
-    if edge.from == source and edge.cost == 1 { totals.carried += edge.capacity - amount }
+  var totals = Totals {}
+  for at, rank in @loss_ranks {
+    totals.used.get_or_insert(rank, 0) += flows[at]
+    left = @edges[at].capacity - flows[at]
+    if rank.can_be_carried { totals.carried += left } else { totals.expired += left }
+  }
+
+  for at, rank in @profit_ranks {
+    totals.relieved.get_or_insert(rank, 0) += flows[at]
+    totals.tax_saved += Int(flows[at]) * (100 - rank.percent_kept)
   }
 
   totals
 }
 
-fn totals_of(plan: Schedule) -> Totals {
-  Totals {
-    used: plan.losses.sum(outcome => outcome.used.units),
-    expired: plan.losses.sum(outcome => outcome.expired.units),
-    carried: plan.losses.sum(outcome => outcome.carried.units),
-    tax_saved: plan.profits.sum(
-      outcome => outcome.relief.units * outcome.profit.tax_rate.to_int(:floor)
-    ),
+// Adds up a report's rows, by the model's ranks.
+fn Model.totals_of(self, report: Report) -> Totals {
+  var totals = Totals {}
+  for at, rank in @loss_ranks.values() {
+    row = report.losses[at]
+    totals.used.get_or_insert(rank, 0) += row.used.units * cent
+    totals.expired += row.expired.units * cent
+    totals.carried += row.carried.units * cent
   }
+
+  for at, rank in @profit_ranks.values() {
+    relief = report.profits[at].relief.units * cent
+    totals.relieved.get_or_insert(rank, 0) += relief
+    totals.tax_saved += relief * (100 - rank.percent_kept)
+  }
+
+  totals
 }
 
 expect determinant([[1, 0, 2, -1], [3, 0, 0, 5], [2, 1, 4, -3], [1, 0, 5, 0]]) == 30
 
-test "a schedule saves as much tax as the model can, and lets as little expire" (seed: u64) {
+test "a schedule saves the most tax, lets the least expire, and keeps to the order" (seed: u64) {
   var rng = random.new(seed)
   for _ in 0..5 {
     input = draw_group(edit rng)
-    expect totals_of(Schedule.of(input.checked())) == Model.of(input).best_totals()
+    model = Model.of(input)
+    expect model.totals_of(Report.of(input)) == model.best_totals()
+  }
+}
+
+test "with odd cents, a schedule is the best that the rounded shares allow" (seed: u64) {
+  var rng = random.new(seed)
+  for _ in 0..5 {
+    input = draw_group_with_odd_cents(edit rng)
+    model = Model.of(input, :by_stretch)
+    expect model.totals_of(Report.of(input)) == model.best_totals()
+  }
+}
+
+// Rounding a running total moves less than a cent from one stretch to the next, and that can't cost
+// or gain more than what was moved. So where nothing is rounded, this allows no difference.
+test "a schedule misses the best with exact shares by no more than was rounded off" (seed: u64) {
+  var rng = random.new(seed)
+  for _ in 0..5 {
+    input = draw_group_with_odd_cents(edit rng)
+    model = Model.of(input, :exactly)
+    (best, actual) = (model.best_totals(), model.totals_of(Report.of(input)))
+    rounded_off = Model.of(input, :by_stretch).rounded_off
+    top_rate = model.profit_ranks.map((_, rank) => 100 - rank.percent_kept).max() else 0
+    expect (actual.used.values().sum() - best.used.values().sum()).abs() <= rounded_off
+    expect (actual.expired - best.expired).abs() <= rounded_off
+    expect (actual.tax_saved - best.tax_saved).abs() <= rounded_off * top_rate
+  }
+}
+
+test "nothing is transferred if the companies' own losses do as well" (seed: u64) {
+  var rng = random.new(seed)
+  for _ in 0..5 {
+    // With one rate and one period end, all the profits tie.
+    var input = draw_group(edit rng)
+    for edit company in input.companies {
+      company.periods = [
+        builders.period("2024-01-03", "2024-01-14", Money.units(120 * rng.below(4))),
+      ]
+    }
+
+    alone = Model.of(input, allows_transfers: false).best_totals()
+    expect Report.of(input).transfers.is_empty() == (alone == Model.of(input).best_totals())
   }
 }
 
@@ -281,11 +397,7 @@ test "the model agrees that both companies qualified on each day of a relief" (s
 
 test "the parts that are carried add up, even when amounts don't divide by their days" (seed: u64) {
   var rng = random.new(seed)
-  var input = draw_group(edit rng)
-  for edit company in input.companies {
-    for edit period in company.periods { period.result += Money.units(rng.below(7)) }
-  }
-
+  input = draw_group_with_odd_cents(edit rng)
   for outcome in Schedule.of(input.checked()).losses {
     expect outcome.carried_parts.sum(part => part.amount) == outcome.carried
   }

@@ -1,4 +1,5 @@
-import ./builders { company, holds, loss_of, usual_rules, year }
+import ./builders { company, holds, loss_of, period, usual_rules, year }
+import ./group { Company, Rules }
 
 test "a report names the companies, and keeps transfers apart from a company's own use" {
   report = Report.of(Group {
@@ -16,4 +17,26 @@ test "a report names the companies, and keeps transfers apart from a company's o
   expect report.payments == [PaymentRow { payer: "P", payee: "S", amount: 5 }]
   expect report.profits.map(row => "{row.company} {row.taxable}") == ["P 80.00", "S 0.00"]
   expect report.tax_saved == 15
+}
+
+// This is the first open question in NOTES.md. By the end of March the profit has reached
+// 26,383.56, but the losses, rounded one at a time, have only reached 26,383.55.
+test "any company's year end can cut a period, and rounding there can leave a cent unused" {
+  companies = [
+    company("P", [year(2025, 107_000)]),
+    company("S", [year(2025, -98_000)]),
+    company("T", [year(2025, -9_000)]),
+  ]
+
+  stranger = company("U", [period("2025-04-01", "2026-03-31", 0)])
+  cases: List<(List<Company>, Money)> = [([], 0), ([stranger], 0.01)]
+  for (others, left) in cases {
+    report = Report.of(Group {
+      rules: Rules { ..usual_rules, carry_forward_years: 0 },
+      companies: companies + others,
+      holdings: [holds("P", 100, "S"), holds("P", 100, "T")],
+    })
+
+    expect report.profits[0].taxable == left and report.losses.sum(row => row.expired) == left
+  }
 }
