@@ -29,7 +29,7 @@ fn shareholders(input: Group, day: Int) -> Grid {
   percents
 }
 
-fn id_of(name: Str) -> Int {
+pub fn id_of(name: Str) -> Int {
   name.to_int() else panic("a drawn company is named by its position")
 }
 
@@ -178,12 +178,12 @@ LossRank is Ordered
 ProfitRank is Ordered
 
 // How a result is spread over its days.
-type Spread =
+pub type Spread =
   | exactly     // a day at a time, with nothing rounded
   | by_stretch  // with its running total rounded down to a cent where each stretch ends
 
 // The model counts in sixtieths of a cent, which the length of every drawn period divides.
-const cent = 60
+pub const cent = 60
 
 // The tax saved is in hundredths of the model's unit.
 data Totals {
@@ -200,7 +200,7 @@ const source = 0
 const sink = 1
 
 // The ranks are listed by the edge that carries a whole loss or profit, in the order of the input.
-type Model {
+pub type Model {
   world: World,
   spread: Spread,
   rounded_off: Int = 0,  // all that was taken off the running totals
@@ -259,7 +259,7 @@ fn Model.add_profit(edit self, company: Int, period: Period) {
   }
 }
 
-fn Model.of(input: Group, spread: Spread = :exactly, allows_transfers: Bool = true) -> Model {
+pub fn Model.of(input: Group, spread: Spread = :exactly, allows_transfers: Bool = true) -> Model {
   var model = Model { world: World.of(input), spread }
   for id, company in input.companies {
     for loss in losses_of(company) { model.add_loss(id, loss) }
@@ -310,6 +310,8 @@ fn Model.best_totals(self) -> Totals {
 
   totals
 }
+
+pub fn Model.most_used(self) -> Int { @best_totals().used.values().sum() }
 
 // Adds up a report's rows, by the model's ranks.
 fn Model.totals_of(self, report: Report) -> Totals {

@@ -1,0 +1,102 @@
+// Tests what README.md tells its users to do each year: start the next run from `carried_parts`.
+import random { Rng }
+import time { Date }
+import ./drawn { draw_group, draw_group_with_odd_cents }
+import ./group { Group }
+import ./model { Model, World }
+import ./money { Money }
+import ./report { Report }
+
+fn draw_period_end(edit rng: Rng, input: Group) -> Date {
+  ends = input.companies.flat_map(company => company.periods.map(period => period.to))
+  ends[rng.below(ends.size)]
+}
+
+// Files the periods that have ended by `filed_on`, and then runs the others.
+fn run_twice(input: Group, filed_on: Date) -> (Report, Report) {
+  var earlier = copy input, later = copy input
+  for edit company in earlier.companies { company.periods.retain(period => period.to <= filed_on) }
+  filed = Report.of(earlier)
+
+  for edit company in later.companies {
+    company.periods.retain(period => period.to > filed_on)
+    company.brought_forward =
+      filed.losses.filter(row => row.company == company.name).flat_map(row => row.carried_parts)
+  }
+
+  (filed, Report.of(later))
+}
+
+fn used(report: Report) -> Money { report.losses.sum(row => row.used) }
+fn expired(report: Report) -> Money { report.losses.sum(row => row.expired) }
+fn carried(report: Report) -> Money { report.losses.sum(row => row.carried) }
+
+test "a part keeps its loss's expiry, and holds no more than arose on its days" (seed: u64) {
+  var rng = random.new(seed)
+  for _ in 0..5 {
+    for row in Report.of(draw_group_with_odd_cents(edit rng)).losses {
+      var days_left = row.period.from.through(row.period.to)
+      day_count = days_left.size
+      for part in row.carried_parts {
+        days = part.from.through(part.to)
+        expect days.all(day => days_left.has(day))
+        days_left.retain(day => day > part.to)
+
+        expect part.expires == row.expires and part.amount > 0
+        expect (part.amount.units - 1) * day_count < row.loss.units * days.size
+      }
+    }
+  }
+}
+
+test "the same companies qualified on all the days of a part, where that matters" (seed: u64) {
+  var rng = random.new(seed)
+  for _ in 0..5 {
+    var input = draw_group_with_odd_cents(edit rng)
+    input.rules.carried_losses = :same_group
+    world = World.of(input)
+    for row in Report.of(input).losses {
+      id = model.id_of(row.company)
+      for part in row.carried_parts {
+        for day in part.from.day_number()..=part.to.day_number() {
+          for other in 0..4 {
+            expect world.are_grouped(id, other, day)
+              == world.are_grouped(id, other, part.to.day_number())
+          }
+        }
+      }
+    }
+  }
+}
+
+test "two runs use no loss twice, and gain no relief that one run couldn't give" (seed: u64) {
+  var rng = random.new(seed)
+  for _ in 0..5 {
+    input = draw_group(edit rng)
+    (filed, next) = run_twice(input, draw_period_end(edit rng, input))
+    whole = Report.of(input)
+    expect used(filed) + expired(filed) + used(next) + expired(next) + carried(next)
+      == whole.losses.sum(row => row.loss)
+    expect (used(filed) + used(next)).units * model.cent <= Model.of(input).most_used()
+  }
+}
+
+test "if the first run had no profit to relieve, two runs do just as well as one" (seed: u64) {
+  var rng = random.new(seed)
+  for _ in 0..5 {
+    var input = draw_group(edit rng)
+    filed_on = draw_period_end(edit rng, input)
+    for edit company in input.companies {
+      // A period that's in the later run can't share its days with one that was filed.
+      company.periods.retain(period => not (period.from <= filed_on < period.to))
+      for edit period in company.periods {
+        if period.to <= filed_on { period.result = -period.result.abs() }
+      }
+    }
+
+    (filed, next) = run_twice(input, filed_on)
+    whole = Report.of(input)
+    expect used(next) == used(whole)
+    expect expired(filed) + expired(next) == expired(whole)
+  }
+}
