@@ -4,6 +4,7 @@ import ./days { Span }
 import ./group { CheckedGroup, Company, CompanyId, ProfitCap, Rules, Years, starting_loss }
 import ./membership { Membership }
 import ./money { Amount, Money, Percent }
+import ./supplied { SuppliedLoss, SuppliedProfit }
 
 pub data Loss {
   company: CompanyId,
@@ -42,14 +43,43 @@ pub type Accounts {
   // A cap never allows more relief than there is profit.
   claim every profit in @profits { profit.relief_cap <= profit.amount }
 
+// Whether these are the losses that were supplied, in the same order.
+pub spec fn are_losses(group: CheckedGroup, losses: [Loss], given: [SuppliedLoss]) -> Bool {
+  losses.size == given.size and every at, loss in losses { is_loss(group, loss, given[at]) }
+}
+
+pub spec fn is_loss(group: CheckedGroup, loss: Loss, given: SuppliedLoss) -> Bool {
+  group.companies.get(loss.company) == given.company
+    and loss.days.from() == given.from
+    and loss.days.to() == given.to
+    and loss.amount == given.amount
+}
+
+pub spec fn are_profits(group: CheckedGroup, profits: [Profit], given: [SuppliedProfit]) -> Bool {
+  profits.size == given.size and every at, profit in profits { is_profit(group, profit, given[at]) }
+}
+
+pub spec fn is_profit(group: CheckedGroup, profit: Profit, given: SuppliedProfit) -> Bool {
+  group.companies.get(profit.company) == given.company
+    and profit.days.from() == given.period.from
+    and profit.days.to() == given.period.to
+    and profit.amount == given.period.result
+    and profit.tax_rate == given.period.tax_rate
+}
+
 pub fn Accounts.of(group: CheckedGroup) -> Accounts {
+  claim are_losses(group, result.losses, supplied.losses(group.companies))
+  claim are_profits(group, result.profits, supplied.profits(group.companies))
   claim result.losses.sum(loss => loss.amount)
     == group.companies.sum(company => starting_loss(company))
 
   var losses = List<Loss>(), profits = List<Profit>()
-  for id, company in group.companies {
-    losses.append(losses_of(id, company, group.rules.carry_forward_years))
-    profits.append(profits_of(id, company, group.rules.profit_cap))
+  for id in 0..group.companies.size {
+    invariant are_losses(group, losses, supplied.losses(group.companies[..id]))
+    invariant are_profits(group, profits, supplied.profits(group.companies[..id]))
+
+    losses.append(losses_of(group, id))
+    profits.append(profits_of(group, id))
   }
 
   members = Membership.of(group)
@@ -65,24 +95,22 @@ pub fn Accounts.of(group: CheckedGroup) -> Accounts {
 // The days from when a loss began to arise until it expires.
 pub fn Loss.life(self) -> Span { Span.between(@days.from(), @expires else days.all_time.to()) }
 
-fn losses_of(id: CompanyId, company: Company, life: Years?) -> List<Loss> {
-  claim result.sum(loss => loss.amount) == starting_loss(company)
+fn losses_of(group: CheckedGroup, id: CompanyId) -> List<Loss> {
+  claim are_losses(group, result, supplied.losses_of(group.companies[id]))
+  claim result.sum(loss => loss.amount) == starting_loss(group.companies[id])
 
-  var losses = List<Loss>()
-  for loss in company.brought_forward {
+  (company, life) = (group.companies[id], group.rules.carry_forward_years)
+  earlier = company.brought_forward.map(loss => {
     expires = loss.expires else expiry(loss.to, life)
     lapses = has_reached(company, expires)
-    losses.push(Loss { company: id, days: loss.days(), amount: loss.amount, expires, lapses })
-  }
+    Loss { company: id, days: loss.days(), amount: loss.amount, expires, lapses }
+  })
 
-  for period in company.periods {
-    if period.result >= 0 { continue }
+  earlier + company.periods.filter(period => period.result < 0).map(period => {
     expires = expiry(period.to, life)
     lapses = has_reached(company, expires)
-    losses.push(Loss { company: id, days: period.days(), amount: -period.result, expires, lapses })
-  }
-
-  losses
+    Loss { company: id, days: period.days(), amount: -period.result, expires, lapses }
+  })
 }
 
 fn has_reached(company: Company, expires: Date?) -> Bool {
@@ -97,22 +125,17 @@ fn expiry(period_end: Date, life: Years?) -> Date? {
   if period_end == period_end.year_month().last_day() { date.year_month().last_day() } else { date }
 }
 
-fn profits_of(id: CompanyId, company: Company, cap: ProfitCap) -> List<Profit> {
+fn profits_of(group: CheckedGroup, id: CompanyId) -> List<Profit> {
+  claim are_profits(group, result, supplied.profits_of(group.companies[id]))
   claim every profit in result { profit.relief_cap <= profit.amount }
 
-  var profits = List<Profit>()
-  for period in company.periods {
-    if period.result <= 0 { continue }
-    profits.push(Profit {
-      company: id,
-      days: period.days(),
-      amount: period.result,
-      tax_rate: period.tax_rate,
-      relief_cap: relief_cap(period.result, period.days(), cap),
-    })
-  }
-
-  profits
+  group.companies[id].periods.filter(period => period.result > 0).map(period => Profit {
+    company: id,
+    days: period.days(),
+    amount: period.result,
+    tax_rate: period.tax_rate,
+    relief_cap: relief_cap(period.result, period.days(), group.rules.profit_cap),
+  })
 }
 
 // A period that isn't a year long gets its share of the yearly allowance, by days.

@@ -7,6 +7,7 @@ import ./group { EarlierLoss, Group, Problem }
 import ./money { Money }
 import ./schedule { LossOutcome, ProfitOutcome, Relief, Schedule }
 import ./settlement { Price, Settlement }
+import ./supplied { SuppliedLoss, SuppliedProfit }
 
 pub data Report {
   transfers: List<ReliefRow>,
@@ -46,7 +47,38 @@ pub data LossRow {
   carried_parts: List<EarlierLoss>,
 }
 
+spec fn shows_loss(row: LossRow, given: SuppliedLoss) -> Bool {
+  row.company == given.company.name
+    and row.period == Dates { from: given.from, to: given.to }
+    and row.loss == given.amount
+    and row.used + row.expired + row.carried == given.amount
+    and row.used >= 0
+    and row.expired >= 0
+    and row.carried >= 0
+}
+
+spec fn shows_profit(row: ProfitRow, given: SuppliedProfit) -> Bool {
+  row.company == given.company.name
+    and row.period == Dates { from: given.period.from, to: given.period.to }
+    and row.profit == given.period.result
+    and row.relief + row.taxable == given.period.result
+}
+
 pub fn Report.of(input: Group) -> Report fails Problem {
+  spec given_losses = supplied.losses(input.companies)
+  spec given_profits = supplied.profits(input.companies)
+
+  // There's one row for each loss and each profit that was supplied, and its figures add up to it.
+  claim if succeeds {
+    result.losses.size == given_losses.size
+      and every at, row in result.losses { shows_loss(row, given_losses[at]) }
+  }
+
+  claim if succeeds {
+    result.profits.size == given_profits.size
+      and every at, row in result.profits { shows_profit(row, given_profits[at]) }
+  }
+
   // Every cent of loss that was supplied is reported as used, expired or carried.
   claim if succeeds {
     result.losses.sum(row => row.used + row.expired + row.carried)

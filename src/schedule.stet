@@ -2,9 +2,10 @@
 import ./accounts { Accounts, Loss, LossId, Profit, ProfitId }
 import ./assign
 import ./days { Span }
-import ./group { CheckedGroup, EarlierLoss, Rules }
+import ./group { CheckedGroup, EarlierLoss, Rules, starting_loss }
 import ./ledger { Entry, Ledger, relief_of, used_of }
 import ./money { Amount, Money }
+import ./supplied
 
 pub type Schedule {
   pub readonly rules: Rules,
@@ -53,6 +54,19 @@ spec fn received(reliefs: [Relief], profit: Int) -> Money {
 }
 
 pub fn Schedule.of(group: CheckedGroup) -> Schedule {
+  claim result.losses.size == supplied.losses(group.companies).size
+  claim every at, outcome in result.losses {
+    accounts.is_loss(group, outcome.loss, supplied.losses(group.companies)[at])
+  }
+
+  claim result.profits.size == supplied.profits(group.companies).size
+  claim every at, outcome in result.profits {
+    accounts.is_profit(group, outcome.profit, supplied.profits(group.companies)[at])
+  }
+
+  claim result.losses.sum(outcome => outcome.loss.amount)
+    == group.companies.sum(company => starting_loss(company))
+
   summarize(assign.best_ledger(Accounts.of(group)))
 }
 
