@@ -53,6 +53,8 @@ pub spec fn is_loss(group: CheckedGroup, loss: Loss, given: SuppliedLoss) -> Boo
     and loss.days.from() == given.from
     and loss.days.to() == given.to
     and loss.amount == given.amount
+    and supplied.is_expiry(loss.expires, given, group.rules.carry_forward_years)
+    and loss.lapses == supplied.lapses(given.company, loss.expires)
 }
 
 pub spec fn are_profits(group: CheckedGroup, profits: [Profit], given: [SuppliedProfit]) -> Bool {
@@ -65,6 +67,7 @@ pub spec fn is_profit(group: CheckedGroup, profit: Profit, given: SuppliedProfit
     and profit.days.to() == given.period.to
     and profit.amount == given.period.result
     and profit.tax_rate == given.period.tax_rate
+    and profit.relief_cap.units == supplied.cap_in_cents(given.period, group.rules.profit_cap)
 }
 
 pub fn Accounts.of(group: CheckedGroup) -> Accounts {
@@ -114,12 +117,16 @@ fn losses_of(group: CheckedGroup, id: CompanyId) -> List<Loss> {
 }
 
 fn has_reached(company: Company, expires: Date?) -> Bool {
+  claim result == supplied.lapses(company, expires)
+
   expires is some(date) and company.periods.any(period => period.to >= date)
 }
 
 // A month's end stays a month's end, so that a leap day isn't lost. A loss that would outlast the
 // year 9999 outlasts every period that can be given, so it never expires.
 fn expiry(period_end: Date, life: Years?) -> Date? {
+  claim supplied.is_years_after(result, period_end, life)
+
   months = try (try life).checked_mul(12)
   date = try period_end.plus_months(months)
   if period_end == period_end.year_month().last_day() { date.year_month().last_day() } else { date }
@@ -149,6 +156,8 @@ fn relief_cap(profit: Amount, period: Span, cap: ProfitCap) -> Amount {
 }
 
 fn days_in_year_from(start: Date) -> Int {
+  claim result == supplied.year_length(start)
+
   year_of_next_february = if start.month <= 2 { start.year } else { start.year + 1 }
   if time.days_in_month(year_of_next_february, 2) == 29 { 366 } else { 365 }
 }

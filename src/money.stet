@@ -12,6 +12,7 @@ pub const whole_units = 100_000_000
 
 pub fn percent_of(amount: Amount, percent: Percent, rounding: Round) -> Amount {
   claim result <= amount
+  claim if rounding == :floor { result.units == amount.units * percent.units / 100_000_000 }
 
   Money.units(amount.units.mul_div(percent.units, whole_units, rounding) else never)
 }

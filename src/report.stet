@@ -3,7 +3,7 @@
 import json { Json }
 import time { Date }
 import ./days { Span }
-import ./group { EarlierLoss, Group, Problem }
+import ./group { EarlierLoss, Group, Problem, Rules }
 import ./money { Money }
 import ./schedule { LossOutcome, ProfitOutcome, Relief, Schedule }
 import ./settlement { Price, Settlement }
@@ -47,7 +47,7 @@ pub data LossRow {
   carried_parts: List<EarlierLoss>,
 }
 
-spec fn shows_loss(row: LossRow, given: SuppliedLoss) -> Bool {
+spec fn shows_loss(row: LossRow, given: SuppliedLoss, rules: Rules) -> Bool {
   row.company == given.company.name
     and row.period == Dates { from: given.from, to: given.to }
     and row.loss == given.amount
@@ -55,13 +55,16 @@ spec fn shows_loss(row: LossRow, given: SuppliedLoss) -> Bool {
     and row.used >= 0
     and row.expired >= 0
     and row.carried >= 0
+    and supplied.is_expiry(row.expires, given, rules.carry_forward_years)
+    and (if supplied.lapses(given.company, row.expires) { row.carried } else { row.expired }) == 0
 }
 
-spec fn shows_profit(row: ProfitRow, given: SuppliedProfit) -> Bool {
+spec fn shows_profit(row: ProfitRow, given: SuppliedProfit, rules: Rules) -> Bool {
   row.company == given.company.name
     and row.period == Dates { from: given.period.from, to: given.period.to }
     and row.profit == given.period.result
     and row.relief + row.taxable == given.period.result
+    and row.relief.units <= supplied.cap_in_cents(given.period, rules.profit_cap)
 }
 
 pub fn Report.of(input: Group) -> Report fails Problem {
@@ -69,14 +72,15 @@ pub fn Report.of(input: Group) -> Report fails Problem {
   spec given_profits = supplied.profits(input.companies)
 
   // There's one row for each loss and each profit that was supplied, and its figures add up to it.
+  // Its expiry date and its cap are those that the rules give.
   claim if succeeds {
     result.losses.size == given_losses.size
-      and every at, row in result.losses { shows_loss(row, given_losses[at]) }
+      and every at, row in result.losses { shows_loss(row, given_losses[at], input.rules) }
   }
 
   claim if succeeds {
     result.profits.size == given_profits.size
-      and every at, row in result.profits { shows_profit(row, given_profits[at]) }
+      and every at, row in result.profits { shows_profit(row, given_profits[at], input.rules) }
   }
 
   // Every cent of loss that was supplied is reported as used, expired or carried.

@@ -19,6 +19,10 @@ pub type Schedule {
   claim every outcome in @losses {
     outcome.used + outcome.expired + outcome.carried == outcome.loss.amount
   }
+  // What's left of a loss is all expired, or all carried.
+  claim every outcome in @losses {
+    (if outcome.loss.lapses { outcome.carried } else { outcome.expired }) == 0
+  }
   // No unit of loss is used twice.
   claim every id, outcome in @losses {
     given(@reliefs, id) == outcome.used and outcome.used <= outcome.loss.amount

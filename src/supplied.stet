@@ -1,7 +1,7 @@
 // What a group's input says, in the terms that claims use. None of this runs. It's written from
 // NOTES.md, and kept apart from the code that it judges.
 import time { Date }
-import ./group { Company, EarlierLoss, Period }
+import ./group { Company, Period, ProfitCap, Years }
 import ./money { Money }
 
 pub spec data SuppliedProfit { company: Company, period: Period }
@@ -43,4 +43,43 @@ pub spec fn losses_of(company: Company) -> [SuppliedLoss] {
         expires: none,
       }
     })
+}
+
+// Whether `expires` is the last day whose profit a loss may relieve: the day that was given for it,
+// or else the same day whole years later. A month's last day stays a month's last day.
+pub spec fn is_expiry(expires: Date?, loss: SuppliedLoss, life: Years?) -> Bool {
+  if loss.expires is not none {
+    expires == loss.expires
+  } else {
+    is_years_after(expires, loss.to, life)
+  }
+}
+
+pub spec fn is_years_after(later: Date?, date: Date, life: Years?) -> Bool {
+  years = life else return later is none
+  end = later else return date.year + years > 9999
+  is_month_end = date.day == time.month_length(date.year, date.month)
+  end.year == date.year + years
+    and end.month == date.month
+    and end.day == if is_month_end { time.month_length(end.year, end.month) } else { date.day }
+}
+
+// What's left of a loss expires if its own company's periods reach its expiry date.
+pub spec fn lapses(company: Company, expires: Date?) -> Bool {
+  expires is some(date) and any period in company.periods { date <= period.to }
+}
+
+// The most cents of a period's profit that may be relieved: the allowance for its days, and a
+// percentage of the rest, each rounded down.
+pub spec fn cap_in_cents(period: Period, cap: ProfitCap) -> Int {
+  day_count = period.to.day_number() - period.from.day_number() + 1
+  allowance =
+    min(cap.yearly_allowance.units * day_count / year_length(period.from), period.result.units)
+  allowance + (period.result.units - allowance) * cap.percent.units / 100_000_000
+}
+
+// The days in the twelve months from `start`.
+pub spec fn year_length(start: Date) -> Int {
+  february = if start.month <= 2 { start.year } else { start.year + 1 }
+  if february % 4 == 0 and (february % 100 != 0 or february % 400 == 0) { 366 } else { 365 }
 }
