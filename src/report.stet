@@ -1,5 +1,7 @@
 // The library's way in. `Report.of(group)` gives a schedule and its settlement, with names and
 // dates in place of ids.
+part proofs/report
+
 import json { Json }
 import time { Date }
 import ./days { Span }
@@ -67,6 +69,45 @@ spec fn shows_profit(row: ProfitRow, given: SuppliedProfit, rules: Rules) -> Boo
     and row.relief.units <= supplied.cap_in_cents(given.period, rules.profit_cap)
 }
 
+spec fn given_by(rows: [ReliefRow], company: Text, period: Dates) -> Money {
+  rows.sum(row => if row.loss_company == company and row.loss_period == period {
+    row.amount
+  } else {
+    0
+  })
+}
+
+spec fn received_by(rows: [ReliefRow], company: Text, period: Dates) -> Money {
+  rows.sum(row => if row.profit_company == company and row.profit_period == period {
+    row.amount
+  } else {
+    0
+  })
+}
+
+// Two losses that are brought forward may have the same company and period, so these are sums too.
+spec fn used_by(rows: [LossRow], company: Text, period: Dates) -> Money {
+  rows.sum(row => if row.company == company and row.period == period { row.used } else { 0 })
+}
+
+spec fn relief_for(rows: [ProfitRow], company: Text, period: Dates) -> Money {
+  rows.sum(row => if row.company == company and row.period == period { row.relief } else { 0 })
+}
+
+// Whether the transfers and the own use add up to what's used of each loss, and to the relief of
+// each profit.
+spec fn amounts_agree(report: Report) -> Bool {
+  every company: Text {
+    every period: Dates {
+      given_by(report.transfers, company, period) + given_by(report.own_use, company, period)
+          == used_by(report.losses, company, period)
+        and received_by(report.transfers, company, period)
+            + received_by(report.own_use, company, period)
+          == relief_for(report.profits, company, period)
+    }
+  }
+}
+
 pub fn Report.of(input: Group) -> Report fails Problem {
   spec given_losses = supplied.losses(input.companies)
   spec given_profits = supplied.profits(input.companies)
@@ -98,12 +139,31 @@ pub fn Report.of(input: Group) -> Report fails Problem {
     every row in result.losses { 0 <= row.used <= row.loss }
   }
 
-  plan = Schedule.of(input.checked())
-  settled = Settlement.of(plan)
+  claim if succeeds { amounts_agree(result) }
+
   names = input.companies.map(company => Text(company.name))
+  lay_out(names, Schedule.of(input.checked()))
+}
+
+fn lay_out(names: [Text], plan: Schedule) -> Report {
+  claim amounts_agree(result)
+
+  settled = Settlement.of(plan)
   reliefs = List.filled_by(plan.reliefs.size, at => {
     relief_row(names, plan, plan.reliefs[at], settled.prices[at])
   })
+
+  profits = plan.profits.map(outcome => profit_row(names, outcome))
+  losses = plan.losses.map(outcome => loss_row(names, outcome))
+  prove every company: Text {
+    every period: Dates {
+      given_by(reliefs, company, period) == used_by(losses, company, period)
+        and received_by(reliefs, company, period) == relief_for(profits, company, period)
+    }
+  } by {
+    losses_add_up(plan.reliefs, reliefs, losses, company, period)
+    profits_add_up(plan.reliefs, reliefs, profits, company, period)
+  }
 
   Report {
     transfers: reliefs.filter(row => row.loss_company != row.profit_company),
@@ -111,8 +171,8 @@ pub fn Report.of(input: Group) -> Report fails Problem {
     payments: settled.payments.map((parties, amount) => {
       PaymentRow { payer: names[parties.payer], payee: names[parties.payee], amount }
     }),
-    profits: plan.profits.map(outcome => profit_row(names, outcome)),
-    losses: plan.losses.map(outcome => loss_row(names, outcome)),
+    profits,
+    losses,
     tax_saved: reliefs.sum(row => row.tax_saved),
   }
 }

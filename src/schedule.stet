@@ -49,11 +49,11 @@ pub data LossOutcome {
 
 pub data ProfitOutcome { profit: Profit, relief: Amount, taxable: Money }
 
-spec fn given(reliefs: [Relief], loss: Int) -> Money {
+pub spec fn given(reliefs: [Relief], loss: Int) -> Money {
   reliefs.sum(relief => if relief.loss == loss { relief.amount } else { 0 })
 }
 
-spec fn received(reliefs: [Relief], profit: Int) -> Money {
+pub spec fn received(reliefs: [Relief], profit: Int) -> Money {
   reliefs.sum(relief => if relief.profit == profit { relief.amount } else { 0 })
 }
 
