@@ -67,10 +67,13 @@ pub spec fn is_profit(group: CheckedGroup, profit: Profit, given: SuppliedProfit
     and profit.days.to() == given.period.to
     and profit.amount == given.period.result
     and profit.tax_rate == given.period.tax_rate
-    and profit.relief_cap.units == supplied.cap_in_cents(given.period, group.rules.profit_cap)
+    and profit.relief_cap.units == supplied.cap_in_cents(
+      profit.amount, given.period.from, given.period.to, group.rules.profit_cap,
+    )
 }
 
 pub fn Accounts.of(group: CheckedGroup) -> Accounts {
+  claim result.rules == group.rules
   claim are_losses(group, result.losses, supplied.losses(group.companies))
   claim are_profits(group, result.profits, supplied.profits(group.companies))
   claim result.losses.sum(loss => loss.amount)
@@ -148,6 +151,7 @@ fn profits_of(group: CheckedGroup, id: CompanyId) -> List<Profit> {
 // A period that isn't a year long gets its share of the yearly allowance, by days.
 fn relief_cap(profit: Amount, period: Span, cap: ProfitCap) -> Amount {
   claim result <= profit
+  claim result.units == supplied.cap_in_cents(profit, period.from(), period.to(), cap)
 
   cents = i128(cap.yearly_allowance.units) * period.day_count() / days_in_year_from(period.from())
   if cents >= profit.units { return profit }

@@ -100,6 +100,10 @@ pub type CheckedGroup {
   pub readonly companies: List<Company>,
   pub readonly links: List<Link>,
 }
+  // A name stands for one company.
+  claim every later, company in @companies {
+    every earlier in 0..later { @companies[earlier].name != company.name }
+  }
 
 // A holding whose names have been looked up.
 pub data Link { owner: CompanyId, company: CompanyId, percent: Percent, days: Span }
@@ -109,6 +113,8 @@ pub fn Group.checked(self) -> CheckedGroup fails Problem {
 
   var ids = Map<Text, CompanyId>()
   for id, company in @companies {
+    invariant every earlier in 0..id { ids.get(@companies[earlier].name) == earlier }
+
     if ids.put(company.name, id) is not none { fail :repeated_company(company.name) }
     check_dates(company)
   }

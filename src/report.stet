@@ -5,10 +5,10 @@ part proofs/report
 import json { Json }
 import time { Date }
 import ./days { Span }
-import ./group { EarlierLoss, Group, Problem, Rules }
+import ./group { CheckedGroup, EarlierLoss, Group, Problem, Rules }
 import ./money { Money }
 import ./schedule { LossOutcome, ProfitOutcome, Relief, Schedule }
-import ./settlement { Price, Settlement }
+import ./settlement { Parties, Price, Settlement }
 import ./supplied { SuppliedLoss, SuppliedProfit }
 
 pub data Report {
@@ -66,7 +66,8 @@ spec fn shows_profit(row: ProfitRow, given: SuppliedProfit, rules: Rules) -> Boo
     and row.period == Dates { from: given.period.from, to: given.period.to }
     and row.profit == given.period.result
     and row.relief + row.taxable == given.period.result
-    and row.relief.units <= supplied.cap_in_cents(given.period, rules.profit_cap)
+    and row.relief.units
+      <= supplied.cap_in_cents(row.profit, given.period.from, given.period.to, rules.profit_cap)
 }
 
 spec fn given_by(rows: [ReliefRow], company: Text, period: Dates) -> Money {
@@ -108,6 +109,40 @@ spec fn amounts_agree(report: Report) -> Bool {
   }
 }
 
+// Whether a row's tax saved and compensation are right for the profit that it names.
+spec fn is_priced(row: ReliefRow, given: SuppliedProfit, rules: Rules) -> Bool {
+  row.profit_company == given.company.name
+    and row.profit_period == Dates { from: given.period.from, to: given.period.to }
+    and row.tax_saved.units == supplied.percent_in_cents(row.amount.units, given.period.tax_rate)
+    and row.compensation.units
+      == if row.loss_company == row.profit_company {
+        0
+      } else {
+        supplied.price_in_cents(row.amount, given.period.tax_rate, rules.compensation)
+      }
+}
+
+spec fn owed_by(rows: [ReliefRow], payer: Text, payee: Text) -> Money {
+  rows.sum(row => if row.profit_company == payer and row.loss_company == payee {
+    row.compensation
+  } else {
+    0
+  })
+}
+
+spec fn paid_by(rows: [PaymentRow], payer: Text, payee: Text) -> Money {
+  rows.sum(row => if row.payer == payer and row.payee == payee { row.amount } else { 0 })
+}
+
+// Whether each company pays each other one the compensation for its transfers, and nothing else.
+spec fn payments_agree(report: Report) -> Bool {
+  every payer: Text {
+    every payee: Text {
+      paid_by(report.payments, payer, payee) == owed_by(report.transfers, payer, payee)
+    }
+  }
+}
+
 pub fn Report.of(input: Group) -> Report fails Problem {
   spec given_losses = supplied.losses(input.companies)
   spec given_profits = supplied.profits(input.companies)
@@ -139,14 +174,53 @@ pub fn Report.of(input: Group) -> Report fails Problem {
     every row in result.losses { 0 <= row.used <= row.loss }
   }
 
-  claim if succeeds { amounts_agree(result) }
+  claim if succeeds { amounts_agree(result) and payments_agree(result) }
+  claim if succeeds {
+    every row in result.transfers { row.loss_company != row.profit_company }
+  }
+
+  claim if succeeds {
+    every row in result.own_use { row.loss_company == row.profit_company }
+  }
+
+  claim if succeeds {
+    result.tax_saved == (result.transfers + result.own_use).sum(row => row.tax_saved)
+  }
+
+  claim if succeeds {
+    every row in result.transfers + result.own_use {
+      any given in given_profits { is_priced(row, given, input.rules) }
+    }
+  }
+
+  // Nobody pays more than the loss that they were given, or is paid for taking one.
+  claim if succeeds {
+    every row in result.transfers + result.own_use { 0 <= row.compensation <= row.amount }
+  }
 
   names = input.companies.map(company => Text(company.name))
-  lay_out(names, Schedule.of(input.checked()))
+  checked = input.checked()
+  plan = Schedule.of(checked)
+  report = lay_out(names, plan)
+  prove every row in report.transfers + report.own_use {
+    any given in given_profits { is_priced(row, given, input.rules) }
+  } by {
+    row_is_priced(checked, names, plan, row)
+  }
+
+  report
 }
 
 fn lay_out(names: [Text], plan: Schedule) -> Report {
+  proved require every later, name in names {
+    every earlier in 0..later { names[earlier] != name }
+  }
+
   claim amounts_agree(result)
+  claim payments_agree(result)
+  claim every row in result.transfers + result.own_use {
+    any relief in plan.reliefs { shows_relief(row, names, plan, relief) }
+  }
 
   settled = Settlement.of(plan)
   reliefs = List.filled_by(plan.reliefs.size, at => {
@@ -165,12 +239,22 @@ fn lay_out(names: [Text], plan: Schedule) -> Report {
     profits_add_up(plan.reliefs, reliefs, profits, company, period)
   }
 
+  payments = settled.payments.map((parties, amount) => {
+    PaymentRow { payer: names[parties.payer], payee: names[parties.payee], amount }
+  })
+
+  prove every payer: Text {
+    every payee: Text {
+      paid_by(payments, payer, payee) == owed_by(reliefs, payer, payee)
+    }
+  } by {
+    payments_add_up(names, settled, reliefs, payments, payer, payee)
+  }
+
   Report {
     transfers: reliefs.filter(row => row.loss_company != row.profit_company),
     own_use: reliefs.filter(row => row.loss_company == row.profit_company),
-    payments: settled.payments.map((parties, amount) => {
-      PaymentRow { payer: names[parties.payer], payee: names[parties.payee], amount }
-    }),
+    payments,
     profits,
     losses,
     tax_saved: reliefs.sum(row => row.tax_saved),
@@ -179,7 +263,26 @@ fn lay_out(names: [Text], plan: Schedule) -> Report {
 
 pub fn dates(span: Span) -> Dates { Dates { from: span.from(), to: span.to() } }
 
+spec fn shows_relief(row: ReliefRow, names: [Text], plan: Schedule, relief: Relief) -> Bool {
+  if relief.profit >= plan.profits.size or relief.loss >= plan.losses.size { return false }
+  (loss, profit) = (plan.losses[relief.loss].loss, plan.profits[relief.profit].profit)
+  names.get(loss.company) == row.loss_company
+    and names.get(profit.company) == row.profit_company
+    and row.loss_period == dates(loss.days)
+    and row.profit_period == dates(profit.days)
+    and row.amount == relief.amount
+    and row.tax_saved.units == supplied.percent_in_cents(relief.amount.units, profit.tax_rate)
+    and row.compensation.units
+      == if profit.company == loss.company {
+        0
+      } else {
+        supplied.price_in_cents(relief.amount, profit.tax_rate, plan.rules.compensation)
+      }
+}
+
 fn relief_row(names: [Text], plan: Schedule, relief: Relief, price: Price) -> ReliefRow {
+  claim if settlement.is_price(plan, relief, price) { shows_relief(result, names, plan, relief) }
+
   (loss, profit) = (plan.losses[relief.loss].loss, plan.profits[relief.profit].profit)
   ReliefRow {
     loss_company: names[loss.company],

@@ -57,17 +57,23 @@ pub spec fn received(reliefs: [Relief], profit: Int) -> Money {
   reliefs.sum(relief => if relief.profit == profit { relief.amount } else { 0 })
 }
 
+// Whether a schedule has the group's own rules, losses and profits.
+pub spec fn is_for(plan: Schedule, group: CheckedGroup) -> Bool {
+  plan.rules == group.rules
+    and accounts.are_losses(
+      group,
+      plan.losses.map(outcome => outcome.loss),
+      supplied.losses(group.companies),
+    )
+    and accounts.are_profits(
+      group,
+      plan.profits.map(outcome => outcome.profit),
+      supplied.profits(group.companies),
+    )
+}
+
 pub fn Schedule.of(group: CheckedGroup) -> Schedule {
-  claim result.losses.size == supplied.losses(group.companies).size
-  claim every at, outcome in result.losses {
-    accounts.is_loss(group, outcome.loss, supplied.losses(group.companies)[at])
-  }
-
-  claim result.profits.size == supplied.profits(group.companies).size
-  claim every at, outcome in result.profits {
-    accounts.is_profit(group, outcome.profit, supplied.profits(group.companies)[at])
-  }
-
+  claim is_for(result, group)
   claim result.losses.sum(outcome => outcome.loss.amount)
     == group.companies.sum(company => starting_loss(company))
 
@@ -75,6 +81,8 @@ pub fn Schedule.of(group: CheckedGroup) -> Schedule {
 }
 
 fn summarize(book: Ledger) -> Schedule {
+  claim result.rules == book.accounts.rules
+
   // No loss or profit is left out.
   claim result.losses.map(outcome => outcome.loss) == book.accounts.losses
   claim result.profits.map(outcome => outcome.profit) == book.accounts.profits

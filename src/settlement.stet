@@ -2,6 +2,7 @@
 import ./group { CompanyId }
 import ./money { Amount, Money }
 import ./schedule { Relief, Schedule }
+import ./supplied
 
 pub type Settlement {
   pub readonly prices: List<Price>,  // one for each of the schedule's reliefs
@@ -14,12 +15,27 @@ pub type Settlement {
 pub data Parties { payer: CompanyId, payee: CompanyId }
 pub data Price { parties: Parties, tax_saved: Amount, compensation: Amount }
 
-spec fn owed(prices: [Price], parties: Parties) -> Money {
+pub spec fn owed(prices: [Price], parties: Parties) -> Money {
   prices.sum(price => if price.parties == parties { price.compensation } else { 0 })
+}
+
+// Whether a relief is priced at its profit's tax rate, and on the group's terms.
+pub spec fn is_price(plan: Schedule, relief: Relief, price: Price) -> Bool {
+  if relief.profit >= plan.profits.size or relief.loss >= plan.losses.size { return false }
+  (loss, profit) = (plan.losses[relief.loss].loss, plan.profits[relief.profit].profit)
+  price.parties == Parties { payer: profit.company, payee: loss.company }
+    and price.tax_saved.units == supplied.percent_in_cents(relief.amount.units, profit.tax_rate)
+    and price.compensation.units
+      == if profit.company == loss.company {
+        0
+      } else {
+        supplied.price_in_cents(relief.amount, profit.tax_rate, plan.rules.compensation)
+      }
 }
 
 pub fn Settlement.of(plan: Schedule) -> Settlement {
   claim result.prices.size == plan.reliefs.size
+  claim every at, price in result.prices { is_price(plan, plan.reliefs[at], price) }
 
   // Nobody pays more than the loss that they were given.
   claim every at, price in result.prices { price.compensation <= plan.reliefs[at].amount }
@@ -41,6 +57,7 @@ pub fn Settlement.of(plan: Schedule) -> Settlement {
 
 // Amounts are rounded down, so that a payer is never charged for tax that it didn't save.
 fn price_of(plan: Schedule, relief: Relief) -> Price {
+  claim is_price(plan, relief, result)
   claim result.compensation <= relief.amount
 
   profit = plan.profits[relief.profit].profit

@@ -1,8 +1,8 @@
 // What a group's input says, in the terms that claims use. None of this runs. It's written from
 // NOTES.md, and kept apart from the code that it judges.
 import time { Date }
-import ./group { Company, Period, ProfitCap, Years }
-import ./money { Money }
+import ./group { Company, Compensation, Period, ProfitCap, Years }
+import ./money { Money, Percent }
 
 pub spec data SuppliedProfit { company: Company, period: Period }
 
@@ -71,15 +71,28 @@ pub spec fn lapses(company: Company, expires: Date?) -> Bool {
 
 // The most cents of a period's profit that may be relieved: the allowance for its days, and a
 // percentage of the rest, each rounded down.
-pub spec fn cap_in_cents(period: Period, cap: ProfitCap) -> Int {
-  day_count = period.to.day_number() - period.from.day_number() + 1
-  allowance =
-    min(cap.yearly_allowance.units * day_count / year_length(period.from), period.result.units)
-  allowance + (period.result.units - allowance) * cap.percent.units / 100_000_000
+pub spec fn cap_in_cents(profit: Money, from: Date, to: Date, cap: ProfitCap) -> Int {
+  opaque
+  day_count = to.day_number() - from.day_number() + 1
+  allowance = min(cap.yearly_allowance.units * day_count / year_length(from), profit.units)
+  allowance + percent_in_cents(profit.units - allowance, cap.percent)
 }
 
 // The days in the twelve months from `start`.
 pub spec fn year_length(start: Date) -> Int {
   february = if start.month <= 2 { start.year } else { start.year + 1 }
   if february % 4 == 0 and (february % 100 != 0 or february % 400 == 0) { 366 } else { 365 }
+}
+
+// Rounds down.
+pub spec fn percent_in_cents(cents: Int, percent: Percent) -> Int {
+  cents * percent.units / 100_000_000
+}
+
+// What a company pays for `amount` of another's loss, which it sets against a profit at `tax_rate`.
+pub spec fn price_in_cents(amount: Money, tax_rate: Percent, terms: Compensation) -> Int {
+  match terms {
+    :tax_saved => percent_in_cents(amount.units, tax_rate)
+    :percent_of_loss(percent) => percent_in_cents(amount.units, percent)
+  }
 }

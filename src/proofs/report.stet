@@ -1,6 +1,8 @@
 // Lemmas that carry a schedule's totals, which are by id, over to a report's, which are by name.
 part of report
 
+import ../accounts
+
 proof fn losses_add_up(
   reliefs: [Relief],
   rows: [ReliefRow],
@@ -68,4 +70,67 @@ proof fn add_up_by_id(items: [(Int, Int)], totals: [Int], is_chosen: [Bool], cou
     == range_list(0, count).sum(id => if is_chosen[id] { totals[id] } else { 0 })
 
   if count > 0 { add_up_by_id(items, totals, is_chosen, count - 1) }
+}
+
+proof fn payments_add_up(
+  names: [Text],
+  settled: Settlement,
+  rows: [ReliefRow],
+  payments: [PaymentRow],
+  payer: Text,
+  payee: Text,
+) {
+  spec entries = settled.payments.entry_list()
+
+  require every later, name in names {
+    every earlier in 0..later { names[earlier] != name }
+  }
+
+  require rows.size == settled.prices.size, payments.size == entries.size
+  require every at, price in settled.prices {
+    names.get(price.parties.payer) == rows[at].profit_company
+      and names.get(price.parties.payee) == rows[at].loss_company
+      and price.compensation == rows[at].compensation
+  }
+
+  require every at, entry in entries {
+    names.get(entry.key.payer) == payments[at].payer
+      and names.get(entry.key.payee) == payments[at].payee
+      and entry.value == payments[at].amount
+  }
+
+  claim paid_by(payments, payer, payee) == owed_by(rows, payer, payee)
+
+  if names.find(payer) is some(from) and names.find(payee) is some(to) {
+    spec parties = Parties { payer: from, payee: to }
+    prove owed_by(rows, payer, payee) == settlement.owed(settled.prices, parties)
+    map_sum_without(entries, parties, entry => if entry.key == parties {
+      entry.value.units
+    } else {
+      0
+    })
+
+    prove entries.sum(entry => if entry.key == parties { entry.value } else { 0 })
+      == (settled.payments.get(parties) else 0)
+    prove paid_by(payments, payer, payee) == (settled.payments.get(parties) else 0)
+  }
+}
+
+proof fn row_is_priced(checked: CheckedGroup, names: [Text], plan: Schedule, row: ReliefRow) {
+  spec given_profits = supplied.profits(checked.companies)
+
+  require schedule.is_for(plan, checked),
+    names == checked.companies.map(company => Text(company.name))
+  require any relief in plan.reliefs { shows_relief(row, names, plan, relief) }
+
+  claim any given in given_profits { is_priced(row, given, checked.rules) }
+
+  if plan.reliefs.first_where(relief => shows_relief(row, names, plan, relief)) is some(relief) {
+    prove accounts.is_profit(
+      checked,
+      plan.profits[relief.profit].profit,
+      given_profits[relief.profit],
+    )
+    prove is_priced(row, given_profits[relief.profit], checked.rules)
+  }
 }
