@@ -41,11 +41,30 @@ pub fn Span.cut_by(self, others: [Span]) -> List<Span> {
   // No day is in two pieces.
   claim are_in_order(result)
 
+  // No day is left out.
+  claim result.first() is some(piece) and piece.first == @first
+  claim result.last() is some(piece) and piece.last == @last
+  claim every at in 1..result.size { result[at - 1].last + 1 == result[at].first }
+  claim every piece in result {
+    every other in others { other.covers(piece) or not other.overlaps(piece) }
+  }
+
   var starts = others.map(other => Int(other.first)) + others.map(other => other.last + 1)
+  spec unsorted = starts
   starts.sort()
+  prove every at, other in others {
+    unsorted[at] == other.first and unsorted[others.size + at] == other.last + 1
+  }
+
+  prove every other in others { starts.has(other.first) and starts.has(other.last + 1) }
 
   var pieces = List<Span>(), first: Day = @first
-  for start in starts {
+  for at, start in starts {
+    invariant every done in starts[..at] { done <= first or done > @last }
+    invariant every piece in pieces {
+      every cut in starts { cut <= piece.first or cut > piece.last }
+    }
+
     if first < start <= @last {
       pieces.push(Span { first, last: start - 1 })
       first = start

@@ -1,7 +1,7 @@
 // What the accountants supply: a group's companies and shareholdings, and its jurisdiction's rules.
 import json { Json }
 import time { Date }
-import ./days { Span }
+import ./days { Day, Span }
 import ./money { Amount, Money, Percent }
 
 pub data Group { rules: Rules, companies: List<Company>, holdings: List<Holding> }
@@ -108,19 +108,41 @@ pub type CheckedGroup {
 // A holding whose names have been looked up.
 pub data Link { owner: CompanyId, company: CompanyId, percent: Percent, days: Span }
 
+pub fn CheckedGroup.links_on(self, day: Day) -> List<Link> {
+  @links.filter(link => link.days.has(day))
+}
+
+spec fn is_link_for(link: Link, holding: Holding, companies: [Company]) -> Bool {
+  companies.get(link.owner) is some(owner)
+    and owner.name == holding.owner
+    and companies.get(link.company) is some(company)
+    and company.name == holding.company
+    and link.percent == holding.percent
+    and link.days.first == holding.from.day_number()
+    and link.days.last == if holding.to is some(to) { to.day_number() } else { days.all_time.last }
+}
+
 pub fn Group.checked(self) -> CheckedGroup fails Problem {
   claim if succeeds { result.rules == @rules and result.companies == @companies }
+  claim if succeeds {
+    result.links.size == @holdings.size
+      and every at, link in result.links { is_link_for(link, @holdings[at], @companies) }
+  }
 
   var ids = Map<Text, CompanyId>()
   for id, company in @companies {
     invariant every earlier in 0..id { ids.get(@companies[earlier].name) == earlier }
+    invariant every name, known in ids { known < id and @companies[known].name == name }
 
     if ids.put(company.name, id) is not none { fail :repeated_company(company.name) }
     check_dates(company)
   }
 
   var links = List<Link>()
-  for holding in @holdings {
+  for done, holding in @holdings {
+    invariant links.size == done
+    invariant every at, link in links { is_link_for(link, @holdings[at], @companies) }
+
     owner = ids.get(holding.owner) else fail :unknown_company(holding.owner)
     company = ids.get(holding.company) else fail :unknown_company(holding.company)
     links.push(Link { owner, company, percent: holding.percent, days: holding.days() })

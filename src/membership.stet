@@ -1,7 +1,7 @@
 // Finds the days when each pair of companies qualified. Two companies qualify on a day if one's
 // stake in the other meets the threshold, or a third company's stakes in both do.
 import ./days { Day, Span }
-import ./group { CheckedGroup, CompanyId }
+import ./group { CheckedGroup, CompanyId, Link }
 import ./ownership { Register }
 
 pub type Membership {
@@ -18,7 +18,45 @@ pub type CircleId = Size
 // meet the threshold, and the company itself.
 pub type Era { pub readonly days: Span, parents: List<List<CompanyId>> }
 
+// Whether two companies have a parent in common, when the holdings of just this day are traced.
+pub spec fn qualify_on(group: CheckedGroup, one: Int, other: Int, day: Int) -> Bool {
+  links = held_on(group, day)
+  trace_parents(group, links) returns _ and share_a_parent(trace_parents(group, links), one, other)
+}
+
+spec fn held_on(group: CheckedGroup, day: Int) -> [Link] {
+  group.links.filter(link => link.days.first <= day <= link.days.last)
+}
+
+spec fn share_a_parent(parents: [List<CompanyId>], one: Int, other: Int) -> Bool {
+  0 <= one < parents.size
+    and 0 <= other < parents.size
+    and any parent in parents[one] { parents[other].has(parent) }
+}
+
+// Whether tracing any one of an era's days gives the era's parents.
+pub spec fn is_traced(group: CheckedGroup, era: Era) -> Bool {
+  every day in era.days.first..=era.days.last {
+    trace_parents(group, held_on(group, day)) returns _
+      and trace_parents(group, held_on(group, day)) == era.parents
+  }
+}
+
+pub proof fn era_agrees_with_each_day(
+  group: CheckedGroup,
+  era: Era,
+  one: CompanyId,
+  other: CompanyId,
+  day: Int,
+) {
+  require is_traced(group, era), era.days.first <= day <= era.days.last
+
+  claim era.qualifies(one, other) == qualify_on(group, one, other, day)
+}
+
 pub fn Membership.of(group: CheckedGroup) -> Membership {
+  claim every era in result.eras { is_traced(group, era) }
+
   eras = eras_of(group)
   var ids = Map<List<CompanyId>, CircleId>()
   circle_ids = eras.map(era => List.filled_by(group.companies.size, company => {
@@ -34,9 +72,30 @@ pub fn Membership.circle_of(self, company: CompanyId, day: Day) -> CircleId {
 }
 
 fn eras_of(group: CheckedGroup) -> List<Era> {
+  claim every era in result { is_traced(group, era) }
+
+  spans = days.all_time.cut_by(group.links.map(link => link.days))
   var eras = List<Era>()
-  for span in days.all_time.cut_by(group.links.map(link => link.days)) {
-    parents = parents_on(group, span.first)
+  for at, span in spans {
+    invariant every era in eras { is_traced(group, era) }
+    invariant if at == 0 {
+      eras.is_empty()
+    } else {
+      eras.last() is some(era) and era.days.last == spans[at - 1].last
+    }
+
+    parents = trace_parents(group, group.links_on(span.first))
+    prove every day in span.first..=span.last {
+      held_on(group, day) == held_on(group, span.first)
+    } by {
+      filter_same(
+        group.links,
+        link => link.days.first <= day <= link.days.last,
+        link => link.days.first <= span.first <= link.days.last,
+      )
+    }
+
+    prove is_traced(group, Era { days: span, parents })
     if eras.last() is some(era) and era.parents == parents {
       eras[eras.size - 1].days = Span { first: era.days.first, last: span.last }
     } else {
@@ -47,8 +106,9 @@ fn eras_of(group: CheckedGroup) -> List<Era> {
   eras
 }
 
-fn parents_on(group: CheckedGroup, day: Day) -> List<List<CompanyId>> {
-  register = Register.on(group, day)
+// Returns each company's parents, given the holdings of one day.
+fn trace_parents(group: CheckedGroup, links: [Link]) -> List<List<CompanyId>> {
+  register = Register.of(group.companies.size, links)
   var parents = List.filled(group.companies.size, List<CompanyId>())
   for owner in 0..group.companies.size {
     for company, stake in register.stakes_of(owner) {

@@ -2,7 +2,7 @@
 import graph { Graph }
 import ./days { Day }
 import ./fraction { Fraction }
-import ./group { CheckedGroup, CompanyId, Threshold }
+import ./group { CheckedGroup, CompanyId, Link, Threshold }
 
 // The shareholdings on one day.
 pub type Register {
@@ -16,10 +16,15 @@ pub type Register {
 data Shareholder { owner: CompanyId, share: Fraction }
 
 pub fn Register.on(group: CheckedGroup, day: Day) -> Register {
-  var shareholders = List.filled(group.companies.size, List<Shareholder>())
-  var held = List.filled(group.companies.size, List<Int>())
-  for link in group.links {
-    if not link.days.has(day) or link.percent == 0 { continue }
+  Register.of(group.companies.size, group.links_on(day))
+}
+
+// Takes the holdings of one day.
+pub fn Register.of(company_count: Size, links: [Link]) -> Register {
+  var shareholders = List.filled(company_count, List<Shareholder>())
+  var held = List.filled(company_count, List<Int>())
+  for link in links {
+    if link.percent == 0 { continue }
     share = Fraction.of_percent(link.percent)
     shareholders[link.company].push(Shareholder { owner: link.owner, share })
     held[link.owner].push(link.company)
