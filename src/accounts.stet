@@ -72,8 +72,16 @@ pub spec fn is_profit(group: CheckedGroup, profit: Profit, given: SuppliedProfit
     )
 }
 
+// Whether the accounts have the group's own rules, periods and membership.
+pub spec fn are_for(accounts: Accounts, group: CheckedGroup) -> Bool {
+  accounts.rules == group.rules
+    and accounts.periods
+      == group.companies.map(company => company.periods.map(period => period.days()))
+    and every era in accounts.membership.eras { membership.is_traced(group, era) }
+}
+
 pub fn Accounts.of(group: CheckedGroup) -> Accounts {
-  claim result.rules == group.rules
+  claim are_for(result, group)
   claim are_losses(group, result.losses, supplied.losses(group.companies))
   claim are_profits(group, result.profits, supplied.profits(group.companies))
   claim result.losses.sum(loss => loss.amount)

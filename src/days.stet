@@ -81,10 +81,35 @@ pub spec fn are_in_order(spans: [Span]) -> Bool {
   }
 }
 
+pub spec fn includes(spans: [Span], day: Int) -> Bool {
+  any span in spans { span.has(day) }
+}
+
 // Returns the same days in order, in as few spans as possible.
 pub fn merged(spans: [Span]) -> List<Span> {
+  claim every day: Day {
+    if includes(result, day) { includes(spans, day) }
+  }
+
+  claim every span in spans {
+    any run in result { run.covers(span) }
+  }
+
+  in_order = spans.sorted_by(span => span.first)
   var runs = List<Span>()
-  for span in spans.sorted_by(span => span.first) {
+  for at, span in in_order {
+    invariant every day: Day {
+      if includes(runs, day) { includes(spans, day) }
+    }
+
+    invariant every done in in_order[..at] {
+      any run in runs { run.covers(done) }
+    }
+
+    invariant every run in runs {
+      every later in in_order[at..] { run.first <= later.first }
+    }
+
     if runs.last() is some(run) and span.first <= run.last + 1 {
       runs[runs.size - 1] = Span { first: run.first, last: max(run.last, span.last) }
     } else {

@@ -9,7 +9,7 @@ import ./group { CheckedGroup, EarlierLoss, Group, Problem, Rules }
 import ./money { Money }
 import ./schedule { LossOutcome, ProfitOutcome, Relief, Schedule }
 import ./settlement { Parties, Price, Settlement }
-import ./supplied { SuppliedLoss, SuppliedProfit }
+import ./supplied { DatedLoss, SuppliedLoss, SuppliedProfit }
 
 pub data Report {
   transfers: List<ReliefRow>,
@@ -143,6 +143,44 @@ spec fn payments_agree(report: Report) -> Bool {
   }
 }
 
+// Whether the rules allow each of a row's days, for one of the losses and the company that it
+// names.
+spec fn has_allowed_days(row: ReliefRow, group: CheckedGroup, losses: [LossRow]) -> Bool {
+  any giver in 0..group.companies.size {
+    any taker in 0..group.companies.size {
+      any loss in losses { are_allowed_days(row, group, giver, taker, loss) }
+    }
+  }
+}
+
+spec fn are_allowed_days(
+  row: ReliefRow,
+  group: CheckedGroup,
+  giver: Int,
+  taker: Int,
+  loss: LossRow,
+) -> Bool {
+  dated = DatedLoss {
+    company: giver,
+    from: loss.period.from,
+    to: loss.period.to,
+    expires: loss.expires,
+  }
+
+  group.companies.get(giver) is some(one)
+    and one.name == row.loss_company
+    and group.companies.get(taker) is some(other)
+    and other.name == row.profit_company
+    and loss.company == row.loss_company
+    and loss.period == row.loss_period
+    and every relieved in row.days_relieved {
+      every day in relieved.from.day_number()..=relieved.to.day_number() {
+        row.profit_period.from.day_number() <= day <= row.profit_period.to.day_number()
+          and supplied.may_relieve_on(group, dated, taker, day)
+      }
+    }
+}
+
 pub fn Report.of(input: Group) -> Report fails Problem {
   spec given_losses = supplied.losses(input.companies)
   spec given_profits = supplied.profits(input.companies)
@@ -193,6 +231,14 @@ pub fn Report.of(input: Group) -> Report fails Problem {
     }
   }
 
+  // Relief is limited to the overlapping days when both companies met the ownership threshold, and
+  // when the loss had arisen and hadn't expired.
+  claim if succeeds {
+    every row in result.transfers + result.own_use {
+      has_allowed_days(row, input.checked(), result.losses)
+    }
+  }
+
   // Nobody pays more than the loss that they were given, or is paid for taking one.
   claim if succeeds {
     every row in result.transfers + result.own_use { 0 <= row.compensation <= row.amount }
@@ -206,6 +252,12 @@ pub fn Report.of(input: Group) -> Report fails Problem {
     any given in given_profits { is_priced(row, given, input.rules) }
   } by {
     row_is_priced(checked, names, plan, row)
+  }
+
+  prove every row in report.transfers + report.own_use {
+    has_allowed_days(row, checked, report.losses)
+  } by {
+    row_has_allowed_days(checked, names, plan, report.losses, row)
   }
 
   report
@@ -261,7 +313,15 @@ fn lay_out(names: [Text], plan: Schedule) -> Report {
   }
 }
 
-pub fn dates(span: Span) -> Dates { Dates { from: span.from(), to: span.to() } }
+pub fn dates(span: Span) -> Dates {
+  claim are_dates_of(result, span)
+
+  Dates { from: span.from(), to: span.to() }
+}
+
+spec fn are_dates_of(shown: Dates, span: Span) -> Bool {
+  shown.from.day_number() == span.first and shown.to.day_number() == span.last
+}
 
 spec fn shows_relief(row: ReliefRow, names: [Text], plan: Schedule, relief: Relief) -> Bool {
   if relief.profit >= plan.profits.size or relief.loss >= plan.losses.size { return false }
@@ -270,6 +330,8 @@ spec fn shows_relief(row: ReliefRow, names: [Text], plan: Schedule, relief: Reli
     and names.get(profit.company) == row.profit_company
     and row.loss_period == dates(loss.days)
     and row.profit_period == dates(profit.days)
+    and row.days_relieved.size == relief.days.size
+    and (every at, span in relief.days { are_dates_of(row.days_relieved[at], span) })
     and row.amount == relief.amount
     and row.tax_saved.units == supplied.percent_in_cents(relief.amount.units, profit.tax_rate)
     and row.compensation.units

@@ -1,11 +1,13 @@
 // The outcome for a group: which loss relieves which profit, and what's left of each.
+part proofs/schedule
+
 import ./accounts { Accounts, Loss, LossId, Profit, ProfitId }
 import ./assign
-import ./days { Span }
+import ./days { Day, Span }
 import ./group { CheckedGroup, EarlierLoss, Rules, starting_loss }
 import ./ledger { Entry, Ledger, relief_of, used_of }
 import ./money { Amount, Money }
-import ./supplied
+import ./supplied { DatedLoss }
 
 pub type Schedule {
   pub readonly rules: Rules,
@@ -72,16 +74,65 @@ pub spec fn is_for(plan: Schedule, group: CheckedGroup) -> Bool {
     )
 }
 
+// Whether the rules allow a loss to relieve a profit on each of these days.
+pub spec fn are_allowed_days(
+  group: CheckedGroup,
+  loss: Loss,
+  profit: Profit,
+  spans: [Span],
+) -> Bool {
+  every day: Day {
+    if days.includes(spans, day) {
+      profit.days.has(day) and supplied.may_relieve_on(group, dated(loss), profit.company, day)
+    }
+  }
+}
+
+pub spec fn dated(loss: Loss) -> DatedLoss {
+  DatedLoss {
+    company: loss.company,
+    from: loss.days.from(),
+    to: loss.days.to(),
+    expires: loss.expires,
+  }
+}
+
+pub spec fn keeps_to_allowed_days(plan: Schedule, group: CheckedGroup) -> Bool {
+  every relief in plan.reliefs {
+    are_allowed_days(
+      group,
+      plan.losses[relief.loss].loss,
+      plan.profits[relief.profit].profit,
+      relief.days,
+    )
+  }
+}
+
 pub fn Schedule.of(group: CheckedGroup) -> Schedule {
   claim is_for(result, group)
+  claim keeps_to_allowed_days(result, group)
   claim result.losses.sum(outcome => outcome.loss.amount)
     == group.companies.sum(company => starting_loss(company))
 
-  summarize(assign.best_ledger(Accounts.of(group)))
+  book = assign.best_ledger(Accounts.of(group))
+  plan = summarize(book)
+  prove every relief in plan.reliefs {
+    are_allowed_days(
+      group,
+      book.accounts.losses[relief.loss],
+      book.accounts.profits[relief.profit],
+      relief.days,
+    )
+  } by {
+    entered_days_are_allowed(group, book, relief)
+  }
+
+  plan
 }
 
 fn summarize(book: Ledger) -> Schedule {
   claim result.rules == book.accounts.rules
+  claim every relief in result.reliefs { has_entered_days(book, relief) }
 
   // No loss or profit is left out.
   claim result.losses.map(outcome => outcome.loss) == book.accounts.losses
@@ -95,6 +146,22 @@ fn summarize(book: Ledger) -> Schedule {
   }
 }
 
+// Whether each of a relief's days is a day of one of its entries.
+spec fn has_entered_days(book: Ledger, relief: Relief) -> Bool {
+  every day: Day {
+    if days.includes(relief.days, day) {
+      any entry in book.entries { is_entry_on(book, entry, relief.loss, relief.profit, day) }
+    }
+  }
+}
+
+spec fn is_entry_on(book: Ledger, entry: Entry, loss: Int, profit: Int, day: Int) -> Bool {
+  entry.loss == loss
+    and entry.profit == profit
+    and book.accounts.stretches.get(entry.earned) is some(earned)
+    and earned.has(day)
+}
+
 // Joins the entries that have the same loss and the same profit.
 fn reliefs_of(book: Ledger) -> List<Relief> {
   claim every id: LossId { given(result, id) == used_of(book.entries, id) }
@@ -103,11 +170,14 @@ fn reliefs_of(book: Ledger) -> List<Relief> {
     relief.loss < book.accounts.losses.size and relief.profit < book.accounts.profits.size
   }
 
+  claim every relief in result { has_entered_days(book, relief) }
+
   entries = book.entries.sorted_by(entry => (entry.loss, entry.profit))
   var reliefs = List<Relief>()
   for at, entry in entries {
     invariant every id: LossId { given(reliefs, id) == used_of(entries[..at], id) }
     invariant every id: ProfitId { received(reliefs, id) == relief_of(entries[..at], id) }
+    invariant every relief in reliefs { has_entered_days(book, relief) }
 
     earned = book.accounts.stretches[entry.earned]
     if reliefs.last() is some(last) and last.loss == entry.loss and last.profit == entry.profit {
@@ -163,7 +233,7 @@ fn carried_parts(book: Ledger, id: LossId) -> List<EarlierLoss> {
   parts.filter(part => part.amount > 0)
 }
 
-fn do_users_change(accounts: Accounts, loss: Loss, day: days.Day) -> Bool {
+fn do_users_change(accounts: Accounts, loss: Loss, day: Day) -> Bool {
   accounts.rules.carried_losses == :same_group
     and accounts.membership.circle_of(loss.company, day - 1)
       != accounts.membership.circle_of(loss.company, day)

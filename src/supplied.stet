@@ -1,7 +1,8 @@
 // What a group's input says, in the terms that claims use. None of this runs. It's written from
 // NOTES.md, and kept apart from the code that it judges.
 import time { Date }
-import ./group { Company, Compensation, Period, ProfitCap, Years }
+import ./group { CheckedGroup, Company, Compensation, Period, ProfitCap, Years }
+import ./membership { qualify_on }
 import ./money { Money, Percent }
 
 pub spec data SuppliedProfit { company: Company, period: Period }
@@ -86,6 +87,7 @@ pub spec fn year_length(start: Date) -> Int {
 
 // Rounds down.
 pub spec fn percent_in_cents(cents: Int, percent: Percent) -> Int {
+  opaque
   cents * percent.units / 100_000_000
 }
 
@@ -94,5 +96,29 @@ pub spec fn price_in_cents(amount: Money, tax_rate: Percent, terms: Compensation
   match terms {
     :tax_saved => percent_in_cents(amount.units, tax_rate)
     :percent_of_loss(percent) => percent_in_cents(amount.units, percent)
+  }
+}
+
+// A loss, by its company's position, the dates on which it arose and its expiry.
+pub spec data DatedLoss { company: Int, from: Date, to: Date, expires: Date? }
+
+// Whether the rules let a loss relieve any of the profit that `taker` earned on `day`.
+pub spec fn may_relieve_on(group: CheckedGroup, loss: DatedLoss, taker: Int, day: Int) -> Bool {
+  opaque
+  giver = group.companies.get(loss.company) else return false
+  qualify_on(group, loss.company, taker, day)
+    and (any period in giver.periods { period.from.day_number() <= day <= period.to.day_number() })
+    and loss.from.day_number() <= day
+    and not (loss.expires is some(expires) and expires.day_number() < day)
+    and (day <= loss.to.day_number() or may_carry(group, loss, taker))
+}
+
+pub spec fn may_carry(group: CheckedGroup, loss: DatedLoss, taker: Int) -> Bool {
+  match group.rules.carried_losses {
+    :not_shared => loss.company == taker
+    :same_group => any day in loss.from.day_number()..=loss.to.day_number() {
+      qualify_on(group, loss.company, taker, day)
+    }
+    :any_group => true
   }
 }

@@ -134,3 +134,41 @@ proof fn row_is_priced(checked: CheckedGroup, names: [Text], plan: Schedule, row
     prove is_priced(row, given_profits[relief.profit], checked.rules)
   }
 }
+
+proof fn row_has_allowed_days(
+  checked: CheckedGroup,
+  names: [Text],
+  plan: Schedule,
+  losses: [LossRow],
+  row: ReliefRow,
+) {
+  require schedule.keeps_to_allowed_days(plan, checked)
+  require names == checked.companies.map(company => Text(company.name))
+  require any relief in plan.reliefs { shows_relief(row, names, plan, relief) }
+  require losses.size == plan.losses.size
+  require every at, outcome in plan.losses {
+    names.get(outcome.loss.company) == losses[at].company
+      and losses[at].period == dates(outcome.loss.days)
+      and losses[at].expires == outcome.loss.expires
+  }
+
+  claim has_allowed_days(row, checked, losses)
+
+  if plan.reliefs.first_where(relief => shows_relief(row, names, plan, relief)) is some(relief) {
+    spec loss = plan.losses[relief.loss].loss
+    spec profit = plan.profits[relief.profit].profit
+    prove schedule.are_allowed_days(checked, loss, profit, relief.days)
+    prove every span in relief.days {
+      every day in span.first..=span.last { days.includes(relief.days, day) }
+    }
+
+    prove are_dates_of(row.profit_period, profit.days)
+    prove every at, relieved in row.days_relieved {
+      every day in relieved.from.day_number()..=relieved.to.day_number() {
+        relief.days[at].has(day) and days.includes(relief.days, day)
+      }
+    }
+
+    prove are_allowed_days(row, checked, loss.company, profit.company, losses[relief.loss])
+  }
+}
