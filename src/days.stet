@@ -85,6 +85,10 @@ pub spec fn includes(spans: [Span], day: Int) -> Bool {
   any span in spans { span.has(day) }
 }
 
+pub spec fn reach_past(spans: [Span], day: Int) -> Bool {
+  any span in spans { span.last > day }
+}
+
 // Returns the same days in order, in as few spans as possible.
 pub fn merged(spans: [Span]) -> List<Span> {
   claim every day: Day {

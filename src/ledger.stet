@@ -1,5 +1,7 @@
 // The record of which loss relieves which profit. A schedule can only be made from a Ledger, and a
 // Ledger refuses any entry that would break a rule, so the rules don't depend on the optimizer.
+part proofs/ledger
+
 import ./accounts { Accounts, Loss, LossId, Profit, ProfitId, StretchId }
 import ./days { Span }
 import ./group { CompanyId }

@@ -20,10 +20,40 @@ pub fn percent_of(amount: Amount, percent: Percent, rounding: Round) -> Amount {
 // Returns the part of `amount` that falls on `part`, when it's spread evenly over `period`. It's
 // the running total that's rounded, so no cent is lost or gained however a period is cut up.
 pub fn apportion(amount: Amount, period: Span, part: Span) -> Amount {
+  claim result.units == share_in_cents(amount, period.first, period.last, part.first, part.last)
+
   shared_days = period.overlap(part) else return 0
   by_end = accrued(amount, shared_days.last + 1 - period.first, period.day_count())
   by_start = accrued(amount, shared_days.first - period.first, period.day_count())
   by_end - by_start
+}
+
+// The part of an amount that's spread from `start` to `end` which falls from `first` to `last`.
+pub spec fn share_in_cents(amount: Money, start: Int, end: Int, first: Int, last: Int) -> Int {
+  cents_by(amount, start, end, last) - cents_by(amount, start, end, first - 1)
+}
+
+pub spec fn shares_in_cents(amount: Money, period: Span, parts: [Span]) -> Int {
+  parts.sum(part => share_in_cents(amount, period.first, period.last, part.first, part.last))
+}
+
+// The running total at the end of `day`, rounded down.
+pub spec fn cents_by(amount: Money, start: Int, end: Int, day: Int) -> Int {
+  opaque
+  if day < start {
+    0
+  } else if day >= end {
+    amount.units
+  } else {
+    amount.units * (day + 1 - start) / (end + 1 - start)
+  }
+}
+
+pub proof fn running_total_rises(amount: Amount, period: Span, earlier: Int, later: Int) {
+  require earlier <= later
+
+  claim cents_by(amount, period.first, period.last, earlier)
+    <= cents_by(amount, period.first, period.last, later)
 }
 
 fn accrued(amount: Amount, days_gone: Int, day_count: Int) -> Amount {

@@ -144,7 +144,7 @@ spec fn payments_agree(report: Report) -> Bool {
 }
 
 // Whether the rules allow each of a row's days, for one of the losses and the company that it
-// names.
+// names. If they're all in that loss's own period, the row has to fit the loss of those days.
 spec fn has_allowed_days(row: ReliefRow, group: CheckedGroup, losses: [LossRow]) -> Bool {
   any giver in 0..group.companies.size {
     any taker in 0..group.companies.size {
@@ -173,12 +173,23 @@ spec fn are_allowed_days(
     and other.name == row.profit_company
     and loss.company == row.loss_company
     and loss.period == row.loss_period
+    and (fits_its_days(row, loss.loss, loss.period) or any relieved in row.days_relieved {
+      relieved.to.day_number() > loss.period.to.day_number()
+    })
     and every relieved in row.days_relieved {
       every day in relieved.from.day_number()..=relieved.to.day_number() {
         row.profit_period.from.day_number() <= day <= row.profit_period.to.day_number()
           and supplied.may_relieve_on(group, dated, taker, day)
       }
     }
+}
+
+// Whether a row's amount is no more than falls on its days, of `amount` spread over `period`.
+spec fn fits_its_days(row: ReliefRow, amount: Money, period: Dates) -> Bool {
+  (start, end) = (period.from.day_number(), period.to.day_number())
+  row.amount.units <= row.days_relieved.sum(relieved => {
+    money.share_in_cents(amount, start, end, relieved.from.day_number(), relieved.to.day_number())
+  })
 }
 
 pub fn Report.of(input: Group) -> Report fails Problem {
@@ -227,7 +238,10 @@ pub fn Report.of(input: Group) -> Report fails Problem {
 
   claim if succeeds {
     every row in result.transfers + result.own_use {
-      any given in given_profits { is_priced(row, given, input.rules) }
+      any given in given_profits {
+        is_priced(row, given, input.rules)
+          and fits_its_days(row, given.period.result, row.profit_period)
+      }
     }
   }
 
@@ -249,9 +263,12 @@ pub fn Report.of(input: Group) -> Report fails Problem {
   plan = Schedule.of(checked)
   report = lay_out(names, plan)
   prove every row in report.transfers + report.own_use {
-    any given in given_profits { is_priced(row, given, input.rules) }
+    any given in given_profits {
+      is_priced(row, given, input.rules)
+        and fits_its_days(row, given.period.result, row.profit_period)
+    }
   } by {
-    row_is_priced(checked, names, plan, row)
+    row_agrees_with_its_profit(checked, names, plan, row)
   }
 
   prove every row in report.transfers + report.own_use {

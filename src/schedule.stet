@@ -5,7 +5,7 @@ import ./accounts { Accounts, Loss, LossId, Profit, ProfitId }
 import ./assign
 import ./days { Day, Span }
 import ./group { CheckedGroup, EarlierLoss, Rules, starting_loss }
-import ./ledger { Entry, Ledger, relief_of, used_of }
+import ./ledger { Entry, Ledger, Side, relief_of, used_of }
 import ./money { Amount, Money }
 import ./supplied { DatedLoss }
 
@@ -17,6 +17,9 @@ pub type Schedule {
 }
   // Every relief names a loss and a profit of this schedule.
   claim every relief in @reliefs { relief.loss < @losses.size and relief.profit < @profits.size }
+  claim every relief in @reliefs {
+    fits_its_days(relief, @losses[relief.loss].loss, @profits[relief.profit].profit)
+  }
   // Used, expired and carried losses equal the starting losses exactly.
   claim every outcome in @losses {
     outcome.used + outcome.expired + outcome.carried == outcome.loss.amount
@@ -57,6 +60,14 @@ pub spec fn given(reliefs: [Relief], loss: Int) -> Money {
 
 pub spec fn received(reliefs: [Relief], profit: Int) -> Money {
   reliefs.sum(relief => if relief.profit == profit { relief.amount } else { 0 })
+}
+
+// Whether a relief is no more than the profit of its days. Unless it reaches past the loss's own
+// period, it's no more than the loss of those days either.
+pub spec fn fits_its_days(relief: Relief, loss: Loss, profit: Profit) -> Bool {
+  relief.amount.units <= money.shares_in_cents(profit.amount, profit.days, relief.days)
+    and (days.reach_past(relief.days, loss.days.last)
+      or relief.amount.units <= money.shares_in_cents(loss.amount, loss.days, relief.days))
 }
 
 // Whether a schedule has the group's own rules, losses and profits.
@@ -171,6 +182,9 @@ fn reliefs_of(book: Ledger) -> List<Relief> {
   }
 
   claim every relief in result { has_entered_days(book, relief) }
+  claim every relief in result {
+    fits_its_days(relief, book.accounts.losses[relief.loss], book.accounts.profits[relief.profit])
+  }
 
   entries = book.entries.sorted_by(entry => (entry.loss, entry.profit))
   var reliefs = List<Relief>()
@@ -178,14 +192,18 @@ fn reliefs_of(book: Ledger) -> List<Relief> {
     invariant every id: LossId { given(reliefs, id) == used_of(entries[..at], id) }
     invariant every id: ProfitId { received(reliefs, id) == relief_of(entries[..at], id) }
     invariant every relief in reliefs { has_entered_days(book, relief) }
+    invariant every relief in reliefs { is_backed_by(book, entries[..at], relief) }
 
     earned = book.accounts.stretches[entry.earned]
     if reliefs.last() is some(last) and last.loss == entry.loss and last.profit == entry.profit {
-      reliefs[reliefs.size - 1] = Relief {
+      joined = Relief {
         ..last,
         amount: last.amount + entry.amount,
         days: days.merged(last.days + [earned]),
       }
+
+      proof joined_relief_is_backed(book, entries[..at], entry, last, joined)
+      reliefs[reliefs.size - 1] = joined
     } else {
       reliefs.push(Relief {
         loss: entry.loss,
@@ -194,6 +212,12 @@ fn reliefs_of(book: Ledger) -> List<Relief> {
         days: [earned],
       })
     }
+  }
+
+  prove every relief in reliefs {
+    fits_its_days(relief, book.accounts.losses[relief.loss], book.accounts.profits[relief.profit])
+  } by {
+    backed_relief_fits(book, entries, relief)
   }
 
   reliefs

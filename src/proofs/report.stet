@@ -116,14 +116,22 @@ proof fn payments_add_up(
   }
 }
 
-proof fn row_is_priced(checked: CheckedGroup, names: [Text], plan: Schedule, row: ReliefRow) {
+proof fn row_agrees_with_its_profit(
+  checked: CheckedGroup,
+  names: [Text],
+  plan: Schedule,
+  row: ReliefRow,
+) {
   spec given_profits = supplied.profits(checked.companies)
 
   require schedule.is_for(plan, checked),
     names == checked.companies.map(company => Text(company.name))
   require any relief in plan.reliefs { shows_relief(row, names, plan, relief) }
 
-  claim any given in given_profits { is_priced(row, given, checked.rules) }
+  claim any given in given_profits {
+    is_priced(row, given, checked.rules)
+      and fits_its_days(row, given.period.result, row.profit_period)
+  }
 
   if plan.reliefs.first_where(relief => shows_relief(row, names, plan, relief)) is some(relief) {
     prove accounts.is_profit(
@@ -132,6 +140,9 @@ proof fn row_is_priced(checked: CheckedGroup, names: [Text], plan: Schedule, row
       given_profits[relief.profit],
     )
     prove is_priced(row, given_profits[relief.profit], checked.rules)
+    spec profit = plan.profits[relief.profit].profit
+    shown_days_have_the_same_shares(row, relief, profit.amount, row.profit_period, profit.days)
+    prove fits_its_days(row, given_profits[relief.profit].period.result, row.profit_period)
   }
 }
 
@@ -149,6 +160,7 @@ proof fn row_has_allowed_days(
   require every at, outcome in plan.losses {
     names.get(outcome.loss.company) == losses[at].company
       and losses[at].period == dates(outcome.loss.days)
+      and losses[at].loss == outcome.loss.amount
       and losses[at].expires == outcome.loss.expires
   }
 
@@ -169,6 +181,35 @@ proof fn row_has_allowed_days(
       }
     }
 
+    shown_days_have_the_same_shares(row, relief, loss.amount, row.loss_period, loss.days)
+    prove schedule.fits_its_days(relief, loss, profit)
     prove are_allowed_days(row, checked, loss.company, profit.company, losses[relief.loss])
   }
+}
+
+proof fn shown_days_have_the_same_shares(
+  row: ReliefRow,
+  relief: Relief,
+  amount: Money,
+  shown: Dates,
+  period: Span,
+) {
+  require are_dates_of(shown, period), row.days_relieved.size == relief.days.size
+  require every at, span in relief.days { are_dates_of(row.days_relieved[at], span) }
+
+  claim fits_its_days(row, amount, shown)
+    == (row.amount.units <= money.shares_in_cents(amount, period, relief.days))
+
+  prove row.days_relieved.map(
+    relieved => money.share_in_cents(
+      amount,
+      period.first,
+      period.last,
+      relieved.from.day_number(),
+      relieved.to.day_number(),
+    )
+  )
+    == relief.days.map(
+      span => money.share_in_cents(amount, period.first, period.last, span.first, span.last)
+    )
 }

@@ -56,3 +56,62 @@ proof fn entered_day_is_allowed(group: CheckedGroup, book: Ledger, entry: Entry,
 
   prove if day > loss.days.last { supplied.may_carry(group, dated(loss), profit.company) }
 }
+
+// Whether these entries, on a relief's days, come to at least its amount.
+spec fn is_backed_by(book: Ledger, entries: [Entry], relief: Relief) -> Bool {
+  loss = book.accounts.losses.get(relief.loss) else return false
+  stretches = book.accounts.stretches
+  relief.amount <= ledger.total_on(entries, stretches, Side.profit(relief.profit), relief.days)
+    and (days.reach_past(relief.days, loss.days.last)
+      or relief.amount <= ledger.total_on(entries, stretches, Side.loss(relief.loss), relief.days))
+}
+
+proof fn joined_relief_is_backed(
+  book: Ledger,
+  entries: [Entry],
+  entry: Entry,
+  before: Relief,
+  after: Relief,
+) {
+  spec stretches = book.accounts.stretches
+
+  require ledger.is_allowed(book.accounts, entry), is_backed_by(book, entries, before)
+  require before.loss == entry.loss,
+    after.loss == entry.loss,
+    before.profit == entry.profit,
+    after.profit == entry.profit
+  require after.amount == before.amount + entry.amount
+  require every span in before.days + [stretches[entry.earned]] {
+    any run in after.days { run.covers(span) }
+  }
+
+  claim is_backed_by(book, entries + [entry], after)
+
+  prove (before.days + [stretches[entry.earned]])[before.days.size] == stretches[entry.earned]
+  prove every at, span in before.days { (before.days + [stretches[entry.earned]])[at] == span }
+  prove ledger.is_covered(stretches, entry.earned, after.days)
+  ledger.more_days_hold_more(entries, stretches, Side.profit(entry.profit), before.days, after.days)
+  ledger.more_days_hold_more(entries, stretches, Side.loss(entry.loss), before.days, after.days)
+}
+
+proof fn backed_relief_fits(book: Ledger, entries: [Entry], relief: Relief) {
+  require relief.loss < book.accounts.losses.size, relief.profit < book.accounts.profits.size
+  require is_permutation(entries, book.entries), is_backed_by(book, entries, relief)
+
+  claim fits_its_days(
+    relief,
+    book.accounts.losses[relief.loss],
+    book.accounts.profits[relief.profit],
+  )
+
+  spec loss = book.accounts.losses[relief.loss]
+  spec profit = book.accounts.profits[relief.profit]
+  ledger.days_limit_relief(book, Side.loss(relief.loss), loss.amount, loss.days, relief.days)
+  ledger.days_limit_relief(
+    book,
+    Side.profit(relief.profit),
+    profit.amount,
+    profit.days,
+    relief.days,
+  )
+}
