@@ -40,6 +40,11 @@ pub type Accounts {
 }
   // No day is in two stretches.
   claim days.are_in_order(@stretches)
+  // Every day is in a stretch, and each loss arose over whole stretches.
+  claim days.are_all_of(@stretches, days.all_time)
+  claim every loss in @losses {
+    every stretch in @stretches { loss.days.covers(stretch) or not loss.days.overlaps(stretch) }
+  }
   // A cap never allows more relief than there is profit.
   claim every profit in @profits { profit.relief_cap <= profit.amount }
 
@@ -102,6 +107,10 @@ pub fn Accounts.of(group: CheckedGroup) -> Accounts {
     + periods.flat_map(spans => spans)
     + losses.map(loss => loss.days)
     + losses.map(loss => loss.life())
+  prove every at, loss in losses {
+    boundaries[boundaries.size - 2 * losses.size + at] == loss.days
+  }
+
   stretches = days.all_time.cut_by(boundaries)
   Accounts { rules: group.rules, membership: members, losses, profits, periods, stretches }
 }

@@ -41,10 +41,7 @@ pub fn Span.cut_by(self, others: [Span]) -> List<Span> {
   // No day is in two pieces.
   claim are_in_order(result)
 
-  // No day is left out.
-  claim result.first() is some(piece) and piece.first == @first
-  claim result.last() is some(piece) and piece.last == @last
-  claim every at in 1..result.size { result[at - 1].last + 1 == result[at].first }
+  claim are_all_of(result, self)
   claim every piece in result {
     every other in others { other.covers(piece) or not other.overlaps(piece) }
   }
@@ -79,6 +76,14 @@ pub spec fn are_in_order(spans: [Span]) -> Bool {
   every later in 0..spans.size {
     every earlier in 0..later { spans[earlier].last < spans[later].first }
   }
+}
+
+// Whether the pieces follow each other with no gap, from the first day of `whole` to its last.
+pub spec fn are_all_of(pieces: [Span], whole: Span) -> Bool {
+  pieces.size > 0
+    and pieces[0].first == whole.first
+    and pieces[pieces.size - 1].last == whole.last
+    and every at in 1..pieces.size { pieces[at - 1].last + 1 == pieces[at].first }
 }
 
 pub spec fn includes(spans: [Span], day: Int) -> Bool {

@@ -59,7 +59,7 @@ pub spec fn relief_of(entries: [Entry], profit: Int) -> Money {
   entries.sum(entry => if entry.profit == profit { entry.amount } else { 0 })
 }
 
-spec fn used_in(entries: [Entry], loss: Int, stretch: Int) -> Money {
+pub spec fn used_in(entries: [Entry], loss: Int, stretch: Int) -> Money {
   entries.sum(entry => if entry.loss == loss and entry.arose == stretch { entry.amount } else { 0 })
 }
 
@@ -77,6 +77,8 @@ pub fn Ledger.loss_used(self, id: LossId) -> Money { @used.get(id) else 0 }
 pub fn Ledger.profit_relieved(self, id: ProfitId) -> Money { @relieved.get(id) else 0 }
 
 pub fn Ledger.loss_used_in(self, id: LossId, arose: StretchId) -> Money {
+  claim result == used_in(@entries, id, arose)
+
   @used_by_stretch.get((id, arose)) else 0
 }
 

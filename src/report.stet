@@ -59,6 +59,12 @@ spec fn shows_loss(row: LossRow, given: SuppliedLoss, rules: Rules) -> Bool {
     and row.carried >= 0
     and supplied.is_expiry(row.expires, given, rules.carry_forward_years)
     and (if supplied.lapses(given.company, row.expires) { row.carried } else { row.expired }) == 0
+    and row.carried_parts.sum(part => part.amount) == row.carried
+    and every part in row.carried_parts {
+      given.from.day_number() <= part.from.day_number()
+        and part.to.day_number() <= given.to.day_number()
+        and part.expires == row.expires
+    }
 }
 
 spec fn shows_profit(row: ProfitRow, given: SuppliedProfit, rules: Rules) -> Bool {

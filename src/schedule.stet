@@ -28,6 +28,10 @@ pub type Schedule {
   claim every outcome in @losses {
     (if outcome.loss.lapses { outcome.carried } else { outcome.expired }) == 0
   }
+  claim every outcome in @losses {
+    outcome.carried_parts.sum(part => part.amount) == outcome.carried
+      and every part in outcome.carried_parts { is_part_of(part, outcome.loss) }
+  }
   // No unit of loss is used twice.
   claim every id, outcome in @losses {
     given(@reliefs, id) == outcome.used and outcome.used <= outcome.loss.amount
@@ -53,6 +57,12 @@ pub data LossOutcome {
 }
 
 pub data ProfitOutcome { profit: Profit, relief: Amount, taxable: Money }
+
+pub spec fn is_part_of(part: EarlierLoss, loss: Loss) -> Bool {
+  loss.days.first <= part.from.day_number()
+    and part.to.day_number() <= loss.days.last
+    and part.expires == loss.expires
+}
 
 pub spec fn given(reliefs: [Relief], loss: Int) -> Money {
   reliefs.sum(relief => if relief.loss == loss { relief.amount } else { 0 })
@@ -237,9 +247,18 @@ fn loss_outcome(book: Ledger, id: LossId) -> LossOutcome {
 // Splits what's left of a loss wherever the companies that may use it differ. As one amount, the
 // next run would spread it evenly again, and give a buyer part of a loss from before it bought.
 fn carried_parts(book: Ledger, id: LossId) -> List<EarlierLoss> {
+  claim result.sum(part => part.amount)
+    == book.accounts.losses[id].amount - used_of(book.entries, id)
+  claim every part in result { is_part_of(part, book.accounts.losses[id]) }
+
   loss = book.accounts.losses[id]
+  proof remainders_add_up(book, id)
   var parts = List<EarlierLoss>()
   for arose, stretch in book.accounts.stretches {
+    invariant every part in parts { is_part_of(part, loss) }
+    invariant parts.sum(part => part.amount).units == left_before(book, id, arose)
+
+    proof next_stretch_adds_its_remainder(book, id, arose)
     if not loss.days.covers(stretch) { continue }
     amount = money.apportion(loss.amount, loss.days, stretch) - book.loss_used_in(id, arose)
     if parts.last() is some(part) and not do_users_change(book.accounts, loss, stretch.first) {

@@ -115,3 +115,49 @@ proof fn backed_relief_fits(book: Ledger, entries: [Entry], relief: Relief) {
     relief.days,
   )
 }
+
+// The cents that are left of a loss in the first `count` stretches.
+spec fn left_before(book: Ledger, id: Int, count: Int) -> Int {
+  opaque
+  loss = book.accounts.losses.get(id) else return 0
+  stretch = book.accounts.stretches.get(count - 1) else return 0
+  money.cents_by(loss.amount, loss.days.first, loss.days.last, stretch.last)
+    - used_before(book.entries, id, count).units
+}
+
+spec fn used_before(entries: [Entry], id: Int, count: Int) -> Money {
+  entries.sum(entry => if entry.loss == id and entry.arose < count { entry.amount } else { 0 })
+}
+
+proof fn next_stretch_adds_its_remainder(book: Ledger, id: LossId, at: Size) {
+  require id < book.accounts.losses.size, at < book.accounts.stretches.size
+
+  spec loss = book.accounts.losses[id]
+  spec stretch = book.accounts.stretches[at]
+  spec share =
+    money.share_in_cents(loss.amount, loss.days.first, loss.days.last, stretch.first, stretch.last)
+
+  claim left_before(book, id, at + 1) - left_before(book, id, at)
+    == if loss.days.covers(stretch) {
+      share - ledger.used_in(book.entries, id, at).units
+    } else {
+      0
+    }
+
+  prove used_before(book.entries, id, at + 1)
+    == used_before(book.entries, id, at) + ledger.used_in(book.entries, id, at)
+  prove used_before(book.entries, id, 0) == 0
+  prove if not loss.days.covers(stretch) {
+    share == 0 and ledger.used_in(book.entries, id, at) == 0
+  }
+}
+
+proof fn remainders_add_up(book: Ledger, id: LossId) {
+  require id < book.accounts.losses.size
+
+  claim left_before(book, id, 0) == 0
+  claim left_before(book, id, book.accounts.stretches.size)
+    == (book.accounts.losses[id].amount - used_of(book.entries, id)).units
+
+  prove used_before(book.entries, id, book.accounts.stretches.size) == used_of(book.entries, id)
+}
