@@ -95,7 +95,6 @@ pub fn Accounts.of(group: CheckedGroup) -> Accounts {
   var losses = List<Loss>(), profits = List<Profit>()
   for id in 0..group.companies.size {
     invariant are_losses(group, losses, supplied.losses(group.companies[..id]))
-    invariant are_profits(group, profits, supplied.profits(group.companies[..id]))
 
     losses.append(losses_of(group, id))
     profits.append(profits_of(group, id))
@@ -107,9 +106,6 @@ pub fn Accounts.of(group: CheckedGroup) -> Accounts {
     + periods.flat_map(spans => spans)
     + losses.map(loss => loss.days)
     + losses.map(loss => loss.life())
-  prove every at, loss in losses {
-    boundaries[boundaries.size - 2 * losses.size + at] == loss.days
-  }
 
   stretches = days.all_time.cut_by(boundaries)
   Accounts { rules: group.rules, membership: members, losses, profits, periods, stretches }

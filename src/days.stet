@@ -47,11 +47,7 @@ pub fn Span.cut_by(self, others: [Span]) -> List<Span> {
   }
 
   var starts = others.map(other => Int(other.first)) + others.map(other => other.last + 1)
-  spec unsorted = starts
   starts.sort()
-  prove every at, other in others {
-    unsorted[at] == other.first and unsorted[others.size + at] == other.last + 1
-  }
 
   prove every other in others { starts.has(other.first) and starts.has(other.last + 1) }
 
@@ -107,14 +103,6 @@ pub fn merged(spans: [Span]) -> List<Span> {
   in_order = spans.sorted_by(span => span.first)
   var runs = List<Span>()
   for at, span in in_order {
-    invariant every day: Day {
-      if includes(runs, day) { includes(spans, day) }
-    }
-
-    invariant every done in in_order[..at] {
-      any run in runs { run.covers(done) }
-    }
-
     invariant every run in runs {
       every later in in_order[at..] { run.first <= later.first }
     }

@@ -201,7 +201,6 @@ fn reliefs_of(book: Ledger) -> List<Relief> {
   for at, entry in entries {
     invariant every id: LossId { given(reliefs, id) == used_of(entries[..at], id) }
     invariant every id: ProfitId { received(reliefs, id) == relief_of(entries[..at], id) }
-    invariant every relief in reliefs { has_entered_days(book, relief) }
     invariant every relief in reliefs { is_backed_by(book, entries[..at], relief) }
 
     earned = book.accounts.stretches[entry.earned]

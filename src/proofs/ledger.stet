@@ -82,14 +82,6 @@ pub proof fn days_limit_relief(
     spec others = spans[..spans.size - 1]
     days_limit_relief(ledger, side, amount, period, others)
     span_limits_relief(ledger, side, amount, period, span, stretches.size, span.last)
-    prove every at, stretch in stretches {
-      is_covered(stretches, at, spans)
-        == (is_covered(stretches, at, others) or span.covers(stretch))
-    }
-
-    prove total_on(ledger.entries, stretches, side, spans)
-      <= total_on(ledger.entries, stretches, side, others)
-        + total_until(ledger, side, span, stretches.size)
   }
 }
 

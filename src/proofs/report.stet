@@ -109,10 +109,6 @@ proof fn payments_add_up(
     } else {
       0
     })
-
-    prove entries.sum(entry => if entry.key == parties { entry.value } else { 0 })
-      == (settled.payments.get(parties) else 0)
-    prove paid_by(payments, payer, payee) == (settled.payments.get(parties) else 0)
   }
 }
 
@@ -139,10 +135,8 @@ proof fn row_agrees_with_its_profit(
       plan.profits[relief.profit].profit,
       given_profits[relief.profit],
     )
-    prove is_priced(row, given_profits[relief.profit], checked.rules)
     spec profit = plan.profits[relief.profit].profit
     shown_days_have_the_same_shares(row, relief, profit.amount, row.profit_period, profit.days)
-    prove fits_its_days(row, given_profits[relief.profit].period.result, row.profit_period)
   }
 }
 
@@ -170,9 +164,6 @@ proof fn row_has_allowed_days(
     spec loss = plan.losses[relief.loss].loss
     spec profit = plan.profits[relief.profit].profit
     prove schedule.are_allowed_days(checked, loss, profit, relief.days)
-    prove every span in relief.days {
-      every day in span.first..=span.last { days.includes(relief.days, day) }
-    }
 
     prove are_dates_of(row.profit_period, profit.days)
     prove every at, relieved in row.days_relieved {
@@ -199,17 +190,4 @@ proof fn shown_days_have_the_same_shares(
 
   claim fits_its_days(row, amount, shown)
     == (row.amount.units <= money.shares_in_cents(amount, period, relief.days))
-
-  prove row.days_relieved.map(
-    relieved => money.share_in_cents(
-      amount,
-      period.first,
-      period.last,
-      relieved.from.day_number(),
-      relieved.to.day_number(),
-    )
-  )
-    == relief.days.map(
-      span => money.share_in_cents(amount, period.first, period.last, span.first, span.last)
-    )
 }

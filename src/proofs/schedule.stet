@@ -87,9 +87,6 @@ proof fn joined_relief_is_backed(
 
   claim is_backed_by(book, entries + [entry], after)
 
-  prove (before.days + [stretches[entry.earned]])[before.days.size] == stretches[entry.earned]
-  prove every at, span in before.days { (before.days + [stretches[entry.earned]])[at] == span }
-  prove ledger.is_covered(stretches, entry.earned, after.days)
   ledger.more_days_hold_more(entries, stretches, Side.profit(entry.profit), before.days, after.days)
   ledger.more_days_hold_more(entries, stretches, Side.loss(entry.loss), before.days, after.days)
 }
@@ -146,10 +143,6 @@ proof fn next_stretch_adds_its_remainder(book: Ledger, id: LossId, at: Size) {
 
   prove used_before(book.entries, id, at + 1)
     == used_before(book.entries, id, at) + ledger.used_in(book.entries, id, at)
-  prove used_before(book.entries, id, 0) == 0
-  prove if not loss.days.covers(stretch) {
-    share == 0 and ledger.used_in(book.entries, id, at) == 0
-  }
 }
 
 proof fn remainders_add_up(book: Ledger, id: LossId) {
