@@ -41,6 +41,7 @@ pub fn Span.cut_by(self, others: [Span]) -> List<Span> {
   // No day is in two pieces.
   claim are_in_order(result)
 
+  // No day is left out, and no piece lies astride a boundary.
   claim are_all_of(result, self)
   claim every piece in result {
     every other in others { other.covers(piece) or not other.overlaps(piece) }

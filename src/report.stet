@@ -1,6 +1,6 @@
 // The library's way in. `Report.of(group)` gives a schedule and its settlement, with names and
 // dates in place of ids.
-part proofs/report
+part report_terms, proofs/report
 
 import json { Json }
 import time { Date }
@@ -49,155 +49,6 @@ pub data LossRow {
   carried_parts: List<EarlierLoss>,
 }
 
-spec fn shows_loss(row: LossRow, given: SuppliedLoss, rules: Rules) -> Bool {
-  row.company == given.company.name
-    and row.period == Dates { from: given.from, to: given.to }
-    and row.loss == given.amount
-    and row.used + row.expired + row.carried == given.amount
-    and row.used >= 0
-    and row.expired >= 0
-    and row.carried >= 0
-    and supplied.is_expiry(row.expires, given, rules.carry_forward_years)
-    and (if supplied.lapses(given.company, row.expires) { row.carried } else { row.expired }) == 0
-    and row.carried_parts.sum(part => part.amount) == row.carried
-    and every part in row.carried_parts {
-      given.from.day_number() <= part.from.day_number()
-        and part.to.day_number() <= given.to.day_number()
-        and part.expires == row.expires
-    }
-}
-
-spec fn shows_profit(row: ProfitRow, given: SuppliedProfit, rules: Rules) -> Bool {
-  row.company == given.company.name
-    and row.period == Dates { from: given.period.from, to: given.period.to }
-    and row.profit == given.period.result
-    and row.relief + row.taxable == given.period.result
-    and row.relief.units
-      <= supplied.cap_in_cents(row.profit, given.period.from, given.period.to, rules.profit_cap)
-}
-
-spec fn given_by(rows: [ReliefRow], company: Text, period: Dates) -> Money {
-  rows.sum(row => if row.loss_company == company and row.loss_period == period {
-    row.amount
-  } else {
-    0
-  })
-}
-
-spec fn received_by(rows: [ReliefRow], company: Text, period: Dates) -> Money {
-  rows.sum(row => if row.profit_company == company and row.profit_period == period {
-    row.amount
-  } else {
-    0
-  })
-}
-
-// Two losses that are brought forward may have the same company and period, so these are sums too.
-spec fn used_by(rows: [LossRow], company: Text, period: Dates) -> Money {
-  rows.sum(row => if row.company == company and row.period == period { row.used } else { 0 })
-}
-
-spec fn relief_for(rows: [ProfitRow], company: Text, period: Dates) -> Money {
-  rows.sum(row => if row.company == company and row.period == period { row.relief } else { 0 })
-}
-
-// Whether the transfers and the own use add up to what's used of each loss, and to the relief of
-// each profit.
-spec fn amounts_agree(report: Report) -> Bool {
-  every company: Text {
-    every period: Dates {
-      given_by(report.transfers, company, period) + given_by(report.own_use, company, period)
-          == used_by(report.losses, company, period)
-        and received_by(report.transfers, company, period)
-            + received_by(report.own_use, company, period)
-          == relief_for(report.profits, company, period)
-    }
-  }
-}
-
-// Whether a row's tax saved and compensation are right for the profit that it names.
-spec fn is_priced(row: ReliefRow, given: SuppliedProfit, rules: Rules) -> Bool {
-  row.profit_company == given.company.name
-    and row.profit_period == Dates { from: given.period.from, to: given.period.to }
-    and row.tax_saved.units == supplied.percent_in_cents(row.amount.units, given.period.tax_rate)
-    and row.compensation.units
-      == if row.loss_company == row.profit_company {
-        0
-      } else {
-        supplied.price_in_cents(row.amount, given.period.tax_rate, rules.compensation)
-      }
-}
-
-spec fn owed_by(rows: [ReliefRow], payer: Text, payee: Text) -> Money {
-  rows.sum(row => if row.profit_company == payer and row.loss_company == payee {
-    row.compensation
-  } else {
-    0
-  })
-}
-
-spec fn paid_by(rows: [PaymentRow], payer: Text, payee: Text) -> Money {
-  rows.sum(row => if row.payer == payer and row.payee == payee { row.amount } else { 0 })
-}
-
-// Whether each company pays each other one the compensation for its transfers, and nothing else.
-spec fn payments_agree(report: Report) -> Bool {
-  every payer: Text {
-    every payee: Text {
-      paid_by(report.payments, payer, payee) == owed_by(report.transfers, payer, payee)
-    }
-  }
-}
-
-// Whether the rules allow each of a row's days, for one of the losses and the company that it
-// names. If they're all in that loss's own period, the row has to fit the loss of those days.
-spec fn has_allowed_days(row: ReliefRow, group: CheckedGroup, losses: [LossRow]) -> Bool {
-  any giver in 0..group.companies.size {
-    any taker in 0..group.companies.size {
-      any loss in losses { are_allowed_days(row, group, giver, taker, loss) }
-    }
-  }
-}
-
-spec fn are_allowed_days(
-  row: ReliefRow,
-  group: CheckedGroup,
-  giver: Int,
-  taker: Int,
-  loss: LossRow,
-) -> Bool {
-  dated = DatedLoss {
-    company: giver,
-    from: loss.period.from,
-    to: loss.period.to,
-    expires: loss.expires,
-  }
-
-  group.companies.get(giver) is some(one)
-    and one.name == row.loss_company
-    and group.companies.get(taker) is some(other)
-    and other.name == row.profit_company
-    and loss.company == row.loss_company
-    and loss.period == row.loss_period
-    and (fits_its_days(row, loss.loss, loss.period) or any relieved in row.days_relieved {
-      relieved.to.day_number() > loss.period.to.day_number()
-    })
-    and every relieved in row.days_relieved {
-      every day in relieved.from.day_number()..=relieved.to.day_number() {
-        row.profit_period.from.day_number() <= day <= row.profit_period.to.day_number()
-          and supplied.may_relieve_on(group, dated, taker, day)
-      }
-    }
-}
-
-// Whether a row's amount is no more than falls on its days, of `amount` spread over `period`.
-spec fn fits_its_days(row: ReliefRow, amount: Money, period: Dates) -> Bool {
-  (start, end) = (period.from.day_number(), period.to.day_number())
-  row.amount.units <= row.days_relieved.sum(relieved => {
-    money.share_in_cents(amount, start, end, relieved.from.day_number(), relieved.to.day_number())
-  })
-}
-
 pub fn Report.of(input: Group) -> Report fails Problem {
   spec given_losses = supplied.losses(input.companies)
   spec given_profits = supplied.profits(input.companies)
@@ -229,6 +80,7 @@ pub fn Report.of(input: Group) -> Report fails Problem {
     every row in result.losses { 0 <= row.used <= row.loss }
   }
 
+  // The rows that are filed add up to the totals, and transfers are kept apart from own use.
   claim if succeeds { amounts_agree(result) and payments_agree(result) }
   claim if succeeds {
     every row in result.transfers { row.loss_company != row.profit_company }
@@ -242,6 +94,7 @@ pub fn Report.of(input: Group) -> Report fails Problem {
     result.tax_saved == (result.transfers + result.own_use).sum(row => row.tax_saved)
   }
 
+  // Each row is priced for a profit that was supplied, and fits what that earned on the row's days.
   claim if succeeds {
     every row in result.transfers + result.own_use {
       any given in given_profits {
@@ -340,29 +193,6 @@ pub fn dates(span: Span) -> Dates {
   claim are_dates_of(result, span)
 
   Dates { from: span.from(), to: span.to() }
-}
-
-spec fn are_dates_of(shown: Dates, span: Span) -> Bool {
-  shown.from.day_number() == span.first and shown.to.day_number() == span.last
-}
-
-spec fn shows_relief(row: ReliefRow, names: [Text], plan: Schedule, relief: Relief) -> Bool {
-  if relief.profit >= plan.profits.size or relief.loss >= plan.losses.size { return false }
-  (loss, profit) = (plan.losses[relief.loss].loss, plan.profits[relief.profit].profit)
-  names.get(loss.company) == row.loss_company
-    and names.get(profit.company) == row.profit_company
-    and row.loss_period == dates(loss.days)
-    and row.profit_period == dates(profit.days)
-    and row.days_relieved.size == relief.days.size
-    and (every at, span in relief.days { are_dates_of(row.days_relieved[at], span) })
-    and row.amount == relief.amount
-    and row.tax_saved.units == supplied.percent_in_cents(relief.amount.units, profit.tax_rate)
-    and row.compensation.units
-      == if profit.company == loss.company {
-        0
-      } else {
-        supplied.price_in_cents(relief.amount, profit.tax_rate, plan.rules.compensation)
-      }
 }
 
 fn relief_row(names: [Text], plan: Schedule, relief: Relief, price: Price) -> ReliefRow {

@@ -17,6 +17,7 @@ pub type Schedule {
 }
   // Every relief names a loss and a profit of this schedule.
   claim every relief in @reliefs { relief.loss < @losses.size and relief.profit < @profits.size }
+  // No relief is more than its days hold.
   claim every relief in @reliefs {
     fits_its_days(relief, @losses[relief.loss].loss, @profits[relief.profit].profit)
   }
@@ -28,6 +29,7 @@ pub type Schedule {
   claim every outcome in @losses {
     (if outcome.loss.lapses { outcome.carried } else { outcome.expired }) == 0
   }
+  // The next run is given all that's carried, and no more.
   claim every outcome in @losses {
     outcome.carried_parts.sum(part => part.amount) == outcome.carried
       and every part in outcome.carried_parts { is_part_of(part, outcome.loss) }

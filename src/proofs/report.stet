@@ -1,7 +1,31 @@
-// Lemmas that carry a schedule's totals, which are by id, over to a report's, which are by name.
+// Lemmas that carry what's known of a schedule, which is by id, over to a report's names and dates.
 part of report
 
 import ../accounts
+
+spec fn are_dates_of(shown: Dates, span: Span) -> Bool {
+  shown.from.day_number() == span.first and shown.to.day_number() == span.last
+}
+
+// Whether a row is one of the schedule's reliefs, at its price.
+spec fn shows_relief(row: ReliefRow, names: [Text], plan: Schedule, relief: Relief) -> Bool {
+  if relief.profit >= plan.profits.size or relief.loss >= plan.losses.size { return false }
+  (loss, profit) = (plan.losses[relief.loss].loss, plan.profits[relief.profit].profit)
+  names.get(loss.company) == row.loss_company
+    and names.get(profit.company) == row.profit_company
+    and row.loss_period == dates(loss.days)
+    and row.profit_period == dates(profit.days)
+    and row.days_relieved.size == relief.days.size
+    and (every at, span in relief.days { are_dates_of(row.days_relieved[at], span) })
+    and row.amount == relief.amount
+    and row.tax_saved.units == supplied.percent_in_cents(relief.amount.units, profit.tax_rate)
+    and row.compensation.units
+      == if profit.company == loss.company {
+        0
+      } else {
+        supplied.price_in_cents(relief.amount, profit.tax_rate, plan.rules.compensation)
+      }
+}
 
 proof fn losses_add_up(
   reliefs: [Relief],
