@@ -33,6 +33,46 @@ test "a buyer and a seller can't both hold the shares on the day of the sale" {
   )
 }
 
+type Near = Int where 1 <= it <= 9
+type Quarters = Int where 0 <= it <= 4
+
+fn january(day: Int) -> Text { "2025-01-0{day}" }
+
+test "periods are refused exactly when some day is in two of them" (ends: [(Near, Near); 3]) {
+  periods = ends.map(((a, b)) => period(january(min(a, b)), january(max(a, b)), 1))
+  var is_shared = false
+  for day in 1..=9 {
+    if ends.count(((a, b)) => min(a, b) <= day <= max(a, b)) > 1 { is_shared = true }
+  }
+
+  if is_shared {
+    expect group_of([company("A", periods)]) fails :overlapping_periods("A", _)
+  } else {
+    expect group_of([company("A", periods)]) succeeds
+  }
+}
+
+test "holdings are refused exactly when they pass 100% on some day" (
+  drawn: [(Near, Near, Quarters); 3],
+) {
+  holdings = drawn.map(((a, b, quarters)) => {
+    holds("A", money.Percentage(25 * quarters), "B", january(min(a, b)), january(max(a, b)))
+  })
+
+  var is_over = false
+  for day in 1..=9 {
+    held = drawn.filter(((a, b, _)) => min(a, b) <= day <= max(a, b))
+    if held.sum(holding => Int(holding.2)) > 4 { is_over = true }
+  }
+
+  companies = [company("A"), company("B")]
+  if is_over {
+    expect group_of(companies, holdings) fails :over_owned("B", _)
+  } else {
+    expect group_of(companies, holdings) succeeds
+  }
+}
+
 test "amounts that can't be added up are refused" {
   _ = group_of([company("A", [year(2024, most_money)])])
   expect group_of([

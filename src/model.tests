@@ -10,6 +10,7 @@ import ./group { Company, EarlierLoss, Group, Period, Rules }
 import ./money { Money }
 import ./report { Report }
 import ./schedule { Schedule }
+import ./workings
 
 fn date(day: Int) -> Date { Date.from_day_number(day) }
 fn day_of(on: Date) -> Int { on.day_number() }
@@ -402,5 +403,27 @@ test "the parts that are carried add up, even when amounts don't divide by their
   input = draw_group_with_odd_cents(edit rng)
   for outcome in Schedule.of(input.checked()).losses {
     expect outcome.carried_parts.sum(part => part.amount) == outcome.carried
+  }
+}
+
+test "the workings show the pairs and the stakes that the model finds" (seed: u64) {
+  var rng = random.new(seed)
+  input = draw_group(edit rng)
+  (world, pairs) = (World.of(input), workings.qualifying_pairs(input))
+  for day, control in world.control {
+    stakes = workings.stakes_on(input, date(day))
+    for one in 0..4 {
+      for other in 0..4 {
+        expect (one != other and control[one][other]) == stakes.any(
+          row => row.owner == "{one}" and row.company == "{other}" and row.meets_threshold
+        )
+
+        expect (one < other and world.are_grouped(one, other, day)) == pairs.any(row => {
+          row.one == "{one}"
+            and row.other == "{other}"
+            and row.days.any(run => run.from <= date(day) <= run.to)
+        })
+      }
+    }
   }
 }
