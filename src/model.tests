@@ -372,11 +372,12 @@ test "a schedule misses the best with exact shares by no more than was rounded o
 test "nothing is transferred if the companies' own losses do as well" (seed: u64) {
   var rng = random.new(seed)
   for _ in 0..5 {
-    // With one rate and one period end, all the profits tie.
+    // With the same periods and rates in every company, their profits tie.
     var input = draw_group(edit rng)
     for edit company in input.companies {
       company.periods = [
-        builders.period("2024-01-03", "2024-01-14", Money.units(120 * rng.below(4))),
+        builders.period("2024-01-03", "2024-01-08", Money.units(60 * rng.below(3)), 20),
+        builders.period("2024-01-09", "2024-01-14", Money.units(60 * rng.below(3)), 30),
       ]
     }
 
