@@ -18,9 +18,10 @@
 ## Other rules that a user would notice
 - A stake is the sum over every chain of holdings that doesn't pass back through the owner. So cross-holdings count, and shares that a company holds in itself are left out of its total. There's one percentage for each holding, and no separate test of votes or of rights to profits.
 - Qualifying isn't transitive. With 80% at each of two steps and a threshold of 75%, the middle company qualifies with both ends, and they don't with each other.
-- Spreading a result over days rounds its running total down to a cent. So a stretch of days can hold up to a cent more or less than its exact share, and a loss and a profit that are nearly equal can miss each other by a cent in each stretch.
+- The calendar is cut into stretches wherever any company's period or loss begins or ends, a loss expires, or a stake crosses the threshold. Spreading a result over them rounds its running total down to a cent. So a stretch of days can hold up to a cent more or less than its exact share, and a loss and a profit that are nearly equal can miss each other by a cent in each stretch.
 - Losses that would otherwise expire go first, then those that expire soonest, then the oldest. Profits with the highest rate go first, then those whose period ends first. Where those tie, a company's own profit is tried before a transfer. The number of transfers isn't minimized.
 - Tax saved isn't discounted, so a loss may wait for a higher rate in a later period that was supplied. It's never held back for a period that wasn't, even if the only profit is taxed at 0%. Adding a period can change earlier transfers, so to keep a filed year as it is, start the next run from its `carried_parts`.
+- Two periods can only share their overlapping days if they're in the same run. So where year ends differ, filing one of them in an earlier run gives up the relief for the days that they share.
 - A loss that expires during a period relieves only the profit of the days until then. If its period ended on a month's last day, it expires on a month's last day.
 - What's left of a loss is expired if its own company's periods reach its expiry date, and otherwise carried.
 - The yearly allowance is scaled by days for a period that isn't a year long. Caps, tax saved and compensation are rounded down to a cent, the last two for each transfer.

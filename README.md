@@ -59,19 +59,31 @@ A generated group of 300 companies, with 6 years and 30 purchases, takes under a
 
 ## What's proved, and what's tested
 
-**Proved,** for every call that returns:
-- The report's used, expired and carried losses add up exactly to the losses that were supplied, and each loss in a schedule adds up by itself.
+The claims are on `Report.of` in src/report.stet, and compare the report with the group that was supplied. They hold for every report that's returned.
+
+**Proved:**
+- There's one row for each loss and each profit that was supplied, with its company, dates and amount.
+- Each loss's used, expired and carried amounts add up to it exactly, and none is below zero. Its expiry date is the one that the rules give, and what's left has expired only if its company's periods reach that date.
+- A loss's `carried_parts` add up to what's carried, lie within its period and keep its expiry date.
+- Transfers and own use add up to what's used of each loss, and to the relief of each profit. Rows are matched by company and period, so two losses brought forward with the same dates count as one here.
+- Each row's tax saved and compensation follow from its amount, the rate of the profit that it names and the group's terms. Nobody pays more than the loss that they were given, or pays for their own. What one company pays another is the compensation for the transfers between them, and the total tax saved is that of the rows.
 - Spreading an amount over days loses no cent, and each share is less than a cent from exact.
-- Each payment is the sum of the compensation for its transfers, and no transfer costs more than the loss that it moves.
 
-**Checked on every call.** The optimizer isn't proved. Each amount that it proposes goes through a ledger, and the program panics if that refuses one. It's proved that what gets through keeps these rules:
+**Checked on every call.** The optimizer isn't proved. Each amount that it proposes goes through a ledger, and the program panics if that refuses one. It's proved that a report made from what gets through keeps these rules:
 - No unit of loss is used twice.
-- No taxable profit goes below zero, and no relief goes over the cap that was worked out.
-- Relief falls only on days when both companies had a period and were found to qualify, and is no more than the loss and the profit of its days.
-- No loss is used before it began to arise, or after the expiry date that was worked out.
+- No taxable profit goes below zero, and no relief goes over the cap that the rules give.
+- On every day in a row's `days_relieved`, both companies had a period, and tracing that day's holdings gives them a parent in common. The loss had begun to arise and hadn't expired, and after its period `carried_losses` allowed it.
+- A row's amount is no more than the profit of those days. If they're all in the loss's own period, it's no more than the loss of those days either.
 
-**Only tested:**
-- Tracing ownership, and finding the days when companies qualified.
-- Working out expiry dates, caps and tax saved, whether a remainder is expired or carried, and its `carried_parts`.
-- That the ledger never has to refuse, and that no other assignment saves more tax or lets less expire. Generated groups are compared with a day-by-day model, in src/model.tests.
-- Reading the input, copying its profits and periods into the accounts, and putting names, days and amounts into the report's rows and tables.
+Three rules are proved of the ledger's entries, and stop there, because the report doesn't split a row by day:
+- Several reliefs together take no more than the loss or the profit of the days that they share.
+- Under `same_group`, a carried loss comes only from the days when both companies qualified. Of a row, it's only proved that there was such a day.
+- Each entry keeps to its own loss's expiry. If two losses brought forward have the same dates, it's only proved that a row keeps to one of theirs.
+
+**Only tested.** A report that gave no relief, or a program that refused every group, would meet all of the claims above. So drawn groups of four companies are compared with an independent model, in src/model.tests. They have cross-holdings, caps with allowances, losses that last whole years, and amounts with odd cents.
+- Tracing one day's stakes, and comparing them with the threshold. The proofs take that answer as it is.
+- That valid groups are accepted and others refused, and that the ledger never has to refuse.
+- That no other assignment saves more tax or lets less expire, and that losses and profits go in the order in NOTES.md. With odd cents, the schedule is exactly the best for the rounded shares, and misses the best for exact shares by no more than was rounded off. That can be a few cents, which is the first open question in NOTES.md.
+- That nothing is transferred if the companies' own losses do as well.
+- That `carried_parts` keep who may use them. src/carrying.tests files drawn groups in two runs, which may not use more than one run could.
+- Reading and writing JSON, the tables, and the `pairs` and `stakes` commands.
