@@ -83,7 +83,7 @@ Three rules are proved of the ledger's entries, and stop there, because the repo
 **Only tested.** A report that gave no relief, or a program that refused every group, would meet all of the claims above. So drawn groups of four companies are compared with an independent model, in src/model.tests. They have cross-holdings, caps with allowances, losses that last whole years, and amounts with odd cents.
 - Tracing one day's stakes, and comparing them with the threshold. The proofs take that answer as it is.
 - That valid groups are accepted and others refused, and that the ledger never has to refuse.
-- That no other assignment saves more tax or lets less expire, and that losses and profits go in the order in NOTES.md. With odd cents, the schedule is exactly the best for the rounded shares, and misses the best for exact shares by no more than was rounded off. That can be a few cents, which is the first open question in NOTES.md.
+- That no other assignment saves more tax or lets less expire, and that losses and profits go in the order in NOTES.md. With odd cents, the schedule is exactly the best for the rounded shares, and misses the best for exact shares by no more than was rounded off. The first open question in NOTES.md says how much that can be.
 - That nothing is transferred if the companies' own losses do as well.
 - That `carried_parts` keep who may use them. src/carrying.tests files drawn groups in two runs, which may not use more than one run could.
 - Reading and writing JSON, the tables, and the `pairs` and `stakes` commands.
