@@ -1,6 +1,5 @@
 // Compares schedules with a slow model that goes a day at a time, and shares no code with the
 // library.
-import arrays
 import graph
 import random
 import time { Date }
@@ -64,7 +63,7 @@ fn controlled_by(rules: Rules, percents: Grid, owner: Int) -> List<Bool> {
 
   for held in 0..4 {
     if is_reached[held] and held != owner {
-      equations[held] = arrays.map(percents[held], percent => -percent)
+      for by in 0..4 { equations[held][by] = -percents[held][by] }
     }
 
     equations[held][held] += 100
