@@ -73,7 +73,7 @@ The claims are on `Report.of` in src/report.stet, and compare the report with th
 - No unit of loss is used twice.
 - No taxable profit goes below zero, and no relief goes over the cap that the rules give.
 - On every day in a row's `days_relieved`, both companies had a period, and tracing that day's holdings gives them a parent in common. The loss had begun to arise and hadn't expired, and after its period `carried_losses` allowed it.
-- A row's amount is no more than the profit of those days. If they're all in the loss's own period, it's no more than the loss of those days either.
+- A row lists no day twice, and its amount is no more than the profit of those days. If they're all in the loss's own period, it's no more than the loss of those days either.
 
 Three rules are proved of the ledger's entries, and stop there, because the report doesn't split a row by day:
 - Several reliefs together take no more than the loss or the profit of the days that they share.

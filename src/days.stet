@@ -93,6 +93,7 @@ pub spec fn reach_past(spans: [Span], day: Int) -> Bool {
 
 // Returns the same days in order, in as few spans as possible.
 pub fn merged(spans: [Span]) -> List<Span> {
+  claim are_in_order(result)
   claim every day: Day {
     if includes(result, day) { includes(spans, day) }
   }

@@ -104,6 +104,11 @@ pub fn Report.of(input: Group) -> Report fails Problem {
     }
   }
 
+  // No day's profit or loss is counted twice toward that.
+  claim if succeeds {
+    every row in result.transfers + result.own_use { lists_each_day_once(row) }
+  }
+
   // Relief is limited to the overlapping days when both companies met the ownership threshold, and
   // when the loss had arisen and hadn't expired.
   claim if succeeds {
@@ -146,6 +151,7 @@ fn lay_out(names: [Text], plan: Schedule) -> Report {
 
   claim amounts_agree(result)
   claim payments_agree(result)
+  claim every row in result.transfers + result.own_use { lists_each_day_once(row) }
   claim every row in result.transfers + result.own_use {
     any relief in plan.reliefs { shows_relief(row, names, plan, relief) }
   }
@@ -197,6 +203,7 @@ pub fn dates(span: Span) -> Dates {
 
 fn relief_row(names: [Text], plan: Schedule, relief: Relief, price: Price) -> ReliefRow {
   claim if settlement.is_price(plan, relief, price) { shows_relief(result, names, plan, relief) }
+  claim if days.are_in_order(relief.days) { lists_each_day_once(result) }
 
   (loss, profit) = (plan.losses[relief.loss].loss, plan.profits[relief.profit].profit)
   ReliefRow {

@@ -151,3 +151,12 @@ spec fn fits_its_days(row: ReliefRow, amount: Money, period: Dates) -> Bool {
     money.share_in_cents(amount, start, end, relieved.from.day_number(), relieved.to.day_number())
   })
 }
+
+// Whether each of a row's runs of days begins after the earlier ones have ended.
+spec fn lists_each_day_once(row: ReliefRow) -> Bool {
+  every later, run in row.days_relieved {
+    every earlier in 0..later {
+      row.days_relieved[earlier].to.day_number() < run.from.day_number()
+    }
+  }
+}

@@ -17,7 +17,8 @@ pub type Schedule {
 }
   // Every relief names a loss and a profit of this schedule.
   claim every relief in @reliefs { relief.loss < @losses.size and relief.profit < @profits.size }
-  // No relief is more than its days hold.
+  // No relief lists a day twice, or is more than its days hold.
+  claim every relief in @reliefs { days.are_in_order(relief.days) }
   claim every relief in @reliefs {
     fits_its_days(relief, @losses[relief.loss].loss, @profits[relief.profit].profit)
   }
@@ -193,6 +194,7 @@ fn reliefs_of(book: Ledger) -> List<Relief> {
     relief.loss < book.accounts.losses.size and relief.profit < book.accounts.profits.size
   }
 
+  claim every relief in result { days.are_in_order(relief.days) }
   claim every relief in result { has_entered_days(book, relief) }
   claim every relief in result {
     fits_its_days(relief, book.accounts.losses[relief.loss], book.accounts.profits[relief.profit])
