@@ -77,7 +77,7 @@ The claims are on `Report.of` in src/report.stet, and compare the report with th
 
 Three rules are proved of the ledger's entries, and stop there, because the report doesn't split a row by day:
 - Several reliefs together take no more than the loss or the profit of the days that they share.
-- Under `same_group`, a carried loss comes only from the days when both companies qualified. Of a row, it's only proved that there was such a day.
+- Until its period ends, a loss only relieves the stretch of days in which it arose. Under `same_group`, a carried loss comes only from the days when both companies qualified. Of a row, it's only proved that there was such a day.
 - Each entry keeps to its own loss's expiry. If two losses brought forward have the same dates, it's only proved that a row keeps to one of theirs.
 
 **Only tested.** A report that gave no relief, or a program that refused every group, would meet all of the claims above. So drawn groups of four companies are compared with an independent model, in src/model.tests. They have cross-holdings, caps with allowances, losses that last whole years, and amounts with odd cents.

@@ -157,3 +157,23 @@ pub proof fn relief_is_only_for_qualifying_days(ledger: Ledger, entry: Entry, da
   claim loss.days.first <= day
   claim if loss.expires is some(expires) { day <= expires.day_number() }
 }
+
+// Until its period ends, a day's loss stays in its own stretch. Afterward, under `same_group`, it
+// only goes to a company that qualified on that very day, so a buyer gets none from before it
+// bought.
+pub proof fn each_days_loss_stays_with_its_group(ledger: Ledger, entry: Entry, day: days.Day) {
+  require ledger.entries.has(entry)
+  require ledger.accounts.stretches.get(entry.arose) is some(arose) and arose.has(day)
+
+  spec loss = ledger.accounts.losses[entry.loss]
+  spec profit = ledger.accounts.profits[entry.profit]
+  spec earned = ledger.accounts.stretches[entry.earned]
+
+  claim loss.days.has(day)
+  claim earned.has(day) or loss.days.last < earned.first
+  claim if ledger.accounts.rules.carried_losses == :same_group {
+    any era in ledger.accounts.membership.eras {
+      era.days.has(day) and era.qualifies(loss.company, profit.company)
+    }
+  }
+}
