@@ -23,6 +23,14 @@ test "a loss is brought forward from before the first period" {
   ]) fails :loss_expires_early("A", _)
 }
 
+test "a loss that's brought forward may not share even a day with the first period" {
+  losses = [loss_of(2023, 1)]
+  expect group_of([company("A", [period("2024-01-01", "2024-06-30", 1)], losses)]) succeeds
+  expect group_of([
+    company("A", [period("2023-12-31", "2024-06-30", 1)], losses),
+  ]) fails :loss_not_earlier("A", _)
+}
+
 test "a buyer and a seller can't both hold the shares on the day of the sale" {
   companies = [company("A"), company("B"), company("C")]
   sold = holds("A", 100, "C", to: "2024-06-30")
