@@ -40,3 +40,14 @@ test "any company's year end can cut a period, and rounding there can leave a ce
     expect report.profits[0].taxable == left and report.losses.sum(row => row.expired) == left
   }
 }
+
+test "a loss is carried, and not paid for, if the only profit is taxed at 0%" {
+  report = Report.of(Group {
+    rules: Rules { ..usual_rules, compensation: :percent_of_loss(20) },
+    companies: [company("P", [year(2025, 1000, 0)]), company("S", [year(2025, -1000)])],
+    holdings: [holds("P", 100, "S")],
+  })
+
+  expect report.losses[0].carried == 1000
+  expect report.transfers.is_empty() and report.payments.is_empty()
+}
