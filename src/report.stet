@@ -94,6 +94,13 @@ pub fn Report.of(input: Group) -> Report fails Problem {
     result.tax_saved == (result.transfers + result.own_use).sum(row => row.tax_saved)
   }
 
+  // No loss is spent on a profit that bears no tax.
+  claim if succeeds {
+    every at, given in given_profits {
+      if given.period.tax_rate == 0 { result.profits[at].relief == 0 }
+    }
+  }
+
   // Each row is priced for a profit that was supplied, and fits what that earned on the row's days.
   claim if succeeds {
     every row in result.transfers + result.own_use {
