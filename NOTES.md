@@ -10,7 +10,7 @@
 1. No unit of loss is used twice.
 2. No company's taxable profit goes below zero, and none gets more relief than the jurisdiction allows.
 3. Relief is limited to the overlapping days when both companies met the ownership threshold.
-4. No loss is used before it arose, or after it expired.
+4. No loss is used before it arose, after it expired, or on a profit that's taxed at 0%.
 5. Used, expired and carried losses equal the starting losses exactly.
 6. No other assignment within these rules saves more tax, or lets less expire.
 7. What one company pays in compensation another receives, and nobody pays more than the loss they were given.
@@ -20,7 +20,7 @@
 - Qualifying isn't transitive. With 80% at each of two steps and a threshold of 75%, the middle company qualifies with both ends, and they don't with each other.
 - The calendar is cut into stretches wherever any company's period or loss begins or ends, a loss expires, or a stake crosses the threshold. Spreading a result over them rounds its running total down to a cent. So a stretch of days can hold up to a cent more or less than its exact share, and a loss and a profit that are nearly equal can miss each other by a cent in each stretch.
 - Losses that would otherwise expire go first, then those that expire soonest, then the oldest. Profits with the highest rate go first, then those whose period ends first. Where those tie, a company's own profit is tried before a transfer. The number of transfers isn't minimized.
-- Tax saved isn't discounted, so a loss may wait for a higher rate in a later period that was supplied. It's never held back for a period that wasn't, even if the only profit is taxed at 0%. Adding a period can change earlier transfers, so to keep a filed year as it is, start the next run from its `carried_parts`.
+- Tax saved isn't discounted, so a loss may wait for a higher rate in a later period that was supplied. It's never held back from a taxed profit for a period that wasn't. Adding a period can change earlier transfers, so to keep a filed year as it is, start the next run from its `carried_parts`.
 - Two periods can only share their overlapping days if they're in the same run. So where year ends differ, filing one of them in an earlier run gives up the relief for the days that they share.
 - A loss that expires during a period relieves only the profit of the days until then. If its period ended on a month's last day, it expires on a month's last day.
 - What's left of a loss is expired if its own company's periods reach its expiry date, and otherwise carried.

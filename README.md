@@ -71,7 +71,7 @@ The claims are on `Report.of` in src/report.stet, and compare the report with th
 
 **Checked on every call.** The optimizer isn't proved. Each amount that it proposes goes through a ledger, and the program panics if that refuses one. It's proved that a report made from what gets through keeps these rules:
 - No unit of loss is used twice.
-- No taxable profit goes below zero, and no relief goes over the cap that the rules give.
+- No taxable profit goes below zero, and no relief goes over the cap that the rules give. A profit that's taxed at 0% gets none.
 - On every day in a row's `days_relieved`, both companies had a period, and tracing that day's holdings gives them a parent in common. The loss had begun to arise and hadn't expired, and after its period `carried_losses` allowed it.
 - A row lists no day twice, and its amount is no more than the profit of those days. If they're all in the loss's own period, it's no more than the loss of those days either.
 

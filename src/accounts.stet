@@ -20,7 +20,7 @@ pub data Profit {
   days: Span,
   amount: Amount,
   tax_rate: Percent,
-  relief_cap: Amount,
+  relief_cap: Amount,  // It's 0 at a rate of 0%, where relief would spend a loss and save nothing.
 }
 
 // Positions in `Accounts.losses`, `Accounts.profits` and `Accounts.stretches`.
@@ -72,9 +72,14 @@ pub spec fn is_profit(group: CheckedGroup, profit: Profit, given: SuppliedProfit
     and profit.days.to() == given.period.to
     and profit.amount == given.period.result
     and profit.tax_rate == given.period.tax_rate
-    and profit.relief_cap.units == supplied.cap_in_cents(
-      profit.amount, given.period.from, given.period.to, group.rules.profit_cap,
-    )
+    and profit.relief_cap.units
+      == if given.period.tax_rate == 0 {
+        0
+      } else {
+        supplied.cap_in_cents(
+          profit.amount, given.period.from, given.period.to, group.rules.profit_cap,
+        )
+      }
 }
 
 // Whether the accounts have the group's own rules, periods and membership.
@@ -157,7 +162,11 @@ fn profits_of(group: CheckedGroup, id: CompanyId) -> List<Profit> {
     days: period.days(),
     amount: period.result,
     tax_rate: period.tax_rate,
-    relief_cap: relief_cap(period.result, period.days(), group.rules.profit_cap),
+    relief_cap: if period.tax_rate == 0 {
+      0
+    } else {
+      relief_cap(period.result, period.days(), group.rules.profit_cap)
+    },
   })
 }
 

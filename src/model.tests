@@ -137,6 +137,7 @@ fn last_day_of_use(rules: Rules, loss: EarlierLoss) -> Int {
 
 // Returns the most relief that a profit may get, in cents.
 fn cap_of(rules: Rules, period: Period) -> Int {
+  if period.tax_rate == 0 { return 0 }
   (first, last) = (day_of(period.from), day_of(period.to))
   year_later = Date.of(period.from.year + 1, period.from.month, period.from.day)
     else Date { year: period.from.year + 1, month: 3, day: 1 }
