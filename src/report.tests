@@ -1,5 +1,5 @@
 import ./builders { company, holds, loss_of, period, usual_rules, year }
-import ./group { Company, Rules }
+import ./group { Company, ProfitCap, Rules }
 
 test "a report names the companies, and keeps transfers apart from a company's own use" {
   report = Report.of(Group {
@@ -50,4 +50,19 @@ test "a loss is carried, and not paid for, if the only profit is taxed at 0%" {
 
   expect report.losses[0].carried == 1000
   expect report.transfers.is_empty() and report.payments.is_empty()
+}
+
+test "two halves of a leap year share one year's allowance" {
+  halves = [
+    period("2024-01-01", "2024-06-30", 999_000),
+    period("2024-07-01", "2024-12-31", 999_000),
+  ]
+  report = Report.of(Group {
+    rules: Rules { ..usual_rules, profit_cap: ProfitCap { yearly_allowance: 100_000, percent: 0 } },
+    companies: [company("P", halves, [loss_of(2020, 999_000)])],
+    holdings: [],
+  })
+
+  // Each half's share is rounded down.
+  expect report.losses[0].used == 99_999.99
 }
