@@ -1,5 +1,6 @@
-import ./builders { company, holds, loss_of, period, usual_rules, year }
-import ./group { Company, ProfitCap, Rules }
+import random
+import ./builders { company, date, holds, loss_of, period, usual_rules, year }
+import ./group { Company, Period, ProfitCap, Rules }
 
 test "a report names the companies, and keeps transfers apart from a company's own use" {
   report = Report.of(Group {
@@ -65,4 +66,34 @@ test "two halves of a leap year share one year's allowance" {
 
   // Each half's share is rounded down.
   expect report.losses[0].used == 99_999.99
+}
+
+test "whole years get one allowance each, however they're cut into periods" (seed: u64) {
+  var rng = random.new(seed)
+  for _ in 0..20 {
+    // 2000 is a leap year, and 2100 isn't.
+    first = date(["1996-01-01", "2096-01-01"][rng.below(2)]).day_number() + rng.below(2000)
+    (start, years) = (Date.from_day_number(first), 1 + rng.below(5))
+    anniversary = Date.of(start.year + years, start.month, start.day)
+      else Date { year: start.year + years, month: 3, day: 1 }
+
+    whole = Span { first, last: anniversary.day_number() - 1 }
+    cuts =
+      List.filled_by(rng.below(5), _ => Span { first, last: first + rng.below(whole.day_count()) })
+    periods = whole.cut_by(cuts).map(part => {
+      Period { from: part.from(), to: part.to(), result: 999_000, tax_rate: 25 }
+    })
+
+    report = Report.of(Group {
+      rules: Rules {
+        ..usual_rules,
+        profit_cap: ProfitCap { yearly_allowance: 100_000, percent: 0 },
+      },
+      companies: [company("P", periods, [loss_of(1990, 999_000)])],
+      holdings: [],
+    })
+
+    cents_rounded_off = years * 10_000_000 - report.losses[0].used.units
+    expect 0 <= cents_rounded_off < periods.size
+  }
 }
