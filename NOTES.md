@@ -8,7 +8,7 @@
 
 ## Rules that must always hold
 1. No unit of loss is used twice.
-2. No company's taxable profit goes below zero, and none gets more relief than the jurisdiction allows.
+2. No company's taxable profit goes below zero, and none gets more relief than the jurisdiction allows. Periods that make up a year share one year's allowance.
 3. Relief is limited to the overlapping days when both companies met the ownership threshold.
 4. No loss is used before it arose, after it expired, or on a profit that's taxed at 0%.
 5. Used, expired and carried losses equal the starting losses exactly.
@@ -24,6 +24,6 @@
 - Two periods can only share their overlapping days if they're in the same run. So where year ends differ, filing one of them in an earlier run gives up the relief for the days that they share.
 - A loss that expires during a period relieves only the profit of the days until then. If its period ended on a month's last day, it expires on a month's last day.
 - What's left of a loss is expired if its own company's periods reach its expiry date, and otherwise carried.
-- The yearly allowance is scaled by days for a period that isn't a year long. Caps, tax saved and compensation are rounded down to a cent, the last two for each transfer.
+- The yearly allowance is scaled by days for a period that isn't a year long. Each day gets a 365th, and 29 February gets none. Caps, tax saved and compensation are rounded down to a cent, the last two for each transfer.
 - Payments are added up for each payer and payee. Those in opposite directions aren't netted.
 - Input is refused if a field is unknown, a company is listed twice or not at all, a company's periods overlap, more than 100% of one is held on any day, a loss brought forward isn't from before its company's first period or expires before its own period ends, or the profits and losses add up to more than 92,233,720,368,547,758.07. Names are compared exactly.

@@ -67,19 +67,16 @@ pub spec fn are_profits(group: CheckedGroup, profits: [Profit], given: [Supplied
 }
 
 pub spec fn is_profit(group: CheckedGroup, profit: Profit, given: SuppliedProfit) -> Bool {
+  cap = supplied.cap_in_cents(
+    profit.amount, given.period.from, given.period.to, group.rules.profit_cap,
+  )
   group.companies.get(profit.company) == given.company
     and profit.days.from() == given.period.from
     and profit.days.to() == given.period.to
     and profit.amount == given.period.result
     and profit.tax_rate == given.period.tax_rate
-    and profit.relief_cap.units
-      == if given.period.tax_rate == 0 {
-        0
-      } else {
-        supplied.cap_in_cents(
-          profit.amount, given.period.from, given.period.to, group.rules.profit_cap,
-        )
-      }
+    and profit.relief_cap.units <= cap
+    and profit.relief_cap.units == if given.period.tax_rate == 0 { 0 } else { cap }
 }
 
 // Whether the accounts have the group's own rules, periods and membership.
@@ -157,33 +154,38 @@ fn profits_of(group: CheckedGroup, id: CompanyId) -> List<Profit> {
   claim are_profits(group, result, supplied.profits_of(group.companies[id]))
   claim every profit in result { profit.relief_cap <= profit.amount }
 
-  group.companies[id].periods.filter(period => period.result > 0).map(period => Profit {
-    company: id,
-    days: period.days(),
-    amount: period.result,
-    tax_rate: period.tax_rate,
-    relief_cap: if period.tax_rate == 0 {
-      0
-    } else {
-      relief_cap(period.result, period.days(), group.rules.profit_cap)
-    },
+  group.companies[id].periods.filter(period => period.result > 0).map(period => {
+    cap = relief_cap(period.result, period.days(), group.rules.profit_cap)
+    Profit {
+      company: id,
+      days: period.days(),
+      amount: period.result,
+      tax_rate: period.tax_rate,
+      relief_cap: if period.tax_rate == 0 { 0 } else { cap },
+    }
   })
 }
 
-// A period that isn't a year long gets its share of the yearly allowance, by days.
+// A period that isn't a year long gets its share of the yearly allowance, by days. Leap days
+// aren't counted, so the shares of any twelve months add up to one allowance.
 fn relief_cap(profit: Amount, period: Span, cap: ProfitCap) -> Amount {
   claim result <= profit
   claim result.units == supplied.cap_in_cents(profit, period.from(), period.to(), cap)
 
-  cents = i128(cap.yearly_allowance.units) * period.day_count() / days_in_year_from(period.from())
+  day_count = period.day_count() - leap_days(period.from(), period.to())
+  cents = i128(cap.yearly_allowance.units) * day_count / 365
   if cents >= profit.units { return profit }
   allowance = Money.units(Int(cents))
   allowance + money.percent_of(profit - allowance, cap.percent, :floor)
 }
 
-fn days_in_year_from(start: Date) -> Int {
-  claim result == supplied.year_length(start)
+fn leap_days(from: Date, to: Date) -> Int {
+  claim result == supplied.leap_days(from, to)
 
-  year_of_next_february = if start.month <= 2 { start.year } else { start.year + 1 }
-  if time.days_in_month(year_of_next_february, 2) == 29 { 366 } else { 365 }
+  var count = 0
+  for year in from.year..=to.year {
+    if Date.of(year, 2, 29) is some(leap_day) and from <= leap_day <= to { count += 1 }
+  }
+
+  count
 }

@@ -20,8 +20,9 @@ test "the cap is the allowance for the period's length, and a share of the rest"
   expect relief_cap(1366.01, span("2024-01-01", "2024-12-31"), cap) == 866
   expect relief_cap(1366, span("2023-03-01", "2024-02-29"), cap) == 866
   expect relief_cap(1366, span("2024-03-01", "2025-02-28"), cap) == 866
-  expect relief_cap(1031, span("2024-01-01", "2024-01-31"), cap) == 531
-  expect relief_cap(1031, span("9999-12-01", "9999-12-31"), cap) == 531
+  expect relief_cap(1031, span("2024-01-01", "2024-01-31"), cap) == 531.04
+  expect relief_cap(1031, span("9999-12-01", "9999-12-31"), cap) == 531.04
+  expect relief_cap(1000, span("2024-02-29", "2024-02-29"), cap) == 500
 }
 
 test "a loss lapses if its own company's periods reach its expiry" {

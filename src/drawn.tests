@@ -68,7 +68,7 @@ fn draw_rules(edit rng: Rng) -> Rules {
     carry_forward_years: if rng.below(3) == 0 { none } else { rng.below(3) },
     carried_losses: CarriedLosses.all[rng.below(3)],
     profit_cap: ProfitCap {
-      // The first of these is a cent a day in a leap year, and a little more in any other.
+      // 3.65 is exactly a cent a day, and the others have to be rounded.
       yearly_allowance: [Money(3.66), 3.65, 10, 0, 0][rng.below(5)],
       percent: if rng.below(2) == 0 { 100 } else { 60 },
     },

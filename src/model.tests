@@ -138,14 +138,8 @@ fn last_day_of_use(rules: Rules, loss: EarlierLoss) -> Int {
 // Returns the most relief that a profit may get, in cents.
 fn cap_of(rules: Rules, period: Period) -> Int {
   if period.tax_rate == 0 { return 0 }
-  (first, last) = (day_of(period.from), day_of(period.to))
-  year_later = Date.of(period.from.year + 1, period.from.month, period.from.day)
-    else Date { year: period.from.year + 1, month: 3, day: 1 }
-  allowance = min(
-    rules.profit_cap.yearly_allowance.units * (last - first + 1) / (day_of(year_later) - first),
-    period.result.units,
-  )
-
+  day_count = period.from.through(period.to).count(on => not (on.month == 2 and on.day == 29))
+  allowance = min(rules.profit_cap.yearly_allowance.units * day_count / 365, period.result.units)
   allowance + (period.result.units - allowance) * rules.profit_cap.percent.to_int(:floor) / 100
 }
 

@@ -156,8 +156,18 @@ fn lay_out(names: [Text], plan: Schedule) -> Report {
     every earlier in 0..later { names[earlier] != name }
   }
 
+  claim result.losses.size == plan.losses.size and result.profits.size == plan.profits.size
+  claim every at, row in result.losses { is_loss_row(row, names, plan.losses[at]) }
+  claim every at, row in result.profits { is_profit_row(row, names, plan.profits[at]) }
+  claim result.losses.sum(row => row.used + row.expired + row.carried)
+    == plan.losses.sum(outcome => outcome.loss.amount)
+
   claim amounts_agree(result)
   claim payments_agree(result)
+  claim every row in result.transfers { row.loss_company != row.profit_company }
+  claim every row in result.own_use { row.loss_company == row.profit_company }
+  claim result.tax_saved == (result.transfers + result.own_use).sum(row => row.tax_saved)
+  claim every row in result.transfers + result.own_use { 0 <= row.compensation <= row.amount }
   claim every row in result.transfers + result.own_use { lists_each_day_once(row) }
   claim every row in result.transfers + result.own_use {
     any relief in plan.reliefs { shows_relief(row, names, plan, relief) }

@@ -74,15 +74,19 @@ pub spec fn lapses(company: Company, expires: Date?) -> Bool {
 // percentage of the rest, each rounded down.
 pub spec fn cap_in_cents(profit: Money, from: Date, to: Date, cap: ProfitCap) -> Int {
   opaque
-  day_count = to.day_number() - from.day_number() + 1
-  allowance = min(cap.yearly_allowance.units * day_count / year_length(from), profit.units)
+  day_count = to.day_number() - from.day_number() + 1 - leap_days(from, to)
+  allowance = min(cap.yearly_allowance.units * day_count / 365, profit.units)
   allowance + percent_in_cents(profit.units - allowance, cap.percent)
 }
 
-// The days in the twelve months from `start`.
-pub spec fn year_length(start: Date) -> Int {
-  february = if start.month <= 2 { start.year } else { start.year + 1 }
-  if february % 4 == 0 and (february % 100 != 0 or february % 400 == 0) { 366 } else { 365 }
+// How many times 29 February falls from `from` to `to`.
+pub spec fn leap_days(from: Date, to: Date) -> Int {
+  opaque
+  range_list(from.year, to.year + 1).count(year => {
+    time.month_length(year, 2) == 29
+      and (year > from.year or from.month <= 2)
+      and (year < to.year or to.month > 2 or (to.month == 2 and to.day == 29))
+  })
 }
 
 // Rounds down.

@@ -7,6 +7,25 @@ spec fn are_dates_of(shown: Dates, span: Span) -> Bool {
   shown.from.day_number() == span.first and shown.to.day_number() == span.last
 }
 
+spec fn is_loss_row(row: LossRow, names: [Text], outcome: LossOutcome) -> Bool {
+  names.get(outcome.loss.company) == row.company
+    and row.period == dates(outcome.loss.days)
+    and row.expires == outcome.loss.expires
+    and row.loss == outcome.loss.amount
+    and row.used == outcome.used
+    and row.expired == outcome.expired
+    and row.carried == outcome.carried
+    and row.carried_parts == outcome.carried_parts
+}
+
+spec fn is_profit_row(row: ProfitRow, names: [Text], outcome: ProfitOutcome) -> Bool {
+  names.get(outcome.profit.company) == row.company
+    and row.period == dates(outcome.profit.days)
+    and row.profit == outcome.profit.amount
+    and row.relief == outcome.relief
+    and row.taxable == outcome.taxable
+}
+
 // Whether a row is one of the schedule's reliefs, at its price.
 spec fn shows_relief(row: ReliefRow, names: [Text], plan: Schedule, relief: Relief) -> Bool {
   if relief.profit >= plan.profits.size or relief.loss >= plan.losses.size { return false }
