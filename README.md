@@ -38,12 +38,11 @@ demo/group.json is an example. Dates include both ends, amounts are in one curre
 
 ## Using the library
 
-From a file in src/:
+In your own project, run `stet add DIR tax/relief`, where DIR is this folder. relief.stet lists all that you can then use.
 
 ```stet
 import io
-import ./group { Group }
-import ./report { Report }
+import tax/relief { Group, Report }
 
 fn main() {
   outcome = Report.of(Group.from_json(io.read_stdin()))
@@ -53,7 +52,7 @@ fn main() {
 }
 ```
 
-A `Group` is plain data, which you can also build in code. `workings.qualifying_pairs` and `workings.stakes_on` give the other two answers. The library uses no ports. Its steps, in order, are the modules group, ownership, membership, accounts, assign (which uses flow, and fills a ledger), schedule, settlement and report.
+A `Group` is plain data, which you can also build in code. `relief.qualifying_pairs` and `relief.stakes_on` give the other two answers. The library uses no ports. Its steps, in order, are these modules in src/: group, ownership, membership, accounts, assign (which uses flow, and fills a ledger), schedule, settlement and report.
 
 A generated group of 300 companies, with 6 years and 30 purchases, takes under a second. One of 1,000, with 10 years and 100 purchases, takes about 30 seconds and 1.4 GB.
 

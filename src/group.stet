@@ -122,7 +122,7 @@ spec fn is_link_for(link: Link, holding: Holding, companies: [Company]) -> Bool 
     and link.days.last == if holding.to is some(to) { to.day_number() } else { days.all_time.last }
 }
 
-pub fn Group.checked(self) -> CheckedGroup fails Problem {
+internal fn Group.checked(self) -> CheckedGroup fails Problem {
   claim if succeeds { result.rules == @rules and result.companies == @companies }
   claim if succeeds {
     result.links.size == @holdings.size
