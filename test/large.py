@@ -43,7 +43,7 @@ def make_group(company_count, year_count, purchase_count):
 
 def run(group, command, *options):
     arguments = [os.environ["PROGRAM"], command, "-", "--json", *options]
-    output = subprocess.check_output(arguments, input=json.dumps(group).encode())
+    output = subprocess.check_output(arguments, input=json.dumps(group).encode(), timeout=60)
     return json.loads(output, parse_float=Decimal)
 
 
@@ -71,6 +71,15 @@ def check_days(report, pairs):
             assert any(span["from"] <= days["from"] and days["to"] <= span["to"] for span in spans)
 
 
+def check_long_history():
+    """Purchases from before the accounts begin don't change a schedule, or hold it up."""
+    group = make_group(company_count=3000, year_count=1, purchase_count=0)
+    report = run(group, "schedule")
+    for number, holding in enumerate(group["holdings"]):
+        holding["from"] = str(date(1980, 1, 1) + timedelta(4 * number))
+    assert run(group, "schedule") == report
+
+
 if __name__ == "__main__":
     group = make_group(company_count=300, year_count=6, purchase_count=30)
     report = run(group, "schedule")
@@ -78,3 +87,4 @@ if __name__ == "__main__":
     check_totals(group, report)
     check_days(report, run(group, "pairs"))
     assert sum(row["owner"] == "C0" for row in run(group, "stakes", "--on", "2025-01-01")) == 299
+    check_long_history()
