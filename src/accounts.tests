@@ -1,4 +1,6 @@
+import random
 import ./builders { company, date, group_of, holds, loss_of, span, usual_rules, year }
+import ./drawn { draw_group }
 
 test "a loss expires whole years after its period ends" {
   expect expiry(date("2023-12-31"), 5) == date("2028-12-31")
@@ -40,4 +42,14 @@ test "the calendar is cut at periods, expiries and changes of membership" {
   holdings = [holds("A", 80, "B", "2024-10-01"), holds("A", 20, "B", "2024-11-01")]
   expect Accounts.of(group_of(companies, holdings)).stretches.map(stretch => "{stretch.to()}")
     == ["2022-12-31", "2023-12-31", "2024-03-31", "2024-09-30", "2024-12-31", "9999-12-31"]
+}
+
+test "ownership isn't traced before the first loss or period, or after the last" (seed: u64) {
+  var rng = random.new(seed)
+  accounts = Accounts.of(draw_group(edit rng).checked())
+  spans = accounts.periods.flat_map(periods => periods) + accounts.losses.map(loss => loss.days)
+  for era in accounts.membership.eras {
+    expect spans.any(dated => dated.first <= era.days.first)
+    expect spans.any(dated => dated.last >= era.days.last)
+  }
 }
