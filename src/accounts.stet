@@ -102,13 +102,10 @@ pub fn Accounts.of(group: CheckedGroup) -> Accounts {
     profits.append(profits_of(group, id))
   }
 
-  members = Membership.of(group)
   periods = group.companies.map(company => company.periods.map(period => period.days()))
-  boundaries = members.eras.map(era => era.days)
-    + periods.flat_map(spans => spans)
-    + losses.map(loss => loss.days)
-    + losses.map(loss => loss.life())
-
+  dated = periods.flat_map(spans => spans) + losses.map(loss => loss.days)
+  members = Membership.of(group, days.extent(dated) else days.all_time)
+  boundaries = members.eras.map(era => era.days) + dated + losses.map(loss => loss.life())
   stretches = days.all_time.cut_by(boundaries)
   Accounts { rules: group.rules, membership: members, losses, profits, periods, stretches }
 }

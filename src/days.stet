@@ -35,6 +35,14 @@ pub fn Span.overlap(self, other: Span) -> Span? {
   Span { first: max(@first, other.first), last: min(@last, other.last) }
 }
 
+// Returns the shortest span that covers all of these, if there are any.
+pub fn extent(spans: [Span]) -> Span? {
+  Span {
+    first: try spans.map(span => span.first).min(),
+    last: try spans.map(span => span.last).max(),
+  }
+}
+
 // Cuts this span wherever one of `others` begins or ends, so that each piece is wholly inside or
 // wholly outside each of them.
 pub fn Span.cut_by(self, others: [Span]) -> List<Span> {

@@ -5,7 +5,7 @@ import ./group { CheckedGroup, CompanyId, Link }
 import ./ownership { Register }
 
 pub type Membership {
-  pub readonly eras: List<Era>,  // They're in order, and cover all of time.
+  pub readonly eras: List<Era>,  // They're in order, and cover the days that were asked for.
   // A company's circle is all the companies that it qualifies with, itself included. Each circle is
   // listed once, however many companies and eras have it.
   pub readonly circles: List<Set<CompanyId>>,
@@ -54,10 +54,11 @@ pub proof fn era_agrees_with_each_day(
   claim era.qualifies(one, other) == qualify_on(group, one, other, day)
 }
 
-pub fn Membership.of(group: CheckedGroup) -> Membership {
+// The whole group is traced again for each day in `window` on which a holding begins or ends.
+pub fn Membership.of(group: CheckedGroup, window: Span = days.all_time) -> Membership {
   claim every era in result.eras { is_traced(group, era) }
 
-  eras = eras_of(group)
+  eras = eras_of(group, window)
   var ids = Map<List<CompanyId>, CircleId>()
   circle_ids = eras.map(era => List.filled_by(group.companies.size, company => {
     next_id: CircleId = ids.size
@@ -68,13 +69,15 @@ pub fn Membership.of(group: CheckedGroup) -> Membership {
 }
 
 pub fn Membership.circle_of(self, company: CompanyId, day: Day) -> CircleId {
+  require @eras[0].days.first <= day
+
   @circle_ids[@eras.partition_point(era => era.days.last < day)][company]
 }
 
-fn eras_of(group: CheckedGroup) -> List<Era> {
+fn eras_of(group: CheckedGroup, window: Span) -> List<Era> {
   claim every era in result { is_traced(group, era) }
 
-  spans = days.all_time.cut_by(group.links.map(link => link.days))
+  spans = window.cut_by(group.links.map(link => link.days))
   var eras = List<Era>()
   for at, span in spans {
     invariant every era in eras { is_traced(group, era) }
