@@ -96,3 +96,13 @@ test "a capped profit stays partly taxable" {
   companies = [company("P", [year(2025, 300)]), company("S", [year(2025, -999)])]
   expect uses_of(companies, [holds("P", 100, "S")], rules) == ["S 2025 > P 2025: 220.00"]
 }
+
+test "a company's loss moves to another of its own profits, if that spares a transfer" {
+  companies = [
+    company("P", [year(2024, 100, 20), year(2025, 100, 30)], [loss_of(2022, 100)]),
+    company("S", [year(2024, 100, 20), year(2025, 0, 30)], [loss_of(2023, 100)]),
+  ]
+
+  expect uses_of(companies, [holds("P", 100, "S")])
+    == ["P 2022 > P 2025: 100.00", "S 2023 > S 2024: 100.00"]
+}

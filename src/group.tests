@@ -92,7 +92,10 @@ test "amounts that can't be added up are refused" {
 }
 
 fn refusal(rules: Str, holding: Str = "") -> Text {
-  source = `{"rules":` + rules + `,"companies":[],"holdings":[` + holding + "]}"
+  verdict(`{"rules":` + rules + `,"companies":[],"holdings":[` + holding + "]}")
+}
+
+fn verdict(source: Str) -> Text {
   _ = Group.from_json(source) catch e { return "{e}" }
   "accepted"
 }
@@ -107,4 +110,17 @@ test "JSON that's out of range or misspelled is refused, with its place" {
 
   backward = `{"owner":"A","company":"B","percent":9,"from":"2024-02-02","to":"2024-02-01"}`
   expect refusal(rules, backward) == `"holdings[0]": ends before it begins`
+}
+
+const sample: Str = embed "../demo/group.json"
+
+test "dates that run backward, a negative life and a blank name are refused as they're read" {
+  cases = [
+    (`"2026-03-31"`, `"2025-03-31"`, `"companies[2].periods[0]": ends before it begins`),
+    (`"2020-01-31"`, `"2019-01-31"`, `"companies[1].brought_forward[0]": ends before it begins`),
+    (`years": 5`, `years": -1`, `"rules.carry_forward_years": must be at least 0`),
+    (`"Alder"`, `" "`, `"companies[0].name": can't be blank`),
+  ]
+
+  for (good, bad, message) in cases { expect verdict(sample.replace(good, bad)) == message }
 }

@@ -1,4 +1,5 @@
-import ./builders { company, group_of, holds, loss_of, span, year }
+import ./builders { company, group_of, holds, loss_of, span, usual_rules, year }
+import ./group { CarriedLosses }
 
 test "a relief lists the days that it covers, either side of a gap" {
   companies = [company("P", [year(2025, 730)]), company("S", [year(2025, -365)])]
@@ -51,4 +52,12 @@ test "the largest amounts and the longest periods are exact" {
 
   plan = Schedule.of(group_of(companies, [holds("P", 100, "S", "0000-01-01")]))
   expect plan.losses[0].used == half and plan.losses[0].carried == 0.01
+}
+
+test "a carried loss is only split at a purchase if that changes who may use it" {
+  rules = Rules { ..usual_rules, carried_losses: each(CarriedLosses.all) }
+  companies = [company("P"), company("S", [year(2025, -365)])]
+  plan = Schedule.of(group_of(companies, [holds("P", 100, "S", "2025-12-01")], rules))
+  expect plan.losses[0].carried_parts.size
+    == if rules.carried_losses == :same_group { 2 } else { 1 }
 }

@@ -39,3 +39,13 @@ test "own use, a fixed price and a loss that never expires" {
 
   expect of_report(report) == "{expected}\n"
 }
+
+test "every run of days is listed" {
+  pairs = workings.qualifying_pairs(Group {
+    rules: usual_rules,
+    companies: [company("P"), company("S")],
+    holdings: [holds("P", 100, "S", to: "2025-01-31"), holds("P", 100, "S", "2025-12-01")],
+  })
+
+  expect of_pairs(pairs).ends_with("2000-01-01 to 2025-01-31, 2025-12-01 to 9999-12-31\n")
+}

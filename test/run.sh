@@ -41,5 +41,8 @@ expect_exit 1 "$PROGRAM" schedule empty.json
 expect_exit 2 "$PROGRAM" schedule missing
 expect_text err 'no such file or folder'
 
+expect_exit 3 sh -c '"$PROGRAM" schedule group.json > /dev/full'
+expect_text err 'the output is incomplete'
+
 expect_exit 0 "$PROGRAM" --help
 expect_text out usage
