@@ -54,7 +54,7 @@ fn main() {
 
 A `Group` is plain data, which you can also build in code. `relief.qualifying_pairs` and `relief.stakes_on` give the other two answers. The library uses no ports. Its steps, in order, are these modules in src/: group, ownership, membership, accounts, assign (which uses flow, and fills a ledger), schedule, settlement and report.
 
-A generated group of 300 companies, with 6 years and 30 purchases, takes under a second. One of 1,000, with 10 years and 100 purchases, takes about 30 seconds and 1.4 GB.
+A generated group of 300 companies, with 6 years and 30 purchases, takes under a second. One of 1,000, with 10 years and 100 purchases, takes 30 to 60 seconds and 1.4 GB. The whole group is traced again for each day on which a holding changes. `schedule` only does that from its first loss or period to its last, but `pairs` does it for all of time, and takes about 30 seconds for 1,000 companies that were each bought on a different day.
 
 ## What's proved, and what's tested
 
@@ -83,6 +83,8 @@ Three rules are proved of the ledger's entries, and stop there, because the repo
 - Tracing one day's stakes, and comparing them with the threshold. The proofs take that answer as it is.
 - That valid groups are accepted and others refused, and that the ledger never has to refuse.
 - That no other assignment saves more tax or lets less expire, and that losses and profits go in the order in NOTES.md. With odd cents, the schedule is exactly the best for the rounded shares, and misses the best for exact shares by no more than was rounded off. The first open question in NOTES.md says how much that can be.
-- That nothing is transferred if the companies' own losses do as well.
+- That nothing is transferred if the companies' own losses do as well, where they all have the same periods and rates. Otherwise a loss may go to a partner just because its period ends sooner.
+- That the periods which make up a year share exactly one allowance, less rounding. The proof is of each period's cap by itself.
 - That `carried_parts` keep who may use them. src/carrying.tests files drawn groups in two runs, which may not use more than one run could.
-- Reading and writing JSON, the tables, and the `pairs` and `stakes` commands.
+- That all of one loss's relief of one profit is in one row, so that its tax saved and compensation are only rounded once.
+- Reading and writing JSON, the tables, the `pairs` and `stakes` commands, and adding the library to another project.
