@@ -228,8 +228,9 @@ fn Model.shares(edit self, amount: Money, first: Int, last: Int) -> List<(Int, I
 fn Model.add_loss(edit self, company: Int, loss: EarlierLoss) {
   period_end = day_of(loss.to)
   expires = last_day_of_use(@world.input.rules, loss)
-  can_be_carried =
-    @world.input.companies[company].periods.all(period => day_of(period.to) < expires)
+  companies = @world.input.companies
+  can_be_carried = companies[company].periods.all(period => day_of(period.to) < expires)
+    and companies.all(other => other.periods.all(period => day_of(period.from) <= expires))
 
   whole = @new_node()
   @loss_ranks[@edges.size] = LossRank { can_be_carried, expires, period_end }

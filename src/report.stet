@@ -71,6 +71,15 @@ pub fn Report.of(input: Group) -> Report fails Problem {
       == input.companies.sum(company => group.starting_loss(company))
   }
 
+  // No loss is shown as carried, or offered to the next run, if it ran out before a period began.
+  claim if succeeds {
+    every row in result.losses {
+      every company in input.companies {
+        every period in company.periods { carries_nothing_dead(row, period.from) }
+      }
+    }
+  }
+
   // No row has a taxable profit below zero, or uses more loss than there was.
   claim if succeeds {
     every row in result.profits { 0 <= row.taxable <= row.profit }

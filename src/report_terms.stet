@@ -20,6 +20,15 @@ spec fn shows_loss(row: LossRow, given: SuppliedLoss, rules: Rules) -> Bool {
     }
 }
 
+// Whether all that a row carries could still relieve the profit of `day`, as far as expiry goes.
+spec fn carries_nothing_dead(row: LossRow, day: Date) -> Bool {
+  if row.expires is some(expires) and expires < day {
+    row.carried == 0 and row.carried_parts.is_empty()
+  } else {
+    true
+  }
+}
+
 // Whether a row is the profit that was supplied, with no more relief than its cap.
 spec fn shows_profit(row: ProfitRow, given: SuppliedProfit, rules: Rules) -> Bool {
   row.company == given.company.name
