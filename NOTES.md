@@ -2,7 +2,6 @@
 
 ## Open questions for the owner
 - **Should a run be able to include a period that's already filed?** Two periods can only share their overlapping days if they're in the same run. Say S loses 365,000 each calendar year, and P earns as much in years from 1 April. Two years in one run use 640,000, but filed a year at a time they use 550,000, and the rest is carried. Listing P's filed period again isn't safe, since a run knows nothing of earlier relief: with a cap of 50%, that period gets 272,500 in all, where 182,500 is allowed. The alternative is a new input, for the transfers that were filed.
-- **As of what day has a loss expired?** Here it's the end of its own company's last period, since a later run may still supply the next. So if a company's periods stop in 2018, or it has none, its loss that ran out in 2020 is shown as carried in a schedule for 2025. It can't be used after 2020, but it overstates what's carried. The alternative is one reporting date for the group.
 - **Is a profit's cap spread over its days too?** Here it's for the whole period. So with a cap of 50%, a company that qualified only in December can have all of December's profit relieved, where a cap by days would allow half.
 - **Should a company be protected from a transfer that's bad for it?** The schedule is the best for the group. At a fixed price of 20%, a company that's taxed at 10% pays 200 to save 100. And where two companies' losses tie, one may be used and paid for in full and the other not at all, depending on the order of the input. The alternatives are to limit the price to the tax saved, and to share ties in proportion.
 - **May rounding leave a cent of relief unclaimed?** Rule 6 holds for the shares of each result once they're rounded to cents, and the calendar is cut for that at every company's dates. So losses of 98,000 and 9,000 cancel a profit of 107,000, until an unrelated company with a year from 1 April is listed: then 0.01 expires and 0.01 is taxable. Against exact shares, the loss that's used or expires is off by less than a cent for each time that a cut falls inside a loss or a profit. In a generated group of 300 companies that came to 0.26 of 3.6 billion. Letting each share round up as well would end the shortfall, but would claim more for some days than they earned, so it isn't done.
@@ -18,6 +17,7 @@
 5. Used, expired and carried losses equal the starting losses exactly.
 6. No other assignment within these rules saves more tax, or lets less expire.
 7. What one company pays in compensation another receives, and nobody pays more than the loss they were given.
+8. No loss is shown as carried if it expired before the group's latest period began.
 
 ## Other rules that a user would notice
 - A stake is the sum over every chain of holdings that doesn't pass back through the owner. So cross-holdings count, and shares that a company holds in itself are left out of its total. There's one percentage for each holding, and no separate test of votes or of rights to profits.
@@ -26,7 +26,7 @@
 - Losses that would otherwise expire go first, then those that expire soonest, then the oldest. Profits with the highest rate go first, then those whose period ends first. Where those tie, a company's own profit is tried before a transfer. The number of transfers isn't minimized.
 - Tax saved isn't discounted, so a loss may wait for a higher rate in a later period that was supplied. It's never held back from a taxed profit for a period that wasn't. Adding a period can change earlier transfers, so to keep a filed year as it is, leave its periods out of the next run, and start from its `carried_parts`.
 - A loss that expires during a period relieves only the profit of the days until then. If its period ended on a month's last day, it expires on a month's last day.
-- What's left of a loss is expired if its own company's periods reach its expiry date, and otherwise carried. It expires even if there was a profit taxed at 0% to set it against.
+- What's left of a loss expires even if there was a profit taxed at 0% to set it against.
 - The yearly allowance is scaled by days for a period that isn't a year long. Each day gets a 365th, and 29 February gets none. Caps, tax saved and compensation are rounded down to a cent, the last two for each transfer.
 - Payments are added up for each payer and payee. Those in opposite directions aren't netted.
 - Input is refused if a field is unknown, a company is listed twice or not at all, a company's periods overlap, more than 100% of one is held on any day, a loss brought forward isn't from before its company's first period or expires before its own period ends, or the profits and losses add up to more than 92,233,720,368,547,758.07. Names are compared exactly.

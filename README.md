@@ -17,6 +17,7 @@ Each takes `--json`, and `-` for standard input. The exit code is 1 for a group 
 - Each profit and loss is spread evenly over the days of its period. During that period, a day's loss can only relieve the same day's profit.
 - What's left after the period can relieve later profits, the company's own or a partner's, until it expires.
 - Both companies need an accounting period on the day that's relieved. So give a dormant company periods with a result of 0, or its losses won't be used.
+- What's left of a loss has expired if its own company's periods reach its expiry date, or if that date is before the latest day on which any listed company's period begins. Otherwise it's carried. So a loss that runs out on or after that day, and after its own company's periods, stays carried until a run has later periods. With no periods at all, nothing expires.
 
 NOTES.md has the finer rules, and the open questions.
 
@@ -62,7 +63,8 @@ The claims are on `Report.of` in src/report.stet, and compare the report with th
 
 **Proved:**
 - There's one row for each loss and each profit that was supplied, with its company, dates and amount.
-- Each loss's used, expired and carried amounts add up to it exactly, and none is below zero. Its expiry date is the one that the rules give, and what's left has expired only if its company's periods reach that date.
+- Each loss's used, expired and carried amounts add up to it exactly, and none is below zero. Its expiry date is the one that the rules give, and what's left has expired exactly when its company's periods reach that date, or any company's period begins after it.
+- No loss is shown as carried, or has `carried_parts`, if it expired before the group's latest period began.
 - A loss's `carried_parts` add up to what's carried, lie within its period and keep its expiry date.
 - Transfers and own use add up to what's used of each loss, and to the relief of each profit. Rows are matched by company and period, so two losses brought forward with the same dates count as one here.
 - Each row's tax saved and compensation follow from its amount, the rate of the profit that it names and the group's terms. Nobody pays more than the loss that they were given, or pays for their own. What one company pays another is the compensation for the transfers between them, and the total tax saved is that of the rows.

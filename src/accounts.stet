@@ -11,7 +11,7 @@ pub data Loss {
   days: Span,  // when it arose
   amount: Amount,
   expires: Date?,  // the last day whose profit it may relieve
-  // Whether it has expired by the end of its company's last period, so that none can be carried.
+  // Whether it expires too soon for a later run to use it, so that none can be carried.
   lapses: Bool,
 }
 
@@ -59,7 +59,7 @@ pub spec fn is_loss(group: CheckedGroup, loss: Loss, given: SuppliedLoss) -> Boo
     and loss.days.to() == given.to
     and loss.amount == given.amount
     and supplied.is_expiry(loss.expires, given, group.rules.carry_forward_years)
-    and loss.lapses == supplied.lapses(given.company, loss.expires)
+    and loss.lapses == supplied.lapses(group.companies, given.company, loss.expires)
 }
 
 pub spec fn are_profits(group: CheckedGroup, profits: [Profit], given: [SuppliedProfit]) -> Bool {
@@ -94,11 +94,12 @@ pub fn Accounts.of(group: CheckedGroup) -> Accounts {
   claim result.losses.sum(loss => loss.amount)
     == group.companies.sum(company => starting_loss(company))
 
+  latest = latest_start(group.companies)
   var losses = List<Loss>(), profits = List<Profit>()
   for id in 0..group.companies.size {
     invariant are_losses(group, losses, supplied.losses(group.companies[..id]))
 
-    losses.append(losses_of(group, id))
+    losses.append(losses_of(group, id, latest))
     profits.append(profits_of(group, id))
   }
 
@@ -113,28 +114,43 @@ pub fn Accounts.of(group: CheckedGroup) -> Accounts {
 // The days from when a loss began to arise until it expires.
 pub fn Loss.life(self) -> Span { Span.between(@days.from(), @expires else days.all_time.to()) }
 
-fn losses_of(group: CheckedGroup, id: CompanyId) -> List<Loss> {
+// The latest day on which any company's period begins.
+fn latest_start(companies: [Company]) -> Date? {
+  claim is_latest_start(result, companies)
+
+  companies.flat_map(company => company.periods.map(period => period.from)).max()
+}
+
+spec fn is_latest_start(latest: Date?, companies: [Company]) -> Bool {
+  every date: Date {
+    (latest is some(start) and date < start) == supplied.has_period_after(companies, date)
+  }
+}
+
+fn losses_of(group: CheckedGroup, id: CompanyId, latest: Date?) -> List<Loss> {
+  proved require is_latest_start(latest, group.companies)
+
   claim are_losses(group, result, supplied.losses_of(group.companies[id]))
   claim result.sum(loss => loss.amount) == starting_loss(group.companies[id])
 
   (company, life) = (group.companies[id], group.rules.carry_forward_years)
   earlier = company.brought_forward.map(loss => {
     expires = loss.expires else expiry(loss.to, life)
-    lapses = has_reached(company, expires)
+    lapses = has_run_out(company, expires, latest)
     Loss { company: id, days: loss.days(), amount: loss.amount, expires, lapses }
   })
 
   earlier + company.periods.filter(period => period.result < 0).map(period => {
     expires = expiry(period.to, life)
-    lapses = has_reached(company, expires)
+    lapses = has_run_out(company, expires, latest)
     Loss { company: id, days: period.days(), amount: -period.result, expires, lapses }
   })
 }
 
-fn has_reached(company: Company, expires: Date?) -> Bool {
-  claim result == supplied.lapses(company, expires)
-
-  expires is some(date) and company.periods.any(period => period.to >= date)
+// A company that was sold or went dormant has no later periods, so the group's latest counts too.
+fn has_run_out(company: Company, expires: Date?, latest: Date?) -> Bool {
+  date = expires else return false
+  company.periods.any(period => period.to >= date) or (latest is some(start) and date < start)
 }
 
 // A month's end stays a month's end, so that a leap day isn't lost. A loss that would outlast the

@@ -27,13 +27,14 @@ test "the cap is the allowance for the period's length, and a share of the rest"
   expect relief_cap(1000, span("2024-02-29", "2024-02-29"), cap) == 500
 }
 
-test "a loss lapses if its own company's periods reach its expiry" {
+test "a loss lapses if its own company's periods reach its expiry, or another's begin after it" {
+  (latest, lapses) = each((2025, [true, false, false]), (2030, [true, true, true]))
   earlier = [loss_of(2022, 1), loss_of(2022, 2, "2025-01-01")]
-  companies = [company("A", [year(2024, -3)], earlier), company("B", [year(2030, 0)])]
+  companies = [company("A", [year(2024, -3)], earlier), company("B", [year(latest, 0)])]
   accounts = Accounts.of(group_of(companies, [], Rules { ..usual_rules, carry_forward_years: 2 }))
   expect accounts.losses.filter_map(loss => loss.expires)
     == ["2024-12-31", "2025-01-01", "2026-12-31"].map(date)
-  expect accounts.losses.map(loss => loss.lapses) == [true, false, false]
+  expect accounts.losses.map(loss => loss.lapses) == lapses
   expect accounts.profits.is_empty()
 }
 

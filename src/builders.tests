@@ -47,9 +47,8 @@ pub fn group_of(
 // Returns a group in which P has held all of each other company since 2010, once for each order in
 // which its companies can be listed.
 pub fn under_p(companies: [Company], rules: Rules = usual_rules) -> List<Group> {
-  holdings = companies
-    .filter(held => held.name != "P")
-    .map(held => holds("P", 100, held.name, "2010-01-01"))
+  holdings =
+    companies.filter(held => held.name != "P").map(held => holds("P", 100, held.name, "2010-01-01"))
   orders_of(companies).map(order => Group { rules, companies: order, holdings })
 }
 

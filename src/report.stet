@@ -57,7 +57,7 @@ pub fn Report.of(input: Group) -> Report fails Problem {
   // Its expiry date and its cap are those that the rules give.
   claim if succeeds {
     result.losses.size == given_losses.size
-      and every at, row in result.losses { shows_loss(row, given_losses[at], input.rules) }
+      and every at, row in result.losses { shows_loss(row, given_losses[at], input) }
   }
 
   claim if succeeds {

@@ -2,7 +2,8 @@
 part of report
 
 // Whether a row is the loss that was supplied, and accounts for all of it.
-spec fn shows_loss(row: LossRow, given: SuppliedLoss, rules: Rules) -> Bool {
+spec fn shows_loss(row: LossRow, given: SuppliedLoss, input: Group) -> Bool {
+  lapses = supplied.lapses(input.companies, given.company, row.expires)
   row.company == given.company.name
     and row.period == Dates { from: given.from, to: given.to }
     and row.loss == given.amount
@@ -10,8 +11,8 @@ spec fn shows_loss(row: LossRow, given: SuppliedLoss, rules: Rules) -> Bool {
     and row.used >= 0
     and row.expired >= 0
     and row.carried >= 0
-    and supplied.is_expiry(row.expires, given, rules.carry_forward_years)
-    and (if supplied.lapses(given.company, row.expires) { row.carried } else { row.expired }) == 0
+    and supplied.is_expiry(row.expires, given, input.rules.carry_forward_years)
+    and (if lapses { row.carried } else { row.expired }) == 0
     and row.carried_parts.sum(part => part.amount) == row.carried
     and every part in row.carried_parts {
       given.from.day_number() <= part.from.day_number()

@@ -32,6 +32,9 @@ pub type Schedule {
   }
   // The next run is given all that's carried, and no more.
   claim every outcome in @losses {
+    if outcome.loss.lapses { outcome.carried_parts.is_empty() }
+  }
+  claim every outcome in @losses {
     outcome.carried_parts.sum(part => part.amount) == outcome.carried
       and every part in outcome.carried_parts { is_part_of(part, outcome.loss) }
   }

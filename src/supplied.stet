@@ -65,9 +65,17 @@ pub spec fn is_years_after(later: Date?, date: Date, life: Years?) -> Bool {
     and end.day == if is_month_end { time.month_length(end.year, end.month) } else { date.day }
 }
 
-// What's left of a loss expires if its own company's periods reach its expiry date.
-pub spec fn lapses(company: Company, expires: Date?) -> Bool {
-  expires is some(date) and any period in company.periods { date <= period.to }
+// What's left of a loss expires if its own company's periods reach its expiry date, or if any
+// company has a period that begins after that date.
+pub spec fn lapses(companies: [Company], own: Company, expires: Date?) -> Bool {
+  date = expires else return false
+  (any period in own.periods { date <= period.to }) or has_period_after(companies, date)
+}
+
+pub spec fn has_period_after(companies: [Company], date: Date) -> Bool {
+  any company in companies {
+    any period in company.periods { date < period.from }
+  }
 }
 
 // The most cents of a period's profit that may be relieved: the allowance for its days, and a
