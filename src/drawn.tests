@@ -105,3 +105,47 @@ pub fn draw_group_with_odd_cents(edit rng: Rng) -> Group {
 
   input
 }
+
+// Returns a group whose losses and profits often tie, since its companies have the same periods and
+// nearly the same rates. Their holdings and expiry dates still differ, which tangles the ties.
+pub fn draw_group_with_ties(edit rng: Rng) -> Group {
+  var input = draw_group(edit rng)
+  earlier = span("2024-01-01", "2024-01-02")
+  runs = [
+    span("2024-01-03", "2024-01-06"),
+    span("2024-01-07", "2024-01-11"),
+    span("2024-01-12", "2024-01-16"),
+  ]
+
+  for edit company in input.companies {
+    company.periods = runs.map(run => {
+      result = Money.units(rng.below(90) - 40)
+      Period {
+        from: run.from(),
+        to: run.to(),
+        result,
+        tax_rate: [Percentage(20), 20, 30][rng.below(3)],
+      }
+    })
+
+    company.brought_forward = List.filled_by(rng.below(3), _ => {
+      expires: Date? = if rng.below(3) == 0 { date(runs[1].last - rng.below(2)) } else { none }
+      from = date(earlier.first + rng.below(2))
+      EarlierLoss { from, to: earlier.to(), amount: Money.units(10 * rng.below(4)), expires }
+    })
+  }
+
+  input
+}
+
+// Returns the same group, with each of its lists in another order.
+pub fn shuffled(edit rng: Rng, take input: Group) -> Group {
+  rng.shuffle(edit input.companies)
+  rng.shuffle(edit input.holdings)
+  for edit company in input.companies {
+    rng.shuffle(edit company.periods)
+    rng.shuffle(edit company.brought_forward)
+  }
+
+  input
+}

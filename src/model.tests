@@ -4,7 +4,7 @@ import graph
 import random
 import time { Date }
 import ./builders
-import ./drawn { draw_group, draw_group_with_odd_cents }
+import ./drawn { draw_group, draw_group_with_odd_cents, draw_group_with_ties }
 import ./group { Company, EarlierLoss, Group, Period, Rules }
 import ./money { Money }
 import ./report { Report }
@@ -189,7 +189,15 @@ data Totals {
   tax_saved: Int = 0,
 }
 
-data Edge { from: Int, to: Int, capacity: Int }
+// How the ties were settled: what each company gave and got in each rank, and what changed hands.
+data Ties {
+  used: Map<(LossRank, Int), Int> = Map(),
+  relieved: Map<(ProfitRank, Int), Int> = Map(),
+  transferred: Int = 0,
+}
+
+// An edge that carries a whole loss or profit has its company.
+data Edge { from: Int, to: Int, capacity: Int, company: Int = 0, is_transfer: Bool = false }
 
 const source = 0
 const sink = 1
@@ -234,7 +242,7 @@ fn Model.add_loss(edit self, company: Int, loss: EarlierLoss) {
 
   whole = @new_node()
   @loss_ranks[@edges.size] = LossRank { can_be_carried, expires, period_end }
-  @edges.push(Edge { from: source, to: whole, capacity: loss.amount.units * cent })
+  @edges.push(Edge { from: source, to: whole, capacity: loss.amount.units * cent, company })
   for (day, capacity) in @shares(loss.amount, day_of(loss.from), period_end) {
     node = @new_node()
     @edges.push(Edge { from: whole, to: node, capacity })
@@ -247,7 +255,8 @@ fn Model.add_profit(edit self, company: Int, period: Period) {
   percent_kept = 100 - period.tax_rate.to_int(:floor)
   whole = @new_node()
   @profit_ranks[@edges.size] = ProfitRank { percent_kept, period_end }
-  @edges.push(Edge { from: whole, to: sink, capacity: cap_of(@world.input.rules, period) * cent })
+  cap = cap_of(@world.input.rules, period)
+  @edges.push(Edge { from: whole, to: sink, capacity: cap * cent, company })
   for (day, capacity) in @shares(period.result, day_of(period.from), period_end) {
     node = @new_node()
     @edges.push(Edge { from: node, to: whole, capacity })
@@ -266,8 +275,14 @@ pub fn Model.of(input: Group, spread: Spread = :exactly, allows_transfers: Bool 
 
   for loss in model.losses {
     for profit in model.profits.filter(profit => model.world.may_relieve(loss, profit)) {
-      if allows_transfers or loss.company == profit.company {
-        model.edges.push(Edge { from: loss.node, to: profit.node, capacity: 1_000_000 })
+      is_transfer = loss.company != profit.company
+      if allows_transfers or not is_transfer {
+        model.edges.push(Edge {
+          from: loss.node,
+          to: profit.node,
+          capacity: 1_000_000,
+          is_transfer,
+        })
       }
     }
   }
@@ -276,22 +291,26 @@ pub fn Model.of(input: Group, spread: Spread = :exactly, allows_transfers: Bool 
 }
 
 // Finds the cheapest of the largest flows, where a loss or a profit costs more for each that's
-// ranked before it.
-fn Model.best_totals(self) -> Totals {
-  var costs = List.filled(@edges.size, u32(0))
+// ranked before it. A transfer costs far less than that, and a later name less still.
+fn Model.best_flows(self) -> List<u32> {
+  (per_rank, per_transfer) = (100_000, 10)
+  var costs = @edges.map(edge => u32(if edge.is_transfer { per_transfer } else { edge.company }))
   for at, rank in @loss_ranks {
-    costs[at] = u32(@loss_ranks.count((_, other) => other < rank))
+    costs[at] += u32(per_rank * @loss_ranks.count((_, other) => other < rank))
   }
 
   for at, rank in @profit_ranks {
-    costs[at] = u32(@profit_ranks.count((_, other) => other < rank))
+    costs[at] += u32(per_rank * @profit_ranks.count((_, other) => other < rank))
   }
 
   network = graph.Network.from_edges(@node_count, @edges.map(edge => (edge.from, edge.to)))
     else panic("every node was counted")
   capacities = @edges.map(edge => u32(edge.capacity))
-  flows = network.min_cost_flow(source, sink, capacities, costs, Int.max_value()).edge_flows
+  network.min_cost_flow(source, sink, capacities, costs, Int.max_value()).edge_flows
+}
 
+fn Model.best_totals(self) -> Totals {
+  flows = @best_flows()
   var totals = Totals {}
   for at, rank in @loss_ranks {
     totals.used.get_or_insert(rank, 0) += flows[at]
@@ -328,6 +347,39 @@ fn Model.totals_of(self, report: Report) -> Totals {
   totals
 }
 
+fn Model.best_ties(self) -> Ties {
+  var ties = Ties {}
+  for at, flow in @best_flows() {
+    edge = @edges[at]
+    if @loss_ranks.get(at) is some(rank) {
+      ties.used.get_or_insert((rank, edge.company), 0) += flow
+    }
+
+    if @profit_ranks.get(at) is some(rank) {
+      ties.relieved.get_or_insert((rank, edge.company), 0) += flow
+    }
+
+    if edge.is_transfer { ties.transferred += flow }
+  }
+
+  ties
+}
+
+fn Model.ties_of(self, report: Report) -> Ties {
+  var ties = Ties { transferred: report.transfers.sum(row => row.amount.units * cent) }
+  for at, rank in @loss_ranks.values() {
+    row = report.losses[at]
+    ties.used.get_or_insert((rank, id_of(row.company)), 0) += row.used.units * cent
+  }
+
+  for at, rank in @profit_ranks.values() {
+    row = report.profits[at]
+    ties.relieved.get_or_insert((rank, id_of(row.company)), 0) += row.relief.units * cent
+  }
+
+  ties
+}
+
 expect determinant([[1, 0, 2, -1], [3, 0, 0, 5], [2, 1, 4, -3], [1, 0, 5, 0]]) == 30
 
 test "a schedule saves the most tax, lets the least expire, and keeps to the order" (seed: u64) {
@@ -345,6 +397,17 @@ test "with odd cents, a schedule is the best that the rounded shares allow" (see
     input = draw_group_with_odd_cents(edit rng)
     model = Model.of(input, :by_stretch)
     expect model.totals_of(Report.of(input)) == model.best_totals()
+  }
+}
+
+test "ties go to a company's own profit and then by name, and cost no tax" (seed: u64) {
+  var rng = random.new(seed)
+  for _ in 0..3 {
+    for input in [draw_group_with_ties(edit rng), draw_group_with_odd_cents(edit rng)] {
+      (model, report) = (Model.of(input, :by_stretch), Report.of(input))
+      expect model.totals_of(report) == model.best_totals()
+      expect model.ties_of(report) == model.best_ties()
+    }
   }
 }
 

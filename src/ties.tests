@@ -1,5 +1,7 @@
 // Tests who gives a loss and who gets relief, where the rules leave a tie.
+import random
 import ./builders { company, loss_of, period, under_p, usual_rules, year }
+import ./drawn { draw_group_with_odd_cents, draw_group_with_ties, shuffled }
 import ./group { Company, Rules }
 import ./report { Report }
 
@@ -91,4 +93,22 @@ test "a fixed price is paid even where it's more than the tax saved" {
   rules = Rules { ..usual_rules, compensation: :percent_of_loss(20) }
   expect settled(companies, rules) == ["S gives P 1000.00", "P pays S 200.00"]
   expect Report.of(under_p(companies, rules)[0]).tax_saved == 100
+}
+
+// Returns every field of every row, but not the order of the rows.
+fn rows_of(report: Report) -> List<Text> {
+  rows = (report.transfers + report.own_use).map(row => "{row}")
+    + report.payments.map(row => "{row}")
+    + report.profits.map(row => "{row}")
+    + report.losses.map(row => "{row}")
+  rows.sorted() + ["{report.tax_saved}"]
+}
+
+test "shuffling a group's lists changes nothing but the order of the rows" (seed: u64) {
+  var rng = random.new(seed)
+  for _ in 0..5 {
+    for input in [draw_group_with_ties(edit rng), draw_group_with_odd_cents(edit rng)] {
+      expect rows_of(Report.of(shuffled(edit rng, input))) == rows_of(Report.of(input))
+    }
+  }
 }
