@@ -144,7 +144,14 @@ fn cap_of(rules: Rules, period: Period) -> Int {
 }
 
 // One share of a loss or a profit, its first day, and its node in the model's network.
-data Share { company: Int, day: Int, node: Int, period_end: Int, expires: Int = for_ever }
+data Share {
+  company: Int,
+  day: Int,
+  node: Int,
+  period_end: Int,
+  expires: Int = for_ever,
+  own_node: Int = 0,  // where a loss's own company takes it from
+}
 
 fn World.may_relieve(self, loss: Share, profit: Share) -> Bool {
   if not @input.companies[loss.company].periods.any(
@@ -189,15 +196,15 @@ data Totals {
   tax_saved: Int = 0,
 }
 
-// How the ties were settled: what each company gave and got in each rank, and what changed hands.
-data Ties {
-  used: Map<(LossRank, Int), Int> = Map(),
-  relieved: Map<(ProfitRank, Int), Int> = Map(),
-  transferred: Int = 0,
-}
+// How the ties were settled: what each company gave and got in each rank.
+data Ties { used: Map<(LossRank, Int), Int> = Map(), relieved: Map<(ProfitRank, Int), Int> = Map() }
 
-// An edge that carries a whole loss or profit has its company.
-data Edge { from: Int, to: Int, capacity: Int, company: Int = 0, is_transfer: Bool = false }
+// An edge that carries a whole loss or profit costs its company's name, which is a number here.
+data Edge { from: Int, to: Int, capacity: Int = 1_000_000, cost: Int = 0 }
+
+// Relief costs more than any name, unless it's own use that has to be kept. A rank costs far more.
+const relief_cost = 10
+const rank_cost = 100_000
 
 const source = 0
 const sink = 1
@@ -209,6 +216,7 @@ pub type Model {
   rounded_off: Int = 0,  // all that was taken off the running totals
   node_count: Int = 2,
   edges: List<Edge> = [],
+  own_use: List<Edge> = [],  // by loss, the edge that carries all that its own company uses
   losses: List<Share> = [],
   profits: List<Share> = [],
   loss_ranks: Map<Int, LossRank> = Map(),
@@ -242,11 +250,15 @@ fn Model.add_loss(edit self, company: Int, loss: EarlierLoss) {
 
   whole = @new_node()
   @loss_ranks[@edges.size] = LossRank { can_be_carried, expires, period_end }
-  @edges.push(Edge { from: source, to: whole, capacity: loss.amount.units * cent, company })
+  @edges.push(Edge { from: source, to: whole, capacity: loss.amount.units * cent, cost: company })
+  own = Edge { from: @new_node(), to: @new_node(), cost: relief_cost }
+  @edges.push(own)
+  @own_use.push(own)
   for (day, capacity) in @shares(loss.amount, day_of(loss.from), period_end) {
     node = @new_node()
     @edges.push(Edge { from: whole, to: node, capacity })
-    @losses.push(Share { company, day, node, period_end, expires })
+    @edges.push(Edge { from: node, to: own.from })
+    @losses.push(Share { company, day, node, period_end, expires, own_node: own.to })
   }
 }
 
@@ -256,7 +268,7 @@ fn Model.add_profit(edit self, company: Int, period: Period) {
   whole = @new_node()
   @profit_ranks[@edges.size] = ProfitRank { percent_kept, period_end }
   cap = cap_of(@world.input.rules, period)
-  @edges.push(Edge { from: whole, to: sink, capacity: cap * cent, company })
+  @edges.push(Edge { from: whole, to: sink, capacity: cap * cent, cost: company })
   for (day, capacity) in @shares(period.result, day_of(period.from), period_end) {
     node = @new_node()
     @edges.push(Edge { from: node, to: whole, capacity })
@@ -275,14 +287,10 @@ pub fn Model.of(input: Group, spread: Spread = :exactly, allows_transfers: Bool 
 
   for loss in model.losses {
     for profit in model.profits.filter(profit => model.world.may_relieve(loss, profit)) {
-      is_transfer = loss.company != profit.company
-      if allows_transfers or not is_transfer {
-        model.edges.push(Edge {
-          from: loss.node,
-          to: profit.node,
-          capacity: 1_000_000,
-          is_transfer,
-        })
+      if loss.company == profit.company {
+        model.edges.push(Edge { from: loss.own_node, to: profit.node })
+      } else if allows_transfers {
+        model.edges.push(Edge { from: loss.node, to: profit.node, cost: relief_cost })
       }
     }
   }
@@ -291,16 +299,15 @@ pub fn Model.of(input: Group, spread: Spread = :exactly, allows_transfers: Bool 
 }
 
 // Finds the cheapest of the largest flows, where a loss or a profit costs more for each that's
-// ranked before it. A transfer costs far less than that, and a later name less still.
+// ranked before it.
 fn Model.best_flows(self) -> List<u32> {
-  (per_rank, per_transfer) = (100_000, 10)
-  var costs = @edges.map(edge => u32(if edge.is_transfer { per_transfer } else { edge.company }))
+  var costs = @edges.map(edge => u32(edge.cost))
   for at, rank in @loss_ranks {
-    costs[at] += u32(per_rank * @loss_ranks.count((_, other) => other < rank))
+    costs[at] += u32(rank_cost * @loss_ranks.count((_, other) => other < rank))
   }
 
   for at, rank in @profit_ranks {
-    costs[at] += u32(per_rank * @profit_ranks.count((_, other) => other < rank))
+    costs[at] += u32(rank_cost * @profit_ranks.count((_, other) => other < rank))
   }
 
   network = graph.Network.from_edges(@node_count, @edges.map(edge => (edge.from, edge.to)))
@@ -347,26 +354,29 @@ fn Model.totals_of(self, report: Report) -> Totals {
   totals
 }
 
-fn Model.best_ties(self) -> Ties {
+// Settles ties by name, without taking away any of the own use that a schedule has.
+fn Model.best_ties(take self, plan: Schedule) -> Ties {
+  for relief in plan.reliefs {
+    if plan.losses[relief.loss].loss.company == plan.profits[relief.profit].profit.company {
+      @edges.push(Edge { ..@own_use[relief.loss], capacity: relief.amount.units * cent, cost: 0 })
+    }
+  }
+
+  flows = @best_flows()
   var ties = Ties {}
-  for at, flow in @best_flows() {
-    edge = @edges[at]
-    if @loss_ranks.get(at) is some(rank) {
-      ties.used.get_or_insert((rank, edge.company), 0) += flow
-    }
+  for at, rank in @loss_ranks {
+    ties.used.get_or_insert((rank, @edges[at].cost), 0) += flows[at]
+  }
 
-    if @profit_ranks.get(at) is some(rank) {
-      ties.relieved.get_or_insert((rank, edge.company), 0) += flow
-    }
-
-    if edge.is_transfer { ties.transferred += flow }
+  for at, rank in @profit_ranks {
+    ties.relieved.get_or_insert((rank, @edges[at].cost), 0) += flows[at]
   }
 
   ties
 }
 
 fn Model.ties_of(self, report: Report) -> Ties {
-  var ties = Ties { transferred: report.transfers.sum(row => row.amount.units * cent) }
+  var ties = Ties {}
   for at, rank in @loss_ranks.values() {
     row = report.losses[at]
     ties.used.get_or_insert((rank, id_of(row.company)), 0) += row.used.units * cent
@@ -400,13 +410,13 @@ test "with odd cents, a schedule is the best that the rounded shares allow" (see
   }
 }
 
-test "ties go to a company's own profit and then by name, and cost no tax" (seed: u64) {
+test "once own use is settled, ties go by name, and cost no tax" (seed: u64) {
   var rng = random.new(seed)
   for _ in 0..3 {
     for input in [draw_group_with_ties(edit rng), draw_group_with_odd_cents(edit rng)] {
       (model, report) = (Model.of(input, :by_stretch), Report.of(input))
       expect model.totals_of(report) == model.best_totals()
-      expect model.ties_of(report) == model.best_ties()
+      expect model.ties_of(report) == model.best_ties(Schedule.of(input.checked()))
     }
   }
 }
