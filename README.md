@@ -18,6 +18,7 @@ Each takes `--json`, and `-` for standard input. The exit code is 1 for a group 
 - What's left after the period can relieve later profits, the company's own or a partner's, until it expires.
 - Both companies need an accounting period on the day that's relieved. So give a dormant company periods with a result of 0, or its losses won't be used.
 - What's left of a loss has expired if its own company's periods reach its expiry date, or if that date is before the latest day on which any listed company's period begins. Otherwise it's carried. So a loss that runs out on or after that day, and after its own company's periods, stays carried until a run has later periods. With no periods at all, nothing expires.
+- Where losses or profits tie, a company's own profit is tried first, and then the company whose name comes first. The order of the input's lists only affects the order of the rows.
 
 NOTES.md has the finer rules, and the open questions.
 
@@ -55,7 +56,7 @@ fn main() {
 
 A `Group` is plain data, which you can also build in code. `relief.qualifying_pairs` and `relief.stakes_on` give the other two answers. The library uses no ports. Its steps, in order, are these modules in src/: group, ownership, membership, accounts, assign (which uses flow, and fills a ledger), schedule, settlement and report.
 
-A generated group of 300 companies, with 6 years and 30 purchases, takes under a second. One of 1,000, with 10 years and 100 purchases, takes 30 to 60 seconds and 1.4 GB. The whole group is traced again for each day on which a holding changes. `schedule` only does that from its first loss or period to its last, but `pairs` does it for all of time, and takes about 30 seconds for 1,000 companies that were each bought on a different day.
+A generated group of 300 companies, with 6 years and 30 purchases, takes under a second. One of 1,000, with 10 years and 100 purchases, takes about 20 seconds and 1.5 GB. The whole group is traced again for each day on which a holding changes. `schedule` only does that from its first loss or period to its last, but `pairs` does it for all of time, and takes about 30 seconds for 1,000 companies that were each bought on a different day.
 
 ## What's proved, and what's tested
 
@@ -85,6 +86,7 @@ Three rules are proved of the ledger's entries, and stop there, because the repo
 - Tracing one day's stakes, and comparing them with the threshold. The proofs take that answer as it is.
 - That valid groups are accepted and others refused, and that the ledger never has to refuse.
 - That no other assignment saves more tax or lets less expire, and that losses and profits go in the order in NOTES.md. With odd cents, the schedule is exactly the best for the rounded shares, and misses the best for exact shares by no more than was rounded off. The first open question in NOTES.md says how much that can be.
+- That the order of the input's lists changes no amount, day, payment or carried part, and that ties go by name once own use is settled, at no cost in tax.
 - That nothing is transferred if the companies' own losses do as well, where they all have the same periods and rates. Otherwise a loss may go to a partner just because its period ends sooner.
 - That the periods which make up a year share exactly one allowance, less rounding. The proof is of each period's cap by itself.
 - That `carried_parts` keep who may use them. src/carrying.tests files drawn groups in two runs, which may not use more than one run could.

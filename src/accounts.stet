@@ -33,6 +33,7 @@ pub type Accounts {
   pub readonly membership: Membership,
   pub readonly losses: List<Loss>,
   pub readonly profits: List<Profit>,
+  pub readonly names: List<Text>,          // by company
   pub readonly periods: List<List<Span>>,  // by company
   // The calendar, cut wherever a period, a loss's life or an era of membership begins or ends. All
   // the days of a stretch are alike, so relief is worked out by stretches.
@@ -108,7 +109,8 @@ pub fn Accounts.of(group: CheckedGroup) -> Accounts {
   members = Membership.of(group, days.extent(dated) else days.all_time)
   boundaries = members.eras.map(era => era.days) + dated + losses.map(loss => loss.life())
   stretches = days.all_time.cut_by(boundaries)
-  Accounts { rules: group.rules, membership: members, losses, profits, periods, stretches }
+  names = group.companies.map(company => Text(company.name))
+  Accounts { rules: group.rules, membership: members, losses, profits, names, periods, stretches }
 }
 
 // The days from when a loss began to arise until it expires.

@@ -1,10 +1,13 @@
 // Chooses which loss relieves which profit, as a flow of cents through this network:
 //
-//   rank -> loss -> part of it -> (carried) -> (pool) -> part of a profit -> profit -> rank
+//   rank -> loss -> part of it -> own use           -> part of a profit -> profit -> rank
+//                              -> (carried) -> pool ->
 //
-// A part is what falls in one stretch. A loss passes through a `carried` node to reach later
-// stretches, and through a pool to reach other companies. Those two spare the network an edge for
-// every pair of parts.
+// A part is what falls in one stretch. A loss passes through a pool to reach other companies, and
+// first through `carried` if that's in a later stretch. Those spare the network an edge for every
+// pair of parts.
+//
+// The flow settles ties by the order of the nodes and edges, so that must never follow the input's.
 import ./accounts { Accounts, Loss, LossId, Profit, ProfitId, StretchId }
 import ./days { Span }
 import ./flow { Network, Node }
@@ -26,7 +29,7 @@ pub fn best_ledger(take accounts: Accounts) -> Ledger {
 }
 
 // Lower ranks go first. Losses or profits that tie share one rank, which leaves the flow free to
-// set a company's own losses against its profits before it transfers any.
+// set a company's own losses against its profits before it transfers any. After that, names decide.
 type Rank = (Int, Int, Int)
 
 // Losses that would otherwise lapse go first, then those that expire soonest, then the oldest.
@@ -40,14 +43,29 @@ fn profit_rank(profit: Profit) -> Rank { (-profit.tax_rate.units, profit.days.la
 
 fn best_entries(accounts: Accounts) -> List<Entry> {
   var layout = Layout {}
-  for id in 0..accounts.profits.size { layout.add_profit(accounts, id) }
-  for id in 0..accounts.losses.size { layout.add_loss(accounts, id) }
+  for id in profits_by_name(accounts) { layout.add_profit(accounts, id) }
+  for id in losses_by_name(accounts) { layout.add_loss(accounts, id) }
 
   routes = layout.network.best_routes(by_rank(layout.sources), by_rank(layout.sinks))
   routes.map(route => {
     (loss, arose) = layout.loss_at[route.nodes[2]]
     (profit, earned) = layout.profit_at[route.nodes[route.nodes.size - 3]]
     Entry { loss, arose, profit, earned, amount: Money.units(route.amount) }
+  })
+}
+
+fn profits_by_name(accounts: Accounts) -> List<ProfitId> {
+  List.filled_by(accounts.profits.size, id => ProfitId(id)).sorted_by(id => {
+    profit = accounts.profits[id]
+    (accounts.names[profit.company][..], profit.days.first)
+  })
+}
+
+// Losses that tie on all of this are alike in every way, so it doesn't matter which is first.
+fn losses_by_name(accounts: Accounts) -> List<LossId> {
+  List.filled_by(accounts.losses.size, id => LossId(id)).sorted_by(id => {
+    loss = accounts.losses[id]
+    (accounts.names[loss.company][..], loss_rank(loss), loss.days.first, loss.amount.units)
   })
 }
 
@@ -87,7 +105,9 @@ fn Layout.add_loss(edit self, accounts: Accounts, id: LossId) {
   source = @sources.get_or_insert_by(loss_rank(loss), () => @network.add_node())
   @network.connect(source, whole, loss.amount.units)
 
-  var carried_nodes = Map<CircleId, Node>()
+  later = later_stretches(accounts, loss)
+  own = @add_own_use(loss, later)
+  var carried_nodes = Map<CircleId, Node?>()
   for arose, stretch in accounts.stretches {
     if not loss.days.covers(stretch) { continue }
     part = @network.add_node()
@@ -96,30 +116,64 @@ fn Layout.add_loss(edit self, accounts: Accounts, id: LossId) {
 
     circle = accounts.membership.circle_of(loss.company, stretch.first)
     if is_available(accounts, loss, stretch) {
-      @share(accounts, part, Pool { earned: arose, circle, earlier_circle: circle })
+      pool = @pool_node(accounts, Pool { earned: arose, circle, earlier_circle: circle })
+      @network.connect_as_detour(part, pool)
     }
 
-    carried = carried_nodes.get_or_insert_by(circle, () => @add_carried(accounts, loss, circle))
-    @network.connect(part, carried)
+    if own is some(node) { @network.connect(part, node) }
+    carried =
+      carried_nodes.get_or_insert_by(circle, () => @add_carried(accounts, loss, later, circle))
+    if carried is some(node) { @network.connect_as_detour(part, node) }
   }
 }
 
-// Adds the node for the part of a loss that arose in `earlier_circle`, once its period has ended.
-fn Layout.add_carried(edit self, accounts: Accounts, loss: Loss, earlier_circle: CircleId) -> Node {
-  carried = @network.add_node()
-  for earned, stretch in accounts.stretches {
-    if stretch.first <= loss.days.last or not is_available(accounts, loss, stretch) { continue }
-    if @profit_nodes.get((loss.company, earned)) is some(own) { @network.connect(carried, own) }
-
-    circle = accounts.membership.circle_of(loss.company, stretch.first)
-    match accounts.rules.carried_losses {
-      :not_shared => {}
-      :same_group => @share(accounts, carried, Pool { earned, circle, earlier_circle })
-      :any_group => @share(accounts, carried, Pool { earned, circle, earlier_circle: circle })
-    }
+// The stretches after a loss's period in which it may be used.
+fn later_stretches(accounts: Accounts, loss: Loss) -> List<StretchId> {
+  var later = List<StretchId>()
+  for id, stretch in accounts.stretches {
+    if stretch.first > loss.days.last and is_available(accounts, loss, stretch) { later.push(id) }
   }
 
-  carried
+  later
+}
+
+// The way to a company's own later profits passes along one favored edge. So settling a tie can
+// move that use to other days, but can't turn any of it into a transfer.
+fn Layout.add_own_use(edit self, loss: Loss, later: [StretchId]) -> Node? {
+  parts = later.filter_map(earned => @profit_nodes.get((loss.company, earned)))
+  if parts.is_empty() { return none }
+  (entrance, exit) = (@network.add_node(), @network.add_node())
+  @network.connect_as_favored(entrance, exit)
+  for part in parts { @network.connect(exit, part) }
+  entrance
+}
+
+// Adds the way to other companies' later profits, for what arose in one circle. It takes two nodes,
+// which makes it longer than own use, since the flow tries shorter paths first.
+fn Layout.add_carried(
+  edit self,
+  accounts: Accounts,
+  loss: Loss,
+  later: [StretchId],
+  arose_in: CircleId,
+) -> Node? {
+  if later.is_empty() { return none }
+  needs_same_group = match accounts.rules.carried_losses {
+    :not_shared => return none
+    :same_group => true
+    :any_group => false
+  }
+
+  (entrance, exit) = (@network.add_node(), @network.add_node())
+  @network.connect(entrance, exit)
+  for earned in later {
+    circle = accounts.membership.circle_of(loss.company, accounts.stretches[earned].first)
+    earlier_circle = if needs_same_group { arose_in } else { circle }
+    pool = @pool_node(accounts, Pool { earned, circle, earlier_circle })
+    @network.connect(exit, pool)
+  }
+
+  entrance
 }
 
 // Whether the loss hasn't expired in this stretch, and its company has an accounting period then.
@@ -128,16 +182,21 @@ fn is_available(accounts: Accounts, loss: Loss, stretch: Span) -> Bool {
     and accounts.periods[loss.company].any(period => period.covers(stretch))
 }
 
-fn Layout.share(edit self, accounts: Accounts, from: Node, pool: Pool) {
+fn Layout.pool_node(edit self, accounts: Accounts, pool: Pool) -> Node {
   if not @pools.has(pool) { @add_pool(accounts.membership.circles, pool) }
-  @network.connect_as_detour(from, @pools[pool])
+  @pools[pool]
 }
 
 fn Layout.add_pool(edit self, circles: [Set<CompanyId>], pool: Pool) {
   node = @network.add_node()
   @pools[pool] = node
+  var parts = List<Node>()
   for company in circles[pool.circle] {
     if not circles[pool.earlier_circle].has(company) { continue }
-    if @profit_nodes.get((company, pool.earned)) is some(profit) { @network.connect(node, profit) }
+    if @profit_nodes.get((company, pool.earned)) is some(part) { parts.push(part) }
   }
+
+  // A circle is in the order of the input, but the nodes were numbered by name.
+  parts.sort()
+  for part in parts { @network.connect(node, part) }
 }

@@ -8,12 +8,17 @@ pub const unlimited = Int.max_value()
 // Each edge is stored as a pair of arcs: an even one that goes along it, and the next, which goes
 // back. The edges mustn't form a cycle.
 pub type Network {
-  arcs_from: List<List<Size>> = [],
-  arcs: List<Arc> = [],
-  detours: List<Size> = [],
+  arcs_from: List<List<Arc>> = [],
+  capacities: List<Int> = [],  // by arc
+  detours: List<ArcId> = [],
+  favored: List<ArcId> = [],
 }
 
-data Arc { target: Node, capacity: Int }
+type ArcId = Size
+
+data Arc { id: ArcId, target: Node }
+
+fn Arc.goes_along(self) -> Bool { @id % 2 == 0 }
 
 // An amount that flows along one path, from a source to a sink.
 pub data Route { nodes: List<Node>, amount: Int }
@@ -26,43 +31,73 @@ pub fn Network.add_node(edit self) -> Node {
 }
 
 pub fn Network.connect(edit self, from: Node, to: Node, capacity: Int = unlimited) {
-  @arcs_from[from].push(@arcs.size)
-  @arcs.push(Arc { target: to, capacity })
-  @arcs_from[to].push(@arcs.size)
-  @arcs.push(Arc { target: from, capacity: 0 })
+  @arcs_from[from].push(Arc { id: @capacities.size, target: to })
+  @capacities.push(capacity)
+  @arcs_from[to].push(Arc { id: @capacities.size, target: from })
+  @capacities.push(0)
 }
 
 // Adds an unlimited edge that's only used once the other edges carry all that they can.
 pub fn Network.connect_as_detour(edit self, from: Node, to: Node) {
-  @detours.push(@arcs.size)
+  @detours.push(@capacities.size)
+  @connect(from, to)
+}
+
+// Adds an unlimited edge that gives up none of what it carries to settle a tie.
+pub fn Network.connect_as_favored(edit self, from: Node, to: Node) {
+  @favored.push(@capacities.size)
   @connect(from, to)
 }
 
 // Returns a flow in which, for every n, the first n sources send as much as they could in any flow,
 // and the first n sinks receive as much as they could in any flow. One flow can always do both (the
 // Mendelsohn-Dulmage theorem), so each side's amounts are found separately, and then joined up.
-pub fn Network.best_routes(self, sources: [Node], sinks: [Node]) -> List<Route> {
+//
+// Where that leaves a tie, the edges of each source and each sink are filled in the order that they
+// were added, as far as the favored edges allow.
+pub fn Network.best_routes(take self, sources: [Node], sinks: [Node]) -> List<Route> {
   supplies = @most_from_each(sources, sinks, is_backward: false)
   demands = @most_from_each(sinks, sources, is_backward: true)
 
   var search = Search(self, demands, is_backward: false), unsent = copy supplies
   for detour_capacity in [0, unlimited] {
-    search.set_spare(@detours, detour_capacity)
+    for arc in @detours { search.spare[arc] = detour_capacity }
+    search.restart()
     for edit supply in unsent { supply.amount -= search.send(self, supply) }
   }
 
   if unsent.any(supply => supply.amount > 0) { panic("the best supplies meet the best demands") }
+  search.settle_ties(self, sources, sinks)
   @routes_of(search.spare, supplies)
 }
 
 data Quota { node: Node, amount: Int }
 
 // Returns the most that each start can send, after those before it have sent all that they can.
-fn Network.most_from_each(self, starts: [Node], ends: [Node], is_backward: Bool) -> List<Quota> {
+//
+// It also drops edges that no best flow can use, to speed up later searches. The nodes that are cut
+// off after a start's turn already send out all that they can, so nothing more may flow into them.
+fn Network.most_from_each(
+  edit self,
+  starts: [Node],
+  ends: [Node],
+  is_backward: Bool,
+) -> List<Quota> {
   var search = Search(self, ends.map(node => Quota { node, amount: unlimited }), is_backward)
-  var quotas = List<Quota>()
-  for node in starts {
-    quotas.push(Quota { node, amount: search.send(self, Quota { node, amount: unlimited }) })
+  var quotas = List<Quota>(), turns_lasted = List.filled(@arcs_from.size, 0)
+  for start in starts {
+    amount = search.send(self, Quota { node: start, amount: unlimited })
+    quotas.push(Quota { node: start, amount })
+    for node, distance in search.distance {
+      if distance < search.cut_off() { turns_lasted[node] += 1 }
+    }
+  }
+
+  for node, edit arcs in @arcs_from {
+    arcs.retain(arc => {
+      (here, there) = (turns_lasted[node], turns_lasted[arc.target])
+      if arc.goes_along() != is_backward { here <= there } else { there <= here }
+    })
   }
 
   quotas
@@ -70,20 +105,21 @@ fn Network.most_from_each(self, starts: [Node], ends: [Node], is_backward: Bool)
 
 // Takes a flow apart into paths. What an edge carries is what's spare on its backward arc.
 fn Network.routes_of(self, take spare: List<Int>, supplies: [Quota]) -> List<Route> {
-  var carrying = @arcs_from.map(arcs => arcs.filter(arc => arc % 2 == 0 and spare[arc + 1] > 0))
+  var carrying =
+    @arcs_from.map(arcs => arcs.filter(arc => arc.goes_along() and spare[arc.id + 1] > 0))
   var routes = List<Route>()
   for supply in supplies {
     while not carrying[supply.node].is_empty() {
       var nodes: List<Node> = [supply.node], amount = unlimited
       while carrying[nodes[nodes.size - 1]].last() is some(arc) {
-        amount = min(amount, spare[arc + 1])
-        nodes.push(@arcs[arc].target)
+        amount = min(amount, spare[arc.id + 1])
+        nodes.push(arc.target)
       }
 
       for node in nodes {
         arc = carrying[node].last() else break
-        spare[arc + 1] -= amount
-        if spare[arc + 1] == 0 { _ = carrying[node].pop() }
+        spare[arc.id + 1] -= amount
+        if spare[arc.id + 1] == 0 { _ = carrying[node].pop() }
       }
 
       routes.push(Route { nodes, amount })
@@ -96,27 +132,62 @@ fn Network.routes_of(self, take spare: List<Int>, supplies: [Quota]) -> List<Rou
 // A search for shortest augmenting paths, by distance labels. The labels stay valid from one source
 // to the next, so serving the sources in order costs about as much as one maximum flow.
 type Search {
-  spare: List<Int>,     // by arc, what more it can carry
-  room: List<Int>,      // by node, what more it can receive as a sink
-  distance: List<Int>,  // by node, a lower bound on the steps to a sink that has room
-  count_at: List<Int>,  // by distance, how many nodes have it
-  next_arc: List<Int>,  // by node, how many of its arcs are known not to lead closer
+  spare: List<Int>,         // by arc, what more it can carry
+  room: List<Int>,          // by node, what more it can receive as a sink
+  distance: List<Int>,      // by node, a lower bound on the steps to a sink that has room
+  count_at: List<Int>,      // by distance, how many nodes have it
+  next_arc: List<Int>,      // by node, how many of its arcs are known not to lead closer
+  raised: List<Node> = [],  // has every node whose distance is above 0, and isn't cut off
 }
 
 fn Search.new(network: Network, sinks: [Quota], is_backward: Bool) -> Search {
   flip = if is_backward { 1 } else { 0 }
-  spare = List.filled_by(network.arcs.size, arc => network.arcs[arc ^ flip].capacity)
+  spare = List.filled_by(network.capacities.size, arc => network.capacities[arc ^ flip])
   zeros = List.filled(network.arcs_from.size, 0)
   var room = copy zeros
   for sink in sinks { room[sink.node] = sink.amount }
   Search { spare, room, distance: zeros, count_at: [zeros.size] + zeros, next_arc: zeros }
 }
 
-// An arc that opens may give any node a shorter path, so the distances start again.
-fn Search.set_spare(edit self, arcs: [Size], capacity: Int) {
-  for arc in arcs { @spare[arc] = capacity }
+// Takes a best flow, and moves it toward the first edges of each source and each sink.
+fn Search.settle_ties(edit self, network: Network, sources: [Node], sinks: [Node]) {
+  // What the favored edges carry is set aside, so that no path can take it back.
+  kept = network.favored.map(arc => replace(edit @spare[arc + 1], 0))
+  for starts in [sources, sinks] {
+    @fill_in_order(network, starts)
+
+    // Turning every edge around makes the sinks into sources, and then puts them back.
+    for arc in 0..@spare.size by 2 { @spare.swap(arc, arc + 1) }
+  }
+
+  for at, arc in network.favored { @spare[arc + 1] += kept[at] }
+}
+
+// Each of a source's edges in turn takes over all that it can from the later ones, by paths that
+// lead back to the source. In a best flow, no such path can reach a sink or a later source.
+fn Search.fill_in_order(edit self, network: Network, sources: [Node]) {
+  for source in sources { @room[source] = unlimited }
+  @restart()
+
+  // What an edge carries is set aside from its turn on, so that a later one can't take it.
+  arcs = sources.flat_map(source => network.arcs_from[source])
+  var carried = List<Int>()
+  for arc in arcs {
+    before = replace(edit @spare[arc.id ^ 1], 0)
+    gained = @send(network, Quota { node: arc.target, amount: @spare[arc.id] })
+    @spare[arc.id] -= gained
+    carried.push(before + gained)
+  }
+
+  for at, arc in arcs { @spare[arc.id ^ 1] = carried[at] }
+  for source in sources { @room[source] = 0 }
+}
+
+// An arc that opens, or a new sink, may give any node a shorter path, so the distances start again.
+fn Search.restart(edit self) {
   zeros = List.filled(@distance.size, 0)
   (@distance, @count_at, @next_arc) = (zeros, [zeros.size] + zeros, zeros)
+  @raised.clear()
 }
 
 // The distance of a node that can't reach any sink.
@@ -124,9 +195,9 @@ fn Search.cut_off(self) -> Int { @distance.size }
 
 // Sends as much of the quota as it can, and returns how much that was.
 fn Search.send(edit self, network: Network, source: Quota) -> Int {
-  var sent = 0, path = List<Size>()
+  var sent = 0, path = List<Arc>()
   while sent < source.amount and @distance[source.node] < @cut_off() {
-    node = if path.last() is some(arc) { network.arcs[arc].target } else { source.node }
+    node = if path.last() is some(arc) { arc.target } else { source.node }
     if @room[node] > 0 {
       sent += @augment(path, node, source.amount - sent)
       path.clear()
@@ -141,21 +212,21 @@ fn Search.send(edit self, network: Network, source: Quota) -> Int {
   sent
 }
 
-fn Search.augment(edit self, path: [Size], sink: Node, limit: Int) -> Int {
+fn Search.augment(edit self, path: [Arc], sink: Node, limit: Int) -> Int {
   var amount = min(limit, @room[sink])
-  for arc in path { amount = min(amount, @spare[arc]) }
+  for arc in path { amount = min(amount, @spare[arc.id]) }
   for arc in path {
-    @spare[arc] -= amount
-    @spare[arc ^ 1] += amount
+    @spare[arc.id] -= amount
+    @spare[arc.id ^ 1] += amount
   }
 
   @room[sink] -= amount
   amount
 }
 
-fn Search.step_closer(edit self, network: Network, node: Node) -> Size? {
+fn Search.step_closer(edit self, network: Network, node: Node) -> Arc? {
   while network.arcs_from[node].get(@next_arc[node]) is some(arc) {
-    if @spare[arc] > 0 and @distance[network.arcs[arc].target] < @distance[node] { return arc }
+    if @distance[arc.target] < @distance[node] and @spare[arc.id] > 0 { return arc }
     @next_arc[node] += 1
   }
 
@@ -165,24 +236,28 @@ fn Search.step_closer(edit self, network: Network, node: Node) -> Size? {
 fn Search.relabel(edit self, network: Network, node: Node) {
   cut_off = @cut_off()
   var nearest = cut_off
-  for arc in network.arcs_from[node] {
-    if @spare[arc] > 0 {
-      nearest = min(nearest, @distance[network.arcs[arc].target] + 1)
+  for at, arc in network.arcs_from[node] {
+    if @distance[arc.target] + 1 < nearest and @spare[arc.id] > 0 {
+      (nearest, @next_arc[node]) = (@distance[arc.target] + 1, at)
+      if nearest == @distance[node] + 1 { break }  // None is nearer, or it wouldn't be relabeled.
     }
   }
 
   before = replace(edit @distance[node], nearest)
   @count_at[before] -= 1
   @count_at[nearest] += 1
-  @next_arc[node] = 0
+  if before == 0 { @raised.push(node) }
   if @count_at[before] > 0 { return }
 
   // No path can skip a distance, so every node beyond this empty one is cut off.
-  for edit distance in @distance {
+  for other in @raised {
+    edit distance = @distance[other]
     if before < distance < cut_off {
       @count_at[distance] -= 1
       @count_at[cut_off] += 1
       distance = cut_off
     }
   }
+
+  @raised.retain(other => @distance[other] < cut_off)
 }

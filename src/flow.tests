@@ -20,6 +20,24 @@ test "a detour only carries what the other edges can't, even if it's shorter" {
     == [Route { nodes: [0, 2, 3], amount: 2 }, Route { nodes: [0, 1, 2, 3], amount: 3 }]
 }
 
+test "the first edge of a source or a sink is filled first, even if its path is longer" {
+  from_source = network_of(5, [(0, 1, 5), (0, 2, 5), (1, 2, 5), (2, 3, 7), (3, 4, 7)])
+  expect from_source.best_routes([0], [4])
+    == [Route { nodes: [0, 2, 3, 4], amount: 2 }, Route { nodes: [0, 1, 2, 3, 4], amount: 5 }]
+
+  to_sink = network_of(4, [(0, 1, 7), (1, 2, 5), (2, 3, 5), (1, 3, 5)])
+  expect to_sink.best_routes([0], [3])
+    == [Route { nodes: [0, 1, 3], amount: 2 }, Route { nodes: [0, 1, 2, 3], amount: 5 }]
+}
+
+test "a favored edge keeps what it carries, though a source's first edge could take it over" {
+  var network = network_of(5, [(0, 1, 5), (0, 2, 5), (3, 4, 7)])
+  network.connect_as_detour(1, 3)
+  network.connect_as_favored(2, 3)
+  expect network.best_routes([0], [4])
+    == [Route { nodes: [0, 2, 3, 4], amount: 5 }, Route { nodes: [0, 1, 3, 4], amount: 2 }]
+}
+
 // The most that can flow between two sets of nodes is the capacity of the smallest cut between
 // them.
 fn smallest_cut(edges: [(Node, Node, Int)], sources: [Node], sinks: [Node]) -> Int {

@@ -88,6 +88,23 @@ test "a company's own loss still goes first when its older one is needed elsewhe
   ]) == ["B gives P 100.00", "P pays B 30.00", "A carries 100.00"]
 }
 
+test "a company's own loss fills the gap that's left when part of its older one is given away" {
+  expect settled([
+    company("P", [year(2023, 100)]),
+    company("A", [year(2024, -100), year(2025, 0)]),
+    company("B", [year(2023, -200), year(2024, -100), year(2025, 200)]),
+  ]) == ["B gives P 100.00", "P pays B 25.00", "A carries 100.00"]
+}
+
+test "own use moves to other days, if that lets the first by name give all of its loss" {
+  expect settled([
+    company("P", [year(2025, 365)], [loss_of(2024, 73)]),
+    company("A", [year(2025, -292)]),
+    company("B", [year(2025, -365)]),
+    company("C", [period("2025-07-01", "2026-06-30", 0)]),
+  ]) == ["A gives P 292.00", "P pays A 73.00", "B carries 365.00"]
+}
+
 test "a fixed price is paid even where it's more than the tax saved" {
   companies = [company("P", [year(2025, 1000, 10)]), company("S", [year(2025, -1000)])]
   rules = Rules { ..usual_rules, compensation: :percent_of_loss(20) }

@@ -71,6 +71,17 @@ def check_days(report, pairs):
             assert any(span["from"] <= days["from"] and days["to"] <= span["to"] for span in spans)
 
 
+def check_any_order(group, report):
+    """Shuffling the lists changes nothing but the order of the rows."""
+    rng = random.Random(2)
+    for items in [group["companies"], group["holdings"], *(c["periods"] for c in group["companies"])]:
+        rng.shuffle(items)
+    again = run(group, "schedule")
+    assert again["tax_saved"] == report["tax_saved"]
+    for table in ["transfers", "own_use", "payments", "profits", "losses"]:
+        assert sorted(map(repr, again[table])) == sorted(map(repr, report[table]))
+
+
 def check_long_history():
     """Purchases from before the accounts begin don't change a schedule, or hold it up."""
     group = make_group(company_count=3000, year_count=1, purchase_count=0)
@@ -87,4 +98,5 @@ if __name__ == "__main__":
     check_totals(group, report)
     check_days(report, run(group, "pairs"))
     assert sum(row["owner"] == "C0" for row in run(group, "stakes", "--on", "2025-01-01")) == 299
+    check_any_order(group, report)
     check_long_history()
