@@ -20,7 +20,7 @@ Each takes `--json`, and `-` for standard input. The exit code is 1 for a group 
 - What's left of a loss has expired if its own company's periods reach its expiry date, or if that date is before the latest day on which any listed company's period begins. Otherwise it's carried. So a loss that runs out on or after that day, and after its own company's periods, stays carried until a run has later periods. With no periods at all, nothing expires.
 - Where losses or profits tie, a company's own profit is tried first, and then the company whose name comes first. The order of the input's lists only affects the order of the rows.
 
-NOTES.md has the finer rules, and the open questions.
+NOTES.md has the finer rules, and the question that's still open.
 
 ## The input
 
@@ -85,7 +85,7 @@ Three rules are proved of the ledger's entries, and stop there, because the repo
 **Only tested.** A report that gave no relief, or a program that refused every group, would meet all of the claims above. So drawn groups of four companies are compared with an independent model, in src/model.tests. They have cross-holdings, caps with allowances, losses that last whole years, and amounts with odd cents.
 - Tracing one day's stakes, and comparing them with the threshold. The proofs take that answer as it is.
 - That valid groups are accepted and others refused, and that the ledger never has to refuse.
-- That no other assignment saves more tax or lets less expire, and that losses and profits go in the order in NOTES.md. With odd cents, the schedule is exactly the best for the rounded shares, and misses the best for exact shares by no more than was rounded off. The first open question in NOTES.md says how much that can be.
+- That no other assignment saves more tax or lets less expire, and that losses and profits go in the order in NOTES.md. With odd cents, the schedule is exactly the best for the rounded shares, and misses the best for exact shares by no more than was rounded off. The rule on rounding in NOTES.md says how much that can be.
 - That the order of the input's lists changes no amount, day, payment or carried part, and that ties go by name once own use is settled, at no cost in tax.
 - That nothing is transferred if the companies' own losses do as well, where they all have the same periods and rates. Otherwise a loss may go to a partner just because its period ends sooner.
 - That the periods which make up a year share exactly one allowance, less rounding. The proof is of each period's cap by itself.

@@ -20,7 +20,7 @@ test "a report names the companies, and keeps transfers apart from a company's o
   expect report.tax_saved == 15
 }
 
-// This is the first open question in NOTES.md. By the end of March the profit has reached
+// This is the example of rounding in NOTES.md. By the end of March the profit has reached
 // 26,383.56, but the losses, rounded one at a time, have only reached 26,383.55.
 test "any company's year end can cut a period, and rounding there can leave a cent unused" {
   companies = [
