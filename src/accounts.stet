@@ -21,6 +21,7 @@ pub data Profit {
   amount: Amount,
   tax_rate: Percent,
   relief_cap: Amount,  // It's 0 at a rate of 0%, where relief would spend a loss and save nothing.
+  is_closed: Bool,
 }
 
 // Positions in `Accounts.losses`, `Accounts.profits` and `Accounts.stretches`.
@@ -76,6 +77,7 @@ pub spec fn is_profit(group: CheckedGroup, profit: Profit, given: SuppliedProfit
     and profit.days.to() == given.period.to
     and profit.amount == given.period.result
     and profit.tax_rate == given.period.tax_rate
+    and profit.is_closed == given.period.closed
     and profit.relief_cap.units <= cap
     and profit.relief_cap.units == if given.period.tax_rate == 0 { 0 } else { cap }
 }
@@ -177,6 +179,7 @@ fn profits_of(group: CheckedGroup, id: CompanyId) -> List<Profit> {
       amount: period.result,
       tax_rate: period.tax_rate,
       relief_cap: if period.tax_rate == 0 { 0 } else { cap },
+      is_closed: period.closed,
     }
   })
 }

@@ -86,6 +86,7 @@ type Layout {
 
 fn Layout.add_profit(edit self, accounts: Accounts, id: ProfitId) {
   profit = accounts.profits[id]
+  if profit.is_closed { return }
   whole = @network.add_node()
   sink = @sinks.get_or_insert_by(profit_rank(profit), () => @network.add_node())
   @network.connect(whole, sink, profit.relief_cap.units)

@@ -1,4 +1,4 @@
-import ./builders { company, group_of, holds, loss_of, period, usual_rules, year }
+import ./builders { closed, company, group_of, holds, loss_of, period, usual_rules, year }
 import ./group { Company, Holding, ProfitCap, Rules }
 
 // Returns who uses each loss, as in "S 2024 > P 2025: 10.00". A period is named by the year it
@@ -105,4 +105,13 @@ test "a company's loss moves to another of its own profits, if that spares a tra
 
   expect uses_of(companies, [holds("P", 100, "S")])
     == ["P 2022 > P 2025: 100.00", "S 2023 > S 2024: 100.00"]
+}
+
+test "a closed period's profit gets no relief, but its loss can still be used" {
+  companies = [
+    company("P", [closed(year(2025, 100, 30)), year(2026, 60)]),
+    company("S", [closed(year(2025, -100)), closed(year(2026, 0))]),
+  ]
+
+  expect uses_of(companies, [holds("P", 100, "S")]) == ["S 2025 > P 2026: 60.00"]
 }

@@ -17,6 +17,8 @@ pub fn year(number: Int, result: Money, tax_rate: Percent = 25) -> Period {
   period("{number}-01-01", "{number}-12-31", result, tax_rate)
 }
 
+pub fn closed(open: Period) -> Period { Period { ..open, closed: true } }
+
 pub fn loss_of(number: Int, amount: Amount, expires: Str? = none) -> EarlierLoss {
   arose = year(number, 0)
   EarlierLoss { from: arose.from, to: arose.to, amount, expires: expires.map(date) }

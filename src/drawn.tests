@@ -138,6 +138,12 @@ pub fn draw_group_with_ties(edit rng: Rng) -> Group {
   input
 }
 
+pub fn close_some_periods(edit rng: Rng, edit input: Group) {
+  for edit company in input.companies {
+    for edit period in company.periods { period.closed = rng.below(4) == 0 }
+  }
+}
+
 // Returns the same group, with each of its lists in another order.
 pub fn shuffled(edit rng: Rng, take input: Group) -> Group {
   rng.shuffle(edit input.companies)

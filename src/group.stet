@@ -46,8 +46,9 @@ pub type Name = Text where not it.is_blank(), "can't be blank"
 // A company's position in `Group.companies`.
 pub type CompanyId = Size
 
-// An accounting period. A result below zero is a loss.
-pub data Period { from: Date, to: Date, result: Money, tax_rate: Percent }
+// An accounting period. A result below zero is a loss. It's closed once the time to amend it has
+// passed, and its profit then gets no new relief.
+pub data Period { from: Date, to: Date, result: Money, tax_rate: Percent, closed: Bool = false }
   where from <= to, "ends before it begins"
 
 // What's left of a loss that arose before a company's first period. `expires` is the last day whose

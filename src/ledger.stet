@@ -106,13 +106,15 @@ pub fn Ledger.post(edit self, entry: Entry) fails Refusal {
   @relieved_by_stretch[(entry.profit, entry.earned)] = relieved_here
 }
 
-// Whether the rules about days, ownership and expiry allow an entry, whatever its amount.
+// Whether the rules about days, ownership, expiry and closed periods allow an entry, whatever its
+// amount.
 pub fn is_allowed(accounts: Accounts, entry: Entry) -> Bool {
   loss = accounts.losses.get(entry.loss) else return false
   profit = accounts.profits.get(entry.profit) else return false
   arose = accounts.stretches.get(entry.arose) else return false
   earned = accounts.stretches.get(entry.earned) else return false
-  loss.days.covers(arose)
+  not profit.is_closed
+    and loss.days.covers(arose)
     and profit.days.covers(earned)
     and has_period(accounts, loss.company, earned)
     and qualified(accounts, loss, profit, earned)

@@ -1,4 +1,4 @@
-import ./builders { company, group_of, holds, usual_rules, year }
+import ./builders { closed, company, group_of, holds, usual_rules, year }
 import ./group { CarriedLosses, ProfitCap, Rules }
 
 // The stretches of the group below.
@@ -70,4 +70,16 @@ test "an expired loss is refused" {
   var ledger = ledger_with(Rules { ..usual_rules, carry_forward_years: 0 })
   ledger.post(entry(:after_joining, :after_joining))
   expect ledger.post(entry(:after_joining, :year_after)) fails :not_allowed
+}
+
+test "a closed period's profit is refused" {
+  companies = [company("P", [closed(year(2025, 730))]), company("S", [year(2025, -365)])]
+  var ledger = Ledger(Accounts.of(group_of(companies, [holds("P", 100, "S")])))
+  expect ledger.post(Entry {
+    loss: 0,
+    arose: 1,
+    profit: 0,
+    earned: 1,
+    amount: 1,
+  }) fails :not_allowed
 }

@@ -137,7 +137,7 @@ fn last_day_of_use(rules: Rules, loss: EarlierLoss) -> Int {
 
 // Returns the most relief that a profit may get, in cents.
 fn cap_of(rules: Rules, period: Period) -> Int {
-  if period.tax_rate == 0 { return 0 }
+  if period.tax_rate == 0 or period.closed { return 0 }
   day_count = period.from.through(period.to).count(on => not (on.month == 2 and on.day == 29))
   allowance = min(rules.profit_cap.yearly_allowance.units * day_count / 365, period.result.units)
   allowance + (period.result.units - allowance) * rules.profit_cap.percent.to_int(:floor) / 100
@@ -494,5 +494,15 @@ test "the workings show the pairs and the stakes that the model finds" (seed: u6
         })
       }
     }
+  }
+}
+
+test "with some periods closed, a schedule is the best for the others" (seed: u64) {
+  var rng = random.new(seed)
+  for _ in 0..3 {
+    var input = draw_group(edit rng)
+    drawn.close_some_periods(edit rng, edit input)
+    model = Model.of(input)
+    expect model.totals_of(Report.of(input)) == model.best_totals()
   }
 }
