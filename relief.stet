@@ -21,6 +21,7 @@ pub type Name = group.Name
 pub type Period = group.Period
 pub type EarlierLoss = group.EarlierLoss
 pub type Holding = group.Holding
+pub type Dates = group.Dates
 pub type Rules = group.Rules
 pub type Threshold = group.Threshold
 pub type PositivePercent = group.PositivePercent
@@ -39,7 +40,6 @@ pub type ReliefRow = report.ReliefRow
 pub type PaymentRow = report.PaymentRow
 pub type ProfitRow = report.ProfitRow
 pub type LossRow = report.LossRow
-pub type Dates = report.Dates
 pub type PairRow = workings.PairRow
 pub type StakeRow = workings.StakeRow
 

@@ -1,13 +1,16 @@
 // Short ways for the tests to write down a group.
 import time { Date }
 import ./days { Span }
-import ./group { CheckedGroup, Company, EarlierLoss, Group, Holding, Period, Rules }
+import ./group {
+  CheckedGroup, Company, Dates, EarlierLoss, FiledEntry, Group, Holding, Period, Rules,
+}
 import ./money { Amount, Money, Percent }
 
 pub const usual_rules = Rules { ownership: :at_least(75) }
 
 pub fn date(text: Str) -> Date { Date.parse(text) else panic("not a date") }
 pub fn span(from: Str, to: Str) -> Span { Span.between(date(from), date(to)) }
+pub fn dates(from: Str, to: Str) -> Dates { Dates { from: date(from), to: date(to) } }
 
 pub fn period(from: Str, to: Str, result: Money, tax_rate: Percent = 25) -> Period {
   Period { from: date(from), to: date(to), result, tax_rate }
@@ -36,6 +39,24 @@ pub fn holds(
   to: Str? = none,
 ) -> Holding {
   Holding { owner, company: held, percent, from: date(from), to: to.map(date) }
+}
+
+// An entry that gives a calendar year's loss to the days from `from` to `to`.
+pub fn filed(
+  giver: Str,
+  loss_year: Int,
+  taker: Str,
+  from: Str,
+  to: Str,
+  amount: Money,
+) -> FiledEntry {
+  FiledEntry {
+    loss_company: giver,
+    loss_period: dates("{loss_year}-01-01", "{loss_year}-12-31"),
+    profit_company: taker,
+    days: dates(from, to),
+    amount,
+  }
 }
 
 pub fn group_of(

@@ -61,6 +61,28 @@ pub data EarlierLoss { from: Date, to: Date, amount: Amount, expires: Date? = no
 pub data Holding { owner: Name, company: Name, percent: Percent, from: Date, to: Date? = none }
   where from <= (to else from), "ends before it begins"
 
+// Relief that's already filed, spread evenly over the `days` that it relieves. Within the loss's
+// period it takes the loss of those days, and afterward that of `arose`, or of the whole period.
+// `expires` picks one of several losses with the same dates.
+pub data FiledEntry {
+  loss_company: Name,
+  loss_period: Dates,
+  expires: Date? = none,
+  arose: Dates? = none,
+  profit_company: Name,
+  days: Dates,
+  amount: PositiveAmount,
+}
+  where loss_period.from <= loss_period.to, "`loss_period` ends before it begins",
+    not (arose is some(dates) and dates.to < dates.from), "`arose` ends before it begins",
+    days.from <= days.to, "`days` ends before it begins"
+
+pub FiledEntry is Json
+
+pub type PositiveAmount = Money where it > 0, "must be more than 0"
+pub data Dates { from: Date, to: Date }
+
+pub fn Dates.span(self) -> Span { Span.between(@from, @to) }
 pub fn Period.days(self) -> Span { Span.between(@from, @to) }
 pub fn EarlierLoss.days(self) -> Span { Span.between(@from, @to) }
 pub fn Holding.days(self) -> Span { Span.between(@from, @to else days.all_time.to()) }
@@ -86,6 +108,53 @@ pub Problem is Shown {
         "{name} brings forward a loss of {arose}, which expires before that period ends"
       :over_owned(name, on) => "more than 100% of {name} is held on {on}"
       :amounts_too_large => "the profits and losses add up to more than {most_money}"
+    }
+  }
+}
+
+// What's wrong with one filed entry.
+pub type Fault =
+  | unknown_company(name: Text)
+  | no_loss(name: Text, period: Span)
+  | no_loss_that_expires(name: Text, period: Span, on: Date)
+  | needs_expiry(name: Text, period: Span)
+  | not_in_one_period(name: Text)
+  | no_profit(name: Text, period: Span, excess: Money)
+  | not_within_or_after
+  | arose_outside_period
+  | arose_on_other_days
+  | untaxed(name: Text)
+  | expired(on: Date)
+  | no_period(name: Text, on: Date)
+  | not_qualified(giver: Text, taker: Text, on: Date)
+  | not_shared
+  | not_same_group(giver: Text, taker: Text, on: Date)
+
+pub Fault is Shown {
+  fn text(self) -> Text {
+    match self {
+      :unknown_company(name) => "{name} isn't one of the companies"
+      :no_loss(name, period) => "{name} has no loss of {period}"
+      :no_loss_that_expires(name, period, on) =>
+        "{name} has no loss of {period} that expires on {on}"
+      :needs_expiry(name, period) =>
+        "{name} has several losses of {period}, so `expires` has to pick one"
+      :not_in_one_period(name) => "its days don't lie in one of {name}'s periods"
+      :no_profit(name, period, excess) =>
+        "{name} has no profit in its period of {period}, so what's filed is {excess} over"
+      :not_within_or_after => "its days aren't wholly within or wholly after the loss's period"
+      :arose_outside_period => "`arose` isn't within the loss's period"
+      :arose_on_other_days => "within the loss's period, `arose` can only be the days relieved"
+      :untaxed(name) => "{name}'s profit is taxed at 0%"
+      :expired(on) => "the loss expired on {on}"
+      :no_period(name, on) => "{name} has no accounting period on {on}"
+      :not_qualified(giver, taker, on) =>
+        "{giver} and {taker} didn't qualify under the ownership threshold on {on}"
+      :not_shared =>
+        "`carried_losses` is not_shared, so only its own company may use a carried loss"
+      :not_same_group(giver, taker, on) =>
+        "`carried_losses` is same_group, and {giver} and {taker} didn't qualify on {on}, "
+          + "when the loss arose"
     }
   }
 }

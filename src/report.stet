@@ -5,7 +5,7 @@ part report_terms, proofs/report
 import json { Json }
 import time { Date }
 import ./days { Span }
-import ./group { CheckedGroup, EarlierLoss, Group, Problem, Rules }
+import ./group { CheckedGroup, Dates, EarlierLoss, Group, Problem, Rules }
 import ./money { Money }
 import ./schedule { LossOutcome, ProfitOutcome, Relief, Schedule }
 import ./settlement { Parties, Price, Settlement }
@@ -21,8 +21,6 @@ pub data Report {
 }
 
 pub Report is Json
-
-pub data Dates { from: Date, to: Date }
 
 pub data ReliefRow {
   loss_company: Text,

@@ -1,7 +1,8 @@
 // Lays out the library's answers as text, for people to read.
 import unicode { Align }
+import ./group { Dates }
 import ./money { Money }
-import ./report { Dates, LossRow, PaymentRow, ProfitRow, ReliefRow, Report }
+import ./report { LossRow, PaymentRow, ProfitRow, ReliefRow, Report }
 import ./workings { PairRow, StakeRow }
 
 pub fn of_report(report: Report) -> Text {

@@ -1,11 +1,11 @@
 // The workings behind a schedule, by names and dates: who owned what, and who qualified when.
 import json { Json }
 import time { Date }
-import ./group { Group, Problem }
+import ./group { Dates, Group, Problem }
 import ./membership { Membership }
 import ./money { Percent }
 import ./ownership { Register }
-import ./report { Dates }
+import ./report
 
 // `percent` is the direct and indirect stake, rounded down. The threshold is tested before that.
 pub data StakeRow { owner: Text, company: Text, percent: Percent, meets_threshold: Bool }

@@ -1,0 +1,120 @@
+// Finds the loss and the profit that a filed entry names, and tests it against the rules.
+import time { Date }
+import ./accounts { Accounts, LossId, ProfitId }
+import ./days { Day, Span }
+import ./group { CompanyId, Fault, FiledEntry }
+import ./money { Amount }
+
+// A filed entry whose names have been looked up. It sets the loss of the days in `arose` against
+// the profit of `days`.
+pub data FiledRelief { loss: LossId, arose: Span, profit: ProfitId, days: Span, amount: Amount }
+
+pub type Index {
+  companies: Map<Text, CompanyId> = Map(),
+  losses: Map<(CompanyId, Span), List<LossId>> = Map(),
+  profits: Map<(CompanyId, Span), ProfitId> = Map(),
+}
+
+pub fn Index.of(accounts: Accounts) -> Index {
+  var index = Index {}
+  for id, name in accounts.names { index.companies[name] = id }
+  for id, loss in accounts.losses {
+    index.losses.get_or_insert((loss.company, loss.days), []).push(id)
+  }
+
+  for id, profit in accounts.profits { index.profits[(profit.company, profit.days)] = id }
+  index
+}
+
+// Looks up one of `entries`. Of losses that count as one, it gives the first.
+pub fn Index.relief_of(
+  self,
+  accounts: Accounts,
+  entries: [FiledEntry],
+  position: Size,
+) -> FiledRelief fails Fault {
+  entry = entries[position]
+  loss = @loss_of(accounts, entry)
+  profit = @profit_of(accounts, entries, entry)
+  relief = FiledRelief {
+    loss,
+    arose: arose(entry),
+    profit,
+    days: entry.days.span(),
+    amount: entry.amount,
+  }
+
+  if broken_rule(accounts, relief) is some(fault) { fail fault }
+  relief
+}
+
+// The days whose loss an entry takes.
+pub fn arose(entry: FiledEntry) -> Span {
+  (entry.arose
+    else if entry.days.from > entry.loss_period.to { entry.loss_period } else { entry.days }).span()
+}
+
+fn Index.company(self, name: Str) -> CompanyId fails Fault {
+  @companies.get(name) else fail :unknown_company(name)
+}
+
+fn Index.loss_of(self, accounts: Accounts, entry: FiledEntry) -> LossId fails Fault {
+  (name, period) = (entry.loss_company, entry.loss_period.span())
+  ids = @losses.get((@company(name), period)) else fail :no_loss(name, period)
+  if ids.first_where(id => accounts.losses[id].expires == entry.expires) is some(id) { return id }
+  if entry.expires is some(date) { fail :no_loss_that_expires(name, period, date) }
+  if ids.any(id => accounts.losses[id].expires != accounts.losses[ids[0]].expires) {
+    fail :needs_expiry(name, period)
+  }
+
+  ids[0]
+}
+
+fn Index.profit_of(self, accounts: Accounts, entries: [FiledEntry], entry: FiledEntry) -> ProfitId
+    fails Fault {
+  (name, company) = (entry.profit_company, @company(entry.profit_company))
+  period = accounts.periods[company].first_where(period => period.covers(entry.days.span()))
+    else fail :not_in_one_period(name)
+  if @profits.get((company, period)) is some(id) { return id }
+
+  // The period may have been restated, so say how much that leaves with no profit.
+  stranded =
+    entries.filter(other => other.profit_company == name and period.covers(other.days.span()))
+  fail :no_profit(name, period, stranded.sum(other => other.amount))
+}
+
+// Returns a rule about days, ownership, expiry or rates that the relief breaks, whatever its
+// amount.
+pub fn broken_rule(accounts: Accounts, relief: FiledRelief) -> Fault? {
+  (loss, profit) = (accounts.losses[relief.loss], accounts.profits[relief.profit])
+  (giver, taker) = (accounts.names[loss.company], accounts.names[profit.company])
+  is_carried = relief.days.first > loss.days.last
+
+  if not profit.days.covers(relief.days) { return :not_in_one_period(taker) }
+  if not is_carried and not loss.days.covers(relief.days) { return :not_within_or_after }
+  if not loss.days.covers(relief.arose) { return :arose_outside_period }
+  if not is_carried and relief.arose != relief.days { return :arose_on_other_days }
+  if profit.tax_rate == 0 { return :untaxed(taker) }
+  if loss.expires is some(expires) and expires.day_number() < relief.days.last {
+    return :expired(expires)
+  }
+
+  if first_gap(days.merged(accounts.periods[loss.company]), relief.days) is some(on) {
+    return :no_period(giver, on)
+  }
+
+  qualified = accounts.membership.qualifying_days(loss.company, profit.company)
+  if first_gap(qualified, relief.days) is some(on) { return :not_qualified(giver, taker, on) }
+  if not is_carried { return none }
+  match accounts.rules.carried_losses {
+    :not_shared => if loss.company == profit.company { none } else { :not_shared }
+    :same_group => :not_same_group(giver, taker, try first_gap(qualified, relief.arose))
+    :any_group => none
+  }
+}
+
+// Returns the first of these days that's in none of the runs, which have gaps between them.
+fn first_gap(runs: [Span], wanted: Span) -> Date? {
+  run = runs.first_where(run => run.has(wanted.first)) else return wanted.from()
+  if run.covers(wanted) { none } else { Date.from_day_number(run.last + 1) }
+}
