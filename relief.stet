@@ -9,6 +9,14 @@ import ./src/money
 import ./src/report
 import ./src/workings
 
+pub type Limit = group.Limit
+
+pub type Fault = group.Fault
+
+pub type PositiveAmount = group.PositiveAmount
+
+pub type FiledEntry = group.FiledEntry
+
 pub type Money = money.Money
 pub type Amount = money.Amount
 pub type Percentage = money.Percentage

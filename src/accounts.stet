@@ -36,8 +36,8 @@ pub type Accounts {
   pub readonly profits: List<Profit>,
   pub readonly names: List<Text>,          // by company
   pub readonly periods: List<List<Span>>,  // by company
-  // The calendar, cut wherever a period, a loss's life or an era of membership begins or ends. All
-  // the days of a stretch are alike, so relief is worked out by stretches.
+  // The calendar, cut wherever a period, a loss's life, an era of membership or a filed entry
+  // begins or ends. All the days of a stretch are alike, so relief is worked out by stretches.
   pub readonly stretches: List<Span>,
 }
   // No day is in two stretches.
@@ -109,10 +109,18 @@ pub fn Accounts.of(group: CheckedGroup) -> Accounts {
   periods = group.companies.map(company => company.periods.map(period => period.days()))
   dated = periods.flat_map(spans => spans) + losses.map(loss => loss.days)
   members = Membership.of(group, days.extent(dated) else days.all_time)
-  boundaries = members.eras.map(era => era.days) + dated + losses.map(loss => loss.life())
+  boundaries = members.eras.map(era => era.days)
+    + dated
+    + losses.map(loss => loss.life())
+    + Set.of(group.filed.flat_map(entry => [entry.days.span(), entry.loss_days()])).keys()
   stretches = days.all_time.cut_by(boundaries)
   names = group.companies.map(company => Text(company.name))
   Accounts { rules: group.rules, membership: members, losses, profits, names, periods, stretches }
+}
+
+// Returns the stretches that make up one of the periods.
+pub fn Accounts.stretches_in(self, period: Span) -> List<Span> {
+  @stretches.filter(stretch => period.covers(stretch))
 }
 
 // The days from when a loss began to arise until it expires.

@@ -1,10 +1,16 @@
-// What the accountants supply: a group's companies and shareholdings, and its jurisdiction's rules.
+// What the accountants supply: a group's companies and shareholdings, its jurisdiction's rules,
+// and the relief that it has filed.
 import json { Json }
 import time { Date }
 import ./days { Day, Span }
 import ./money { Amount, Money, Percent }
 
-pub data Group { rules: Rules, companies: List<Company>, holdings: List<Holding> }
+pub data Group {
+  rules: Rules,
+  companies: List<Company>,
+  holdings: List<Holding>,
+  filed: List<FiledEntry> = [],
+}
 
 pub Group is Json
 
@@ -79,6 +85,12 @@ pub data FiledEntry {
 
 pub FiledEntry is Json
 
+// The days whose loss an entry takes.
+pub fn FiledEntry.loss_days(self) -> Span {
+  if @arose is some(dates) { return dates.span() }
+  if @days.from > @loss_period.to { @loss_period.span() } else { @days.span() }
+}
+
 pub type PositiveAmount = Money where it > 0, "must be more than 0"
 pub data Dates { from: Date, to: Date }
 
@@ -95,6 +107,12 @@ pub type Problem =
   | loss_expires_early(name: Text, arose: Span)
   | over_owned(name: Text, on: Date)
   | amounts_too_large
+  | filed_too_large
+  | bad_entry(position: Size, fault: Fault)
+  | over_filed(name: Text, limit: Limit, days: Span, excess: Money)
+
+// What filed entries can exceed together.
+pub type Limit = loss | profit | cap
 
 pub Problem is Shown {
   fn text(self) -> Text {
@@ -108,6 +126,11 @@ pub Problem is Shown {
         "{name} brings forward a loss of {arose}, which expires before that period ends"
       :over_owned(name, on) => "more than 100% of {name} is held on {on}"
       :amounts_too_large => "the profits and losses add up to more than {most_money}"
+      :filed_too_large =>
+        "the filed entries add up to more than {most_money}, so they exceed the losses"
+      :bad_entry(position, fault) => "filed[{position}]: {fault}"
+      :over_filed(name, limit, span, excess) =>
+        "the filed relief is {excess} over {name}'s {limit.name} for {span}"
     }
   }
 }
@@ -169,6 +192,7 @@ pub type CheckedGroup {
   pub readonly rules: Rules,
   pub readonly companies: List<Company>,
   pub readonly links: List<Link>,
+  pub readonly filed: List<FiledEntry>,  // They're checked later, against the accounts.
 }
   // A name stands for one company.
   claim every later, company in @companies {
@@ -193,7 +217,10 @@ spec fn is_link_for(link: Link, holding: Holding, companies: [Company]) -> Bool 
 }
 
 internal fn Group.checked(self) -> CheckedGroup fails Problem {
-  claim if succeeds { result.rules == @rules and result.companies == @companies }
+  claim if succeeds {
+    result.rules == @rules and result.companies == @companies and result.filed == @filed
+  }
+
   claim if succeeds {
     result.links.size == @holdings.size
       and every at, link in result.links { is_link_for(link, @holdings[at], @companies) }
@@ -220,7 +247,8 @@ internal fn Group.checked(self) -> CheckedGroup fails Problem {
 
   for _, holdings in @holdings.group_by(holding => holding.company) { check_shares(holdings) }
   check_total(@companies)
-  CheckedGroup { rules: @rules, companies: @companies, links }
+  if @filed.sum(entry => i128(entry.amount.units)) > most_money.units { fail :filed_too_large }
+  CheckedGroup { rules: @rules, companies: @companies, links, filed: @filed }
 }
 
 fn check_dates(company: Company) fails Problem {

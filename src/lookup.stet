@@ -38,7 +38,7 @@ pub fn Index.relief_of(
   profit = @profit_of(accounts, entries, entry)
   relief = FiledRelief {
     loss,
-    arose: arose(entry),
+    arose: entry.loss_days(),
     profit,
     days: entry.days.span(),
     amount: entry.amount,
@@ -48,10 +48,12 @@ pub fn Index.relief_of(
   relief
 }
 
-// The days whose loss an entry takes.
-pub fn arose(entry: FiledEntry) -> Span {
-  (entry.arose
-    else if entry.days.from > entry.loss_period.to { entry.loss_period } else { entry.days }).span()
+// Returns the losses that count as one with this one, smallest first.
+pub fn Index.counted_with(self, accounts: Accounts, id: LossId) -> List<LossId> {
+  loss = accounts.losses[id]
+  @losses[(loss.company, loss.days)]
+    .filter(other => accounts.losses[other].expires == loss.expires)
+    .sorted_by(other => accounts.losses[other].amount.units)
 }
 
 fn Index.company(self, name: Str) -> CompanyId fails Fault {
