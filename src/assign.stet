@@ -3,24 +3,25 @@
 //   rank -> loss -> part of it -> own use           -> part of a profit -> profit -> rank
 //                              -> (carried) -> pool ->
 //
-// A part is what falls in one stretch. A loss passes through a pool to reach other companies, and
-// first through `carried` if that's in a later stretch. Those spare the network an edge for every
-// pair of parts.
+// A part is what filed relief has left in one stretch. A loss passes through a pool to reach other
+// companies, and first through `carried` if that's in a later stretch. Those spare the network an
+// edge for every pair of parts.
 //
 // The flow settles ties by the order of the nodes and edges, so that must never follow the input's.
 import ./accounts { Accounts, Loss, LossId, Profit, ProfitId, StretchId }
 import ./days { Span }
+import ./filed { Filed }
 import ./flow { Network, Node }
 import ./group { CompanyId }
 import ./ledger { Entry, Ledger }
 import ./membership { CircleId }
 import ./money { Money }
 
-pub fn best_ledger(take accounts: Accounts) -> Ledger {
-  claim identical(result.accounts, old accounts)
+pub fn best_ledger(take accounts: Accounts, take filed: Filed = Filed.empty()) -> Ledger {
+  claim identical(result.accounts, old accounts) and identical(result.filed, old filed)
 
-  entries = best_entries(accounts)
-  var book = Ledger(accounts)
+  entries = best_entries(accounts, filed)
+  var book = Ledger(accounts, filed)
   for entry in entries {
     book.post(entry) catch _ { panic("the network only has routes that the rules allow") }
   }
@@ -41,10 +42,10 @@ fn loss_rank(loss: Loss) -> Rank {
 // Profits with the highest rate go first, then those whose tax is due soonest.
 fn profit_rank(profit: Profit) -> Rank { (-profit.tax_rate.units, profit.days.last, 0) }
 
-fn best_entries(accounts: Accounts) -> List<Entry> {
+fn best_entries(accounts: Accounts, filed: Filed) -> List<Entry> {
   var layout = Layout {}
-  for id in profits_by_name(accounts) { layout.add_profit(accounts, id) }
-  for id in losses_by_name(accounts) { layout.add_loss(accounts, id) }
+  for id in profits_by_name(accounts) { layout.add_profit(accounts, filed, id) }
+  for id in losses_by_name(accounts) { layout.add_loss(accounts, filed, id) }
 
   routes = layout.network.best_routes(by_rank(layout.sources), by_rank(layout.sinks))
   routes.map(route => {
@@ -84,27 +85,27 @@ type Layout {
   profit_at: Map<Node, (ProfitId, StretchId)> = Map(),
 }
 
-fn Layout.add_profit(edit self, accounts: Accounts, id: ProfitId) {
+fn Layout.add_profit(edit self, accounts: Accounts, filed: Filed, id: ProfitId) {
   profit = accounts.profits[id]
   if profit.is_closed { return }
   whole = @network.add_node()
   sink = @sinks.get_or_insert_by(profit_rank(profit), () => @network.add_node())
-  @network.connect(whole, sink, profit.relief_cap.units)
+  @network.connect(whole, sink, (profit.relief_cap - filed.total(:profit(id))).units)
 
   for earned, stretch in accounts.stretches {
     if not profit.days.covers(stretch) { continue }
     part = @network.add_node()
-    @network.connect(part, whole, money.apportion(profit.amount, profit.days, stretch).units)
+    @network.connect(part, whole, filed.profit_left(accounts, id, earned).units)
     @profit_nodes[(profit.company, earned)] = part
     @profit_at[part] = (id, earned)
   }
 }
 
-fn Layout.add_loss(edit self, accounts: Accounts, id: LossId) {
+fn Layout.add_loss(edit self, accounts: Accounts, filed: Filed, id: LossId) {
   loss = accounts.losses[id]
   whole = @network.add_node()
   source = @sources.get_or_insert_by(loss_rank(loss), () => @network.add_node())
-  @network.connect(source, whole, loss.amount.units)
+  @network.connect(source, whole, (loss.amount - filed.total(:loss(id))).units)
 
   later = later_stretches(accounts, loss)
   own = @add_own_use(loss, later)
@@ -112,7 +113,7 @@ fn Layout.add_loss(edit self, accounts: Accounts, id: LossId) {
   for arose, stretch in accounts.stretches {
     if not loss.days.covers(stretch) { continue }
     part = @network.add_node()
-    @network.connect(whole, part, money.apportion(loss.amount, loss.days, stretch).units)
+    @network.connect(whole, part, filed.loss_left(accounts, id, arose).units)
     @loss_at[part] = (id, arose)
 
     circle = accounts.membership.circle_of(loss.company, stretch.first)

@@ -40,6 +40,17 @@ pub fn Filed.of(accounts: Accounts, entries: [FiledEntry]) -> Filed fails Proble
   filed
 }
 
+// The ledger asks this again, so that the rules don't depend on how the entries were looked up.
+pub fn Filed.keeps_the_rules(self, accounts: Accounts) -> Bool {
+  @reliefs.all(relief => {
+    relief.loss < accounts.losses.size
+      and relief.profit < accounts.profits.size
+      and lookup.broken_rule(accounts, relief) is none
+      and @total(:loss(relief.loss)) <= accounts.losses[relief.loss].amount
+      and @total(:profit(relief.profit)) <= accounts.profits[relief.profit].relief_cap
+  })
+}
+
 pub fn Filed.total(self, account: Account) -> Money { @totals.get(account) else 0 }
 
 // What's left of a loss or a profit in one stretch.

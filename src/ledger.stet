@@ -4,6 +4,7 @@ part proofs/ledger
 
 import ./accounts { Accounts, Loss, LossId, Profit, ProfitId, StretchId }
 import ./days { Span }
+import ./filed { Filed }
 import ./group { CompanyId }
 import ./money { Amount, Money }
 
@@ -20,7 +21,8 @@ pub type Refusal = not_allowed | loss_used_up | profit_used_up
 
 pub type Ledger {
   pub readonly accounts: Accounts,
-  pub readonly entries: List<Entry> = [],
+  pub readonly filed: Filed,
+  pub readonly entries: List<Entry> = [],  // the new relief
   used: Map<LossId, Money> = Map(),
   relieved: Map<ProfitId, Money> = Map(),
   used_by_stretch: Map<(LossId, StretchId), Money> = Map(),
@@ -71,10 +73,20 @@ spec fn relief_in(entries: [Entry], profit: Int, stretch: Int) -> Money {
   })
 }
 
-pub fn Ledger.new(take accounts: Accounts) -> Ledger { Ledger { accounts } }
+pub fn Ledger.new(take accounts: Accounts, take filed: Filed = Filed.empty()) -> Ledger {
+  require filed.keeps_the_rules(accounts)
 
-pub fn Ledger.loss_used(self, id: LossId) -> Money { @used.get(id) else 0 }
-pub fn Ledger.profit_relieved(self, id: ProfitId) -> Money { @relieved.get(id) else 0 }
+  Ledger { accounts, filed }
+}
+
+// These two count filed and new relief together.
+pub fn Ledger.loss_used(self, id: LossId) -> Money {
+  @filed.total(:loss(id)) + (@used.get(id) else 0)
+}
+
+pub fn Ledger.profit_relieved(self, id: ProfitId) -> Money {
+  @filed.total(:profit(id)) + (@relieved.get(id) else 0)
+}
 
 pub fn Ledger.loss_used_in(self, id: LossId, arose: StretchId) -> Money {
   claim result == used_in(@entries, id, arose)
@@ -91,17 +103,17 @@ pub fn Ledger.post(edit self, entry: Entry) fails Refusal {
 
   used = @loss_used(entry.loss) + entry.amount
   used_here = @loss_used_in(entry.loss, entry.arose) + entry.amount
-  loss_here = money.apportion(loss.amount, loss.days, @accounts.stretches[entry.arose])
+  loss_here = @filed.loss_left(@accounts, entry.loss, entry.arose)
   if used > loss.amount or used_here > loss_here { fail :loss_used_up }
 
   relieved = @profit_relieved(entry.profit) + entry.amount
   relieved_here = (@relieved_by_stretch.get((entry.profit, entry.earned)) else 0) + entry.amount
-  profit_here = money.apportion(profit.amount, profit.days, @accounts.stretches[entry.earned])
+  profit_here = @filed.profit_left(@accounts, entry.profit, entry.earned)
   if relieved > profit.relief_cap or relieved_here > profit_here { fail :profit_used_up }
 
   @entries.push(entry)
-  @used[entry.loss] = used
-  @relieved[entry.profit] = relieved
+  @used.get_or_insert(entry.loss, 0) += entry.amount
+  @relieved.get_or_insert(entry.profit, 0) += entry.amount
   @used_by_stretch[(entry.loss, entry.arose)] = used_here
   @relieved_by_stretch[(entry.profit, entry.earned)] = relieved_here
 }

@@ -83,3 +83,23 @@ test "a closed period's profit is refused" {
     amount: 1,
   }) fails :not_allowed
 }
+
+test "new relief only gets what filed relief has left, in all and in each stretch" {
+  input = group.Group {
+    rules: Rules { ..usual_rules, profit_cap: ProfitCap { percent: 50 } },
+    companies: [company("P", [year(2025, 365)]), company("S", [year(2025, -730)])],
+    holdings: [holds("P", 100, "S")],
+    filed: [builders.filed("S", 2025, "P", "2025-12-01", "2025-12-31", 30)],
+  }
+
+  results = Accounts.of(input.checked())
+  var ledger = Ledger(results, Filed.of(results, input.filed))
+  in_december = Entry { loss: 0, arose: 2, profit: 0, earned: 2, amount: 1 }
+  expect ledger.post(Entry { ..in_december, amount: 32.01 }) fails :loss_used_up
+  expect ledger.post(Entry { ..in_december, amount: 1.01 }) fails :profit_used_up
+  ledger.post(in_december)
+
+  earlier = Entry { loss: 0, arose: 1, profit: 0, earned: 1, amount: 151.50 }
+  expect ledger.post(Entry { ..earlier, amount: 151.51 }) fails :profit_used_up
+  ledger.post(earlier)
+}

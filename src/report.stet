@@ -29,6 +29,7 @@ pub data ReliefRow {
   profit_period: Dates,
   days_relieved: List<Dates>,
   amount: Money,
+  filed: Money,  // the part of the amount that was filed
   tax_saved: Money,
   compensation: Money,
 }
@@ -237,6 +238,7 @@ fn relief_row(names: [Text], plan: Schedule, relief: Relief, price: Price) -> Re
     profit_period: dates(profit.days),
     days_relieved: relief.days.map(dates),
     amount: relief.amount,
+    filed: relief.filed,
     tax_saved: price.tax_saved,
     compensation: price.compensation,
   }

@@ -4,7 +4,8 @@ part proofs/schedule
 import ./accounts { Accounts, Loss, LossId, Profit, ProfitId }
 import ./assign
 import ./days { Day, Span }
-import ./group { CheckedGroup, EarlierLoss, Rules, starting_loss }
+import ./filed { Filed }
+import ./group { CheckedGroup, EarlierLoss, Problem, Rules, starting_loss }
 import ./ledger { Entry, Ledger, Side, relief_of, used_of }
 import ./money { Amount, Money }
 import ./supplied { DatedLoss }
@@ -51,8 +52,14 @@ pub type Schedule {
   }
 
 // All of one loss that's set against one profit. It's a transfer if their companies differ. `days`
-// are the days whose profit it relieves.
-pub data Relief { loss: LossId, profit: ProfitId, amount: Amount, days: List<Span> }
+// are the days whose profit it relieves, and `filed` is the part of the amount that was filed.
+pub data Relief {
+  loss: LossId,
+  profit: ProfitId,
+  amount: Amount,
+  filed: Amount = 0,
+  days: List<Span>,
+}
 
 pub data LossOutcome {
   loss: Loss,
@@ -135,13 +142,18 @@ pub spec fn keeps_to_allowed_days(plan: Schedule, group: CheckedGroup) -> Bool {
   }
 }
 
-pub fn Schedule.of(group: CheckedGroup) -> Schedule {
-  claim is_for(result, group)
-  claim keeps_to_allowed_days(result, group)
-  claim result.losses.sum(outcome => outcome.loss.amount)
-    == group.companies.sum(company => starting_loss(company))
+pub fn Schedule.of(group: CheckedGroup) -> Schedule fails Problem {
+  claim if succeeds {
+    is_for(result, group) and keeps_to_allowed_days(result, group)
+  }
 
-  book = assign.best_ledger(Accounts.of(group))
+  claim if succeeds {
+    result.losses.sum(outcome => outcome.loss.amount)
+      == group.companies.sum(company => starting_loss(company))
+  }
+
+  results = Accounts.of(group)
+  book = assign.best_ledger(results, Filed.of(results, group.filed))
   plan = summarize(book)
   prove every relief in plan.reliefs {
     are_allowed_days(
@@ -189,7 +201,7 @@ spec fn is_entry_on(book: Ledger, entry: Entry, loss: Int, profit: Int, day: Int
     and earned.has(day)
 }
 
-// Joins the entries that have the same loss and the same profit.
+// Returns one relief for each loss and profit, with what's filed and what's new together.
 fn reliefs_of(book: Ledger) -> List<Relief> {
   claim every id: LossId { given(result, id) == used_of(book.entries, id) }
   claim every id: ProfitId { received(result, id) == relief_of(book.entries, id) }
@@ -203,37 +215,38 @@ fn reliefs_of(book: Ledger) -> List<Relief> {
     fits_its_days(relief, book.accounts.losses[relief.loss], book.accounts.profits[relief.profit])
   }
 
-  entries = book.entries.sorted_by(entry => (entry.loss, entry.profit))
-  var reliefs = List<Relief>()
-  for at, entry in entries {
-    invariant every id: LossId { given(reliefs, id) == used_of(entries[..at], id) }
-    invariant every id: ProfitId { received(reliefs, id) == relief_of(entries[..at], id) }
-    invariant every relief in reliefs { is_backed_by(book, entries[..at], relief) }
-
-    earned = book.accounts.stretches[entry.earned]
-    if reliefs.last() is some(last) and last.loss == entry.loss and last.profit == entry.profit {
-      joined = Relief {
-        ..last,
-        amount: last.amount + entry.amount,
-        days: days.merged(last.days + [earned]),
-      }
-
-      proof joined_relief_is_backed(book, entries[..at], entry, last, joined)
-      reliefs[reliefs.size - 1] = joined
-    } else {
-      reliefs.push(Relief {
-        loss: entry.loss,
-        profit: entry.profit,
-        amount: entry.amount,
-        days: [earned],
-      })
+  earlier = book.filed.reliefs.map(relief => {
+    Relief {
+      loss: relief.loss,
+      profit: relief.profit,
+      amount: relief.amount,
+      filed: relief.amount,
+      days: [relief.days],
     }
-  }
+  })
 
-  prove every relief in reliefs {
-    fits_its_days(relief, book.accounts.losses[relief.loss], book.accounts.profits[relief.profit])
-  } by {
-    backed_relief_fits(book, entries, relief)
+  joined(
+    earlier + book.entries.map(entry => {
+      earned = book.accounts.stretches[entry.earned]
+      Relief { loss: entry.loss, profit: entry.profit, amount: entry.amount, days: [earned] }
+    })
+  )
+}
+
+// Joins the pieces that have the same loss and the same profit.
+fn joined(pieces: [Relief]) -> List<Relief> {
+  var reliefs = List<Relief>()
+  for piece in pieces.sorted_by(piece => (piece.loss, piece.profit)) {
+    if reliefs.last() is some(last) and last.loss == piece.loss and last.profit == piece.profit {
+      reliefs[reliefs.size - 1] = Relief {
+        ..last,
+        amount: last.amount + piece.amount,
+        filed: last.filed + piece.filed,
+        days: days.merged(last.days + piece.days),
+      }
+    } else {
+      reliefs.push(piece)
+    }
   }
 
   reliefs
@@ -266,7 +279,7 @@ fn carried_parts(book: Ledger, id: LossId) -> List<EarlierLoss> {
 
     proof next_stretch_adds_its_remainder(book, id, arose)
     if not loss.days.covers(stretch) { continue }
-    amount = money.apportion(loss.amount, loss.days, stretch) - book.loss_used_in(id, arose)
+    amount = book.filed.loss_left(book.accounts, id, arose) - book.loss_used_in(id, arose)
     if parts.last() is some(part) and not do_users_change(book.accounts, loss, stretch.first) {
       parts[parts.size - 1] = EarlierLoss { ..part, to: stretch.to(), amount: part.amount + amount }
     } else {

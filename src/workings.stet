@@ -1,7 +1,9 @@
 // The workings behind a schedule, by names and dates: who owned what, and who qualified when.
 import json { Json }
 import time { Date }
-import ./group { Dates, Group, Problem }
+import ./accounts { Accounts }
+import ./filed { Filed }
+import ./group { CheckedGroup, Dates, Group, Problem }
 import ./membership { Membership }
 import ./money { Percent }
 import ./ownership { Register }
@@ -14,8 +16,15 @@ pub data PairRow { one: Text, other: Text, days: List<Dates> }
 pub StakeRow is Json
 pub PairRow is Json
 
+// Refuses the same groups as a schedule does.
+fn accepted(input: Group) -> CheckedGroup fails Problem {
+  checked = input.checked()
+  if not checked.filed.is_empty() { _ = Filed.of(Accounts.of(checked), checked.filed) }
+  checked
+}
+
 pub fn stakes_on(input: Group, date: Date) -> List<StakeRow> fails Problem {
-  register = Register.on(input.checked(), date.day_number())
+  register = Register.on(accepted(input), date.day_number())
   var rows = List<StakeRow>()
   for id, owner in input.companies {
     stakes = register.stakes_of(id)
@@ -35,7 +44,7 @@ pub fn stakes_on(input: Group, date: Date) -> List<StakeRow> fails Problem {
 
 // Lists each pair of companies that ever qualified, once.
 pub fn qualifying_pairs(input: Group) -> List<PairRow> fails Problem {
-  members = Membership.of(input.checked())
+  members = Membership.of(accepted(input))
   var rows = List<PairRow>()
   for id, one in input.companies {
     for other in id + 1..input.companies.size {
