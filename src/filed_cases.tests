@@ -35,7 +35,7 @@ fn summary(input: Group) -> List<Text> {
       + "{row.profit_period.from.year} {row.amount}, {row.filed} filed"
   })
 
-  paid = report.payments.map(row => "{row.payer} pays {row.payee} {row.amount}")
+  paid = report.payments.map(row => "{row.payer} pays {row.payee} {row.amount}, {row.due} due")
   carried = report.losses.flat_map(row => row.carried_parts.map(part => {
     "{row.company} carries {part.amount} of {part.days()}"
   }))
@@ -62,7 +62,7 @@ test "1. a filed period shares its last days with the next year's loss" {
   expect outcome(second_run(275_000)) == [
     "S 2025 gives P 2025 365000.00, 275000.00 filed",
     "S 2026 gives P 2026 275000.00, 0.00 filed",
-    "P pays S 160000.00",
+    "P pays S 160000.00, 91250.00 due",
     "S carries 90000.00 of 2026-01-01 to 2026-12-31",
     "P 2026 is taxed on 90000.00",
   ]
@@ -73,7 +73,7 @@ test "2. a closed period gets only what's filed" {
     "S 2025 gives P 2025 275000.00, 275000.00 filed",
     "S 2025 gives P 2026 90000.00, 0.00 filed",
     "S 2026 gives P 2026 185000.00, 0.00 filed",
-    "P pays S 137500.00",
+    "P pays S 137500.00, 68750.00 due",
     "S carries 180000.00 of 2026-01-01 to 2026-12-31",
     "P 2025 is taxed on 90000.00",
     "P 2026 is taxed on 90000.00",
@@ -85,7 +85,7 @@ test "3. filed relief counts toward the cap" {
   expect outcome(second_run(182_500, rules: rules)) == [
     "S 2025 gives P 2025 182500.00, 182500.00 filed",
     "S 2025 gives P 2026 182500.00, 0.00 filed",
-    "P pays S 91250.00",
+    "P pays S 91250.00, 45625.00 due",
     "S carries 365000.00 of 2026-01-01 to 2026-12-31",
     "P 2025 is taxed on 182500.00",
     "P 2026 is taxed on 182500.00",
@@ -109,8 +109,8 @@ test "4. an entry stays though it isn't the best, unless its loss is restated" {
   expect outcome(with_a_lower_rate(100_000)) == [
     "S 2025 gives A 2025 60000.00, 60000.00 filed",
     "S 2025 gives P 2025 40000.00, 0.00 filed",
-    "A pays S 11400.00",
-    "P pays S 10000.00",
+    "A pays S 11400.00, 0.00 due",
+    "P pays S 10000.00, 10000.00 due",
     "A 2025 is taxed on 40000.00",
     "P 2025 is taxed on 60000.00",
   ]
@@ -138,8 +138,8 @@ test "5. an entry for the whole year takes its share of each day" {
   expect outcome(with_a_late_joiner([])) == [
     "S 2025 gives P 2025 292000.00, 292000.00 filed",
     "T 2025 gives P 2025 18400.00, 0.00 filed",
-    "P pays S 73000.00",
-    "P pays T 4600.00",
+    "P pays S 73000.00, 0.00 due",
+    "P pays T 4600.00, 4600.00 due",
     "T carries 273000.00 of 2025-01-01 to 2025-09-30",
     "T carries 73600.00 of 2025-10-01 to 2025-12-31",
     "P 2025 is taxed on 54600.00",
@@ -165,7 +165,7 @@ test "6. an entry has to qualify on all of its days, and fit their profit" {
 
   accepted = outcome(with_entry_from_t("2025-10-01", 10_000))
   expect accepted.has("T 2025 gives P 2025 18400.00, 10000.00 filed")
-  expect accepted.has("P pays T 4600.00")
+  expect accepted.has("P pays T 4600.00, 2100.00 due")
 }
 
 test "7. a carried loss comes from the days in `arose`" {
@@ -178,7 +178,7 @@ test "7. a carried loss comes from the days in `arose`" {
   since_bought = FiledEntry { ..entry, arose: dates("2025-10-01", "2025-12-31") }
   expect outcome(groups(companies, [since_bought], bought: "S")) == [
     "S 2025 gives P 2026 92000.00, 50000.00 filed",
-    "P pays S 23000.00",
+    "P pays S 23000.00, 10500.00 due",
     "S carries 273000.00 of 2025-01-01 to 2025-09-30",
     "P 2026 is taxed on 273000.00",
   ]

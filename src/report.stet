@@ -34,7 +34,9 @@ pub data ReliefRow {
   compensation: Money,
 }
 
-pub data PaymentRow { payer: Text, payee: Text, amount: Money }
+// `due` is the amount, less what the filed parts of its transfers alone would cost.
+pub data PaymentRow { payer: Text, payee: Text, amount: Money, due: Money }
+
 pub data ProfitRow { company: Text, period: Dates, profit: Money, relief: Money, taxable: Money }
 
 pub data LossRow {
@@ -199,7 +201,8 @@ fn lay_out(names: [Text], plan: Schedule) -> Report {
   }
 
   payments = settled.payments.map((parties, amount) => {
-    PaymentRow { payer: names[parties.payer], payee: names[parties.payee], amount }
+    due = settled.dues[parties]
+    PaymentRow { payer: names[parties.payer], payee: names[parties.payee], amount, due }
   })
 
   prove every payer: Text {

@@ -15,7 +15,7 @@ test "a report names the companies, and keeps transfers apart from a company's o
   expect report.transfers.map(row => "{row.loss_company} {row.profit_company} {row.amount}")
     == ["S P 20.00"]
   expect report.own_use.map(row => "{row.loss_company} {row.amount}") == ["S 40.00"]
-  expect report.payments == [PaymentRow { payer: "P", payee: "S", amount: 5 }]
+  expect report.payments == [PaymentRow { payer: "P", payee: "S", amount: 5, due: 5 }]
   expect report.profits.map(row => "{row.company} {row.taxable}") == ["P 80.00", "S 0.00"]
   expect report.tax_saved == 15
 }

@@ -7,13 +7,16 @@ import ./supplied
 pub type Settlement {
   pub readonly prices: List<Price>,  // one for each of the schedule's reliefs
   pub readonly payments: Map<Parties, Money>,
+  pub readonly dues: Map<Parties, Money>,  // the part of each payment that's for new relief
 }
   // A payment is the compensation for all the reliefs between its two companies, and nothing else.
   claim every parties: Parties { (@payments.get(parties) else 0) == owed(@prices, parties) }
 
 // The payer's profit was relieved by the payee's loss.
 pub data Parties { payer: CompanyId, payee: CompanyId }
-pub data Price { parties: Parties, tax_saved: Amount, compensation: Amount }
+
+// `due` is the compensation, less what the relief's filed part alone would cost.
+pub data Price { parties: Parties, tax_saved: Amount, compensation: Amount, due: Amount }
 
 pub spec fn owed(prices: [Price], parties: Parties) -> Money {
   prices.sum(price => if price.parties == parties { price.compensation } else { 0 })
@@ -41,7 +44,7 @@ pub fn Settlement.of(plan: Schedule) -> Settlement {
   claim every at, price in result.prices { price.compensation <= plan.reliefs[at].amount }
 
   prices = plan.reliefs.map(relief => price_of(plan, relief))
-  var payments = Map<Parties, Money>()
+  var payments = Map<Parties, Money>(), dues = Map<Parties, Money>()
   for at, price in prices {
     invariant every parties: Parties {
       (payments.get(parties) else 0) == owed(prices[..at], parties)
@@ -49,10 +52,11 @@ pub fn Settlement.of(plan: Schedule) -> Settlement {
 
     if price.compensation > 0 {
       payments.get_or_insert(price.parties, 0) += price.compensation
+      dues.get_or_insert(price.parties, 0) += price.due
     }
   }
 
-  Settlement { prices, payments }
+  Settlement { prices, payments, dues }
 }
 
 // Amounts are rounded down, so that a payer is never charged for tax that it didn't save.
@@ -63,12 +67,14 @@ fn price_of(plan: Schedule, relief: Relief) -> Price {
   profit = plan.profits[relief.profit].profit
   parties = Parties { payer: profit.company, payee: plan.losses[relief.loss].loss.company }
   tax_saved = money.percent_of(relief.amount, profit.tax_rate, :floor)
-  if parties.payer == parties.payee { return Price { parties, tax_saved, compensation: 0 } }
+  if parties.payer == parties.payee { return Price { parties, tax_saved, compensation: 0, due: 0 } }
 
-  compensation = match plan.rules.compensation {
-    :tax_saved => tax_saved
-    :percent_of_loss(percent) => money.percent_of(relief.amount, percent, :floor)
+  rate = match plan.rules.compensation {
+    :tax_saved => profit.tax_rate
+    :percent_of_loss(percent) => percent
   }
 
-  Price { parties, tax_saved, compensation }
+  compensation = money.percent_of(relief.amount, rate, :floor)
+  due = compensation - money.percent_of(relief.filed, rate, :floor)
+  Price { parties, tax_saved, compensation, due }
 }

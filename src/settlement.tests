@@ -1,5 +1,5 @@
-import ./builders { company, group_of, holds, usual_rules, year }
-import ./group { Compensation, Rules }
+import ./builders { company, filed, group_of, holds, usual_rules, year }
+import ./group { Compensation, Group, Rules }
 
 // S's loss relieves two of P's profits, and one of its own.
 fn settle(compensation: Compensation) -> Settlement {
@@ -23,4 +23,19 @@ test "a company pays the tax that another's loss saved it, and nothing for its o
 test "a group may agree on a fixed price, or on none" {
   expect settle(:percent_of_loss(50)).payments[p_pays_s] == 150.01
   expect settle(:percent_of_loss(0)).payments.is_empty()
+}
+
+test "what's due is the payment less the cost of what's filed, each rounded down for its row" {
+  (compensation, due) = each((Compensation.tax_saved, Money(22.50)), (:percent_of_loss(50), 45))
+  input = Group {
+    rules: Rules { ..usual_rules, compensation },
+    companies: [company("P", [year(2025, 100.04)]), company("S", [year(2025, -999)])],
+    holdings: [holds("P", 100, "S")],
+    filed: [
+      filed("S", 2025, "P", "2025-01-01", "2025-12-31", 5.02),
+      filed("S", 2025, "P", "2025-01-01", "2025-12-31", 5.03),
+    ],
+  }
+
+  expect Settlement.of(Schedule.of(input.checked())).dues[p_pays_s] == due
 }

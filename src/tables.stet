@@ -6,10 +6,11 @@ import ./report { LossRow, PaymentRow, ProfitRow, ReliefRow, Report }
 import ./workings { PairRow, StakeRow }
 
 pub fn of_report(report: Report) -> Text {
+  has_filed = report.transfers.any(row => row.filed > 0) or report.own_use.any(row => row.filed > 0)
   [
-    transfers(report.transfers),
-    own_use(report.own_use),
-    payments(report.payments),
+    transfers(report.transfers, has_filed),
+    own_use(report.own_use, has_filed),
+    payments(report.payments, has_filed),
     profits(report.profits),
     losses(report.losses),
     "Tax saved: {figure(report.tax_saved)}\n",
@@ -32,7 +33,7 @@ pub fn of_stakes(rows: [StakeRow]) -> Text {
   section("Stakes", ["Owner", "Company", "Threshold"], ["Stake"], cells)
 }
 
-fn transfers(rows: [ReliefRow]) -> Text {
+fn transfers(rows: [ReliefRow], has_filed: Bool) -> Text {
   cells = rows.map(
     row => cells_of(
       [
@@ -42,37 +43,50 @@ fn transfers(rows: [ReliefRow]) -> Text {
         "{row.profit_period.to}",
         day_list(row.days_relieved),
       ],
-      [row.amount, row.tax_saved],
+      relief_figures(row, has_filed),
     )
   )
 
   section(
     "Transfers",
     ["From", "Loss ended", "To", "Profit ended", "Days relieved"],
-    ["Amount", "Tax saved"],
+    relief_headings(has_filed),
     cells,
   )
 }
 
-fn own_use(rows: [ReliefRow]) -> Text {
+fn own_use(rows: [ReliefRow], has_filed: Bool) -> Text {
   cells = rows.map(
     row => cells_of(
       [row.loss_company, "{row.loss_period.to}", day_list(row.days_relieved)],
-      [row.amount, row.tax_saved],
+      relief_figures(row, has_filed),
     )
   )
 
   section(
     "Own losses used",
     ["Company", "Loss ended", "Days relieved"],
-    ["Amount", "Tax saved"],
+    relief_headings(has_filed),
     cells,
   )
 }
 
-fn payments(rows: [PaymentRow]) -> Text {
-  cells = rows.map(row => cells_of([row.payer, row.payee], [row.amount]))
-  section("Compensation", ["Payer", "Payee"], ["Amount"], cells)
+fn relief_headings(has_filed: Bool) -> List<Text> {
+  if has_filed { ["Amount", "Filed", "Tax saved"] } else { ["Amount", "Tax saved"] }
+}
+
+fn relief_figures(row: ReliefRow, has_filed: Bool) -> List<Money> {
+  if has_filed { [row.amount, row.filed, row.tax_saved] } else { [row.amount, row.tax_saved] }
+}
+
+fn payments(rows: [PaymentRow], has_filed: Bool) -> Text {
+  cells = rows.map(row => {
+    figures: List<Money> = if has_filed { [row.amount, row.due] } else { [row.amount] }
+    cells_of([row.payer, row.payee], figures)
+  })
+
+  headings: List<Text> = if has_filed { ["Amount", "Due"] } else { ["Amount"] }
+  section("Compensation", ["Payer", "Payee"], headings, cells)
 }
 
 fn profits(rows: [ProfitRow]) -> Text {

@@ -1,4 +1,4 @@
-import ./builders { company, holds, loss_of, usual_rules, year }
+import ./builders { company, filed, holds, loss_of, usual_rules, year }
 import ./group { Group, Rules }
 
 // The demo, which main.tests prints, has none of these.
@@ -38,6 +38,34 @@ test "own use, a fixed price and a loss that never expires" {
     """
 
   expect of_report(report) == "{expected}\n"
+}
+
+test "with entries, the tables show what's filed and what's due" {
+  report = Report.of(Group {
+    rules: usual_rules,
+    companies: [
+      company("P", [year(2025, 1000, 20)]),
+      company("S", [year(2025, 4000, 30)], [loss_of(2023, 5500)]),
+    ],
+    holdings: [holds("P", 100, "S")],
+    filed: [filed("S", 2023, "S", "2025-01-01", "2025-12-31", 1500)],
+  })
+
+  expected = """
+    Transfers
+    From  Loss ended  To  Profit ended  Days relieved               Amount  Filed  Tax saved
+    S     2023-12-31  P   2025-12-31    2025-01-01 to 2025-12-31  1,000.00   0.00     200.00
+
+    Own losses used
+    Company  Loss ended  Days relieved               Amount     Filed  Tax saved
+    S        2023-12-31  2025-01-01 to 2025-12-31  4,000.00  1,500.00   1,200.00
+
+    Compensation
+    Payer  Payee  Amount     Due
+    P      S      200.00  200.00
+    """
+
+  expect of_report(report).starts_with(expected)
 }
 
 test "every run of days is listed" {
