@@ -4,6 +4,7 @@ pub module
 
 import time { Date }
 import ./src/days
+import ./src/filing
 import ./src/group
 import ./src/money
 import ./src/report
@@ -50,6 +51,9 @@ pub type ProfitRow = report.ProfitRow
 pub type LossRow = report.LossRow
 pub type PairRow = workings.PairRow
 pub type StakeRow = workings.StakeRow
+
+// Lists all of the schedule's relief, filed and new, as the entries for the next run's `filed`.
+pub fn entries_to_file(input: Group) -> List<FiledEntry> fails Problem { filing.entries_of(input) }
 
 // Lists each pair of companies that ever qualified, once, with the days when they did.
 pub fn qualifying_pairs(input: Group) -> List<PairRow> fails Problem {

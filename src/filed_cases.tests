@@ -1,5 +1,6 @@
 // The owner's cases for filed relief, each in every order of the companies.
 import ./builders { closed, company, dates, filed, holds, period, under_p, usual_rules, year }
+import ./filing
 import ./group { Company, FiledEntry, Group, ProfitCap, Rules }
 import ./money { Money }
 import ./report { Report }
@@ -56,6 +57,12 @@ fn second_run(amount: Money, is_closed: Bool = false, rules: Rules = usual_rules
   ]
 
   groups(companies, [filed("S", 2025, "P", "2025-04-01", "2025-12-31", amount)], rules)
+}
+
+test "1. the first run gives one entry" {
+  for input in under_p([company("P", [first_period]), company("S", [year(2025, -365_000)])]) {
+    expect filing.entries_of(input) == [filed("S", 2025, "P", "2025-04-01", "2025-12-31", 275_000)]
+  }
 }
 
 test "1. a filed period shares its last days with the next year's loss" {
@@ -186,6 +193,26 @@ test "7. a carried loss comes from the days in `arose`" {
   expect outcome(groups(companies, [entry], bought: "S")) == [
     "filed[0]: `carried_losses` is same_group, and S and P didn't qualify on 2025-01-01, "
       + "when the loss arose",
+  ]
+}
+
+test "8. what was listed is accepted, though an unrelated company changes the rounding" {
+  companies = [
+    company("P", [year(2025, 107_000)]),
+    company("A", [year(2025, -98_000)]),
+    company("B", [year(2025, -9_000)]),
+  ]
+
+  stranger = company("Q", [period("2025-04-01", "2026-03-31", 0)])
+  again = under_p(companies).map(input => {
+    Group { ..input, companies: input.companies + [stranger], filed: filing.entries_of(input) }
+  })
+
+  expect outcome(again) == [
+    "A 2025 gives P 2025 98000.00, 98000.00 filed",
+    "B 2025 gives P 2025 9000.00, 9000.00 filed",
+    "P pays A 24500.00, 0.00 due",
+    "P pays B 2250.00, 0.00 due",
   ]
 }
 

@@ -94,6 +94,7 @@ pub fn FiledEntry.loss_days(self) -> Span {
 pub type PositiveAmount = Money where it > 0, "must be more than 0"
 pub data Dates { from: Date, to: Date }
 
+pub fn Dates.of(span: Span) -> Dates { Dates { from: span.from(), to: span.to() } }
 pub fn Dates.span(self) -> Span { Span.between(@from, @to) }
 pub fn Period.days(self) -> Span { Span.between(@from, @to) }
 pub fn EarlierLoss.days(self) -> Span { Span.between(@from, @to) }

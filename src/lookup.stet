@@ -2,7 +2,7 @@
 import time { Date }
 import ./accounts { Accounts, LossId, ProfitId }
 import ./days { Day, Span }
-import ./group { CompanyId, Fault, FiledEntry }
+import ./group { CompanyId, Dates, Fault, FiledEntry }
 import ./money { Amount }
 
 // A filed entry whose names have been looked up. It sets the loss of the days in `arose` against
@@ -46,6 +46,22 @@ pub fn Index.relief_of(
 
   if broken_rule(accounts, relief) is some(fault) { fail fault }
   relief
+}
+
+// Writes a relief as an entry, with `expires` and `arose` only where they're needed.
+pub fn Index.entry_for(self, accounts: Accounts, relief: FiledRelief) -> FiledEntry {
+  loss = accounts.losses[relief.loss]
+  var entry = FiledEntry {
+    loss_company: accounts.names[loss.company],
+    loss_period: Dates.of(loss.days),
+    profit_company: accounts.names[accounts.profits[relief.profit].company],
+    days: Dates.of(relief.days),
+    amount: relief.amount,
+  }
+
+  if @losses[(loss.company, loss.days)].size > 1 { entry.expires = loss.expires }
+  if entry.loss_days() != relief.arose { entry.arose = Dates.of(relief.arose) }
+  entry
 }
 
 // Returns the losses that count as one with this one, smallest first.

@@ -4,6 +4,7 @@ import io
 import json
 import system
 import time
+import ./filing
 import ./group { Group }
 import ./report { Report }
 import ./tables
@@ -16,8 +17,9 @@ data Options {
 }
 
 type Command =
-  | schedule(file: cli.FileOrDash)      // list the transfers, the compensation and the losses left
-  | pairs(file: cli.FileOrDash)         // list the days when each pair of companies qualified
+  | schedule(file: cli.FileOrDash)  // list the transfers, the compensation and the losses left
+  | filing(file: cli.FileOrDash)  // list all the relief as entries, for the next run's `filed`
+  | pairs(file: cli.FileOrDash)  // list the days when each pair of companies qualified
   | stakes(file: cli.FileOrDash, When)  // list direct and indirect ownership on one day
 
 data When {
@@ -36,6 +38,10 @@ fn answer(options: Options) -> Text {
     :schedule(file) => {
       outcome = Report.of(read_group(file))
       if options.json { as_json(outcome) } else { tables.of_report(outcome) }
+    }
+    :filing(file) => {
+      entries = filing.entries_of(read_group(file))
+      if options.json { as_json(entries) } else { tables.of_filing(entries) }
     }
     :pairs(file) => {
       rows = workings.qualifying_pairs(read_group(file))

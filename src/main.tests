@@ -23,6 +23,51 @@ test "the JSON output is the library's report" with scenarios {
   })
 }
 
+fn demo_with(entries: Str) -> Text {
+  demo.replace(`"holdings":`, "\"filed\": {entries}, \"holdings\":")
+}
+
+test "the demo's filing is accepted again, and leaves nothing due" with scenarios {
+  with_tool(() => {
+    entries = run_command("filing group.json --json").stdout
+    expect run_command("filing - --json", input: demo_with(entries))
+      == CommandResult { stdout: entries }
+
+    again =
+      json.decode_strict<Report>(run_command("schedule - --json", input: demo_with(entries)).stdout)
+    expect again.payments.map(row => "{row.amount} {row.due}")
+      == ["35169.86 0.00", "3496.00 0.00", "14304.11 0.00"]
+  })
+}
+
+test "a refused entry exits with 1, and is named by its place" with scenarios {
+  entry = `{"loss_company": "Birch", "loss_period": {"from": "2025-01-01", "to": "2025-12-31"}, `
+    + `"profit_company": "Alder", "days": {"from": "2025-02-01", "to": "2025-02-28"}, "amount": 1}`
+  (before, after, message) = each(
+    (`"amount": 1`, `"amount": 0`, `"filed[1].amount": must be more than 0`),
+    ("2025-02-28", "2025-01-31", "\"filed[1]\": `days` ends before it begins"),
+    ("2025-12-31", "2024-12-31", "\"filed[1]\": `loss_period` ends before it begins"),
+    (
+      `"days"`,
+      `"arose": {"from": "2025-02-02", "to": "2025-02-01"}, "days"`,
+      "\"filed[1]\": `arose` ends before it begins",
+    ),
+    (
+      "Birch",
+      "Damson",
+      "filed[1]: Damson and Alder didn't qualify under the ownership threshold on 2025-02-01",
+    ),
+  )
+
+  with_tool(() => {
+    input = demo_with("[{entry}, {entry.replace(before, after)}]")
+    for command in ["schedule -", "filing -"] {
+      expect run_command(command, input)
+        == CommandResult { exit_code: 1, stderr: "relief: {message}\n" }
+    }
+  })
+}
+
 test "the demo's qualifying pairs" with scenarios {
   expected = """
     Qualifying pairs

@@ -226,7 +226,7 @@ fn lay_out(names: [Text], plan: Schedule) -> Report {
 pub fn dates(span: Span) -> Dates {
   claim are_dates_of(result, span)
 
-  Dates { from: span.from(), to: span.to() }
+  Dates.of(span)
 }
 
 fn relief_row(names: [Text], plan: Schedule, relief: Relief, price: Price) -> ReliefRow {

@@ -1,6 +1,6 @@
 // Lays out the library's answers as text, for people to read.
 import unicode { Align }
-import ./group { Dates }
+import ./group { Dates, FiledEntry }
 import ./money { Money }
 import ./report { LossRow, PaymentRow, ProfitRow, ReliefRow, Report }
 import ./workings { PairRow, StakeRow }
@@ -15,6 +15,24 @@ pub fn of_report(report: Report) -> Text {
     losses(report.losses),
     "Tax saved: {figure(report.tax_saved)}\n",
   ].join("\n")
+}
+
+pub fn of_filing(entries: [FiledEntry]) -> Text {
+  cells = entries.map(entry => {
+    labels: List<Text> = [
+      entry.loss_company,
+      "{entry.loss_period.to}",
+      entry.expires.map(date => "{date}") else "",
+      "{entry.loss_days()}",
+      entry.profit_company,
+      "{entry.days.span()}",
+    ]
+
+    cells_of(labels, [entry.amount])
+  })
+
+  headings: List<Text> = ["From", "Loss ended", "Expires", "Arose", "To", "Days relieved"]
+  section("Relief to file", headings, ["Amount"], cells)
 }
 
 pub fn of_pairs(rows: [PairRow]) -> Text {

@@ -23,6 +23,8 @@ fn main() {
   }
 
   Console.print("saved {Report.of(group).tax_saved}")
+  filed = relief.entries_to_file(group)
+  for row in Report.of(Group { ..group, filed }).transfers { Console.print("filed {row.filed}") }
   for row in relief.qualifying_pairs(group) { Console.print("{row.one} with {row.other}") }
   for row in relief.stakes_on(group, to) { Console.print("{row.owner} has {row.percent}") }
 
@@ -34,6 +36,7 @@ END
 stet run src/main.stet > out
 diff - out <<'END'
 saved 100.00
+filed 400.00
 P with S
 P has 80.000000
 P is listed twice

@@ -1,0 +1,48 @@
+// Lists all of a schedule's relief, filed and new, as the entries for the next run's `filed`.
+import ./accounts { Accounts }
+import ./assign
+import ./filed { Filed }
+import ./group { FiledEntry, Group, Problem }
+import ./lookup { FiledRelief, Index }
+
+// New relief is listed a stretch at a time. An entry is spread evenly over its days, so one that
+// joined several stretches would move relief from one day to another.
+pub fn entries_of(input: Group) -> List<FiledEntry> fails Problem {
+  results = Accounts.of(input.checked())
+  book = assign.best_ledger(results, Filed.of(results, input.filed))
+  new_reliefs = book.entries.map(entry => {
+    FiledRelief {
+      loss: entry.loss,
+      arose: book.accounts.stretches[entry.arose],
+      profit: entry.profit,
+      days: book.accounts.stretches[entry.earned],
+      amount: entry.amount,
+    }
+  })
+
+  index = Index.of(book.accounts)
+  added_up((book.filed.reliefs + new_reliefs).map(relief => index.entry_for(book.accounts, relief)))
+}
+
+// Sorts the entries, and joins those that differ only in their amounts.
+fn added_up(take entries: List<FiledEntry>) -> List<FiledEntry> {
+  entries.sort_by(entry => {
+    (
+      (entry.loss_company[..], entry.loss_period.from, entry.loss_period.to),
+      if entry.expires is some(date) { Int(date.day_number()) } else { Int.max_value() },
+      (entry.profit_company[..], entry.days.from, entry.days.to),
+      (entry.loss_days().first, entry.loss_days().last),
+    )
+  })
+
+  var joined = List<FiledEntry>()
+  for entry in take entries {
+    if joined.last() is some(last) and last == (FiledEntry { ..entry, amount: last.amount }) {
+      joined[joined.size - 1].amount += entry.amount
+    } else {
+      joined.push(entry)
+    }
+  }
+
+  joined
+}
