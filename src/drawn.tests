@@ -4,7 +4,9 @@ import random { Rng }
 import time { Date }
 import ./builders { span }
 import ./days { Span }
-import ./group { CarriedLosses, Company, EarlierLoss, Group, Holding, Period, ProfitCap, Rules }
+import ./group {
+  CarriedLosses, Company, Dates, EarlierLoss, FiledEntry, Group, Holding, Period, ProfitCap, Rules,
+}
 import ./money { Money, Percentage }
 
 // A calendar has the days on which something may happen. Losses are brought forward from its first
@@ -144,10 +146,39 @@ pub fn close_some_periods(edit rng: Rng, edit input: Group) {
   }
 }
 
+// Returns some of the days from `from` to `to`, and now and then the day before or after them.
+fn draw_dates(edit rng: Rng, from: Date, to: Date) -> Dates {
+  margin = if rng.below(10) == 0 { 1 } else { 0 }
+  (start, end) = (from.day_number() - margin, to.day_number() + margin)
+  first = start + rng.below(end + 1 - start)
+  Dates { from: date(first), to: date(min(first + rng.below(6), end)) }
+}
+
+// Returns an entry as an accountant might write it, for one of the losses and one of the periods.
+// Many break a rule.
+pub fn draw_entry(edit rng: Rng, input: Group) -> FiledEntry? {
+  (giver, taker) = (input.companies[rng.below(4)], input.companies[rng.below(4)])
+  losses = giver.brought_forward + giver.periods.filter(period => period.result < 0).map(period => {
+    EarlierLoss { from: period.from, to: period.to, amount: -period.result }
+  })
+
+  (loss, period) = (try rng.choice(losses), try rng.choice(taker.periods))
+  FiledEntry {
+    loss_company: giver.name,
+    loss_period: Dates { from: loss.from, to: loss.to },
+    expires: if rng.below(4) > 0 { loss.expires } else { none },
+    arose: if rng.below(3) == 0 { draw_dates(edit rng, loss.from, loss.to) } else { none },
+    profit_company: taker.name,
+    days: draw_dates(edit rng, period.from, period.to),
+    amount: Money.units(1 + rng.below(12)),
+  }
+}
+
 // Returns the same group, with each of its lists in another order.
 pub fn shuffled(edit rng: Rng, take input: Group) -> Group {
   rng.shuffle(edit input.companies)
   rng.shuffle(edit input.holdings)
+  rng.shuffle(edit input.filed)
   for edit company in input.companies {
     rng.shuffle(edit company.periods)
     rng.shuffle(edit company.brought_forward)

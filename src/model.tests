@@ -5,7 +5,8 @@ import random
 import time { Date }
 import ./builders
 import ./drawn { draw_group, draw_group_with_odd_cents, draw_group_with_ties }
-import ./group { Company, EarlierLoss, Group, Period, Rules }
+import ./filing
+import ./group { Company, EarlierLoss, FiledEntry, Group, Period, Rules }
 import ./money { Money }
 import ./report { Report }
 import ./schedule { Schedule }
@@ -137,7 +138,7 @@ fn last_day_of_use(rules: Rules, loss: EarlierLoss) -> Int {
 
 // Returns the most relief that a profit may get, in cents.
 fn cap_of(rules: Rules, period: Period) -> Int {
-  if period.tax_rate == 0 or period.closed { return 0 }
+  if period.tax_rate == 0 { return 0 }
   day_count = period.from.through(period.to).count(on => not (on.month == 2 and on.day == 29))
   allowance = min(rules.profit_cap.yearly_allowance.units * day_count / 365, period.result.units)
   allowance + (period.result.units - allowance) * rules.profit_cap.percent.to_int(:floor) / 100
@@ -187,6 +188,120 @@ pub type Spread =
 // The model counts in sixtieths of a cent, which the length of every drawn period divides.
 pub const cent = 60
 
+// A loss or a profit as entries see it. Losses with the same dates and expiry count as one.
+data Result { company: Int, first: Int, last: Int, is_loss: Bool, expires: Int = for_ever }
+
+fn World.loss_result(self, company: Int, loss: EarlierLoss) -> Result {
+  expires = last_day_of_use(@input.rules, loss)
+  Result { company, first: day_of(loss.from), last: day_of(loss.to), is_loss: true, expires }
+}
+
+fn profit_result(company: Int, period: Period) -> Result {
+  Result { company, first: day_of(period.from), last: day_of(period.to), is_loss: false }
+}
+
+// Returns an entry's loss and profit, if the rules allow it on each of its days.
+fn World.results_of(self, entry: FiledEntry) -> (Result, Result)? {
+  (giver, taker) = (id_of(entry.loss_company), id_of(entry.profit_company))
+  dated = losses_of(@input.companies[giver])
+    .filter(loss => loss.from == entry.loss_period.from and loss.to == entry.loss_period.to)
+  losses = Set.of(dated.map(loss => @loss_result(giver, loss))).keys()
+  loss = try losses.first_where(loss => {
+    loss.expires == (entry.expires.map(day_of) else for_ever)
+      or (losses.size == 1 and entry.expires is none)
+  })
+
+  period = try @input.companies[taker].periods.first_where(period => {
+    period.from <= entry.days.from and entry.days.to <= period.to
+  })
+
+  if period.result <= 0 or period.tax_rate == 0 { return none }
+  if entry.days.from <= entry.loss_period.to and days_taken(entry) != days_relieved(entry) {
+    return none
+  }
+
+  if entry.days.from <= entry.loss_period.to < entry.days.to { return none }
+  for arose in days_taken(entry) {
+    if not (loss.first <= arose <= loss.last) { return none }
+    for day in days_relieved(entry) {
+      if day <= loss.last and day != arose { continue }
+      given = Share {
+        company: giver,
+        day: arose,
+        node: 0,
+        period_end: loss.last,
+        expires: loss.expires,
+      }
+
+      if not @may_relieve(given, Share { company: taker, day, node: 0, period_end: 0 }) {
+        return none
+      }
+    }
+  }
+
+  (loss, profit_result(taker, period))
+}
+
+fn days_relieved(entry: FiledEntry) -> List<Int> {
+  entry.days.from.through(entry.days.to).map(day_of)
+}
+
+fn days_taken(entry: FiledEntry) -> List<Int> {
+  usual = if entry.days.to <= entry.loss_period.to { entry.days } else { entry.loss_period }
+  arose = entry.arose else usual
+  arose.from.through(arose.to).map(day_of)
+}
+
+// Returns what the entries take of each day of each result, if the rules allow every entry.
+fn World.taken(self, entries: [FiledEntry]) -> Map<(Result, Int), Int>? {
+  var taken = Map<(Result, Int), Int>()
+  for entry in entries {
+    (loss, profit) = try @results_of(entry)
+    for (result, days) in [(loss, days_taken(entry)), (profit, days_relieved(entry))] {
+      for day in days {
+        taken.get_or_insert((result, day), 0) += entry.amount.units * cent / days.size
+      }
+    }
+  }
+
+  taken
+}
+
+// Returns the most by which entries are over any run of days, for each loss that's counted in it.
+// It's none if they break a rule, or are over a whole loss, profit or cap.
+fn World.most_over(self, entries: [FiledEntry]) -> Int? {
+  taken = try @taken(entries)
+  var amounts = Map<Result, List<Int>>(), limits = Map<Result, Int>()
+  for id, company in @input.companies {
+    for loss in losses_of(company) {
+      amounts.get_or_insert(@loss_result(id, loss), []).push(loss.amount.units * cent)
+      limits.get_or_insert(@loss_result(id, loss), 0) += loss.amount.units * cent
+    }
+
+    for period in company.periods.filter(period => period.result > 0) {
+      amounts[profit_result(id, period)] = [period.result.units * cent]
+      limits[profit_result(id, period)] = cap_of(@input.rules, period) * cent
+    }
+  }
+
+  var most = 0
+  for result, parts in amounts {
+    daily = List.filled_by(
+      result.last + 1 - result.first,
+      at => taken.get((result, result.first + at)) else 0,
+    )
+    if daily.sum() > limits[result] { return none }
+    for from in 0..daily.size {
+      for to in from + 1..=daily.size {
+        over = daily[from..to].sum() - parts.sum() * (to - from) / daily.size
+        most = max(most, over.ceil_div(parts.size))
+      }
+    }
+  }
+
+  most
+}
+
 // The tax saved is in hundredths of the model's unit.
 data Totals {
   used: Map<LossRank, Int> = Map(),
@@ -221,6 +336,8 @@ pub type Model {
   profits: List<Share> = [],
   loss_ranks: Map<Int, LossRank> = Map(),
   profit_ranks: Map<Int, ProfitRank> = Map(),
+  untaken: Map<(Result, Int), Int>,  // what entries take of each day, until a share has given it
+  filed: Map<Int, Int> = Map(),      // what they take of a whole loss or profit, by its edge
 }
 
 fn Model.new_node(edit self) -> Int { replace(edit @node_count, @node_count + 1) }
@@ -241,6 +358,16 @@ fn Model.shares(edit self, amount: Money, first: Int, last: Int) -> List<(Int, I
   shares
 }
 
+// Takes what's filed from one day's share, and from the edge that carries the whole result.
+fn Model.unfiled(edit self, result: Result, edge: Int, day: Int, share: Int) -> Int {
+  edit untaken = @untaken.get((result, day)) else return share
+  taken = min(untaken, share)
+  untaken -= taken
+  @filed.get_or_insert(edge, 0) += taken
+  @edges[edge].capacity = max(@edges[edge].capacity - taken, 0)
+  share - taken
+}
+
 fn Model.add_loss(edit self, company: Int, loss: EarlierLoss) {
   period_end = day_of(loss.to)
   expires = last_day_of_use(@world.input.rules, loss)
@@ -248,13 +375,14 @@ fn Model.add_loss(edit self, company: Int, loss: EarlierLoss) {
   can_be_carried = companies[company].periods.all(period => day_of(period.to) < expires)
     and companies.all(other => other.periods.all(period => day_of(period.from) <= expires))
 
-  whole = @new_node()
-  @loss_ranks[@edges.size] = LossRank { can_be_carried, expires, period_end }
+  (whole, edge) = (@new_node(), @edges.size)
+  @loss_ranks[edge] = LossRank { can_be_carried, expires, period_end }
   @edges.push(Edge { from: source, to: whole, capacity: loss.amount.units * cent, cost: company })
   own = Edge { from: @new_node(), to: @new_node(), cost: relief_cost }
   @edges.push(own)
   @own_use.push(own)
-  for (day, capacity) in @shares(loss.amount, day_of(loss.from), period_end) {
+  for (day, share) in @shares(loss.amount, day_of(loss.from), period_end) {
+    capacity = @unfiled(@world.loss_result(company, loss), edge, day, share)
     node = @new_node()
     @edges.push(Edge { from: whole, to: node, capacity })
     @edges.push(Edge { from: node, to: own.from })
@@ -265,11 +393,12 @@ fn Model.add_loss(edit self, company: Int, loss: EarlierLoss) {
 fn Model.add_profit(edit self, company: Int, period: Period) {
   period_end = day_of(period.to)
   percent_kept = 100 - period.tax_rate.to_int(:floor)
-  whole = @new_node()
-  @profit_ranks[@edges.size] = ProfitRank { percent_kept, period_end }
-  cap = cap_of(@world.input.rules, period)
+  (whole, edge) = (@new_node(), @edges.size)
+  @profit_ranks[edge] = ProfitRank { percent_kept, period_end }
+  cap = if period.closed { 0 } else { cap_of(@world.input.rules, period) }
   @edges.push(Edge { from: whole, to: sink, capacity: cap * cent, cost: company })
-  for (day, capacity) in @shares(period.result, day_of(period.from), period_end) {
+  for (day, share) in @shares(period.result, day_of(period.from), period_end) {
+    capacity = @unfiled(profit_result(company, period), edge, day, share)
     node = @new_node()
     @edges.push(Edge { from: node, to: whole, capacity })
     @profits.push(Share { company, day, node, period_end })
@@ -277,7 +406,9 @@ fn Model.add_profit(edit self, company: Int, period: Period) {
 }
 
 pub fn Model.of(input: Group, spread: Spread = :exactly, allows_transfers: Bool = true) -> Model {
-  var model = Model { world: World.of(input), spread }
+  world = World.of(input)
+  untaken = world.taken(input.filed) else panic("the model is only given entries that it allows")
+  var model = Model { world, spread, untaken }
   for id, company in input.companies {
     for loss in losses_of(company) { model.add_loss(id, loss) }
     for period in company.periods {
@@ -320,14 +451,15 @@ fn Model.best_totals(self) -> Totals {
   flows = @best_flows()
   var totals = Totals {}
   for at, rank in @loss_ranks {
-    totals.used.get_or_insert(rank, 0) += flows[at]
+    totals.used.get_or_insert(rank, 0) += Int(flows[at]) + (@filed.get(at) else 0)
     left = @edges[at].capacity - flows[at]
     if rank.can_be_carried { totals.carried += left } else { totals.expired += left }
   }
 
   for at, rank in @profit_ranks {
-    totals.relieved.get_or_insert(rank, 0) += flows[at]
-    totals.tax_saved += Int(flows[at]) * (100 - rank.percent_kept)
+    relief = Int(flows[at]) + (@filed.get(at) else 0)
+    totals.relieved.get_or_insert(rank, 0) += relief
+    totals.tax_saved += relief * (100 - rank.percent_kept)
   }
 
   totals
@@ -502,6 +634,43 @@ test "with some periods closed, a schedule is the best for the others" (seed: u6
   for _ in 0..3 {
     var input = draw_group(edit rng)
     drawn.close_some_periods(edit rng, edit input)
+    model = Model.of(input)
+    expect model.totals_of(Report.of(input)) == model.best_totals()
+  }
+}
+
+test "entries are refused just when the model finds a broken rule or too much" (seed: u64) {
+  var rng = random.new(seed)
+  var input = draw_group_with_odd_cents(edit rng)
+  world = World.of(input)
+  for _ in 0..100 {
+    entry = drawn.draw_entry(edit rng, input) else continue
+    input.filed.push(entry)
+    is_accepted = (Report.of(input).tax_saved >= 0) catch _ { false }
+    over = world.most_over(input.filed) else (6 * cent)
+    expect if is_accepted { over < 6 * cent } else { over > 5 * cent }
+    if not is_accepted { _ = input.filed.pop() }
+  }
+
+  // New relief keeps to the same rules, and to the same bound.
+  expect world.most_over(filing.entries_of(input)) is some(over) and over < 6 * cent
+}
+
+test "a schedule is the best for what its entries leave" (seed: u64) {
+  var rng = random.new(seed)
+  for _ in 0..3 {
+    var input = draw_group(edit rng)
+    drawn.close_some_periods(edit rng, edit input)
+    world = World.of(input)
+    for _ in 0..60 {
+      var entry = drawn.draw_entry(edit rng, input) else continue
+
+      // With whole cents a day on both sides, nothing is rounded.
+      (one, other) = (days_relieved(entry).size, days_taken(entry).size)
+      entry.amount = Money.units(one * other / one.gcd(other) * (1 + rng.below(2)))
+      if world.most_over(input.filed + [entry]) == 0 { input.filed.push(entry) }
+    }
+
     model = Model.of(input)
     expect model.totals_of(Report.of(input)) == model.best_totals()
   }
