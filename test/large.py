@@ -43,7 +43,8 @@ def make_group(company_count, year_count, purchase_count):
 
 def run(group, command, *options):
     arguments = [os.environ["PROGRAM"], command, "-", "--json", *options]
-    output = subprocess.check_output(arguments, input=json.dumps(group).encode(), timeout=60)
+    text = json.dumps(group, default=float)  # The amounts are short enough to be written exactly.
+    output = subprocess.check_output(arguments, input=text.encode(), timeout=60)
     return json.loads(output, parse_float=Decimal)
 
 
@@ -91,6 +92,30 @@ def check_long_history():
     assert run(group, "schedule") == report
 
 
+def check_filing():
+    """Five years are filed and kept when the sixth is added. Filing that too leaves nothing new."""
+    group = make_group(company_count=300, year_count=6, purchase_count=30)
+    earlier = [{**company, "periods": company["periods"][:5]} for company in group["companies"]]
+    group["filed"] = run({**group, "companies": earlier}, "filing")
+    report = run(group, "schedule")
+    check_totals(group, report)
+
+    unmatched = Counter()
+    for entry in group["filed"]:
+        unmatched[entry["loss_company"], entry["loss_period"]["to"], entry["profit_company"]] += entry["amount"]
+    for row in report["transfers"] + report["own_use"]:
+        unmatched[row["loss_company"], row["loss_period"]["to"], row["profit_company"]] -= row["filed"]
+    assert not any(unmatched.values())
+    assert any(row["due"] for row in report["payments"])
+
+    group["filed"] = run(group, "filing")
+    for row in report["transfers"] + report["own_use"]:
+        row["filed"] = row["amount"]
+    for row in report["payments"]:
+        row["due"] = 0
+    assert run(group, "schedule") == report
+
+
 if __name__ == "__main__":
     group = make_group(company_count=300, year_count=6, purchase_count=30)
     report = run(group, "schedule")
@@ -100,3 +125,4 @@ if __name__ == "__main__":
     assert sum(row["owner"] == "C0" for row in run(group, "stakes", "--on", "2025-01-01")) == 299
     check_any_order(group, report)
     check_long_history()
+    check_filing()
