@@ -1,7 +1,7 @@
 // A group's losses and profits, with the jurisdiction's limits worked out for each.
 import time { Date }
 import ./days { Span }
-import ./group { CheckedGroup, Company, CompanyId, ProfitCap, Rules, Years, starting_loss }
+import ./group { CheckedGroup, Company, CompanyId, Period, ProfitCap, Rules, Years, starting_loss }
 import ./membership { Membership }
 import ./money { Amount, Money, Percent }
 import ./supplied { SuppliedLoss, SuppliedProfit }
@@ -179,17 +179,27 @@ fn profits_of(group: CheckedGroup, id: CompanyId) -> List<Profit> {
   claim are_profits(group, result, supplied.profits_of(group.companies[id]))
   claim every profit in result { profit.relief_cap <= profit.amount }
 
-  group.companies[id].periods.filter(period => period.result > 0).map(period => {
-    cap = relief_cap(period.result, period.days(), group.rules.profit_cap)
-    Profit {
-      company: id,
-      days: period.days(),
-      amount: period.result,
-      tax_rate: period.tax_rate,
-      relief_cap: if period.tax_rate == 0 { 0 } else { cap },
-      is_closed: period.closed,
-    }
-  })
+  group.companies[id].periods
+    .filter(period => period.result > 0)
+    .map(period => profit_of(group, id, period))
+}
+
+fn profit_of(group: CheckedGroup, id: CompanyId, period: Period) -> Profit {
+  claim if id < group.companies.size {
+    is_profit(group, result, SuppliedProfit { company: group.companies[id], period })
+  }
+
+  claim result.relief_cap <= result.amount
+
+  cap = relief_cap(period.result, period.days(), group.rules.profit_cap)
+  Profit {
+    company: id,
+    days: period.days(),
+    amount: period.result,
+    tax_rate: period.tax_rate,
+    relief_cap: if period.tax_rate == 0 { 0 } else { cap },
+    is_closed: period.closed,
+  }
 }
 
 // A period that isn't a year long gets its share of the yearly allowance, by days. Leap days

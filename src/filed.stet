@@ -14,11 +14,22 @@ pub type Filed {
   // What the reliefs take of an account, up to the last day of each of its stretches.
   running_totals: Map<(Account, Int), Money> = Map(),
 }
+  // The totals agree with the reliefs.
+  claim every id: LossId {
+    (@totals.get(:loss(id)) else 0)
+      == @reliefs.sum(relief => if relief.loss == id { relief.amount } else { 0 })
+  }
+  claim every id: ProfitId {
+    (@totals.get(:profit(id)) else 0)
+      == @reliefs.sum(relief => if relief.profit == id { relief.amount } else { 0 })
+  }
 
 pub fn Filed.empty() -> Filed { Filed {} }
 
 // The accounts' stretches have to be cut by the entries' dates.
 pub fn Filed.of(accounts: Accounts, entries: [FiledEntry]) -> Filed fails Problem {
+  claim if entries.is_empty() { succeeds and result.is_empty() }
+
   var filed = Filed.empty()
   if entries.is_empty() { return filed }
 
@@ -42,13 +53,27 @@ pub fn Filed.of(accounts: Accounts, entries: [FiledEntry]) -> Filed fails Proble
 
 // The ledger asks this again, so that the rules don't depend on how the entries were looked up.
 pub fn Filed.keeps_the_rules(self, accounts: Accounts) -> Bool {
-  @reliefs.all(relief => {
-    relief.loss < accounts.losses.size
-      and relief.profit < accounts.profits.size
-      and lookup.broken_rule(accounts, relief) is none
-      and @total(:loss(relief.loss)) <= accounts.losses[relief.loss].amount
-      and @total(:profit(relief.profit)) <= accounts.profits[relief.profit].relief_cap
-  })
+  claim if result { @is_lawful(accounts) }
+
+  for id, loss in accounts.losses {
+    if @total(:loss(id)) > loss.amount { return false }
+  }
+
+  for id, profit in accounts.profits {
+    if @total(:profit(id)) > profit.relief_cap { return false }
+  }
+
+  @reliefs.all(relief => lookup.broken_rule(accounts, relief) is none)
+}
+
+pub spec fn Filed.is_lawful(self, accounts: Accounts) -> Bool {
+  (every relief in @reliefs { lookup.is_allowed(accounts, relief) })
+    and (every id, loss in accounts.losses { @total(:loss(id)) <= loss.amount })
+    and every id, profit in accounts.profits { @total(:profit(id)) <= profit.relief_cap }
+}
+
+pub fn Filed.is_empty(self) -> Bool {
+  @reliefs.is_empty() and @totals.is_empty() and @running_totals.is_empty()
 }
 
 pub fn Filed.total(self, account: Account) -> Money { @totals.get(account) else 0 }
@@ -65,11 +90,25 @@ pub fn Filed.profit_left(self, accounts: Accounts, id: ProfitId, earned: Stretch
 }
 
 fn Filed.left_in(self, account: Account, amount: Amount, period: Span, stretch: Span) -> Money {
+  claim result.units == @cents_left(account, amount, period, stretch)
+
   money.apportion(amount, period, stretch)
     - (@taken_by(account, period, stretch.last) - @taken_by(account, period, stretch.first - 1))
 }
 
-fn Filed.taken_by(self, account: Account, period: Span, day: Int) -> Money {
+pub spec fn Filed.cents_left(
+  self,
+  account: Account,
+  amount: Money,
+  period: Span,
+  part: Span,
+) -> Int {
+  money.share_in_cents(amount, period.first, period.last, part.first, part.last)
+    - @taken_by(account, period, part.last).units
+    + @taken_by(account, period, part.first - 1).units
+}
+
+pub fn Filed.taken_by(self, account: Account, period: Span, day: Int) -> Money {
   if day < period.first { return 0 }
   if day >= period.last { @total(account) } else { @running_totals.get((account, day)) else 0 }
 }

@@ -6,6 +6,7 @@ import ./accounts { Accounts, Loss, LossId, Profit, ProfitId, StretchId }
 import ./days { Span }
 import ./filed { Filed }
 import ./group { CompanyId }
+import ./lookup
 import ./money { Amount, Money }
 
 // Sets part of the loss that arose in one stretch against the profit that was earned in one.
@@ -29,18 +30,25 @@ pub type Ledger {
   relieved_by_stretch: Map<(ProfitId, StretchId), Money> = Map(),
 }
   claim every entry in @entries { is_allowed(@accounts, entry) }
+  claim every relief in @filed.reliefs { lookup.is_allowed(@accounts, relief) }
   // No unit of loss is used twice, in all or within any stretch of its days.
-  claim every id, loss in @accounts.losses { used_of(@entries, id) <= loss.amount }
+  claim every id, loss in @accounts.losses {
+    @filed.total(:loss(id)) + used_of(@entries, id) <= loss.amount
+  }
   claim every id, loss in @accounts.losses {
     every at, stretch in @accounts.stretches {
-      used_in(@entries, id, at) <= money.apportion(loss.amount, loss.days, stretch)
+      used_in(@entries, id, at).units
+        <= max(@filed.cents_left(:loss(id), loss.amount, loss.days, stretch), 0)
     }
   }
   // No profit is relieved beyond its cap, or beyond what it earned in any stretch of its days.
-  claim every id, profit in @accounts.profits { relief_of(@entries, id) <= profit.relief_cap }
+  claim every id, profit in @accounts.profits {
+    @filed.total(:profit(id)) + relief_of(@entries, id) <= profit.relief_cap
+  }
   claim every id, profit in @accounts.profits {
     every at, stretch in @accounts.stretches {
-      relief_in(@entries, id, at) <= money.apportion(profit.amount, profit.days, stretch)
+      relief_in(@entries, id, at).units
+        <= max(@filed.cents_left(:profit(id), profit.amount, profit.days, stretch), 0)
     }
   }
   // The running totals agree with the entries.

@@ -1,6 +1,6 @@
 // Finds the loss and the profit that a filed entry names, and tests it against the rules.
 import time { Date }
-import ./accounts { Accounts, LossId, ProfitId }
+import ./accounts { Accounts, Loss, LossId, Profit, ProfitId }
 import ./days { Day, Span }
 import ./group { CompanyId, Dates, Fault, FiledEntry }
 import ./money { Amount }
@@ -101,9 +101,39 @@ fn Index.profit_of(self, accounts: Accounts, entries: [FiledEntry], entry: Filed
   fail :no_profit(name, period, stranded.sum(other => other.amount))
 }
 
+// Whether the rules allow a relief on each of its days.
+pub spec fn is_allowed(accounts: Accounts, relief: FiledRelief) -> Bool {
+  loss = accounts.losses.get(relief.loss) else return false
+  profit = accounts.profits.get(relief.profit) else return false
+  periods = accounts.periods.get(loss.company) else return false
+  profit.days.covers(relief.days)
+    and loss.days.covers(relief.arose)
+    and (every day: Day {
+      if relief.days.has(day) { days.includes(periods, day) }
+    })
+    and qualified(accounts, loss, profit, relief.days)
+    and not (loss.expires is some(expires) and expires.day_number() < relief.days.last)
+    and (relief.arose == relief.days
+      or (loss.days.last < relief.days.first and match accounts.rules.carried_losses {
+        :not_shared => loss.company == profit.company
+        :same_group => qualified(accounts, loss, profit, relief.arose)
+        :any_group => true
+      }))
+}
+
+spec fn qualified(accounts: Accounts, loss: Loss, profit: Profit, span: Span) -> Bool {
+  every day: Day {
+    if span.has(day) {
+      accounts.membership.has_together(loss.company, profit.company, day)
+    }
+  }
+}
+
 // Returns a rule about days, ownership, expiry or rates that the relief breaks, whatever its
 // amount.
 pub fn broken_rule(accounts: Accounts, relief: FiledRelief) -> Fault? {
+  claim if result is none { is_allowed(accounts, relief) }
+
   (loss, profit) = (accounts.losses[relief.loss], accounts.profits[relief.profit])
   (giver, taker) = (accounts.names[loss.company], accounts.names[profit.company])
   is_carried = relief.days.first > loss.days.last
@@ -133,6 +163,10 @@ pub fn broken_rule(accounts: Accounts, relief: FiledRelief) -> Fault? {
 
 // Returns the first of these days that's in none of the runs, which have gaps between them.
 fn first_gap(runs: [Span], wanted: Span) -> Date? {
+  claim if result is none {
+    any run in runs { run.covers(wanted) }
+  }
+
   run = runs.first_where(run => run.has(wanted.first)) else return wanted.from()
   if run.covers(wanted) { none } else { Date.from_day_number(run.last + 1) }
 }

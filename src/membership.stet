@@ -139,6 +139,14 @@ fn Era.partners_of(self, company: CompanyId) -> List<CompanyId> {
   partners
 }
 
+pub spec fn Membership.has_together(self, one: CompanyId, other: CompanyId, day: Int) -> Bool {
+  any era in @eras { era.days.has(day) and era.qualifies(one, other) }
+}
+
 pub fn Membership.qualifying_days(self, one: CompanyId, other: CompanyId) -> List<Span> {
+  claim every day: Day {
+    if days.includes(result, day) { @has_together(one, other, day) }
+  }
+
   days.merged(@eras.filter_map(era => if era.qualifies(one, other) { era.days } else { none }))
 }

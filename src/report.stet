@@ -5,7 +5,7 @@ part report_terms, proofs/report
 import json { Json }
 import time { Date }
 import ./days { Span }
-import ./group { CheckedGroup, Dates, EarlierLoss, Group, Problem, Rules }
+import ./group { CheckedGroup, Dates, EarlierLoss, Group, Period, Problem, Rules }
 import ./money { Money }
 import ./schedule { LossOutcome, ProfitOutcome, Relief, Schedule }
 import ./settlement { Parties, Price, Settlement }
@@ -53,6 +53,7 @@ pub data LossRow {
 pub fn Report.of(input: Group) -> Report fails Problem {
   spec given_losses = supplied.losses(input.companies)
   spec given_profits = supplied.profits(input.companies)
+  spec has_filed = not input.filed.is_empty()
 
   // There's one row for each loss and each profit that was supplied, and its figures add up to it.
   // Its expiry date and its cap are those that the rules give.
@@ -112,11 +113,13 @@ pub fn Report.of(input: Group) -> Report fails Problem {
   }
 
   // Each row is priced for a profit that was supplied, and fits what that earned on the row's days.
+  // If its period is closed, all of the row was filed.
   claim if succeeds {
     every row in result.transfers + result.own_use {
       any given in given_profits {
         is_priced(row, given, input.rules)
-          and fits_its_days(row, given.period.result, row.profit_period)
+          and fits_its_days(row, given.period.result, row.profit_period, has_filed)
+          and has_its_filed_part(row, given.period)
       }
     }
   }
@@ -146,7 +149,8 @@ pub fn Report.of(input: Group) -> Report fails Problem {
   prove every row in report.transfers + report.own_use {
     any given in given_profits {
       is_priced(row, given, input.rules)
-        and fits_its_days(row, given.period.result, row.profit_period)
+        and fits_its_days(row, given.period.result, row.profit_period, has_filed)
+        and has_its_filed_part(row, given.period)
     }
   } by {
     row_agrees_with_its_profit(checked, names, plan, row)
@@ -187,6 +191,12 @@ fn lay_out(names: [Text], plan: Schedule) -> Report {
   reliefs = List.filled_by(plan.reliefs.size, at => {
     relief_row(names, plan, plan.reliefs[at], settled.prices[at])
   })
+
+  prove every at, row in reliefs {
+    shows_relief(row, names, plan, plan.reliefs[at])
+      and lists_each_day_once(row)
+      and 0 <= row.compensation <= row.amount
+  }
 
   profits = plan.profits.map(outcome => profit_row(names, outcome))
   losses = plan.losses.map(outcome => loss_row(names, outcome))

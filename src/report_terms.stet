@@ -92,6 +92,10 @@ spec fn is_priced(row: ReliefRow, given: SuppliedProfit, rules: Rules) -> Bool {
       }
 }
 
+spec fn has_its_filed_part(row: ReliefRow, period: Period) -> Bool {
+  0 <= row.filed <= row.amount and (not period.closed or row.filed == row.amount)
+}
+
 spec fn owed_by(rows: [ReliefRow], payer: Text, payee: Text) -> Money {
   rows.sum(row => if row.profit_company == payer and row.loss_company == payee {
     row.compensation
@@ -143,9 +147,10 @@ spec fn are_allowed_days(
     and other.name == row.profit_company
     and loss.company == row.loss_company
     and loss.period == row.loss_period
-    and (fits_its_days(row, loss.loss, loss.period) or any relieved in row.days_relieved {
-      relieved.to.day_number() > loss.period.to.day_number()
-    })
+    and (fits_its_days(row, loss.loss, loss.period, not group.filed.is_empty())
+      or any relieved in row.days_relieved {
+        relieved.to.day_number() > loss.period.to.day_number()
+      })
     and every relieved in row.days_relieved {
       every day in relieved.from.day_number()..=relieved.to.day_number() {
         row.profit_period.from.day_number() <= day <= row.profit_period.to.day_number()
@@ -155,11 +160,13 @@ spec fn are_allowed_days(
 }
 
 // Whether a row's amount is no more than falls on its days, of `amount` spread over `period`.
-spec fn fits_its_days(row: ReliefRow, amount: Money, period: Dates) -> Bool {
+// Only a group with filed entries is allowed any cents for rounding.
+spec fn fits_its_days(row: ReliefRow, amount: Money, period: Dates, has_filed: Bool) -> Bool {
   (start, end) = (period.from.day_number(), period.to.day_number())
-  row.amount.units <= row.days_relieved.sum(relieved => {
-    money.share_in_cents(amount, start, end, relieved.from.day_number(), relieved.to.day_number())
-  })
+  row.amount.units - supplied.rounding_in_cents(has_filed, row.days_relieved.size)
+    <= row.days_relieved.sum(relieved => {
+      money.share_in_cents(amount, start, end, relieved.from.day_number(), relieved.to.day_number())
+    })
 }
 
 // Whether each of a row's runs of days begins after the earlier ones have ended.

@@ -7,11 +7,14 @@ import ./days { Day, Span }
 import ./filed { Filed }
 import ./group { CheckedGroup, EarlierLoss, Problem, Rules, starting_loss }
 import ./ledger { Entry, Ledger, Side, relief_of, used_of }
+import ./lookup { FiledRelief }
 import ./money { Amount, Money }
+import ./remainder
 import ./supplied { DatedLoss }
 
 pub type Schedule {
   pub readonly rules: Rules,
+  pub readonly has_filed: Bool,
   pub readonly reliefs: List<Relief>,
   pub readonly losses: List<LossOutcome>,
   pub readonly profits: List<ProfitOutcome>,
@@ -21,8 +24,10 @@ pub type Schedule {
   // No relief lists a day twice, or is more than its days hold.
   claim every relief in @reliefs { days.are_in_order(relief.days) }
   claim every relief in @reliefs {
-    fits_its_days(relief, @losses[relief.loss].loss, @profits[relief.profit].profit)
+    fits_its_days(relief, @losses[relief.loss].loss, @profits[relief.profit].profit, @has_filed)
   }
+  // A closed period's profit gets only what's filed.
+  claim every relief in @reliefs { has_its_filed_part(relief, @profits[relief.profit].profit) }
   // Used, expired and carried losses equal the starting losses exactly.
   claim every outcome in @losses {
     outcome.used + outcome.expired + outcome.carried == outcome.loss.amount
@@ -85,17 +90,23 @@ pub spec fn received(reliefs: [Relief], profit: Int) -> Money {
   reliefs.sum(relief => if relief.profit == profit { relief.amount } else { 0 })
 }
 
-// Whether a relief is no more than the profit of its days. Unless it reaches past the loss's own
-// period, it's no more than the loss of those days either.
-pub spec fn fits_its_days(relief: Relief, loss: Loss, profit: Profit) -> Bool {
-  relief.amount.units <= money.shares_in_cents(profit.amount, profit.days, relief.days)
+pub spec fn has_its_filed_part(relief: Relief, profit: Profit) -> Bool {
+  relief.filed <= relief.amount and (not profit.is_closed or relief.filed == relief.amount)
+}
+
+// Whether a relief is no more than the profit of its days, but for rounding. Unless it reaches past
+// the loss's own period, it's no more than the loss of those days either.
+pub spec fn fits_its_days(relief: Relief, loss: Loss, profit: Profit, has_filed: Bool) -> Bool {
+  cents = relief.amount.units - supplied.rounding_in_cents(has_filed, relief.days.size)
+  cents <= money.shares_in_cents(profit.amount, profit.days, relief.days)
     and (days.reach_past(relief.days, loss.days.last)
-      or relief.amount.units <= money.shares_in_cents(loss.amount, loss.days, relief.days))
+      or cents <= money.shares_in_cents(loss.amount, loss.days, relief.days))
 }
 
 // Whether a schedule has the group's own rules, losses and profits.
 pub spec fn is_for(plan: Schedule, group: CheckedGroup) -> Bool {
   plan.rules == group.rules
+    and not (plan.has_filed and group.filed.is_empty())
     and accounts.are_losses(
       group,
       plan.losses.map(outcome => outcome.loss),
@@ -170,7 +181,8 @@ pub fn Schedule.of(group: CheckedGroup) -> Schedule fails Problem {
 }
 
 fn summarize(book: Ledger) -> Schedule {
-  claim result.rules == book.accounts.rules
+  claim result.rules == book.accounts.rules and result.has_filed == not book.filed.is_empty()
+  claim keeps_filed(result.reliefs, book.filed.reliefs)
   claim every relief in result.reliefs { has_entered_days(book, relief) }
 
   // No loss or profit is left out.
@@ -179,17 +191,21 @@ fn summarize(book: Ledger) -> Schedule {
 
   Schedule {
     rules: book.accounts.rules,
+    has_filed: not book.filed.is_empty(),
     reliefs: reliefs_of(book),
     losses: List.filled_by(book.accounts.losses.size, id => loss_outcome(book, id)),
     profits: List.filled_by(book.accounts.profits.size, id => profit_outcome(book, id)),
   }
 }
 
-// Whether each of a relief's days is a day of one of its entries.
+// Whether each of a relief's days is a day of one of its entries, filed or new.
 spec fn has_entered_days(book: Ledger, relief: Relief) -> Bool {
   every day: Day {
     if days.includes(relief.days, day) {
-      any entry in book.entries { is_entry_on(book, entry, relief.loss, relief.profit, day) }
+      (any entry in book.entries { is_entry_on(book, entry, relief.loss, relief.profit, day) })
+        or any earlier in book.filed.reliefs {
+          is_filed_on(earlier, relief.loss, relief.profit, day)
+        }
     }
   }
 }
@@ -201,10 +217,43 @@ spec fn is_entry_on(book: Ledger, entry: Entry, loss: Int, profit: Int, day: Int
     and earned.has(day)
 }
 
+spec fn is_filed_on(earlier: FiledRelief, loss: Int, profit: Int, day: Int) -> Bool {
+  earlier.loss == loss and earlier.profit == profit and earlier.days.has(day)
+}
+
+// Whether filed relief is neither reduced, nor moved to another loss, profit or day.
+spec fn keeps_filed(reliefs: [Relief], filed: [FiledRelief]) -> Bool {
+  (every pair: (LossId, ProfitId) { filed_between(reliefs, pair) == filed_for(filed, pair) })
+    and every earlier in filed {
+      any relief in reliefs { is_within(filed_piece(earlier), relief) }
+    }
+}
+
+spec fn filed_for(filed: [FiledRelief], pair: (LossId, ProfitId)) -> Money {
+  filed.sum(earlier => if (earlier.loss, earlier.profit) == pair { earlier.amount } else { 0 })
+}
+
+spec fn filed_between(reliefs: [Relief], pair: (LossId, ProfitId)) -> Money {
+  reliefs.sum(relief => if (relief.loss, relief.profit) == pair { relief.filed } else { 0 })
+}
+
+// Whether a relief has a piece's loss, its profit and all of its days.
+spec fn is_within(piece: Relief, relief: Relief) -> Bool {
+  piece.loss == relief.loss and piece.profit == relief.profit and every span in piece.days {
+    any run in relief.days { run.covers(span) }
+  }
+}
+
 // Returns one relief for each loss and profit, with what's filed and what's new together.
 fn reliefs_of(book: Ledger) -> List<Relief> {
-  claim every id: LossId { given(result, id) == used_of(book.entries, id) }
-  claim every id: ProfitId { received(result, id) == relief_of(book.entries, id) }
+  claim every id: LossId {
+    given(result, id) == book.filed.total(:loss(id)) + used_of(book.entries, id)
+  }
+
+  claim every id: ProfitId {
+    received(result, id) == book.filed.total(:profit(id)) + relief_of(book.entries, id)
+  }
+
   claim every relief in result {
     relief.loss < book.accounts.losses.size and relief.profit < book.accounts.profits.size
   }
@@ -212,43 +261,118 @@ fn reliefs_of(book: Ledger) -> List<Relief> {
   claim every relief in result { days.are_in_order(relief.days) }
   claim every relief in result { has_entered_days(book, relief) }
   claim every relief in result {
-    fits_its_days(relief, book.accounts.losses[relief.loss], book.accounts.profits[relief.profit])
+    fits_its_days(
+      relief,
+      book.accounts.losses[relief.loss],
+      book.accounts.profits[relief.profit],
+      not book.filed.is_empty(),
+    )
   }
 
-  earlier = book.filed.reliefs.map(relief => {
-    Relief {
-      loss: relief.loss,
-      profit: relief.profit,
-      amount: relief.amount,
-      filed: relief.amount,
-      days: [relief.days],
-    }
-  })
+  claim every relief in result {
+    has_its_filed_part(relief, book.accounts.profits[relief.profit])
+  }
 
-  joined(
-    earlier + book.entries.map(entry => {
-      earned = book.accounts.stretches[entry.earned]
-      Relief { loss: entry.loss, profit: entry.profit, amount: entry.amount, days: [earned] }
-    })
-  )
+  claim keeps_filed(result, book.filed.reliefs)
+
+  pieces = book.filed.reliefs.map(earlier => filed_piece(earlier))
+    + book.entries.map(entry => new_piece(book, entry))
+  reliefs = joined(pieces)
+  prove every id: LossId {
+    given(pieces, id) == book.filed.total(:loss(id)) + used_of(book.entries, id)
+  } by {
+    pieces_add_up(book, pieces, id)
+  }
+
+  prove every id: ProfitId {
+    received(pieces, id) == book.filed.total(:profit(id)) + relief_of(book.entries, id)
+  } by {
+    pieces_add_up(book, pieces, id)
+  }
+
+  proof filed_pieces_are_kept(book, pieces, reliefs)
+  prove every relief in reliefs {
+    has_its_filed_part(relief, book.accounts.profits[relief.profit])
+  } by {
+    closed_profits_get_nothing_new(book, pieces, relief)
+  }
+
+  prove every relief in reliefs { has_entered_days(book, relief) } by {
+    joined_days_were_entered(book, pieces, relief)
+  }
+
+  if book.filed.is_empty() {
+    prove every relief in reliefs {
+      fits_its_days(
+        relief,
+        book.accounts.losses[relief.loss],
+        book.accounts.profits[relief.profit],
+        false,
+      )
+    } by {
+      backed_relief_fits(book, pieces, relief)
+    }
+  } else if not reliefs.all(relief => fits_but_for_rounding(book.accounts, relief)) {
+    panic("filed and new relief together are only over their days by rounding")
+  }
+
+  reliefs
+}
+
+fn filed_piece(earlier: FiledRelief) -> Relief {
+  Relief {
+    loss: earlier.loss,
+    profit: earlier.profit,
+    amount: earlier.amount,
+    filed: earlier.amount,
+    days: [earlier.days],
+  }
+}
+
+fn new_piece(book: Ledger, entry: Entry) -> Relief {
+  earned = book.accounts.stretches[entry.earned]
+  Relief { loss: entry.loss, profit: entry.profit, amount: entry.amount, days: [earned] }
+}
+
+// The ledger takes on trust what filed relief leaves of each stretch, so this checks the outcome.
+fn fits_but_for_rounding(accounts: Accounts, relief: Relief) -> Bool {
+  claim if result {
+    fits_its_days(relief, accounts.losses[relief.loss], accounts.profits[relief.profit], true)
+  }
+
+  (loss, profit) = (accounts.losses[relief.loss], accounts.profits[relief.profit])
+  cents = relief.amount.units - (remainder.slack.units + 1) * relief.days.size
+  cents <= relief.days.sum(run => money.apportion(profit.amount, profit.days, run).units)
+    and (relief.days.any(run => run.last > loss.days.last)
+      or cents <= relief.days.sum(run => money.apportion(loss.amount, loss.days, run).units))
 }
 
 // Joins the pieces that have the same loss and the same profit.
 fn joined(pieces: [Relief]) -> List<Relief> {
+  claim are_joined(result, pieces)
+
+  in_order = pieces.sorted_by(piece => (piece.loss, piece.profit))
   var reliefs = List<Relief>()
-  for piece in pieces.sorted_by(piece => (piece.loss, piece.profit)) {
+  for at, piece in in_order {
+    invariant are_joined(reliefs, in_order[..at])
+
     if reliefs.last() is some(last) and last.loss == piece.loss and last.profit == piece.profit {
-      reliefs[reliefs.size - 1] = Relief {
+      both = Relief {
         ..last,
         amount: last.amount + piece.amount,
         filed: last.filed + piece.filed,
         days: days.merged(last.days + piece.days),
       }
+
+      proof joining_keeps_pieces(reliefs, in_order[..at], piece, both)
+      reliefs[reliefs.size - 1] = both
     } else {
+      proof adding_keeps_pieces(reliefs, in_order[..at], piece)
       reliefs.push(piece)
     }
   }
 
+  proof order_is_ignored(reliefs, in_order, pieces)
   reliefs
 }
 
@@ -267,7 +391,7 @@ fn loss_outcome(book: Ledger, id: LossId) -> LossOutcome {
 // next run would spread it evenly again, and give a buyer part of a loss from before it bought.
 fn carried_parts(book: Ledger, id: LossId) -> List<EarlierLoss> {
   claim result.sum(part => part.amount)
-    == book.accounts.losses[id].amount - used_of(book.entries, id)
+    == book.accounts.losses[id].amount - book.filed.total(:loss(id)) - used_of(book.entries, id)
   claim every part in result { is_part_of(part, book.accounts.losses[id]) }
 
   loss = book.accounts.losses[id]

@@ -11,6 +11,7 @@ pub type Settlement {
 }
   // A payment is the compensation for all the reliefs between its two companies, and nothing else.
   claim every parties: Parties { (@payments.get(parties) else 0) == owed(@prices, parties) }
+  claim every parties: Parties { (@dues.get(parties) else 0) == still_owed(@prices, parties) }
 
 // The payer's profit was relieved by the payee's loss.
 pub data Parties { payer: CompanyId, payee: CompanyId }
@@ -20,6 +21,10 @@ pub data Price { parties: Parties, tax_saved: Amount, compensation: Amount, due:
 
 pub spec fn owed(prices: [Price], parties: Parties) -> Money {
   prices.sum(price => if price.parties == parties { price.compensation } else { 0 })
+}
+
+pub spec fn still_owed(prices: [Price], parties: Parties) -> Money {
+  prices.sum(price => if price.parties == parties { price.due } else { 0 })
 }
 
 // Whether a relief is priced at its profit's tax rate, and on the group's terms.
@@ -33,6 +38,13 @@ pub spec fn is_price(plan: Schedule, relief: Relief, price: Price) -> Bool {
         0
       } else {
         supplied.price_in_cents(relief.amount, profit.tax_rate, plan.rules.compensation)
+      }
+    and price.due.units
+      == if profit.company == loss.company {
+        0
+      } else {
+        price.compensation.units
+          - supplied.price_in_cents(relief.filed, profit.tax_rate, plan.rules.compensation)
       }
 }
 
@@ -50,6 +62,10 @@ pub fn Settlement.of(plan: Schedule) -> Settlement {
       (payments.get(parties) else 0) == owed(prices[..at], parties)
     }
 
+    invariant every parties: Parties {
+      (dues.get(parties) else 0) == still_owed(prices[..at], parties)
+    }
+
     if price.compensation > 0 {
       payments.get_or_insert(price.parties, 0) += price.compensation
       dues.get_or_insert(price.parties, 0) += price.due
@@ -62,7 +78,7 @@ pub fn Settlement.of(plan: Schedule) -> Settlement {
 // Amounts are rounded down, so that a payer is never charged for tax that it didn't save.
 fn price_of(plan: Schedule, relief: Relief) -> Price {
   claim is_price(plan, relief, result)
-  claim result.compensation <= relief.amount
+  claim result.due <= result.compensation <= relief.amount
 
   profit = plan.profits[relief.profit].profit
   parties = Parties { payer: profit.company, payee: plan.losses[relief.loss].loss.company }

@@ -97,6 +97,12 @@ pub spec fn leap_days(from: Date, to: Date) -> Int {
   })
 }
 
+// The cents by which a row may be over what its runs of days hold. Filed relief may be less than 6
+// over their exact shares, and a rounded share is less than 1 under.
+pub spec fn rounding_in_cents(has_filed: Bool, run_count: Int) -> Int {
+  if has_filed { 6 * run_count } else { 0 }
+}
+
 // Rounds down.
 pub spec fn percent_in_cents(cents: Int, percent: Percent) -> Int {
   opaque

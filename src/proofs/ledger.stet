@@ -48,22 +48,8 @@ spec fn total_until(ledger: Ledger, side: Side, span: Span, count: Int) -> Money
   )
 }
 
-pub proof fn more_days_hold_more(
-  entries: [Entry],
-  stretches: [Span],
-  side: Side,
-  fewer: [Span],
-  more: [Span],
-) {
-  require every span in fewer {
-    any run in more { run.covers(span) }
-  }
-
-  claim total_on(entries, stretches, side, fewer) <= total_on(entries, stretches, side, more)
-}
-
-// However the calendar is cut, no days are relieved by more than the loss or the profit of those
-// days.
+// With nothing filed, however the calendar is cut, no days are relieved by more than the loss or
+// the profit of those days.
 pub proof fn days_limit_relief(
   ledger: Ledger,
   side: Side,
@@ -73,7 +59,7 @@ pub proof fn days_limit_relief(
 ) {
   spec stretches = ledger.accounts.stretches
 
-  require is_result_of(ledger.accounts, side, amount, period)
+  require ledger.filed.is_empty(), is_result_of(ledger.accounts, side, amount, period)
 
   claim total_on(ledger.entries, stretches, side, spans).units
     <= money.shares_in_cents(amount, period, spans)
@@ -97,7 +83,7 @@ proof fn span_limits_relief(
 ) {
   spec stretches = ledger.accounts.stretches
 
-  require is_result_of(ledger.accounts, side, amount, period)
+  require ledger.filed.is_empty(), is_result_of(ledger.accounts, side, amount, period)
   require 0 <= count <= stretches.size, span.first - 1 <= last
   require every at in 0..count {
     if span.covers(stretches[at]) { stretches[at].last <= last }

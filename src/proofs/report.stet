@@ -37,6 +37,7 @@ spec fn shows_relief(row: ReliefRow, names: [Text], plan: Schedule, relief: Reli
     and row.days_relieved.size == relief.days.size
     and (every at, span in relief.days { are_dates_of(row.days_relieved[at], span) })
     and row.amount == relief.amount
+    and row.filed == relief.filed
     and row.tax_saved.units == supplied.percent_in_cents(relief.amount.units, profit.tax_rate)
     and row.compensation.units
       == if profit.company == loss.company {
@@ -169,7 +170,8 @@ proof fn row_agrees_with_its_profit(
 
   claim any given in given_profits {
     is_priced(row, given, checked.rules)
-      and fits_its_days(row, given.period.result, row.profit_period)
+      and fits_its_days(row, given.period.result, row.profit_period, not checked.filed.is_empty())
+      and has_its_filed_part(row, given.period)
   }
 
   if plan.reliefs.first_where(relief => shows_relief(row, names, plan, relief)) is some(relief) {
@@ -179,7 +181,14 @@ proof fn row_agrees_with_its_profit(
       given_profits[relief.profit],
     )
     spec profit = plan.profits[relief.profit].profit
-    shown_days_have_the_same_shares(row, relief, profit.amount, row.profit_period, profit.days)
+    shown_days_have_the_same_shares(
+      row,
+      relief,
+      profit.amount,
+      row.profit_period,
+      profit.days,
+      not checked.filed.is_empty(),
+    )
   }
 }
 
@@ -191,6 +200,7 @@ proof fn row_has_allowed_days(
   row: ReliefRow,
 ) {
   require schedule.keeps_to_allowed_days(plan, checked)
+  require not (plan.has_filed and checked.filed.is_empty())
   require names == checked.companies.map(company => Text(company.name))
   require any relief in plan.reliefs { shows_relief(row, names, plan, relief) }
   require losses.size == plan.losses.size
@@ -215,8 +225,15 @@ proof fn row_has_allowed_days(
       }
     }
 
-    shown_days_have_the_same_shares(row, relief, loss.amount, row.loss_period, loss.days)
-    prove schedule.fits_its_days(relief, loss, profit)
+    shown_days_have_the_same_shares(
+      row,
+      relief,
+      loss.amount,
+      row.loss_period,
+      loss.days,
+      not checked.filed.is_empty(),
+    )
+    prove schedule.fits_its_days(relief, loss, profit, plan.has_filed)
     prove are_allowed_days(row, checked, loss.company, profit.company, losses[relief.loss])
   }
 }
@@ -227,10 +244,12 @@ proof fn shown_days_have_the_same_shares(
   amount: Money,
   shown: Dates,
   period: Span,
+  has_filed: Bool,
 ) {
   require are_dates_of(shown, period), row.days_relieved.size == relief.days.size
   require every at, span in relief.days { are_dates_of(row.days_relieved[at], span) }
 
-  claim fits_its_days(row, amount, shown)
-    == (row.amount.units <= money.shares_in_cents(amount, period, relief.days))
+  claim fits_its_days(row, amount, shown, has_filed)
+    == (row.amount.units - supplied.rounding_in_cents(has_filed, relief.days.size)
+      <= money.shares_in_cents(amount, period, relief.days))
 }

@@ -1,6 +1,7 @@
 // Lemmas that carry what the ledger knows of its entries over to a schedule.
 part of schedule
 
+import ../group { CompanyId }
 import ../membership
 
 proof fn entered_days_are_allowed(group: CheckedGroup, book: Ledger, relief: Relief) {
@@ -21,6 +22,12 @@ proof fn entered_days_are_allowed(group: CheckedGroup, book: Ledger, relief: Rel
         is some(entry) {
       entered_day_is_allowed(group, book, entry, day)
     }
+
+    if book.filed.reliefs.first_where(
+      earlier => is_filed_on(earlier, relief.loss, relief.profit, day)
+    ) is some(earlier) {
+      filed_day_is_allowed(group, book, earlier, day)
+    }
   }
 }
 
@@ -36,73 +43,250 @@ proof fn entered_day_is_allowed(group: CheckedGroup, book: Ledger, entry: Entry,
 
   ledger.relief_is_only_for_qualifying_days(book, entry, day)
   spec arose = book.accounts.stretches[entry.arose]
-  prove every era in book.accounts.membership.eras {
-    if era.days.has(day) {
-      era.qualifies(loss.company, profit.company)
-        == membership.qualify_on(group, loss.company, profit.company, day)
-    }
-  } by {
-    membership.era_agrees_with_each_day(group, era, loss.company, profit.company, day)
-  }
-
-  prove every era in book.accounts.membership.eras {
-    if era.days.has(arose.first) {
-      era.qualifies(loss.company, profit.company)
-        == membership.qualify_on(group, loss.company, profit.company, arose.first)
-    }
-  } by {
-    membership.era_agrees_with_each_day(group, era, loss.company, profit.company, arose.first)
-  }
-
+  together_means_qualified(group, book.accounts, loss.company, profit.company, day)
+  together_means_qualified(group, book.accounts, loss.company, profit.company, arose.first)
   prove if day > loss.days.last { supplied.may_carry(group, dated(loss), profit.company) }
 }
 
-// Whether these entries, on a relief's days, come to at least its amount.
-spec fn is_backed_by(book: Ledger, entries: [Entry], relief: Relief) -> Bool {
-  loss = book.accounts.losses.get(relief.loss) else return false
-  stretches = book.accounts.stretches
-  relief.amount <= ledger.total_on(entries, stretches, Side.profit(relief.profit), relief.days)
-    and (days.reach_past(relief.days, loss.days.last)
-      or relief.amount <= ledger.total_on(entries, stretches, Side.loss(relief.loss), relief.days))
+proof fn filed_day_is_allowed(group: CheckedGroup, book: Ledger, earlier: FiledRelief, day: Day) {
+  require accounts.are_for(book.accounts, group), lookup.is_allowed(book.accounts, earlier)
+  require earlier.days.has(day)
+
+  spec loss = book.accounts.losses[earlier.loss]
+  spec profit = book.accounts.profits[earlier.profit]
+
+  claim profit.days.has(day)
+  claim supplied.may_relieve_on(group, dated(loss), profit.company, day)
+
+  together_means_qualified(group, book.accounts, loss.company, profit.company, day)
+  together_means_qualified(group, book.accounts, loss.company, profit.company, earlier.arose.first)
+  prove days.includes(book.accounts.periods[loss.company], day)
+  prove if day > loss.days.last { supplied.may_carry(group, dated(loss), profit.company) }
 }
 
-proof fn joined_relief_is_backed(
-  book: Ledger,
-  entries: [Entry],
-  entry: Entry,
-  before: Relief,
-  after: Relief,
+proof fn together_means_qualified(
+  group: CheckedGroup,
+  results: Accounts,
+  one: CompanyId,
+  other: CompanyId,
+  day: Day,
 ) {
-  spec stretches = book.accounts.stretches
+  require accounts.are_for(results, group)
 
-  require ledger.is_allowed(book.accounts, entry), is_backed_by(book, entries, before)
-  require before.loss == entry.loss,
-    after.loss == entry.loss,
-    before.profit == entry.profit,
-    after.profit == entry.profit
-  require after.amount == before.amount + entry.amount
-  require every span in before.days + [stretches[entry.earned]] {
-    any run in after.days { run.covers(span) }
+  claim if results.membership.has_together(one, other, day) {
+    membership.qualify_on(group, one, other, day)
   }
 
-  claim is_backed_by(book, entries + [entry], after)
-
-  ledger.more_days_hold_more(entries, stretches, Side.profit(entry.profit), before.days, after.days)
-  ledger.more_days_hold_more(entries, stretches, Side.loss(entry.loss), before.days, after.days)
+  prove every era in results.membership.eras {
+    if era.days.has(day) {
+      era.qualifies(one, other) == membership.qualify_on(group, one, other, day)
+    }
+  } by {
+    membership.era_agrees_with_each_day(group, era, one, other, day)
+  }
 }
 
-proof fn backed_relief_fits(book: Ledger, entries: [Entry], relief: Relief) {
-  require relief.loss < book.accounts.losses.size, relief.profit < book.accounts.profits.size
-  require is_permutation(entries, book.entries), is_backed_by(book, entries, relief)
+// Whether the reliefs hold all of the pieces, and nothing else.
+spec fn are_joined(reliefs: [Relief], pieces: [Relief]) -> Bool {
+  (every id: LossId { given(reliefs, id) == given(pieces, id) })
+    and (every id: ProfitId { received(reliefs, id) == received(pieces, id) })
+    and (every pair: (LossId, ProfitId) {
+      filed_between(reliefs, pair) == filed_between(pieces, pair)
+    })
+    and (every piece in pieces {
+      any relief in reliefs { is_within(piece, relief) }
+    })
+    and every relief in reliefs { is_made_of(relief, pieces) }
+}
 
-  claim fits_its_days(
-    relief,
-    book.accounts.losses[relief.loss],
-    book.accounts.profits[relief.profit],
-  )
+spec fn is_made_of(relief: Relief, pieces: [Relief]) -> Bool {
+  opaque
+  (any piece in pieces { has_same_ends(piece, relief) })
+    and (days.are_in_order(relief.days) or any piece in pieces { piece.days == relief.days })
+    and relief.amount <= backing(pieces, relief)
+    and (relief.filed <= relief.amount or any piece in pieces { piece.filed > piece.amount })
+    and (relief.filed == relief.amount
+      or any piece in pieces { has_same_ends(piece, relief) and piece.filed != piece.amount })
+    and every day: Day {
+      if days.includes(relief.days, day) {
+        any piece in pieces {
+          has_same_ends(piece, relief) and days.includes(piece.days, day)
+        }
+      }
+    }
+}
+
+spec fn has_same_ends(one: Relief, other: Relief) -> Bool {
+  one.loss == other.loss and one.profit == other.profit
+}
+
+// The total of the pieces that lie within a relief.
+spec fn backing(pieces: [Relief], relief: Relief) -> Money {
+  pieces.sum(piece => if is_within(piece, relief) { piece.amount } else { 0 })
+}
+
+proof fn adding_keeps_pieces(reliefs: [Relief], pieces: [Relief], piece: Relief) {
+  require are_joined(reliefs, pieces)
+
+  claim are_joined(reliefs + [piece], pieces + [piece])
+
+  prove is_within(piece, piece)
+  prove is_made_of(piece, pieces + [piece])
+  prove every relief in reliefs { is_made_of(relief, pieces + [piece]) } by {
+    another_piece_is_harmless(relief, pieces, piece)
+  }
+}
+
+proof fn another_piece_is_harmless(relief: Relief, pieces: [Relief], piece: Relief) {
+  require is_made_of(relief, pieces)
+
+  claim is_made_of(relief, pieces + [piece])
+}
+
+// Whether `both` is a relief and a piece together.
+spec fn is_sum_of(both: Relief, relief: Relief, piece: Relief) -> Bool {
+  is_within(relief, both)
+    and is_within(piece, both)
+    and both.amount == relief.amount + piece.amount
+    and both.filed == relief.filed + piece.filed
+    and days.are_in_order(both.days)
+    and every day: Day {
+      if days.includes(both.days, day) {
+        days.includes(relief.days, day) or days.includes(piece.days, day)
+      }
+    }
+}
+
+proof fn joining_keeps_pieces(reliefs: [Relief], pieces: [Relief], piece: Relief, both: Relief) {
+  require are_joined(reliefs, pieces), reliefs.size > 0
+  require is_sum_of(both, reliefs[reliefs.size - 1], piece)
+
+  spec after = reliefs[..reliefs.size - 1] + [both]
+
+  claim are_joined(after, pieces + [piece])
+
+  spec last = reliefs[reliefs.size - 1]
+  prove reliefs == reliefs[..reliefs.size - 1] + [last]
+  sum_is_made_of_pieces(both, last, pieces, piece)
+  prove every relief in reliefs { is_made_of(relief, pieces + [piece]) } by {
+    another_piece_is_harmless(relief, pieces, piece)
+  }
+
+  prove every other in pieces {
+    if is_within(other, last) { is_within(other, both) }
+  }
+
+  prove after[reliefs.size - 1] == both
+}
+
+proof fn sum_is_made_of_pieces(both: Relief, relief: Relief, pieces: [Relief], piece: Relief) {
+  require is_made_of(relief, pieces), is_sum_of(both, relief, piece)
+
+  claim is_made_of(both, pieces + [piece])
+
+  prove every other in pieces {
+    if is_within(other, relief) { is_within(other, both) }
+  }
+
+  prove backing(pieces, relief) <= backing(pieces, both)
+}
+
+proof fn order_is_ignored(reliefs: [Relief], in_order: [Relief], pieces: [Relief]) {
+  require are_joined(reliefs, in_order), is_permutation(in_order, pieces)
+
+  claim are_joined(reliefs, pieces)
+
+  prove every relief in reliefs { is_made_of(relief, pieces) } by {
+    prove is_made_of(relief, in_order)
+    prove backing(in_order, relief) == backing(pieces, relief)
+  }
+}
+
+// Whether these are the ledger's filed reliefs, and then its entries.
+spec fn are_pieces_of(pieces: [Relief], book: Ledger) -> Bool {
+  pieces
+    == book.filed.reliefs.map(earlier => filed_piece(earlier))
+      + book.entries.map(entry => new_piece(book, entry))
+}
+
+proof fn pieces_add_up(book: Ledger, pieces: [Relief], id: Size) {
+  require are_pieces_of(pieces, book)
+
+  claim given(pieces, id) == book.filed.total(:loss(id)) + used_of(book.entries, id)
+  claim received(pieces, id) == book.filed.total(:profit(id)) + relief_of(book.entries, id)
+
+  spec earlier = book.filed.reliefs.map(relief => filed_piece(relief))
+  spec later = book.entries.map(entry => new_piece(book, entry))
+  prove given(earlier, id) == book.filed.total(:loss(id))
+  prove received(earlier, id) == book.filed.total(:profit(id))
+  prove given(later, id) == used_of(book.entries, id)
+  prove received(later, id) == relief_of(book.entries, id)
+}
+
+proof fn filed_pieces_are_kept(book: Ledger, pieces: [Relief], reliefs: [Relief]) {
+  require are_pieces_of(pieces, book), are_joined(reliefs, pieces)
+
+  claim keeps_filed(reliefs, book.filed.reliefs)
+
+  prove every pair: (LossId, ProfitId) {
+    filed_between(pieces, pair) == filed_for(book.filed.reliefs, pair)
+  } by {
+    filed_pieces_add_up(book, pieces, pair)
+  }
+
+  prove every at, earlier in book.filed.reliefs { pieces[at] == filed_piece(earlier) }
+}
+
+proof fn filed_pieces_add_up(book: Ledger, pieces: [Relief], pair: (LossId, ProfitId)) {
+  require are_pieces_of(pieces, book)
+
+  claim filed_between(pieces, pair) == filed_for(book.filed.reliefs, pair)
+
+  prove filed_between(book.filed.reliefs.map(relief => filed_piece(relief)), pair)
+    == filed_for(book.filed.reliefs, pair)
+  prove filed_between(book.entries.map(entry => new_piece(book, entry)), pair) == 0
+}
+
+proof fn closed_profits_get_nothing_new(book: Ledger, pieces: [Relief], relief: Relief) {
+  require are_pieces_of(pieces, book), is_made_of(relief, pieces)
+  require relief.profit < book.accounts.profits.size
+
+  claim has_its_filed_part(relief, book.accounts.profits[relief.profit])
+
+  prove every piece in pieces {
+    piece.profit < book.accounts.profits.size
+      and has_its_filed_part(piece, book.accounts.profits[piece.profit])
+  }
+}
+
+proof fn joined_days_were_entered(book: Ledger, pieces: [Relief], relief: Relief) {
+  require are_pieces_of(pieces, book), is_made_of(relief, pieces)
+
+  claim has_entered_days(book, relief)
+}
+
+proof fn backed_relief_fits(book: Ledger, pieces: [Relief], relief: Relief) {
+  require relief.loss < book.accounts.losses.size, relief.profit < book.accounts.profits.size
+  require book.filed.is_empty(), are_pieces_of(pieces, book), is_made_of(relief, pieces)
 
   spec loss = book.accounts.losses[relief.loss]
   spec profit = book.accounts.profits[relief.profit]
+
+  claim fits_its_days(relief, loss, profit, false)
+
+  spec stretches = book.accounts.stretches
+  spec backed = book.entries.sum(entry => if is_within(new_piece(book, entry), relief) {
+    entry.amount
+  } else {
+    0
+  })
+
+  prove backing(pieces, relief) == backed
+  prove backed <= ledger.total_on(book.entries, stretches, Side.profit(relief.profit), relief.days)
+  prove if not days.reach_past(relief.days, loss.days.last) {
+    backed <= ledger.total_on(book.entries, stretches, Side.loss(relief.loss), relief.days)
+  }
+
   ledger.days_limit_relief(book, Side.loss(relief.loss), loss.amount, loss.days, relief.days)
   ledger.days_limit_relief(
     book,
@@ -114,11 +298,12 @@ proof fn backed_relief_fits(book: Ledger, entries: [Entry], relief: Relief) {
 }
 
 // The cents that are left of a loss in the first `count` stretches.
-spec fn left_before(book: Ledger, id: Int, count: Int) -> Int {
+spec fn left_before(book: Ledger, id: LossId, count: Int) -> Int {
   opaque
   loss = book.accounts.losses.get(id) else return 0
   stretch = book.accounts.stretches.get(count - 1) else return 0
   money.cents_by(loss.amount, loss.days.first, loss.days.last, stretch.last)
+    - book.filed.taken_by(:loss(id), loss.days, stretch.last).units
     - used_before(book.entries, id, count).units
 }
 
@@ -131,8 +316,7 @@ proof fn next_stretch_adds_its_remainder(book: Ledger, id: LossId, at: Size) {
 
   spec loss = book.accounts.losses[id]
   spec stretch = book.accounts.stretches[at]
-  spec share =
-    money.share_in_cents(loss.amount, loss.days.first, loss.days.last, stretch.first, stretch.last)
+  spec share = book.filed.cents_left(:loss(id), loss.amount, loss.days, stretch)
 
   claim left_before(book, id, at + 1) - left_before(book, id, at)
     == if loss.days.covers(stretch) {
@@ -150,7 +334,9 @@ proof fn remainders_add_up(book: Ledger, id: LossId) {
 
   claim left_before(book, id, 0) == 0
   claim left_before(book, id, book.accounts.stretches.size)
-    == (book.accounts.losses[id].amount - used_of(book.entries, id)).units
+    == (
+      book.accounts.losses[id].amount - book.filed.total(:loss(id)) - used_of(book.entries, id)
+    ).units
 
   prove used_before(book.entries, id, book.accounts.stretches.size) == used_of(book.entries, id)
 }
