@@ -354,6 +354,7 @@ fn joined(pieces: [Relief]) -> List<Relief> {
   in_order = pieces.sorted_by(piece => (piece.loss, piece.profit))
   var reliefs = List<Relief>()
   for at, piece in in_order {
+    // The reliefs hold just the pieces that are done.
     invariant are_joined(reliefs, in_order[..at])
 
     if reliefs.last() is some(last) and last.loss == piece.loss and last.profit == piece.profit {

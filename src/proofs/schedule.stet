@@ -76,14 +76,6 @@ proof fn together_means_qualified(
   claim if results.membership.has_together(one, other, day) {
     membership.qualify_on(group, one, other, day)
   }
-
-  prove every era in results.membership.eras {
-    if era.days.has(day) {
-      era.qualifies(one, other) == membership.qualify_on(group, one, other, day)
-    }
-  } by {
-    membership.era_agrees_with_each_day(group, era, one, other, day)
-  }
 }
 
 // Whether the reliefs hold all of the pieces, and nothing else.
@@ -129,12 +121,6 @@ proof fn adding_keeps_pieces(reliefs: [Relief], pieces: [Relief], piece: Relief)
   require are_joined(reliefs, pieces)
 
   claim are_joined(reliefs + [piece], pieces + [piece])
-
-  prove is_within(piece, piece)
-  prove is_made_of(piece, pieces + [piece])
-  prove every relief in reliefs { is_made_of(relief, pieces + [piece]) } by {
-    another_piece_is_harmless(relief, pieces, piece)
-  }
 }
 
 proof fn another_piece_is_harmless(relief: Relief, pieces: [Relief], piece: Relief) {
@@ -187,8 +173,6 @@ proof fn sum_is_made_of_pieces(both: Relief, relief: Relief, pieces: [Relief], p
   prove every other in pieces {
     if is_within(other, relief) { is_within(other, both) }
   }
-
-  prove backing(pieces, relief) <= backing(pieces, both)
 }
 
 proof fn order_is_ignored(reliefs: [Relief], in_order: [Relief], pieces: [Relief]) {
@@ -230,21 +214,7 @@ proof fn filed_pieces_are_kept(book: Ledger, pieces: [Relief], reliefs: [Relief]
 
   prove every pair: (LossId, ProfitId) {
     filed_between(pieces, pair) == filed_for(book.filed.reliefs, pair)
-  } by {
-    filed_pieces_add_up(book, pieces, pair)
   }
-
-  prove every at, earlier in book.filed.reliefs { pieces[at] == filed_piece(earlier) }
-}
-
-proof fn filed_pieces_add_up(book: Ledger, pieces: [Relief], pair: (LossId, ProfitId)) {
-  require are_pieces_of(pieces, book)
-
-  claim filed_between(pieces, pair) == filed_for(book.filed.reliefs, pair)
-
-  prove filed_between(book.filed.reliefs.map(relief => filed_piece(relief)), pair)
-    == filed_for(book.filed.reliefs, pair)
-  prove filed_between(book.entries.map(entry => new_piece(book, entry)), pair) == 0
 }
 
 proof fn closed_profits_get_nothing_new(book: Ledger, pieces: [Relief], relief: Relief) {
