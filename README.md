@@ -6,6 +6,7 @@ A Stet library, and a small command, that assigns group companies' tax losses to
 
     stet build
     tmp/main schedule demo/group.json                # prints what's in demo/schedule.txt
+    tmp/main filing demo/group.json                  # all the relief, as entries to file
     tmp/main pairs demo/group.json                   # the days when each pair qualified
     tmp/main stakes demo/group.json --on 2025-12-31  # direct and indirect ownership
 
@@ -20,7 +21,29 @@ Each takes `--json`, and `-` for standard input. The exit code is 1 for a group 
 - What's left of a loss has expired if its own company's periods reach its expiry date, or if that date is before the latest day on which any listed company's period begins. Otherwise it's carried. So a loss that runs out on or after that day, and after its own company's periods, stays carried until a run has later periods. With no periods at all, nothing expires.
 - Where losses or profits tie, a company's own profit is tried first, and then the company whose name comes first. The order of the input's lists only affects the order of the rows.
 
-NOTES.md has the finer rules, and the question that's still open.
+NOTES.md has the finer rules.
+
+## Filing a year at a time
+
+In demo/first_year.json, S loses 365,000 in 2025, and P earns as much in the year from 2025-04-01. They overlap for 275 days, so `tmp/main filing demo/first_year.json --json` lists one entry:
+
+    [{"loss_company": "S", "loss_period": {"from": "2025-01-01", "to": "2025-12-31"},
+      "profit_company": "P", "days": {"from": "2025-04-01", "to": "2025-12-31"}, "amount": 275000.00}]
+
+A year later, keep those periods as they were, add the new ones, and give that list as `filed`. That's demo/second_year.json, and `tmp/main schedule demo/second_year.json` prints, in part:
+
+    Transfers
+    From  Loss ended  To  Profit ended  Days relieved                 Amount       Filed  Tax saved
+    S     2025-12-31  P   2026-03-31    2025-04-01 to 2026-03-31  365,000.00  275,000.00  91,250.00
+    S     2026-12-31  P   2027-03-31    2026-04-01 to 2026-12-31  275,000.00        0.00  68,750.00
+
+    Compensation
+    Payer  Payee      Amount        Due
+    P      S      160,000.00  91,250.00
+
+The filed 275,000 stays, and P's first period gets 90,000 more, which it wouldn't with `"closed": true`. What's due is the payment, less what the filed parts alone would cost. The JSON always has `filed` and `due`, and the tables have them if there are entries. `tmp/main filing demo/second_year.json --json` then lists both years' relief, to replace `filed` in the third.
+
+Entries may also be written by hand. The group is refused if one breaks a rule that new relief keeps, or if together they exceed a loss, a profit or a cap by even a cent. **On part of a period, they may exceed the loss or the profit of any run of days by 0.05, and never by 0.06.** Losses that count as one are allowed 0.05 each.
 
 ## The input
 
@@ -29,9 +52,13 @@ demo/group.json is an example. Dates include both ends, amounts are in one curre
 | Field | What it holds |
 |-|-|
 | `companies` | Each has a `name`, and may have `periods` and `brought_forward`. List every owner here too. |
-| … `periods` | `from`, `to`, `result` (below zero for a loss) and `tax_rate` in percent |
-| … `brought_forward` | Losses from before the first period: `from` and `to` for when each arose, its `amount`, and `expires` to override the rules. The JSON schedule's `carried_parts` have this form, for next year's run. |
+| … `periods` | `from`, `to`, `result` (below zero for a loss) and `tax_rate` in percent. With `"closed": true`, its profit gets only what's filed, though its loss can still be used. |
+| … `brought_forward` | Losses from before the first period: `from` and `to` for when each arose, its `amount`, and `expires` to override the rules. The JSON schedule's `carried_parts` have this form, for a run that leaves out the earlier periods and their entries. |
 | `holdings` | `owner`, `company`, `percent`, `from`, and `to` unless it's still held. They should go back as far as the losses do. |
+| `filed` | Relief that's already filed, for transfers and own use alike. Each entry has `loss_company`, `loss_period`, `profit_company`, `days` and an `amount` that's spread evenly over them. Its loss has to be listed at its full amount. |
+| … `days` | The days relieved, in one of the profit company's periods. They're wholly within the loss's period, and take the loss of the same days, or wholly after it. |
+| … `arose` | After the loss's period, the days whose loss is taken. By default it's the whole period. |
+| … `expires` | Picks one of several losses with the same dates, and is left out for one that never expires. Losses that share that too count as one. |
 | `rules.ownership` | `{"at_least": 75}` or `{"more_than": 50}`. It's the only rule that's required. |
 | `rules.carry_forward_years` | How long a loss lasts after its period ends. By default it never expires. |
 | `rules.carried_losses` | Who else may use a loss after its period: `"same_group"` (the default: those that also qualified when it arose), `"any_group"` or `"not_shared"` |
@@ -54,9 +81,9 @@ fn main() {
 }
 ```
 
-A `Group` is plain data, which you can also build in code. `relief.qualifying_pairs` and `relief.stakes_on` give the other two answers. The library uses no ports. Its steps, in order, are these modules in src/: group, ownership, membership, accounts, assign (which uses flow, and fills a ledger), schedule, settlement and report.
+A `Group` is plain data, which you can also build in code. `relief.entries_to_file`, `relief.qualifying_pairs` and `relief.stakes_on` give the other three answers. The library uses no ports. Its steps, in order, are these modules in src/: group, ownership, membership, accounts, filed (which uses lookup and remainder), assign (which uses flow, and fills a ledger), and then filing, or schedule, settlement and report.
 
-A generated group of 300 companies, with 6 years and 30 purchases, takes under a second. One of 1,000, with 10 years and 100 purchases, takes about 20 seconds and 1.5 GB. The whole group is traced again for each day on which a holding changes. `schedule` only does that from its first loss or period to its last, but `pairs` does it for all of time, and takes about 30 seconds for 1,000 companies that were each bought on a different day.
+A generated group of 300 companies, with 6 years and 30 purchases, takes about a second, and less with five of its years filed. Every date in an entry cuts the calendar for the whole group, so with 3,000 entries that end on any day of the year, it takes about 20 seconds and 1.6 GB. One of 1,000, with 10 years and 100 purchases, takes about 20 seconds and 1.5 GB. The whole group is traced again for each day on which a holding changes. `schedule` only does that from its first loss or period to its last, but `pairs` does it for all of time, and takes about 30 seconds for 1,000 companies that were each bought on a different day.
 
 ## What's proved, and what's tested
 
@@ -69,16 +96,18 @@ The claims are on `Report.of` in src/report.stet, and compare the report with th
 - A loss's `carried_parts` add up to what's carried, lie within its period and keep its expiry date.
 - Transfers and own use add up to what's used of each loss, and to the relief of each profit. Rows are matched by company and period, so two losses brought forward with the same dates count as one here.
 - Each row's tax saved and compensation follow from its amount, the rate of the profit that it names and the group's terms. Nobody pays more than the loss that they were given, or pays for their own. What one company pays another is the compensation for the transfers between them, and the total tax saved is that of the rows.
+- A row's `filed` is between zero and its amount.
+- Once the entries have been looked up, the reliefs of each loss and profit show exactly what was filed between them, and include all of its days. What's due between two companies is their rows' compensation, less the price of the filed parts. These two are proved of the schedule and the settlement that the report is made from. Looking the entries up, and copying what's due into the report, are only tested.
 - Spreading an amount over days loses no cent, and each share is less than a cent from exact.
 
-**Checked on every call.** The optimizer isn't proved. Each amount that it proposes goes through a ledger, and the program panics if that refuses one. It's proved that a report made from what gets through keeps these rules:
+**Checked on every call.** The optimizer isn't proved. Each amount that it proposes goes through a ledger, as filed relief does, and the program panics if that refuses one. It's proved that a report made from what gets through keeps these rules, for filed and new relief together:
 - No unit of loss is used twice.
-- No taxable profit goes below zero, and no relief goes over the cap that the rules give. A profit that's taxed at 0% gets none.
+- No taxable profit goes below zero, and no relief goes over the cap that the rules give. A profit that's taxed at 0% gets none, and a closed one only what's filed.
 - On every day in a row's `days_relieved`, both companies had a period, and tracing that day's holdings gives them a parent in common. The loss had begun to arise and hadn't expired, and after its period `carried_losses` allowed it.
-- A row lists no day twice, and its amount is no more than the profit of those days. If they're all in the loss's own period, it's no more than the loss of those days either.
+- A row lists no day twice, and its amount is no more than the profit of those days. If they're all in the loss's own period, it's no more than the loss of those days either. In a group with entries, it may be 0.06 more for each run of its days, and the finished rows are checked for that.
 
 Three rules are proved of the ledger's entries, and stop there, because the report doesn't split a row by day:
-- Several reliefs together take no more than the loss or the profit of the days that they share.
+- Several reliefs together take no more than the loss or the profit of the days that they share. Where there's filed relief, it's only proved that new relief keeps within what that was found to leave.
 - Until its period ends, a loss only relieves the stretch of days in which it arose. Under `same_group`, a carried loss comes only from the days when both companies qualified. Of a row, it's only proved that there was such a day.
 - Each entry keeps to its own loss's expiry. If two losses brought forward have the same dates, it's only proved that a row keeps to one of theirs.
 
@@ -88,6 +117,8 @@ Three rules are proved of the ledger's entries, and stop there, because the repo
 - That no other assignment saves more tax or lets less expire, and that losses and profits go in the order in NOTES.md. With odd cents, the schedule is exactly the best for the rounded shares, and misses the best for exact shares by no more than was rounded off. The rule on rounding in NOTES.md says how much that can be.
 - That the order of the input's lists changes no amount, day, payment or carried part, and that ties go by name once own use is settled, at no cost in tax.
 - That nothing is transferred if the companies' own losses do as well, where they all have the same periods and rates. Otherwise a loss may go to a partner just because its period ends sooner.
+- That entries are accepted and refused as above, that filed and new relief together keep within the cents allowed on every run of days, and that the schedule is the best for what the entries leave.
+- That what `filing` lists is accepted and kept, as periods are added and unrelated companies come and go, and that with the same group it leaves nothing new or due. src/refiling.tests files drawn groups period by period.
 - That the periods which make up a year share exactly one allowance, less rounding. The proof is of each period's cap by itself.
 - That `carried_parts` keep who may use them. src/carrying.tests files drawn groups in two runs, which may not use more than one run could.
 - That all of one loss's relief of one profit is in one row, so that its tax saved and compensation are only rounded once.

@@ -10,14 +10,6 @@ import ./src/money
 import ./src/report
 import ./src/workings
 
-pub type Limit = group.Limit
-
-pub type Fault = group.Fault
-
-pub type PositiveAmount = group.PositiveAmount
-
-pub type FiledEntry = group.FiledEntry
-
 pub type Money = money.Money
 pub type Amount = money.Amount
 pub type Percentage = money.Percentage
@@ -30,7 +22,9 @@ pub type Name = group.Name
 pub type Period = group.Period
 pub type EarlierLoss = group.EarlierLoss
 pub type Holding = group.Holding
+pub type FiledEntry = group.FiledEntry
 pub type Dates = group.Dates
+pub type PositiveAmount = group.PositiveAmount
 pub type Rules = group.Rules
 pub type Threshold = group.Threshold
 pub type PositivePercent = group.PositivePercent
@@ -41,6 +35,8 @@ pub type Compensation = group.Compensation
 
 // Why a group is refused.
 pub type Problem = group.Problem
+pub type Fault = group.Fault
+pub type Limit = group.Limit
 pub type Span = days.Span
 
 // The answers.

@@ -40,6 +40,26 @@ test "the demo's filing is accepted again, and leaves nothing due" with scenario
   })
 }
 
+const first_year: Str = embed "../demo/first_year.json"
+const second_year: Str = embed "../demo/second_year.json"
+
+test "the two years in README.md are filed in turn" with scenarios {
+  expected = """
+    Relief to file
+    From  Loss ended  Expires  Arose                     To  Days relieved                 Amount
+    S     2025-12-31           2025-04-01 to 2025-12-31  P   2025-04-01 to 2025-12-31  275,000.00
+    S     2025-12-31           2025-01-01 to 2025-03-31  P   2026-01-01 to 2026-03-31   90,000.00
+    S     2026-12-31           2026-04-01 to 2026-12-31  P   2026-04-01 to 2026-12-31  275,000.00
+    """
+
+  with_tool(() => {
+    listed = run_command("filing - --json", input: first_year).stdout
+    expect json.decode_strict<List<group.FiledEntry>>(listed) == Group.from_json(second_year).filed
+    expect run_command("schedule -", input: second_year).stdout.contains("160,000.00  91,250.00")
+    expect run_command("filing -", input: second_year) == CommandResult { stdout: "{expected}\n" }
+  })
+}
+
 test "a refused entry exits with 1, and is named by its place" with scenarios {
   entry = `{"loss_company": "Birch", "loss_period": {"from": "2025-01-01", "to": "2025-12-31"}, `
     + `"profit_company": "Alder", "days": {"from": "2025-02-01", "to": "2025-02-28"}, "amount": 1}`
