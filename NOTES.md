@@ -1,7 +1,7 @@
 # Notes
 
 ## Open questions for the owner
-None.
+- What if filed entries already leave less taxable than a period's `keep_taxable`? The ticket doesn't say. For now the group is accepted, the entries stay, and the period gets no new relief, so its taxable profit is below what it keeps. Reducing the entries would break rule 10. Refusing them would break rule 11, since `keep_taxable` is the company's choice and not a fact behind the relief. The output doesn't point out the shortfall.
 
 ## Rules that must always hold
 1. No unit of loss is used twice, by filed and new relief together.
@@ -15,10 +15,12 @@ None.
 9. The same group gives the same transfers, payments and losses left over, however its lists are ordered. No tax saved is given up to settle a tie.
 10. Filed relief is never reduced, or moved to another loss, profit or day. A closed period's profit gets nothing else.
 11. Relief that the program itself listed is never refused while the facts behind it stand, however often it's filed again. Filed with the same group, it leaves nothing new and nothing due.
+12. No new relief, own use or transfer, takes a period's taxable profit below what it keeps, even if a loss then expires. Filed relief counts first. By rule 6, no more tax saving is given up than that requires.
 
 ## Other rules that a user would notice
 - A jurisdiction has four limits: the ownership threshold, the years that a loss lasts, who may use a carried loss, and a cap on the relief of each profit. The cap is for each company and counts all relief. There's no allowance shared by a whole group, no cap on carried losses alone, and no carrying back.
 - A profit's cap is for its whole period. So with a cap of 50%, a company that qualified only in December can have all of December's profit relieved.
+- What a period keeps taxable isn't tied to any of its days. Profit that no loss could reach, or that the cap leaves, counts toward it.
 - By default a loss from an earlier period may go to another company under `same_group`: the two must have qualified both on the days that the loss arose and on the days that the profit was earned.
 - A company needn't use its own losses before it shares them. A loss goes where it saves the most tax.
 - A stake is the sum over every chain of holdings that doesn't pass back through the owner. So cross-holdings count, and shares that a company holds in itself are left out of its total. There's one percentage for each holding, and no separate test of votes or of rights to profits.
