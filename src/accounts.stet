@@ -22,6 +22,7 @@ pub data Profit {
   tax_rate: Percent,
   relief_cap: Amount,  // It's 0 at a rate of 0%, where relief would spend a loss and save nothing.
   is_closed: Bool,
+  keep_taxable: Amount,  // Unlike the cap, it only limits new relief. It may exceed the profit.
 }
 
 // Positions in `Accounts.losses`, `Accounts.profits` and `Accounts.stretches`.
@@ -199,6 +200,7 @@ fn profit_of(group: CheckedGroup, id: CompanyId, period: Period) -> Profit {
     tax_rate: period.tax_rate,
     relief_cap: if period.tax_rate == 0 { 0 } else { cap },
     is_closed: period.closed,
+    keep_taxable: period.keep_taxable,
   }
 }
 

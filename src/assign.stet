@@ -90,7 +90,7 @@ fn Layout.add_profit(edit self, accounts: Accounts, filed: Filed, id: ProfitId) 
   if profit.is_closed { return }
   whole = @network.add_node()
   sink = @sinks.get_or_insert_by(profit_rank(profit), () => @network.add_node())
-  @network.connect(whole, sink, (profit.relief_cap - filed.total(:profit(id))).units)
+  @network.connect(whole, sink, room_for_relief(profit, filed.total(:profit(id))).units)
 
   for earned, stretch in accounts.stretches {
     if not profit.days.covers(stretch) { continue }
@@ -99,6 +99,12 @@ fn Layout.add_profit(edit self, accounts: Accounts, filed: Filed, id: ProfitId) 
     @profit_nodes[(profit.company, earned)] = part
     @profit_at[part] = (id, earned)
   }
+}
+
+// The most new relief that a profit may get. Filed relief may already have left less than it keeps.
+fn room_for_relief(profit: Profit, already_filed: Money) -> Money {
+  unkept = profit.amount - profit.keep_taxable
+  if unkept <= already_filed { 0 } else { min(Money(profit.relief_cap), unkept) - already_filed }
 }
 
 fn Layout.add_loss(edit self, accounts: Accounts, filed: Filed, id: LossId) {

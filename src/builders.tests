@@ -21,6 +21,7 @@ pub fn year(number: Int, result: Money, tax_rate: Percent = 25) -> Period {
 }
 
 pub fn closed(open: Period) -> Period { Period { ..open, closed: true } }
+pub fn keeping(amount: Amount, whole: Period) -> Period { Period { ..whole, keep_taxable: amount } }
 
 pub fn loss_of(number: Int, amount: Amount, expires: Str? = none) -> EarlierLoss {
   arose = year(number, 0)

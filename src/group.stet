@@ -54,8 +54,14 @@ pub type CompanyId = Size
 
 // An accounting period. A result below zero is a loss. It's closed once the time to amend it has
 // passed, and its profit then gets no new relief.
-pub data Period { from: Date, to: Date, result: Money, tax_rate: Percent, closed: Bool = false }
-  where from <= to, "ends before it begins"
+pub data Period {
+  from: Date,
+  to: Date,
+  result: Money,
+  tax_rate: Percent,
+  closed: Bool = false,
+  keep_taxable: Amount = 0,  // how much of the whole period's profit new relief has to leave
+} where from <= to, "ends before it begins"
 
 // What's left of a loss that arose before a company's first period. `expires` is the last day whose
 // profit it may relieve, if that isn't the day that the rules would give.

@@ -18,7 +18,7 @@ pub data Entry {
   amount: Amount,
 }
 
-pub type Refusal = not_allowed | loss_used_up | profit_used_up
+pub type Refusal = not_allowed | loss_used_up | profit_used_up | profit_kept
 
 pub type Ledger {
   pub readonly accounts: Accounts,
@@ -118,6 +118,7 @@ pub fn Ledger.post(edit self, entry: Entry) fails Refusal {
   relieved_here = (@relieved_by_stretch.get((entry.profit, entry.earned)) else 0) + entry.amount
   profit_here = @filed.profit_left(@accounts, entry.profit, entry.earned)
   if relieved > profit.relief_cap or relieved_here > profit_here { fail :profit_used_up }
+  if profit.amount - relieved < profit.keep_taxable { fail :profit_kept }
 
   @entries.push(entry)
   @used.get_or_insert(entry.loss, 0) += entry.amount

@@ -1,4 +1,4 @@
-import ./builders { closed, company, group_of, holds, usual_rules, year }
+import ./builders { closed, company, group_of, holds, keeping, usual_rules, year }
 import ./group { CarriedLosses, ProfitCap, Rules }
 
 // The stretches of the group below.
@@ -46,6 +46,14 @@ test "relief stops at the cap" {
   var ledger = ledger_with(Rules { ..usual_rules, profit_cap: ProfitCap { percent: 1 } })
   ledger.post(entry(:after_joining, :after_joining, 7.30))
   expect ledger.post(entry(:after_joining, :after_joining, 0.01)) fails :profit_used_up
+}
+
+test "relief stops at what the period keeps taxable" {
+  companies = [company("P", [keeping(700, year(2025, 730))]), company("S", [year(2025, -365)])]
+  var ledger = Ledger(Accounts.of(group_of(companies, [holds("P", 100, "S")])))
+  relief = Entry { loss: 0, arose: 1, profit: 0, earned: 1, amount: 30 }
+  ledger.post(relief)
+  expect ledger.post(Entry { ..relief, amount: 0.01 }) fails :profit_kept
 }
 
 test "only these days can be set against each other" {

@@ -88,6 +88,36 @@ test "a refused entry exits with 1, and is named by its place" with scenarios {
   })
 }
 
+// Birch's period has a loss, where the amount does nothing but still has to be one.
+test "a `keep_taxable` that isn't an amount exits with 1, and is named by its place"
+    with scenarios {
+  (result, company) = each(("300000", 0), ("-146000", 1))
+  (amount, fault) = each(
+    ("-1", "must be at least 0"),
+    ("0.001", "must have at most 2 digits after the point"),
+    ("true", "must be a number"),
+    ("null", "is null"),
+    ("1e30", "is out of range"),
+  )
+
+  with_tool(() => {
+    input = demo.replace("\"result\": {result}", "\"result\": {result}, \"keep_taxable\": {amount}")
+    stderr = "relief: \"companies[{company}].periods[0].keep_taxable\": {fault}\n"
+    for command in ["schedule -", "filing -"] {
+      expect run_command(command, input) == CommandResult { exit_code: 1, stderr }
+    }
+  })
+}
+
+test "both commands follow `keep_taxable`" with scenarios {
+  input = first_year.replace(`"result": 365000`, `"result": 365000, "keep_taxable": 100000.01`)
+  with_tool(() => {
+    printed = json.decode_strict<Report>(run_command("schedule - --json", input).stdout)
+    expect printed.profits.map(row => "{row.profit} {row.taxable}") == ["365000.00 100000.01"]
+    expect run_command("filing -", input).stdout.ends_with(" 264,999.99\n")
+  })
+}
+
 test "the demo's qualifying pairs" with scenarios {
   expected = """
     Qualifying pairs
