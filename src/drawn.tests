@@ -146,6 +146,16 @@ pub fn close_some_periods(edit rng: Rng, edit input: Group) {
   }
 }
 
+// Half of the periods keep something, whatever their result. It may be more than the profit.
+pub fn keep_some_taxable(edit rng: Rng, edit input: Group) {
+  for edit company in input.companies {
+    for edit period in company.periods {
+      cents = if rng.below(2) == 0 { 0 } else { rng.below(period.result.units.abs() + 4) }
+      period.keep_taxable = Money.units(cents)
+    }
+  }
+}
+
 // Returns some of the days from `from` to `to`, and now and then the day before or after them.
 fn draw_dates(edit rng: Rng, from: Date, to: Date) -> Dates {
   margin = if rng.below(10) == 0 { 1 } else { 0 }

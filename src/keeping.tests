@@ -1,5 +1,7 @@
 // Tests periods that keep some profit taxable. The numbered cases are the owner's.
+import random
 import ./builders { company, filed, holds, keeping, loss_of, under_p, usual_rules, year }
+import ./drawn
 import ./filing
 import ./group { Group, ProfitCap, Rules }
 import ./money { Amount, Money }
@@ -160,4 +162,22 @@ test "filed relief is still refused by how far it's over the cap" {
     _,
     0.01,
   )
+}
+
+test "keeping just what was taxable anyway costs no profit any relief" (seed: u64) {
+  var rng = random.new(seed)
+  for _ in 0..5 {
+    var input = drawn.draw_group_with_odd_cents(edit rng)
+    before = Report.of(input)
+    for edit member in input.companies {
+      for edit period in member.periods {
+        row = before.profits.first_where(
+          row => row.company == member.name and row.period.to == period.to
+        ) else continue
+        period.keep_taxable = row.taxable
+      }
+    }
+
+    expect Report.of(input).profits == before.profits
+  }
 }

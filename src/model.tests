@@ -396,7 +396,8 @@ fn Model.add_profit(edit self, company: Int, period: Period) {
   (whole, edge) = (@new_node(), @edges.size)
   @profit_ranks[edge] = ProfitRank { percent_kept, period_end }
   cap = if period.closed { 0 } else { cap_of(@world.input.rules, period) }
-  @edges.push(Edge { from: whole, to: sink, capacity: cap * cent, cost: company })
+  unkept = max(period.result.units - period.keep_taxable.units, 0)
+  @edges.push(Edge { from: whole, to: sink, capacity: min(cap, unkept) * cent, cost: company })
   for (day, share) in @shares(period.result, day_of(period.from), period_end) {
     capacity = @unfiled(profit_result(company, period), edge, day, share)
     node = @new_node()
@@ -639,6 +640,21 @@ test "with some periods closed, a schedule is the best for the others" (seed: u6
   }
 }
 
+test "with some profit kept taxable, a schedule is the best for the rest, ties and all" (
+  seed: u64,
+) {
+  var rng = random.new(seed)
+  for _ in 0..3 {
+    var inputs = [draw_group_with_ties(edit rng), draw_group_with_odd_cents(edit rng)]
+    for edit input in inputs {
+      drawn.keep_some_taxable(edit rng, edit input)
+      (model, report) = (Model.of(input, :by_stretch), Report.of(input))
+      expect model.totals_of(report) == model.best_totals()
+      expect model.ties_of(report) == model.best_ties(Schedule.of(input.checked()))
+    }
+  }
+}
+
 test "entries are refused just when the model finds a broken rule or too much" (seed: u64) {
   var rng = random.new(seed)
   var input = draw_group_with_odd_cents(edit rng)
@@ -657,10 +673,12 @@ test "entries are refused just when the model finds a broken rule or too much" (
 }
 
 test "a schedule is the best for what its entries leave" (seed: u64) {
+  keeps_some = each(false, true)
   var rng = random.new(seed)
   for _ in 0..3 {
     var input = draw_group(edit rng)
     drawn.close_some_periods(edit rng, edit input)
+    if keeps_some { drawn.keep_some_taxable(edit rng, edit input) }
     world = World.of(input)
     for _ in 0..60 {
       var entry = drawn.draw_entry(edit rng, input) else continue

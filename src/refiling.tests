@@ -89,6 +89,18 @@ test "each filing is accepted and kept, as periods are added and strangers come 
   }
 }
 
+test "a filing is accepted and kept, however what's kept taxable changes" (seed: u64) {
+  var rng = random.new(seed)
+  var input = draw(edit rng)
+  for _ in 0..4 {
+    drawn.keep_some_taxable(edit rng, edit input)
+    expect_nothing_new(input)
+    next = entries_of(input)
+    expect input.filed.all(entry => is_kept(entry, next))
+    input.filed = next
+  }
+}
+
 test "some of the entries may be filed, in any order, and each may be cut in two" (seed: u64) {
   var rng = random.new(seed)
   for _ in 0..3 {

@@ -122,9 +122,12 @@ fn rows_of(report: Report) -> List<Text> {
 }
 
 test "shuffling a group's lists changes nothing but the order of the rows" (seed: u64) {
+  keeps_some = each(false, true)
   var rng = random.new(seed)
   for _ in 0..5 {
-    for input in [draw_group_with_ties(edit rng), draw_group_with_odd_cents(edit rng)] {
+    var inputs = [draw_group_with_ties(edit rng), draw_group_with_odd_cents(edit rng)]
+    for edit input in inputs {
+      if keeps_some { drawn.keep_some_taxable(edit rng, edit input) }
       expect rows_of(Report.of(shuffled(edit rng, input))) == rows_of(Report.of(input))
     }
   }
