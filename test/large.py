@@ -116,6 +116,28 @@ def check_filing():
     assert run(group, "schedule") == report
 
 
+def check_keeping():
+    """A third of the periods keep some profit taxable. What's listed for them can be filed."""
+    group = make_group(company_count=300, year_count=6, purchase_count=30)
+    rng = random.Random(3)
+    kept = {}
+    for company in group["companies"]:
+        for period in rng.sample(company["periods"], 2):
+            period["keep_taxable"] = kept[company["name"], period["to"]] = rng.randint(1, 8_000_000)
+    report = run(group, "schedule")
+    check_totals(group, report)
+
+    spare = [
+        row["taxable"] - min(kept.get((row["company"], row["period"]["to"]), 0), row["profit"])
+        for row in report["profits"]
+    ]
+    assert min(spare) == 0
+
+    group["filed"] = run(group, "filing")
+    assert run(group, "filing") == group["filed"]
+    assert run(group, "schedule")["profits"] == report["profits"]
+
+
 if __name__ == "__main__":
     group = make_group(company_count=300, year_count=6, purchase_count=30)
     report = run(group, "schedule")
@@ -126,3 +148,4 @@ if __name__ == "__main__":
     check_any_order(group, report)
     check_long_history()
     check_filing()
+    check_keeping()

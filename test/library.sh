@@ -28,6 +28,10 @@ fn main() {
   for row in relief.qualifying_pairs(group) { Console.print("{row.one} with {row.other}") }
   for row in relief.stakes_on(group, to) { Console.print("{row.owner} has {row.percent}") }
 
+  var keeping = copy group
+  keeping.companies[0].periods[0].keep_taxable = 600
+  for row in Report.of(keeping).profits { Console.print("kept {row.taxable}") }
+
   twins = `{"rules":{"ownership":{"at_least":75}},"companies":[{"name":"P"},{"name":"P"}],"holdings":[]}`
   _ = Report.of(Group.from_json(twins)) catch relief.Problem(problem) { Console.print("{problem}") }
 }
@@ -39,5 +43,6 @@ saved 100.00
 filed 400.00
 P with S
 P has 80.000000
+kept 600.00
 P is listed twice
 END
