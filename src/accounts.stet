@@ -79,6 +79,7 @@ pub spec fn is_profit(group: CheckedGroup, profit: Profit, given: SuppliedProfit
     and profit.amount == given.period.result
     and profit.tax_rate == given.period.tax_rate
     and profit.is_closed == given.period.closed
+    and profit.keep_taxable == given.period.keep_taxable
     and profit.relief_cap.units <= cap
     and profit.relief_cap.units == if given.period.tax_rate == 0 { 0 } else { cap }
 }

@@ -51,6 +51,11 @@ pub type Ledger {
         <= max(@filed.cents_left(:profit(id), profit.amount, profit.days, stretch), 0)
     }
   }
+  // A profit only gets new relief if all of its relief leaves what it keeps taxable.
+  claim every id, profit in @accounts.profits {
+    relief_of(@entries, id) == 0
+      or profit.amount - @filed.total(:profit(id)) - relief_of(@entries, id) >= profit.keep_taxable
+  }
   // The running totals agree with the entries.
   claim every id: LossId { (@used.get(id) else 0) == used_of(@entries, id) }
   claim every id: ProfitId { (@relieved.get(id) else 0) == relief_of(@entries, id) }

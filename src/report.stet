@@ -112,6 +112,21 @@ pub fn Report.of(input: Group) -> Report fails Problem {
     }
   }
 
+  // No new relief takes a period's taxable profit below what it keeps.
+  claim if succeeds {
+    every at, row in result.profits {
+      row.taxable >= given_profits[at].period.keep_taxable
+        or has_only_filed_relief(row, result.transfers + result.own_use)
+    }
+  }
+
+  // With nothing filed, every period is taxed on at least what it keeps, or on all of its profit.
+  claim if succeeds and not has_filed {
+    every at, given in given_profits {
+      result.profits[at].taxable >= min(Money(given.period.keep_taxable), given.period.result)
+    }
+  }
+
   // Each row is priced for a profit that was supplied, and fits what that earned on the row's days.
   // If its period is closed, all of the row was filed.
   claim if succeeds {
@@ -176,6 +191,11 @@ fn lay_out(names: [Text], plan: Schedule) -> Report {
   claim result.losses.sum(row => row.used + row.expired + row.carried)
     == plan.losses.sum(outcome => outcome.loss.amount)
 
+  claim every at, row in result.profits {
+    row.taxable >= plan.profits[at].profit.keep_taxable
+      or has_only_filed_relief(row, result.transfers + result.own_use)
+  }
+
   claim amounts_agree(result)
   claim payments_agree(result)
   claim every row in result.transfers { row.loss_company != row.profit_company }
@@ -208,6 +228,13 @@ fn lay_out(names: [Text], plan: Schedule) -> Report {
   } by {
     losses_add_up(plan.reliefs, reliefs, losses, company, period)
     profits_add_up(plan.reliefs, reliefs, profits, company, period)
+  }
+
+  prove every at, row in profits {
+    row.taxable >= plan.profits[at].profit.keep_taxable
+      or has_only_filed_relief(row, transfers_first(reliefs))
+  } by {
+    filed_parts_are_shown(plan.reliefs, reliefs, at, row)
   }
 
   payments = settled.payments.map((parties, amount) => {

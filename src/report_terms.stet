@@ -56,6 +56,18 @@ spec fn received_by(rows: [ReliefRow], company: Text, period: Dates) -> Money {
   })
 }
 
+// Whether all of a profit's relief is among the filed parts of the rows that name it.
+spec fn has_only_filed_relief(profit: ProfitRow, rows: [ReliefRow]) -> Bool {
+  profit.relief
+    <= rows.sum(
+      row => if row.profit_company == profit.company and row.profit_period == profit.period {
+        row.filed
+      } else {
+        0
+      }
+    )
+}
+
 // Two losses that are brought forward may have the same company and period, so these are sums too.
 spec fn used_by(rows: [LossRow], company: Text, period: Dates) -> Money {
   rows.sum(row => if row.company == company and row.period == period { row.used } else { 0 })

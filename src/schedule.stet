@@ -55,6 +55,11 @@ pub type Schedule {
       and outcome.taxable == outcome.profit.amount - outcome.relief
       and outcome.taxable >= 0
   }
+  // A profit is left with what it keeps taxable, or else gets only what's filed.
+  claim every id, outcome in @profits {
+    outcome.taxable >= outcome.profit.keep_taxable
+      or outcome.relief == if @has_filed { filed_against(@reliefs, id) } else { 0 }
+  }
 
 // All of one loss that's set against one profit. It's a transfer if their companies differ. `days`
 // are the days whose profit it relieves, and `filed` is the part of the amount that was filed.
@@ -88,6 +93,10 @@ pub spec fn given(reliefs: [Relief], loss: Int) -> Money {
 
 pub spec fn received(reliefs: [Relief], profit: Int) -> Money {
   reliefs.sum(relief => if relief.profit == profit { relief.amount } else { 0 })
+}
+
+pub spec fn filed_against(reliefs: [Relief], profit: Int) -> Money {
+  reliefs.sum(relief => if relief.profit == profit { relief.filed } else { 0 })
 }
 
 pub spec fn has_its_filed_part(relief: Relief, profit: Profit) -> Bool {
@@ -254,6 +263,7 @@ fn reliefs_of(book: Ledger) -> List<Relief> {
     received(result, id) == book.filed.total(:profit(id)) + relief_of(book.entries, id)
   }
 
+  claim every id: ProfitId { filed_against(result, id) == book.filed.total(:profit(id)) }
   claim every relief in result {
     relief.loss < book.accounts.losses.size and relief.profit < book.accounts.profits.size
   }
@@ -286,6 +296,7 @@ fn reliefs_of(book: Ledger) -> List<Relief> {
 
   prove every id: ProfitId {
     received(pieces, id) == book.filed.total(:profit(id)) + relief_of(book.entries, id)
+      and filed_against(pieces, id) == book.filed.total(:profit(id))
   } by {
     pieces_add_up(book, pieces, id)
   }

@@ -103,6 +103,28 @@ proof fn profits_add_up(
   )
 }
 
+spec fn transfers_first(rows: [ReliefRow]) -> [ReliefRow] {
+  rows.filter(row => row.loss_company != row.profit_company)
+    + rows.filter(row => row.loss_company == row.profit_company)
+}
+
+proof fn filed_parts_are_shown(reliefs: [Relief], rows: [ReliefRow], id: Int, profit: ProfitRow) {
+  require rows.size == reliefs.size
+  require every at, relief in reliefs {
+    rows[at].filed == relief.filed
+      and (relief.profit != id
+        or (rows[at].profit_company == profit.company and rows[at].profit_period == profit.period))
+  }
+
+  claim if profit.relief <= schedule.filed_against(reliefs, id) {
+    has_only_filed_relief(profit, transfers_first(rows))
+  }
+
+  prove if profit.relief <= schedule.filed_against(reliefs, id) {
+    has_only_filed_relief(profit, rows)
+  }
+}
+
 // If each id's total is the sum of its items, so is the total of any chosen ids below `count`.
 proof fn add_up_by_id(items: [(Int, Int)], totals: [Int], is_chosen: [Bool], count: Int) {
   require 0 <= count <= totals.size, is_chosen.size == totals.size

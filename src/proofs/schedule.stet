@@ -82,6 +82,7 @@ proof fn together_means_qualified(
 spec fn are_joined(reliefs: [Relief], pieces: [Relief]) -> Bool {
   (every id: LossId { given(reliefs, id) == given(pieces, id) })
     and (every id: ProfitId { received(reliefs, id) == received(pieces, id) })
+    and (every id: ProfitId { filed_against(reliefs, id) == filed_against(pieces, id) })
     and (every pair: (LossId, ProfitId) {
       filed_between(reliefs, pair) == filed_between(pieces, pair)
     })
@@ -198,11 +199,14 @@ proof fn pieces_add_up(book: Ledger, pieces: [Relief], id: Size) {
 
   claim given(pieces, id) == book.filed.total(:loss(id)) + used_of(book.entries, id)
   claim received(pieces, id) == book.filed.total(:profit(id)) + relief_of(book.entries, id)
+  claim filed_against(pieces, id) == book.filed.total(:profit(id))
 
   spec earlier = book.filed.reliefs.map(relief => filed_piece(relief))
   spec later = book.entries.map(entry => new_piece(book, entry))
   prove given(earlier, id) == book.filed.total(:loss(id))
   prove received(earlier, id) == book.filed.total(:profit(id))
+  prove filed_against(earlier, id) == book.filed.total(:profit(id))
+  prove filed_against(later, id) == 0
   prove given(later, id) == used_of(book.entries, id)
   prove received(later, id) == relief_of(book.entries, id)
 }
