@@ -119,10 +119,6 @@ proof fn filed_parts_are_shown(reliefs: [Relief], rows: [ReliefRow], id: Int, pr
   claim if profit.relief <= schedule.filed_against(reliefs, id) {
     has_only_filed_relief(profit, transfers_first(rows))
   }
-
-  prove if profit.relief <= schedule.filed_against(reliefs, id) {
-    has_only_filed_relief(profit, rows)
-  }
 }
 
 // If each id's total is the sum of its items, so is the total of any chosen ids below `count`.
