@@ -53,6 +53,7 @@ demo/group.json is an example. Dates include both ends, amounts are in one curre
 |-|-|
 | `companies` | Each has a `name`, and may have `periods` and `brought_forward`. List every owner here too. |
 | … `periods` | `from`, `to`, `result` (below zero for a loss) and `tax_rate` in percent. With `"closed": true`, its profit gets only what's filed, though its loss can still be used. |
+| … `keep_taxable` | In a period, an amount of its profit to leave taxable, as described below. By default it's 0, and it can't be less. |
 | … `brought_forward` | Losses from before the first period: `from` and `to` for when each arose, its `amount`, and `expires` to override the rules. The JSON schedule's `carried_parts` have this form, for a run that leaves out the earlier periods and their entries. |
 | `holdings` | `owner`, `company`, `percent`, `from`, and `to` unless it's still held. They should go back as far as the losses do. |
 | `filed` | Relief that's already filed, for transfers and own use alike. Each entry has `loss_company`, `loss_period`, `profit_company`, `days` and an `amount` that's spread evenly over them. Its loss has to be listed at its full amount. |
@@ -64,6 +65,17 @@ demo/group.json is an example. Dates include both ends, amounts are in one curre
 | `rules.carried_losses` | Who else may use a loss after its period: `"same_group"` (the default: those that also qualified when it arose), `"any_group"` or `"not_shared"` |
 | `rules.profit_cap` | `{"yearly_allowance": 100000, "percent": 50}` limits a company's relief to the allowance and 50% of its other profit. By default there's no cap. |
 | `rules.compensation` | What a company pays for a loss: `"tax_saved"` (the default), or `{"percent_of_loss": 20}` |
+
+### Keeping some profit taxable
+
+To use foreign tax credits or donations that would otherwise be wasted, give a period `keep_taxable`:
+
+    {"from": "2025-01-01", "to": "2025-12-31", "result": 100000, "tax_rate": 25, "keep_taxable": 30000}
+
+- Own use and transfers together leave at least 30,000 taxable, even if a loss then expires. A loss that's freed goes to another profit if one can take it.
+- It's for the whole period, and isn't spread over days. A cap is still worked out from the whole profit, and whichever limit leaves more taxable applies.
+- If it's as large as the profit, or larger, the period gets no new relief. On a loss or a result of 0 it does nothing.
+- Filed relief counts first, and is never reduced. **If entries already leave less than the period keeps, they stay,** and it gets nothing more.
 
 ## Using the library
 
@@ -103,6 +115,7 @@ The claims are on `Report.of` in src/report.stet, and compare the report with th
 **Checked on every call.** The optimizer isn't proved. Each amount that it proposes goes through a ledger, as filed relief does, and the program panics if that refuses one. It's proved that a report made from what gets through keeps these rules, for filed and new relief together:
 - No unit of loss is used twice.
 - No taxable profit goes below zero, and no relief goes over the cap that the rules give. A profit that's taxed at 0% gets none, and a closed one only what's filed.
+- A period's taxable profit is at least its `keep_taxable`, unless it gets no new relief at all. With nothing filed, it's at least that amount or the whole profit.
 - On every day in a row's `days_relieved`, both companies had a period, and tracing that day's holdings gives them a parent in common. The loss had begun to arise and hadn't expired, and after its period `carried_losses` allowed it.
 - A row lists no day twice, and its amount is no more than the profit of those days. If they're all in the loss's own period, it's no more than the loss of those days either. In a group with entries, it may be 0.06 more for each run of its days, and the finished rows are checked for that.
 
@@ -111,10 +124,11 @@ Three rules are proved of the ledger's entries, and stop there, because the repo
 - Until its period ends, a loss only relieves the stretch of days in which it arose. Under `same_group`, a carried loss comes only from the days when both companies qualified. Of a row, it's only proved that there was such a day.
 - Each entry keeps to its own loss's expiry. If two losses brought forward have the same dates, it's only proved that a row keeps to one of theirs.
 
-**Only tested.** A report that gave no relief, or a program that refused every group, would meet all of the claims above. So drawn groups of four companies are compared with an independent model, in src/model.tests. They have cross-holdings, caps with allowances, losses that last whole years, and amounts with odd cents.
+**Only tested.** A report that gave no relief, or a program that refused every group, would meet all of the claims above. So drawn groups of four companies are compared with an independent model, in src/model.tests. They have cross-holdings, caps with allowances, profit that's kept taxable, losses that last whole years, and amounts with odd cents.
 - Tracing one day's stakes, and comparing them with the threshold. The proofs take that answer as it is.
 - That valid groups are accepted and others refused, and that the ledger never has to refuse.
 - That no other assignment saves more tax or lets less expire, and that losses and profits go in the order in NOTES.md. With odd cents, the schedule is exactly the best for the rounded shares, and misses the best for exact shares by no more than was rounded off. The rule on rounding in NOTES.md says how much that can be.
+- That `keep_taxable` gives up no more tax saving than it has to, and that changing it never has a filed entry refused.
 - That the order of the input's lists changes no amount, day, payment or carried part, and that ties go by name once own use is settled, at no cost in tax.
 - That nothing is transferred if the companies' own losses do as well, where they all have the same periods and rates. Otherwise a loss may go to a partner just because its period ends sooner.
 - That entries are accepted and refused as above, that filed and new relief together keep within the cents allowed on every run of days, and that the schedule is the best for what the entries leave.
