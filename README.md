@@ -99,34 +99,41 @@ A generated group of 300 companies, with 6 years and 30 purchases, takes about a
 
 ## What's proved, and what's tested
 
-The claims are on `Report.of` in src/report.stet, and compare the report with the group that was supplied. They hold for every report that's returned.
+Most of the claims are on `Report.of` in src/report.stet, and compare every report that's returned with the group that was supplied. The proofs rely on two jobs that are only tested:
+- **Working out who qualified on a day,** from that day's holdings and the threshold.
+- **Reading the `filed` list:** finding each entry's loss and profit, and what it leaves of their days. Below, filed relief means what was found there.
+
+If two of a company's losses brought forward have the same dates, the proofs about transfers and own use don't tell which one a row took.
 
 **Proved:**
 - There's one row for each loss and each profit that was supplied, with its company, dates and amount.
-- Each loss's used, expired and carried amounts add up to it exactly, and none is below zero. Its expiry date is the one that the rules give, and what's left has expired exactly when its company's periods reach that date, or any company's period begins after it.
+- Each loss's used, expired and carried amounts add up to it exactly, and none is below zero.
+- A loss's expiry date is the one that the rules give. What's left has expired exactly when its company's periods reach that date, or any company's period begins after it.
 - No loss is shown as carried, or has `carried_parts`, if it expired before the group's latest period began.
 - A loss's `carried_parts` add up to what's carried, lie within its period and keep its expiry date.
-- Transfers and own use add up to what's used of each loss, and to the relief of each profit. Rows are matched by company and period, so two losses brought forward with the same dates count as one here.
-- Each row's tax saved and compensation follow from its amount, the rate of the profit that it names and the group's terms. Nobody pays more than the loss that they were given, or pays for their own. What one company pays another is the compensation for the transfers between them, and the total tax saved is that of the rows.
-- A row's `filed` is between zero and its amount.
-- Once the entries have been looked up, the reliefs of each loss and profit show exactly what was filed between them, and include all of its days. What's due between two companies is their rows' compensation, less the price of the filed parts. These two are proved of the schedule and the settlement that the report is made from. Looking the entries up, and copying what's due into the report, are only tested.
+- Transfers and own use add up to what's used of each loss, and to the relief of each profit.
+- Each row's tax saved and compensation follow from its amount, its profit's rate and the group's terms. Nobody pays more than the loss that they were given, or pays for their own.
+- What one company pays another is the compensation for the losses that it got from it. The total tax saved is that of the rows.
+- Filed relief keeps its amount, loss, profit and days in the schedule. A row's `filed` is between zero and its amount.
+- What's due is the compensation, less the price of the filed parts. Working that out is proved, and copying it into the report is only tested.
 - Spreading an amount over days loses no cent, and each share is less than a cent from exact.
 
-**Checked on every call.** The optimizer isn't proved. Each amount that it proposes goes through a ledger, as filed relief does, and the program panics if that refuses one. It's proved that a report made from what gets through keeps these rules, for filed and new relief together:
+**Checked on every call.** The code that chooses the relief isn't proved. Its choices and the filed relief are checked, and the program panics if a check fails. It's proved that a report which passes keeps these rules, for filed and new relief together:
 - No unit of loss is used twice.
 - No taxable profit goes below zero, and no relief goes over the cap that the rules give. A profit that's taxed at 0% gets none, and a closed one only what's filed.
-- A period's taxable profit is at least its `keep_taxable`, unless it gets no new relief at all. With nothing filed, it's at least that amount or the whole profit.
-- On every day in a row's `days_relieved`, both companies had a period, and tracing that day's holdings gives them a parent in common. The loss had begun to arise and hadn't expired, and after its period `carried_losses` allowed it.
-- A row lists no day twice, and its amount is no more than the profit of those days. If they're all in the loss's own period, it's no more than the loss of those days either. In a group with entries, it may be 0.06 more for each run of its days, and the finished rows are checked for that.
+- No new relief takes a period's taxable profit below its `keep_taxable`. Filed relief can.
+- On every day in a row's `days_relieved`, both companies had a period and qualified with each other, and the loss had begun to arise and hadn't expired.
+- After its period, a loss only goes where `carried_losses` allows. Under `same_group`, what's proved of a row is that the two qualified on at least one day when the loss arose.
+- A row lists no day twice, and its amount is no more than the profit of those days. If they're all in the loss's own period, it's no more than the loss of those days either. In a group with filed entries, it may be 0.06 more for each run of its days.
 
-Three rules are proved of the ledger's entries, and stop there, because the report doesn't split a row by day:
-- Several reliefs together take no more than the loss or the profit of the days that they share. Where there's filed relief, it's only proved that new relief keeps within what that was found to leave.
-- Until its period ends, a loss only relieves the stretch of days in which it arose. Under `same_group`, a carried loss comes only from the days when both companies qualified. Of a row, it's only proved that there was such a day.
-- Each entry keeps to its own loss's expiry. If two losses brought forward have the same dates, it's only proved that a row keeps to one of theirs.
+Three finer rules are checked as each piece of relief is assigned. They aren't proved of the report, which doesn't split a row by day:
+- All the new relief together takes no more than the loss or the profit of the days that it uses, less what's filed for them.
+- Until its period ends, a loss only relieves profit of the days on which it arose.
+- Under `same_group`, a carried loss comes only from the days when both companies qualified. So a buyer gets none from before it bought.
 
 **Only tested.** A report that gave no relief, or a program that refused every group, would meet all of the claims above. So drawn groups of four companies are compared with an independent model, in src/model.tests. They have cross-holdings, caps with allowances, profit that's kept taxable, losses that last whole years, and amounts with odd cents.
-- Tracing one day's stakes, and comparing them with the threshold. The proofs take that answer as it is.
-- That valid groups are accepted and others refused, and that the ledger never has to refuse.
+- Tracing one day's stakes, and comparing them with the threshold.
+- That valid groups are accepted and others refused, and that the checks above never fail.
 - That no other assignment saves more tax or lets less expire, and that losses and profits go in the order in NOTES.md. With odd cents, the schedule is exactly the best for the rounded shares, and misses the best for exact shares by no more than was rounded off. The rule on rounding in NOTES.md says how much that can be.
 - That `keep_taxable` gives up no more tax saving than it has to, and that changing it never has a filed entry refused.
 - That the order of the input's lists changes no amount, day, payment or carried part, and that ties go by name once own use is settled, at no cost in tax.
