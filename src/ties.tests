@@ -1,8 +1,10 @@
 // Tests who gives a loss and who gets relief, where the rules leave a tie.
 import random
-import ./builders { company, loss_of, period, under_p, usual_rules, year }
+import ./builders { company, filed, holds, loss_of, period, under_p, usual_rules, year }
 import ./drawn { draw_group_with_odd_cents, draw_group_with_ties, shuffled }
-import ./group { Company, Rules }
+import ./filing
+import ./group { Company, EarlierLoss, Group, Rules }
+import ./money { Percent }
 import ./report { Report }
 
 // Returns what's given, paid and left, and expects the same of every order of the companies.
@@ -103,6 +105,74 @@ test "own use moves to other days, if that lets the first by name give all of it
     company("B", [year(2025, -365)]),
     company("C", [period("2025-07-01", "2026-06-30", 0)]),
   ]) == ["A gives P 292.00", "P pays A 73.00", "B carries 365.00"]
+}
+
+// P's loss is needed for 2023, which leaves S's loss and two profits for 2025.
+fn two_profits_in_2025(rate_of_p: Percent = 25) -> List<Company> {
+  [
+    company("P", [year(2023, -100_000), year(2024, 0), year(2025, 100_000, rate_of_p)]),
+    company("S", [year(2023, 100_000), year(2024, -100_000), year(2025, 100_000)]),
+  ]
+}
+
+test "a company doesn't give a loss while its own profit ties with the one relieved" {
+  expect settled(two_profits_in_2025())
+    == ["P gives S 100000.00", "S pays P 25000.00", "P is taxed on 100000.00"]
+  expect filing.entries_of(under_p(two_profits_in_2025())[0]) == [
+    filed("P", 2023, "S", "2023-01-01", "2023-12-31", 100_000),
+    filed("S", 2024, "S", "2025-01-01", "2025-12-31", 100_000),
+  ]
+}
+
+test "a higher rate goes before own use" {
+  expect settled(two_profits_in_2025(rate_of_p: 26)) == [
+    "P gives S 100000.00",
+    "S gives P 100000.00",
+    "P pays S 26000.00",
+    "S pays P 25000.00",
+    "S is taxed on 100000.00",
+  ]
+}
+
+test "a filed transfer stays though it ties with own use, which gets the rest" {
+  entry = filed("S", 2024, "P", "2025-01-01", "2025-12-31", 40_000)
+  for input in under_p(two_profits_in_2025()) {
+    report = Report.of(Group { ..input, filed: [entry] })
+    expect summary(report) == [
+      "P gives S 100000.00",
+      "S gives P 40000.00",
+      "P pays S 10000.00",
+      "S pays P 25000.00",
+      "P is taxed on 60000.00",
+      "S is taxed on 40000.00",
+    ]
+    expect report.payments.first_where(row => row.payer == "P")?.due == 0
+  }
+}
+
+// B and Z don't qualify, so Z's loss, which is the oldest, can only go to A.
+fn chain_of_three(losses_of_b: [EarlierLoss]) -> Group {
+  Group {
+    rules: usual_rules,
+    companies: [
+      company("A", [year(2025, 50_000)], [loss_of(2024, 50_000)]),
+      company("B", [year(2025, 50_000)], losses_of_b),
+      company("Z", [year(2025, 0)], [loss_of(2023, 50_000)]),
+    ],
+    holdings: [holds("B", 80, "A", "2010-01-01"), holds("A", 80, "Z", "2010-01-01")],
+  }
+}
+
+test "a company isn't given a loss while it has one that ties with it" {
+  expect summary(Report.of(chain_of_three([loss_of(2024, 50_000)])))
+    == ["Z gives A 50000.00", "A pays Z 12500.00", "A carries 50000.00"]
+}
+
+test "a company gives one loss and is given another, if that saves more tax" {
+  report = Report.of(chain_of_three([]))
+  expect summary(report)
+    == ["A gives B 50000.00", "Z gives A 50000.00", "A pays Z 12500.00", "B pays A 12500.00"]
+  expect report.tax_saved == 25_000
 }
 
 test "a fixed price is paid even where it's more than the tax saved" {
