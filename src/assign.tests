@@ -1,4 +1,7 @@
+import random
 import ./builders { closed, company, group_of, holds, loss_of, period, usual_rules, year }
+import ./drawn
+import ./filing
 import ./group { Company, Holding, ProfitCap, Rules }
 
 // Returns who uses each loss, as in "S 2024 > P 2025: 10.00". A period is named by the year it
@@ -114,4 +117,65 @@ test "a closed period's profit gets no relief, but its loss can still be used" {
   ]
 
   expect uses_of(companies, [holds("P", 100, "S")]) == ["S 2025 > P 2026: 60.00"]
+}
+
+// Returns a cent of each own use that ties with a transfer, whether or not the rules allow it.
+fn own_uses_like(accounts: Accounts, transfer: Entry) -> List<Entry> {
+  (given, relieved) = (accounts.losses[transfer.loss], accounts.profits[transfer.profit])
+  var own_uses = List<Entry>()
+  for at, stretch in accounts.stretches {
+    for id, own in accounts.profits {
+      ties = own.tax_rate == relieved.tax_rate and own.days.last == relieved.days.last
+      if ties and own.company == given.company and own.days.covers(stretch) {
+        own_uses.push(Entry { ..transfer, profit: id, earned: at, amount: 0.01 })
+      }
+    }
+
+    for id, own in accounts.losses {
+      ties = own.lapses == given.lapses
+        and own.expires == given.expires
+        and own.days.last == given.days.last
+      if ties and own.company == relieved.company and own.days.covers(stretch) {
+        own_uses.push(Entry { ..transfer, loss: id, arose: at, amount: 0.01 })
+      }
+    }
+  }
+
+  own_uses
+}
+
+// Whether a ledger accepts the same entries, with `other` in place of part of one of them.
+fn could_replace(book: Ledger, at: Int, other: Entry) -> Bool {
+  var entries = book.entries + [other], changed = Ledger(book.accounts, book.filed)
+  entries[at].amount -= other.amount
+  for entry in entries {
+    changed.post(entry) catch _ { return false }
+  }
+
+  true
+}
+
+test "own use can't replace even a cent of a new transfer that it ties with" (seed: u64) {
+  var rng = random.new(seed)
+  for _ in 0..20 {
+    var input = match rng.below(5) {
+      0 => drawn.draw_group_with_odd_cents(edit rng)
+      1 => drawn.draw_group_with_ties(edit rng)
+      else => drawn.draw_group_with_one_rate(edit rng)
+    }
+
+    if rng.below(4) == 0 {
+      input.filed = filing.entries_of(input).filter(_ => rng.below(4) == 0)
+    }
+
+    if rng.below(4) == 0 { drawn.keep_some_taxable(edit rng, edit input) }
+    if rng.below(4) == 0 { drawn.close_some_periods(edit rng, edit input) }
+
+    results = Accounts.of(input.checked())
+    book = best_ledger(results, Filed.of(results, input.filed))
+    for at, entry in book.entries {
+      if results.losses[entry.loss].company == results.profits[entry.profit].company { continue }
+      expect own_uses_like(results, entry).filter(own => could_replace(book, at, own)) == []
+    }
+  }
 }

@@ -2,7 +2,7 @@
 // that the model can go a day at a time.
 import random { Rng }
 import time { Date }
-import ./builders { span }
+import ./builders { holds, span }
 import ./days { Span }
 import ./group {
   CarriedLosses, Company, Dates, EarlierLoss, FiledEntry, Group, Holding, Period, ProfitCap, Rules,
@@ -134,6 +134,27 @@ pub fn draw_group_with_ties(edit rng: Rng) -> Group {
       expires: Date? = if rng.below(3) == 0 { date(runs[1].last - rng.below(2)) } else { none }
       from = date(earlier.first + rng.below(2))
       EarlierLoss { from, to: earlier.to(), amount: Money.units(10 * rng.below(4)), expires }
+    })
+  }
+
+  input
+}
+
+// Returns a group with one rate and seven periods in step, so that its losses are carried far, and
+// own use often ties with a transfer. Most of these groups keep their members throughout.
+pub fn draw_group_with_one_rate(edit rng: Rng) -> Group {
+  var input = draw_group_with_ties(edit rng)
+  for edit company in input.companies {
+    company.periods = List.filled_by(7, at => {
+      first = one_fortnight[1].first + 2 * at
+      result = Money.units(rng.below(90) - 40)
+      Period { from: date(first), to: date(first + 1), result, tax_rate: 20 }
+    })
+  }
+
+  if rng.below(4) > 0 {
+    input.holdings = List.filled_by(3, at => {
+      holds("{rng.below(at + 1)}", [Percentage(80), 100][rng.below(2)], "{at + 1}")
     })
   }
 

@@ -554,6 +554,16 @@ test "once own use is settled, ties go by name, and cost no tax" (seed: u64) {
   }
 }
 
+test "ties still go by name where own use often ties with a transfer" (seed: u64) {
+  var rng = random.new(seed)
+  for _ in 0..10 {
+    input = drawn.draw_group_with_one_rate(edit rng)
+    (model, report) = (Model.of(input, :by_stretch), Report.of(input))
+    expect model.totals_of(report) == model.best_totals()
+    expect model.ties_of(report) == model.best_ties(Schedule.of(input.checked()))
+  }
+}
+
 // Rounding a running total moves less than a cent from one stretch to the next, and that can't cost
 // or gain more than what was moved. So where nothing is rounded, this allows no difference.
 test "a schedule misses the best with exact shares by no more than was rounded off" (seed: u64) {

@@ -1,7 +1,9 @@
 // Tests who gives a loss and who gets relief, where the rules leave a tie.
 import random
 import ./builders { company, filed, holds, loss_of, period, under_p, usual_rules, year }
-import ./drawn { draw_group_with_odd_cents, draw_group_with_ties, shuffled }
+import ./drawn {
+  draw_group_with_odd_cents, draw_group_with_one_rate, draw_group_with_ties, shuffled,
+}
 import ./filing
 import ./group { Company, EarlierLoss, Group, Rules }
 import ./money { Percent }
@@ -195,7 +197,11 @@ test "shuffling a group's lists changes nothing but the order of the rows" (seed
   keeps_some = each(false, true)
   var rng = random.new(seed)
   for _ in 0..5 {
-    var inputs = [draw_group_with_ties(edit rng), draw_group_with_odd_cents(edit rng)]
+    var inputs = [
+      draw_group_with_ties(edit rng),
+      draw_group_with_odd_cents(edit rng),
+      draw_group_with_one_rate(edit rng),
+    ]
     for edit input in inputs {
       if keeps_some { drawn.keep_some_taxable(edit rng, edit input) }
       expect rows_of(Report.of(shuffled(edit rng, input))) == rows_of(Report.of(input))
