@@ -16,6 +16,7 @@
 10. Filed relief is never reduced, or moved to another loss, profit or day. A closed period's profit gets nothing else.
 11. Relief that the program itself listed is never refused while the facts behind it stand, however often it's filed again. Filed with the same group, it leaves nothing new and nothing due.
 12. No new relief, own use or transfer, takes a period's taxable profit below what it keeps, even if a loss then expires. Filed relief counts first. By rule 6, no more tax saving is given up than that requires.
+13. No new transfer is made, even in part, where own use ties with it and could replace it with no other relief changed. A company doesn't give a loss that could relieve a profit of its own that ties with the one relieved, and isn't given one where it could use a loss of its own that ties with it.
 
 ## Other rules that a user would notice
 - A jurisdiction has four limits: the ownership threshold, the years that a loss lasts, who may use a carried loss, and a cap on the relief of each profit. The cap is for each company and counts all relief. There's no allowance shared by a whole group, no cap on carried losses alone, and no carrying back.
@@ -27,7 +28,7 @@
 - Qualifying isn't transitive. With 80% at each of two steps and a threshold of 75%, the middle company qualifies with both ends, and they don't with each other.
 - The calendar is cut into stretches wherever any company's period or loss or a filed entry's days begin or end, a loss expires, or a stake crosses the threshold. Spreading a result over them rounds its running total down to a cent. So a stretch of days can hold up to a cent more or less than its exact share, and a loss and a profit that are nearly equal can miss each other by a cent in each stretch.
 - Rounding may leave cents unclaimed. Losses of 98,000 and 9,000 cancel a profit of 107,000, until an unrelated company with a year from 1 April is listed: then 0.01 expires and 0.01 is taxable. Against exact shares, the loss that's used or expires is off by less than a cent for each time that a cut falls inside a loss or a profit.
-- Losses that would otherwise expire go first, then those that expire soonest, then the oldest. Profits with the highest rate go first, then those whose period ends first. Where those tie, a company's own profit is tried before a transfer. Neither the number of transfers nor their total is minimized.
+- Losses that would otherwise expire go first, then those that expire soonest, then the oldest. Profits with the highest rate go first, then those whose period ends first. Where those tie, own use goes before a transfer, by rule 13. A transfer may stay if other relief would have to change to avoid it, so neither the number of transfers nor their total is minimized.
 - After that, the company whose name comes first, by Unicode code points, gives all the loss or gets all the relief that it can, short of taking away any company's use of its own loss. So renaming a company can change who is paid. Tax saved is compared before each row's is rounded.
 - Only the order of the rows follows the input. A qualifying pair has no direction, and names first the company that was listed first. If an input has several faults, its order decides which one is reported.
 - Tax saved isn't discounted, so a loss may wait for a higher rate in a later period that was supplied. It's never held back from a taxed profit for a period that wasn't. Adding a period can change earlier relief, unless it's listed in `filed`.

@@ -19,7 +19,7 @@ Each takes `--json`, and `-` for standard input. The exit code is 1 for a group 
 - What's left after the period can relieve later profits, the company's own or a partner's, until it expires.
 - Both companies need an accounting period on the day that's relieved. So give a dormant company periods with a result of 0, or its losses won't be used.
 - What's left of a loss has expired if its own company's periods reach its expiry date, or if that date is before the latest day on which any listed company's period begins. Otherwise it's carried. So a loss that runs out on or after that day, and after its own company's periods, stays carried until a run has later periods. With no periods at all, nothing expires.
-- Where losses or profits tie, a company's own profit is tried first, and then the company whose name comes first. The order of the input's lists only affects the order of the rows.
+- Where losses or profits tie, no new transfer is made that own use could simply replace, with no other relief changed. After that, the company whose name comes first goes first. The order of the input's lists only affects the order of the rows.
 
 NOTES.md has the finer rules.
 
@@ -93,7 +93,7 @@ fn main() {
 }
 ```
 
-A `Group` is plain data, which you can also build in code. `relief.entries_to_file`, `relief.qualifying_pairs` and `relief.stakes_on` give the other three answers. The library uses no ports. Its steps, in order, are these modules in src/: group, ownership, membership, accounts, filed (which uses lookup and remainder), assign (which uses flow, and fills a ledger), and then filing, or schedule, settlement and report.
+A `Group` is plain data, which you can also build in code. `relief.entries_to_file`, `relief.qualifying_pairs` and `relief.stakes_on` give the other three answers. The library uses no ports. Its steps, in order, are these modules in src/: group, ownership, membership, accounts, filed (which uses lookup and remainder), assign (which uses flow and own_use, and fills a ledger), and then filing, or schedule, settlement and report.
 
 A generated group of 300 companies, with 6 years and 30 purchases, takes about a second, and less with five of its years filed. Every date in an entry cuts the calendar for the whole group, so with 3,000 entries that end on any day of the year, it takes about 20 seconds and 1.6 GB. One of 1,000, with 10 years and 100 purchases, takes about 20 seconds and 1.5 GB. The whole group is traced again for each day on which a holding changes. `schedule` only does that from its first loss or period to its last, but `pairs` does it for all of time, and takes about 30 seconds for 1,000 companies that were each bought on a different day.
 
@@ -137,6 +137,7 @@ Three finer rules are checked as each piece of relief is assigned. They aren't p
 - That no other assignment saves more tax or lets less expire, and that losses and profits go in the order in NOTES.md. With odd cents, the schedule is exactly the best for the rounded shares, and misses the best for exact shares by no more than was rounded off. The rule on rounding in NOTES.md says how much that can be.
 - That `keep_taxable` gives up no more tax saving than it has to, and that changing it never has a filed entry refused.
 - That the order of the input's lists changes no amount, day, payment or carried part, and that ties go by name once own use is settled, at no cost in tax.
+- That own use can't replace even a cent of a new transfer that it ties with. src/assign.tests tries each such change to drawn groups.
 - That nothing is transferred if the companies' own losses do as well, where they all have the same periods and rates. Otherwise a loss may go to a partner just because its period ends sooner.
 - That entries are accepted and refused as above, that filed and new relief together keep within the cents allowed on every run of days, and that the schedule is the best for what the entries leave.
 - That what `filing` lists is accepted and kept, as periods are added and unrelated companies come and go, and that with the same group it leaves nothing new or due. src/refiling.tests files drawn groups period by period.

@@ -16,6 +16,7 @@ import ./group { CompanyId }
 import ./ledger { Entry, Ledger }
 import ./membership { CircleId }
 import ./money { Money }
+import ./own_use { End }
 
 pub fn best_ledger(take accounts: Accounts, take filed: Filed = Filed.empty()) -> Ledger {
   claim identical(result.accounts, old accounts) and identical(result.filed, old filed)
@@ -47,10 +48,11 @@ fn best_entries(accounts: Accounts, filed: Filed) -> List<Entry> {
   for id in profits_by_name(accounts) { layout.add_profit(accounts, filed, id) }
   for id in losses_by_name(accounts) { layout.add_loss(accounts, filed, id) }
 
-  routes = layout.network.best_routes(by_rank(layout.sources), by_rank(layout.sinks))
-  routes.map(route => {
-    (loss, arose) = layout.loss_at[route.nodes[2]]
-    (profit, earned) = layout.profit_at[route.nodes[route.nodes.size - 3]]
+  best = layout.network.best_flow(by_rank(layout.sources), by_rank(layout.sinks))
+  own_use.without_needless_transfers(best, layout.ends).map(route => {
+    (given, relieved) = own_use.parts_of(route)
+    (loss, arose) = layout.loss_at[given]
+    (profit, earned) = layout.profit_at[relieved]
     Entry { loss, arose, profit, earned, amount: Money.units(route.amount) }
   })
 }
@@ -83,6 +85,7 @@ type Layout {
   profit_nodes: Map<(CompanyId, StretchId), Node> = Map(),
   loss_at: Map<Node, (LossId, StretchId)> = Map(),
   profit_at: Map<Node, (ProfitId, StretchId)> = Map(),
+  ends: Map<Node, End> = Map(),  // by part
 }
 
 fn Layout.add_profit(edit self, accounts: Accounts, filed: Filed, id: ProfitId) {
@@ -98,6 +101,7 @@ fn Layout.add_profit(edit self, accounts: Accounts, filed: Filed, id: ProfitId) 
     @network.connect(part, whole, filed.profit_left(accounts, id, earned).units)
     @profit_nodes[(profit.company, earned)] = part
     @profit_at[part] = (id, earned)
+    @ends[part] = End { company: profit.company, rank: sink, nodes: [part, whole, sink] }
   }
 }
 
@@ -121,6 +125,7 @@ fn Layout.add_loss(edit self, accounts: Accounts, filed: Filed, id: LossId) {
     part = @network.add_node()
     @network.connect(whole, part, filed.loss_left(accounts, id, arose).units)
     @loss_at[part] = (id, arose)
+    @ends[part] = End { company: loss.company, rank: source, nodes: [source, whole, part], own }
 
     circle = accounts.membership.circle_of(loss.company, stretch.first)
     if is_available(accounts, loss, stretch) {
@@ -128,7 +133,7 @@ fn Layout.add_loss(edit self, accounts: Accounts, filed: Filed, id: LossId) {
       @network.connect_as_detour(part, pool)
     }
 
-    if own is some(node) { @network.connect(part, node) }
+    if own is some((entrance, _)) { @network.connect(part, entrance) }
     carried =
       carried_nodes.get_or_insert_by(circle, () => @add_carried(accounts, loss, later, circle))
     if carried is some(node) { @network.connect_as_detour(part, node) }
@@ -147,13 +152,13 @@ fn later_stretches(accounts: Accounts, loss: Loss) -> List<StretchId> {
 
 // The way to a company's own later profits passes along one favored edge. So settling a tie can
 // move that use to other days, but can't turn any of it into a transfer.
-fn Layout.add_own_use(edit self, loss: Loss, later: [StretchId]) -> Node? {
+fn Layout.add_own_use(edit self, loss: Loss, later: [StretchId]) -> (Node, Node)? {
   parts = later.filter_map(earned => @profit_nodes.get((loss.company, earned)))
   if parts.is_empty() { return none }
   (entrance, exit) = (@network.add_node(), @network.add_node())
   @network.connect_as_favored(entrance, exit)
   for part in parts { @network.connect(exit, part) }
-  entrance
+  (entrance, exit)
 }
 
 // Adds the way to other companies' later profits, for what arose in one circle. It takes two nodes,

@@ -55,7 +55,7 @@ pub fn Network.connect_as_favored(edit self, from: Node, to: Node) {
 //
 // Where that leaves a tie, the edges of each source and each sink are filled in the order that they
 // were added, as far as the favored edges allow.
-pub fn Network.best_routes(take self, sources: [Node], sinks: [Node]) -> List<Route> {
+pub fn Network.best_flow(take self, sources: [Node], sinks: [Node]) -> Flow {
   supplies = @most_from_each(sources, sinks, is_backward: false)
   demands = @most_from_each(sinks, sources, is_backward: true)
 
@@ -68,7 +68,7 @@ pub fn Network.best_routes(take self, sources: [Node], sinks: [Node]) -> List<Ro
 
   if unsent.any(supply => supply.amount > 0) { panic("the best supplies meet the best demands") }
   search.settle_ties(self, sources, sinks)
-  @routes_of(search.spare, supplies)
+  Flow { network: self, search, sources, sinks }
 }
 
 data Quota { node: Node, amount: Int }
@@ -103,23 +103,31 @@ fn Network.most_from_each(
   quotas
 }
 
-// Takes a flow apart into paths. What an edge carries is what's spare on its backward arc.
-fn Network.routes_of(self, take spare: List<Int>, supplies: [Quota]) -> List<Route> {
-  var carrying =
-    @arcs_from.map(arcs => arcs.filter(arc => arc.goes_along() and spare[arc.id + 1] > 0))
+// A best flow. Its methods never change what a source sends or a sink receives, so it stays one.
+pub type Flow { network: Network, search: Search, sources: List<Node>, sinks: List<Node> }
+
+data Load { target: Node, amount: Int }
+
+// Takes the flow apart into paths. What an edge carries is what's spare on its backward arc.
+pub fn Flow.routes(self) -> List<Route> {
+  var loads_from = @network.arcs_from.map(arcs => arcs.filter_map(arc => {
+    if not arc.goes_along() or @search.spare[arc.id + 1] == 0 { return none }
+    Load { target: arc.target, amount: @search.spare[arc.id + 1] }
+  }))
+
   var routes = List<Route>()
-  for supply in supplies {
-    while not carrying[supply.node].is_empty() {
-      var nodes: List<Node> = [supply.node], amount = unlimited
-      while carrying[nodes[nodes.size - 1]].last() is some(arc) {
-        amount = min(amount, spare[arc.id + 1])
-        nodes.push(arc.target)
+  for source in @sources {
+    while not loads_from[source].is_empty() {
+      var nodes: List<Node> = [source], amount = unlimited
+      while loads_from[nodes[nodes.size - 1]].last() is some(load) {
+        amount = min(amount, load.amount)
+        nodes.push(load.target)
       }
 
-      for node in nodes {
-        arc = carrying[node].last() else break
-        spare[arc.id + 1] -= amount
-        if spare[arc.id + 1] == 0 { _ = carrying[node].pop() }
+      for node in nodes[..nodes.size - 1] {
+        edit loads = loads_from[node]
+        loads[loads.size - 1].amount -= amount
+        if loads[loads.size - 1].amount == 0 { _ = loads.pop() }
       }
 
       routes.push(Route { nodes, amount })
@@ -127,6 +135,59 @@ fn Network.routes_of(self, take spare: List<Int>, supplies: [Quota]) -> List<Rou
   }
 
   routes
+}
+
+// Returns what more a path could carry, which is 0 if it lacks an edge.
+pub fn Flow.room_along(self, path: [Node]) -> Int {
+  var room = unlimited
+  for at in 1..path.size {
+    arc = @network.arc_between(path[at - 1], path[at]) else return 0
+    room = min(room, @search.spare[arc])
+  }
+
+  room
+}
+
+// Moves as much of a route as fits onto another path, and returns whether any did.
+pub fn Flow.divert(edit self, edit route: Route, path: [Node]) -> Bool {
+  require path.first() == route.nodes.first(), path.last() == route.nodes.last()
+
+  // The route is taken out first, since the path may share its edges.
+  @add_along(route.nodes, -route.amount)
+  moved = min(route.amount, @room_along(path))
+  route.amount -= moved
+  @add_along(path, moved)
+  @add_along(route.nodes, route.amount)
+  moved > 0
+}
+
+// Gives a favored edge all that it can carry, by moving anything but what the favored edges carry.
+pub fn Flow.fill_favored(edit self, from: Node, to: Node) {
+  kept = @search.set_aside_favored(@network)
+  @search.room[from] = unlimited
+  @search.restart()
+  gained = @search.send(@network, Quota { node: to, amount: unlimited })
+  @search.room[from] = 0
+  @search.restore_favored(@network, kept)
+  @add_along([from, to], gained)
+}
+
+// Fills the edges of each source and each sink in order again, as `best_flow` left them.
+pub fn Flow.settle_ties(edit self) { @search.settle_ties(@network, @sources, @sinks) }
+
+fn Flow.add_along(edit self, path: [Node], amount: Int) {
+  if amount == 0 { return }
+  for at in 1..path.size {
+    arc = @network.arc_between(path[at - 1], path[at]) else panic("only edges carry any flow")
+    @search.spare[arc] -= amount
+    @search.spare[arc ^ 1] += amount
+  }
+}
+
+// Looks from the node that has fewer arcs, since the other may have thousands.
+fn Network.arc_between(self, from: Node, to: Node) -> ArcId? {
+  if @arcs_from[to].size < @arcs_from[from].size { return (try @arc_between(to, from)) ^ 1 }
+  @arcs_from[from].first_where(arc => arc.target == to)?.id
 }
 
 // A search for shortest augmenting paths, by distance labels. The labels stay valid from one source
@@ -151,8 +212,7 @@ fn Search.new(network: Network, sinks: [Quota], is_backward: Bool) -> Search {
 
 // Takes a best flow, and moves it toward the first edges of each source and each sink.
 fn Search.settle_ties(edit self, network: Network, sources: [Node], sinks: [Node]) {
-  // What the favored edges carry is set aside, so that no path can take it back.
-  kept = network.favored.map(arc => replace(edit @spare[arc + 1], 0))
+  kept = @set_aside_favored(network)
   for starts in [sources, sinks] {
     @fill_in_order(network, starts)
 
@@ -160,6 +220,15 @@ fn Search.settle_ties(edit self, network: Network, sources: [Node], sinks: [Node
     for arc in 0..@spare.size by 2 { @spare.swap(arc, arc + 1) }
   }
 
+  @restore_favored(network, kept)
+}
+
+// Takes away and returns what the favored edges carry, so that no path can take it back.
+fn Search.set_aside_favored(edit self, network: Network) -> List<Int> {
+  network.favored.map(arc => replace(edit @spare[arc + 1], 0))
+}
+
+fn Search.restore_favored(edit self, network: Network, kept: [Int]) {
   for at, arc in network.favored { @spare[arc + 1] += kept[at] }
 }
 

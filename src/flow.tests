@@ -9,24 +9,24 @@ fn network_of(node_count: Size, edges: [(Node, Node, Int)]) -> Network {
 
 test "an earlier source moves over for a later one that has no other way" {
   network = network_of(7, [(0, 2, 5), (2, 3, 5), (2, 4, 5), (1, 3, 5), (3, 5, 5), (4, 6, 5)])
-  expect network.best_routes([0, 1], [5, 6])
+  expect network.best_flow([0, 1], [5, 6]).routes()
     == [Route { nodes: [0, 2, 4, 6], amount: 5 }, Route { nodes: [1, 3, 5], amount: 5 }]
 }
 
 test "a detour only carries what the other edges can't, even if it's shorter" {
   var network = network_of(4, [(0, 1, 3), (1, 2, 3), (2, 3, 5)])
   network.connect_as_detour(0, 2)
-  expect network.best_routes([0], [3])
+  expect network.best_flow([0], [3]).routes()
     == [Route { nodes: [0, 2, 3], amount: 2 }, Route { nodes: [0, 1, 2, 3], amount: 3 }]
 }
 
 test "the first edge of a source or a sink is filled first, even if its path is longer" {
   from_source = network_of(5, [(0, 1, 5), (0, 2, 5), (1, 2, 5), (2, 3, 7), (3, 4, 7)])
-  expect from_source.best_routes([0], [4])
+  expect from_source.best_flow([0], [4]).routes()
     == [Route { nodes: [0, 2, 3, 4], amount: 2 }, Route { nodes: [0, 1, 2, 3, 4], amount: 5 }]
 
   to_sink = network_of(4, [(0, 1, 7), (1, 2, 5), (2, 3, 5), (1, 3, 5)])
-  expect to_sink.best_routes([0], [3])
+  expect to_sink.best_flow([0], [3]).routes()
     == [Route { nodes: [0, 1, 3], amount: 2 }, Route { nodes: [0, 1, 2, 3], amount: 5 }]
 }
 
@@ -34,8 +34,28 @@ test "a favored edge keeps what it carries, though a source's first edge could t
   var network = network_of(5, [(0, 1, 5), (0, 2, 5), (3, 4, 7)])
   network.connect_as_detour(1, 3)
   network.connect_as_favored(2, 3)
-  expect network.best_routes([0], [4])
+  expect network.best_flow([0], [4]).routes()
     == [Route { nodes: [0, 2, 3, 4], amount: 5 }, Route { nodes: [0, 1, 3, 4], amount: 2 }]
+}
+
+test "a route is diverted as far as the other path has room, counting the edges that they share" {
+  var best =
+    network_of(5, [(0, 1, 5), (0, 2, 3), (1, 3, 5), (2, 3, 5), (3, 4, 5)]).best_flow([0], [4])
+  var route = best.routes()[0]
+  expect not best.divert(edit route, [0, 2, 4])
+  expect best.divert(edit route, [0, 2, 3, 4])
+  expect route == Route { nodes: [0, 1, 3, 4], amount: 2 }
+  expect best.routes() == [Route { nodes: [0, 2, 3, 4], amount: 3 }, route]
+}
+
+test "a favored edge is filled from the other edges, but not from one that's also favored" {
+  var network = network_of(6, [(0, 1, 2), (0, 2, 3), (0, 3, 9), (1, 4, 9), (4, 5, 5)])
+  network.connect_as_favored(2, 4)
+  network.connect_as_favored(3, 4)
+  var best = network.best_flow([0], [5])
+  best.fill_favored(3, 4)
+  expect best.routes()
+    == [Route { nodes: [0, 3, 4, 5], amount: 2 }, Route { nodes: [0, 2, 4, 5], amount: 3 }]
 }
 
 // The most that can flow between two sets of nodes is the capacity of the smallest cut between
@@ -63,7 +83,7 @@ test "the first sources and the first sinks get all that any flow could give the
     }
   }
 
-  routes = network_of(10, edges).best_routes(sources, sinks)
+  routes = network_of(10, edges).best_flow(sources, sinks).routes()
   for (from, to, capacity) in edges {
     using = routes.filter(route => route.nodes.find(from) is some(at) and route.nodes[at + 1] == to)
     expect using.sum(route => route.amount) <= capacity

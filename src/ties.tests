@@ -177,6 +177,21 @@ test "a company gives one loss and is given another, if that saves more tax" {
   expect report.tax_saved == 25_000
 }
 
+test "own use isn't raised a cent at a time, where names would hand each cent back" {
+  // Each cent that S takes back from P leaves room for another, and P's name comes first.
+  expect settled([
+    company("P", [year(2023, 0), year(2024, -10_000_000), year(2025, 10_000_000.01)]),
+    company("S", [year(2023, 10_000_000), year(2024, -10_000_000), year(2025, 10_000_000)]),
+    company("T", [year(2023, -10_000_000), year(2024, 0), year(2025, 10_000_000)]),
+  ])
+    == [
+      "T gives S 10000000.00",
+      "S pays T 2500000.00",
+      "P is taxed on 0.01",
+      "T is taxed on 10000000.00",
+    ]
+}
+
 test "a fixed price is paid even where it's more than the tax saved" {
   companies = [company("P", [year(2025, 1000, 10)]), company("S", [year(2025, -1000)])]
   rules = Rules { ..usual_rules, compensation: :percent_of_loss(20) }

@@ -138,6 +138,23 @@ def check_keeping():
     assert run(group, "schedule")["profits"] == report["profits"]
 
 
+def check_own_use():
+    """Each S has a loss for 2025, when its profit ties with that of every P, whose names come first."""
+    results = {"P": [-1000, 0, 1000], "S": [1000, -1000, 1000]}
+    companies = [
+        {"name": f"{kind}{number}", "periods": [
+            {"from": f"{year}-01-01", "to": f"{year}-12-31", "result": result, "tax_rate": 25}
+            for year, result in enumerate(results[kind], 2023)
+        ]}
+        for kind in results
+        for number in range(500)
+    ]
+    holdings = [{"owner": "P0", "company": c["name"], "percent": 100, "from": "2010-01-01"} for c in companies[1:]]
+    report = run({"rules": {"ownership": {"at_least": 75}}, "companies": companies, "holdings": holdings}, "schedule")
+    assert {row["profit_period"]["to"] for row in report["transfers"]} == {"2023-12-31"}
+    assert [row["amount"] for row in report["own_use"]] == [1000] * 500
+
+
 if __name__ == "__main__":
     group = make_group(company_count=300, year_count=6, purchase_count=30)
     report = run(group, "schedule")
@@ -149,3 +166,4 @@ if __name__ == "__main__":
     check_long_history()
     check_filing()
     check_keeping()
+    check_own_use()
