@@ -1,5 +1,5 @@
-import ./builders { company, date, holds }
-import ./group { Rules }
+import ./builders { company, date, holds, year }
+import ./group { Rules, Threshold }
 
 test "a stake that's a hair over the threshold meets it, though it's shown rounded down" {
   // A's stake in C is 50.0000005%.
@@ -12,4 +12,40 @@ test "a stake that's a hair over the threshold meets it, though it's shown round
   expect stakes_on(input, date("2025-01-01"))
     .has(StakeRow { owner: "A", company: "C", percent: 50, meets_threshold: true })
   expect qualifying_pairs(input).map(row => "{row.one} {row.other}") == ["A C"]
+}
+
+// P holds 60% of each of C1 to C79, apart from the first, and each of those holds 20% of the next.
+fn long_ring(ownership: Threshold, share_of_first: Percent) -> Group {
+  var input = Group {
+    rules: Rules { ownership },
+    companies: [company("P", [year(2025, 100_000)])],
+    holdings: [],
+  }
+
+  for number in 1..=79 {
+    name = "C{number}"
+    input.companies.push(
+      if number == 40 { company(name, [year(2025, -100_000)]) } else { company(name) }
+    )
+    input.holdings.push(holds("P", if number == 1 { share_of_first } else { 60 }, name))
+    input.holdings.push(holds(name, 20, "C{number % 79 + 1}"))
+  }
+
+  input
+}
+
+test "a stake that's at the threshold, or off it in the 34th decimal place, is decided exactly" {
+  (threshold, share_of_first, percent, meets_threshold) = each(
+    (Threshold.at_least(75), Percent(60), Percent(75), true),
+    (Threshold.more_than(75), Percent(60), Percent(75), false),
+    (Threshold.at_least(75), Percent(59.999999), Percent(74.999999), false),
+    (Threshold.more_than(75), Percent(60.000001), Percent(75), true),
+  )
+
+  input = long_ring(threshold, share_of_first)
+  expect stakes_on(input, date("2025-01-01"))
+    .has(StakeRow { owner: "P", company: "C40", percent, meets_threshold })
+  given = report.Report.of(input).transfers
+    .map(row => "{row.loss_company} gives {row.profit_company} {row.amount}")
+  expect given.join("; ") == if meets_threshold { "C40 gives P 100000.00" } else { "" }
 }
