@@ -2,10 +2,12 @@
 """Runs groups with many cross-holdings through $PROGRAM, and allows each command ten seconds."""
 import json
 import os
+import random
 import subprocess
-from decimal import Decimal
+from decimal import ROUND_FLOOR, Decimal, getcontext
 
 COUNT = 80
+getcontext().prec = 70
 
 
 def run(holdings, command, *options):
@@ -47,5 +49,50 @@ def check_small_holdings():
     assert [row["owner"] for row in stakes if row["meets_threshold"]] == ["C0"] * 79
 
 
+def draw_ring(rng, sister_count, sisters_total, parent_part):
+    """Sisters hold about `sisters_total` percent of each subsidiary, and C0 a part of the rest."""
+    holdings = []
+    for number in range(1, COUNT):
+        most = int(sisters_total * 10**6 / sister_count)
+        millionths = {owner: most - rng.randrange(10**5) for owner in rng.sample(range(1, COUNT), sister_count)}
+        holdings += [holding(owner, share / 10**6, number, bought(number)) for owner, share in millionths.items()]
+        holdings.append(holding(0, int((10**8 - sum(millionths.values())) * parent_part) / 10**6, number))
+    return holdings
+
+
+def stakes_by_inversion(holdings):
+    """Sums every chain by inverting a matrix, and divides out those that pass back through the owner."""
+    sums = [[Decimal(owner == company) for company in range(COUNT)] for owner in range(COUNT)]
+    for held in holdings:
+        sums[int(held["owner"][1:])][int(held["company"][1:])] -= Decimal(str(held["percent"])) / 100
+    for at in range(COUNT):
+        pivot, sums[at][at] = sums[at][at], 1
+        sums[at] = [value / pivot for value in sums[at]]
+        for other, row in enumerate(sums):
+            if other != at:
+                factor, row[at] = row[at], 0
+                sums[other] = [value - factor * solved for value, solved in zip(row, sums[at])]
+    return {
+        (f"C{owner}", f"C{company}"): round(100 * row[company] / row[owner], 50)
+        for owner, row in enumerate(sums)
+        for company in range(COUNT)
+        if company != owner and row[company]
+    }
+
+
+def check_drawn_rings():
+    """The ring may be thin or dense, hold little or nearly all of itself, and change on 30 days."""
+    rng = random.Random(1)
+    for sister_count, sisters_total, parent_part in [(1, 20, 0.75), (2, 6, 1), (3, 40, 0.8), (10, 20, 1), (3, 99.9, 1)]:
+        holdings = draw_ring(rng, sister_count, sisters_total, parent_part)
+        run(holdings, "schedule")
+        rows = run(holdings, "stakes", "--on", "2025-12-31")
+        assert {(row["owner"], row["company"]): (row["percent"], row["meets_threshold"]) for row in rows} == {
+            pair: (stake.quantize(Decimal("0.000001"), ROUND_FLOOR), stake >= 75)
+            for pair, stake in stakes_by_inversion(holdings).items()
+        }
+
+
 if __name__ == "__main__":
     check_small_holdings()
+    check_drawn_rings()
