@@ -9,8 +9,10 @@ pub type Fraction { numerator: Nat, denominator: Nat }
 pub fn Fraction.zero() -> Fraction { Fraction { numerator: nat(0), denominator: nat(1) } }
 pub fn Fraction.one() -> Fraction { Fraction { numerator: nat(1), denominator: nat(1) } }
 
+pub fn Fraction.of(part: Int, whole: Int) -> Fraction { reduced(nat(part), nat(whole)) }
+
 pub fn Fraction.of_percent(percent: Percent) -> Fraction {
-  reduced(nat(percent.units), nat(money.whole_units))
+  Fraction.of(percent.units, money.whole_units)
 }
 
 // Rounds down, so that a stake that's short of the threshold never looks as if it reached it. The

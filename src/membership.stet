@@ -114,10 +114,8 @@ fn trace_parents(group: CheckedGroup, links: [Link]) -> List<List<CompanyId>> {
   register = Register.of(group.companies.size, links)
   var parents = List.filled(group.companies.size, List<CompanyId>())
   for owner in 0..group.companies.size {
-    for company, stake in register.stakes_of(owner) {
-      if company == owner or ownership.meets(stake, group.rules.ownership) {
-        parents[company].push(owner)
-      }
+    for company, meets in register.meets_threshold(owner, group.rules.ownership) {
+      if company == owner or meets { parents[company].push(owner) }
     }
   }
 

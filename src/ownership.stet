@@ -1,8 +1,10 @@
 // Traces who owns how much of whom on one day, directly or through other companies.
 import graph { Graph }
+import ./bounds { Bounds }
 import ./days { Day }
 import ./fraction { Fraction }
 import ./group { CheckedGroup, CompanyId, Link, Threshold }
+import ./money { Percent }
 
 // The shareholdings on one day.
 pub type Register {
@@ -13,7 +15,7 @@ pub type Register {
   rings: List<List<Int>>,
 }
 
-data Shareholder { owner: CompanyId, share: Fraction }
+data Shareholder { owner: CompanyId, percent: Percent }
 
 pub fn Register.on(group: CheckedGroup, day: Day) -> Register {
   Register.of(group.companies.size, group.links_on(day))
@@ -25,8 +27,7 @@ pub fn Register.of(company_count: Size, links: [Link]) -> Register {
   var held = List.filled(company_count, List<Int>())
   for link in links {
     if link.percent == 0 { continue }
-    share = Fraction.of_percent(link.percent)
-    shareholders[link.company].push(Shareholder { owner: link.owner, share })
+    shareholders[link.company].push(Shareholder { owner: link.owner, percent: link.percent })
     held[link.owner].push(link.company)
   }
 
@@ -35,19 +36,87 @@ pub fn Register.of(company_count: Size, links: [Link]) -> Register {
   Register { shareholders, holds_shares_in, rings }
 }
 
-// Returns the stake that `owner` has in each company that it owns any of, counting all of itself.
-// Shares multiply along a chain of holdings, and separate chains add up.
-pub fn Register.stakes_of(self, owner: CompanyId) -> Map<Int, Fraction> {
-  // allow(slow-guard): the list that it checks has one item.
-  is_owned = @holds_shares_in.reached([owner])
-  var stakes = Map<Int, Fraction>()
-  stakes[owner] = Fraction.one()
-  for ring in @rings {
-    if is_owned[ring[0]] {
-      @trace_ring(ring.filter(member => member != owner), edit stakes)
+// Returns whether the owner's stake meets the threshold, in each company that it owns any of.
+pub fn Register.meets_threshold(self, owner: CompanyId, threshold: Threshold) -> Map<Int, Bool> {
+  @ask_of_stakes(owner, stake => meets(stake, threshold))
+}
+
+// Returns the owner's stake, rounded down, in each company that it owns any of.
+pub fn Register.percents_of(self, owner: CompanyId) -> Map<Int, Percent> {
+  @ask_of_stakes<Percent>(owner, stake => stake.to_percent())
+}
+
+// Answers a question just as the owner's exact stakes would, but only works those out if their
+// bounds leave it open. An answer that two stakes share has to hold for all between them.
+fn Register.ask_of_stakes<T: Equal + Plain>(
+  self,
+  owner: CompanyId,
+  question: fn(Fraction) -> T,
+) -> Map<Int, T> {
+  rings = @rings_under(owner)
+  var stakes = Map<Int, Bounds>()
+  stakes[owner] = bounds.everything
+  for ring in rings {
+    for member in ring { stakes[member] = bounds.unknown }
+  }
+
+  // More rounds than this would take more steps than solving the largest ring does.
+  most_rounds = (rings.map(ring => ring.size).max() else 1).pow(2)
+  for _ in 0..=most_rounds {
+    has_narrowed = @narrow(rings, edit stakes)
+    if answers_for(stakes, question) is some(answers) { return answers }
+    if not has_narrowed { break }
+  }
+
+  Map.of_pairs(@stakes_of(owner).map((company, stake) => (company, question(stake))))
+}
+
+fn answers_for<T: Equal + Plain>(
+  stakes: Map<Int, Bounds>,
+  question: fn(Fraction) -> T,
+) -> Map<Int, T>? {
+  var answers = Map<Int, T>()
+  for company, stake in stakes { answers[company] = try stake.answer(question) }
+  answers
+}
+
+// Works out each company's bounds again from its shareholders', and returns whether any changed. If
+// theirs hold the exact stakes, so do the new ones.
+fn Register.narrow(self, rings: [List<Int>], edit stakes: Map<Int, Bounds>) -> Bool {
+  var has_narrowed = false
+  for ring in rings {
+    for member in ring {
+      var total = bounds.nothing
+      for holder in @shareholders[member] {
+        if stakes.get(holder.owner) is some(stake) {
+          total = total.plus(stake.times(holder.percent))
+        }
+      }
+
+      if stakes.put(member, total) != total { has_narrowed = true }
     }
   }
 
+  has_narrowed
+}
+
+// Returns the rings that `owner` owns any of, in order, and without the owner itself.
+fn Register.rings_under(self, owner: CompanyId) -> List<List<Int>> {
+  // allow(slow-guard): the list that it checks has one item.
+  is_owned = @holds_shares_in.reached([owner])
+  @rings.filter_map(ring => if is_owned[ring[0]] {
+    ring.filter(member => member != owner)
+  } else {
+    none
+  })
+}
+
+// Returns the stake that `owner` has in each company that it owns any of, counting all of itself.
+// Shares multiply along a chain of holdings, and separate chains add up.
+fn Register.stakes_of(self, owner: CompanyId) -> Map<Int, Fraction> {
+  var stakes = Map<Int, Fraction>()
+  stakes[owner] = Fraction.one()
+  for ring in @rings_under(owner) { @trace_ring(ring, edit stakes) }
   stakes
 }
 
@@ -69,10 +138,11 @@ fn Register.equation_for(
 ) -> Equation {
   var known = Fraction.zero(), through = List.filled(members.size, Fraction.zero())
   for holder in @shareholders[company] {
+    share = Fraction.of_percent(holder.percent)
     if members.find(holder.owner) is some(at) {
-      through[at] = through[at].plus(holder.share)
+      through[at] = through[at].plus(share)
     } else if stakes.get(holder.owner) is some(stake) {
-      known = known.plus(stake.times(holder.share))
+      known = known.plus(stake.times(share))
     }
   }
 
@@ -108,7 +178,7 @@ fn Equation.add(edit self, factor: Fraction, other: Equation) {
   }
 }
 
-pub fn meets(stake: Fraction, threshold: Threshold) -> Bool {
+fn meets(stake: Fraction, threshold: Threshold) -> Bool {
   match threshold {
     :at_least(percent) => stake.compare(Fraction.of_percent(percent)) >= 0
     :more_than(percent) => stake.compare(Fraction.of_percent(percent)) > 0

@@ -1,3 +1,4 @@
+import random
 import ./builders { company, date, group_of, holds }
 import ./group { Holding }
 import ./money { Percentage }
@@ -84,5 +85,44 @@ test "stakes are the limit of following ever longer chains" (
 
   for id, stake in stakes_of_a(holdings) {
     expect (F64(stake.to_percent()) - 100.0 * expected[id]).abs() < 0.000002
+  }
+}
+
+// Returns eight companies that hold each other in round shares, which can add up to a threshold,
+// and in tiny ones, which can miss it by less than any bounds show.
+fn draw_register(edit rng: random.Rng) -> Register {
+  shares: List<Percent> = [0.000001, 0.000001, 20, 25, 33.333333, 50, 60, 99.999999, 100]
+  var links = List<Link>()
+  for held in 0..8 {
+    var left = Percent(100)
+    for _ in 0..3 {
+      percent = min(left, shares[rng.below(shares.size)])
+      links.push(Link { owner: rng.below(8), company: held, percent, days: days.all_time })
+      left -= percent
+    }
+  }
+
+  Register.of(8, links)
+}
+
+test "a stake is shown and judged as its exact fraction is, however near the threshold" (
+  seed: u64,
+) {
+  var rng = random.new(seed)
+  register = draw_register(edit rng)
+  for owner in 0..8 {
+    exact = register.stakes_of(owner)
+    expect register.percents_of(owner).keys().sorted() == exact.keys().sorted()
+    for held, stake in exact {
+      shown = stake.to_percent()
+      expect register.percents_of(owner)[held] == shown
+
+      var nearest: List<Threshold> = [:more_than(shown)]
+      if shown > 0 { nearest.push(:at_least(shown)) }
+      if shown < 100 { nearest.push(:at_least(shown + 0.000001)) }
+      for threshold in nearest {
+        expect register.meets_threshold(owner, threshold)[held] == meets(stake, threshold)
+      }
+    }
   }
 }

@@ -27,14 +27,15 @@ pub fn stakes_on(input: Group, date: Date) -> List<StakeRow> fails Problem {
   register = Register.on(accepted(input), date.day_number())
   var rows = List<StakeRow>()
   for id, owner in input.companies {
-    stakes = register.stakes_of(id)
-    for held in stakes.keys().sorted() {
+    percents = register.percents_of(id)
+    meets = register.meets_threshold(id, input.rules.ownership)
+    for held in percents.keys().sorted() {
       if held == id { continue }
       rows.push(StakeRow {
         owner: owner.name,
         company: input.companies[held].name,
-        percent: stakes[held].to_percent(),
-        meets_threshold: ownership.meets(stakes[held], input.rules.ownership),
+        percent: percents[held],
+        meets_threshold: meets[held],
       })
     }
   }
