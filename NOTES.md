@@ -17,6 +17,7 @@
 11. Relief that the program itself listed is never refused while the facts behind it stand, however often it's filed again. Filed with the same group, it leaves nothing new and nothing due.
 12. No new relief, own use or transfer, takes a period's taxable profit below what it keeps, even if a loss then expires. Filed relief counts first. By rule 6, no more tax saving is given up than that requires.
 13. No new transfer is made, even in part, where own use ties with it and could replace it with no other relief changed. A company doesn't give a loss that could relieve a profit of its own that ties with the one relieved, and isn't given one where it could use a loss of its own that ties with it.
+14. Whether a stake meets the threshold is decided exactly, however close it is.
 
 ## Other rules that a user would notice
 - A jurisdiction has four limits: the ownership threshold, the years that a loss lasts, who may use a carried loss, and a cap on the relief of each profit. The cap is for each company and counts all relief. There's no allowance shared by a whole group, no cap on carried losses alone, and no carrying back.

@@ -93,9 +93,11 @@ fn main() {
 }
 ```
 
-A `Group` is plain data, which you can also build in code. `relief.entries_to_file`, `relief.qualifying_pairs` and `relief.stakes_on` give the other three answers. The library uses no ports. Its steps, in order, are these modules in src/: group, ownership, membership, accounts, filed (which uses lookup and remainder), assign (which uses flow and own_use, and fills a ledger), and then filing, or schedule, settlement and report.
+A `Group` is plain data, which you can also build in code. `relief.entries_to_file`, `relief.qualifying_pairs` and `relief.stakes_on` give the other three answers. The library uses no ports. Its steps, in order, are these modules in src/: group, ownership (which uses bounds and fraction), membership, accounts, filed (which uses lookup and remainder), assign (which uses flow and own_use, and fills a ledger), and then filing, or schedule, settlement and report.
 
 A generated group of 300 companies, with 6 years and 30 purchases, takes about a second, and less with five of its years filed. Every date in an entry cuts the calendar for the whole group, so with 3,000 entries that end on any day of the year, it takes about 20 seconds and 1.6 GB. One of 1,000, with 10 years and 100 purchases, takes about 20 seconds and 1.5 GB. The whole group is traced again for each day on which a holding changes. `schedule` only does that from its first loss or period to its last, but `pairs` does it for all of time, and takes about 30 seconds for 1,000 companies that were each bought on a different day.
+
+Cross-holdings cost more, since each company in a ring has a stake in every other. With 30 purchases, a schedule takes under a second for a ring of 80 companies, and about 2 seconds for one of 300 in which two sisters hold a few percent of each. The threshold is always decided exactly. Cheap bounds settle most stakes, but one that's exactly at the threshold, or a hair from it, can need its ring solved in exact fractions, for that owner and each day on which a holding changes. That takes under half a second each time for 80 companies, and about 10 seconds for those 300. `stakes` also does it for a stake that a ring brings to a round figure, such as 100%, and for many stakes if a ring holds nearly all of itself.
 
 ## What's proved, and what's tested
 
@@ -132,7 +134,7 @@ Three finer rules are checked as each piece of relief is assigned. They aren't p
 - Under `same_group`, a carried loss comes only from the days when both companies qualified. So a buyer gets none from before it bought.
 
 **Only tested.** A report that gave no relief, or a program that refused every group, would meet all of the claims above. So drawn groups of four companies are compared with an independent model, in src/model.tests. They have cross-holdings, caps with allowances, profit that's kept taxable, losses that last whole years, and amounts with odd cents.
-- Tracing one day's stakes, and comparing them with the threshold.
+- Tracing one day's stakes, and comparing them with the threshold. src/ownership.tests compares the answers from bounds with exact fractions, and test/cross_holdings.py checks and times rings of 80 companies.
 - That valid groups are accepted and others refused, and that the checks above never fail.
 - That no other assignment saves more tax or lets less expire, and that losses and profits go in the order in NOTES.md. With odd cents, the schedule is exactly the best for the rounded shares, and misses the best for exact shares by no more than was rounded off. The rule on rounding in NOTES.md says how much that can be.
 - That `keep_taxable` gives up no more tax saving than it has to, and that changing it never has a filed entry refused.

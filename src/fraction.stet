@@ -1,6 +1,6 @@
 // Exact fractions of a company. A stake is never rounded, since one that's a hair from the
 // threshold decides whether there's any relief at all.
-import big { Nat }
+import big { Integer, Nat }
 import ./money { Percent, Percentage }
 
 // It's kept in its lowest terms, so equal fractions have equal parts.
@@ -34,14 +34,60 @@ pub fn Fraction.plus(self, other: Fraction) -> Fraction {
   reduced(sum, @denominator.mul(other.denominator))
 }
 
-pub fn Fraction.times(self, other: Fraction) -> Fraction {
-  reduced(@numerator.mul(other.numerator), @denominator.mul(other.denominator))
+pub fn Fraction.times(self, factor: Int) -> Fraction {
+  reduced(@numerator.mul(nat(factor)), @denominator)
 }
 
-// Returns 1 + self + self² + …, or none if that has no limit.
-pub fn Fraction.sum_of_powers(self) -> Fraction? {
-  rest = try @denominator.checked_sub(@numerator)
-  if rest.is_zero() { none } else { reduced(@denominator, rest) }
+// The unknowns, each multiplied by its weight, add up to the total.
+pub data Equation { weights: List<Int>, total: Fraction }
+
+// Solves for unknowns that aren't negative, taking the nth from the nth equation. Returns none if
+// one of them drops out of its equation.
+//
+// Reducing a fraction at each step would take most of the time. So this is Bareiss's elimination,
+// which stays in whole numbers, and whose divisions are all exact.
+pub fn solve(equations: [Equation]) -> List<Fraction>? {
+  var common = nat(1)
+  for equation in equations {
+    common = common.mul(reduced(common, equation.total.denominator).denominator)
+  }
+
+  // Each row ends with its total, over the common denominator.
+  var rows = equations.map(equation => {
+    total = equation.total.numerator.mul(quotient(common, equation.total.denominator))
+    equation.weights.map(Integer.from_int) + [total.to_integer()]
+  })
+
+  determinant = try eliminate(edit rows)
+  var numerators = List.filled(rows.size, Integer.from_int(0))
+  for at, row in reverse rows {
+    var rest = row[rows.size].mul(determinant)
+    for later in at + 1..rows.size { rest = rest.sub(row[later].mul(numerators[later])) }
+    numerators[at] = (try rest.div_rem_floor(row[at])).quotient
+  }
+
+  denominator = common.mul(determinant.magnitude)
+  numerators.map(numerator => reduced(numerator.magnitude, denominator))
+}
+
+// Takes each row's unknown out of the rows after it, and returns the determinant.
+fn eliminate(edit rows: List<List<Integer>>) -> Integer? {
+  var divisor = Integer.from_int(1)
+  for at in 0..rows.size {
+    pivot = copy rows[at]
+    for edit row in rows[at + 1..] {
+      factor = replace(edit row[at], Integer.from_int(0))
+      for column in at + 1..row.size {
+        if factor.is_zero() and row[column].is_zero() { continue }
+        crossed = row[column].mul(pivot[at]).sub(factor.mul(pivot[column]))
+        row[column] = (try crossed.div_rem_floor(divisor)).quotient
+      }
+    }
+
+    divisor = pivot[at]
+  }
+
+  divisor
 }
 
 fn nat(number: Int) -> Nat { Nat.from_u64(u64(number)) }

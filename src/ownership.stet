@@ -2,7 +2,7 @@
 import graph { Graph }
 import ./bounds { Bounds }
 import ./days { Day }
-import ./fraction { Fraction }
+import ./fraction { Equation, Fraction }
 import ./group { CheckedGroup, CompanyId, Link, Threshold }
 import ./money { Percent }
 
@@ -120,62 +120,25 @@ fn Register.stakes_of(self, owner: CompanyId) -> Map<Int, Fraction> {
   stakes
 }
 
-// Adds the stakes in a ring's members, given those in the companies above it.
+// Adds the stakes in a ring's members, given those in the companies above it. The stake in each
+// member, less what comes through the ring, is what comes from above.
 fn Register.trace_ring(self, members: [Int], edit stakes: Map<Int, Fraction>) {
-  var equations = members.map(member => @equation_for(member, members, stakes))
-  solve(edit equations)
-  for at, member in members { stakes[member] = equations[at].known }
-}
-
-// The stake in one member of a ring is `known`, plus `through[i]` of the stake in member i.
-data Equation { known: Fraction, through: List<Fraction> }
-
-fn Register.equation_for(
-  self,
-  company: Int,
-  members: [Int],
-  stakes: Map<Int, Fraction>,
-) -> Equation {
-  var known = Fraction.zero(), through = List.filled(members.size, Fraction.zero())
-  for holder in @shareholders[company] {
-    share = Fraction.of_percent(holder.percent)
-    if members.find(holder.owner) is some(at) {
-      through[at] = through[at].plus(share)
-    } else if stakes.get(holder.owner) is some(stake) {
-      known = known.plus(stake.times(share))
-    }
-  }
-
-  Equation { known, through }
-}
-
-// Eliminates each member in turn, which leaves every stake in its equation's `known`.
-fn solve(edit equations: List<Equation>) {
-  for member in 0..equations.size {
-    own_share = replace(edit equations[member].through[member], Fraction.zero())
-    if not own_share.is_zero() {
-      rounds = own_share.sum_of_powers() else panic("part of a traced ring is held from outside it")
-      equations[member].scale(rounds)
+  equations = members.map(member => {
+    var weights = members.map(other => if other == member { money.whole_units } else { 0 })
+    var total = Fraction.zero()
+    for holder in @shareholders[member] {
+      if members.find(holder.owner) is some(at) {
+        weights[at] -= holder.percent.units
+      } else if stakes.get(holder.owner) is some(stake) {
+        total = total.plus(stake.times(holder.percent.units))
+      }
     }
 
-    solved = copy equations[member]
-    for edit equation in equations {
-      share = replace(edit equation.through[member], Fraction.zero())
-      if not share.is_zero() { equation.add(share, solved) }
-    }
-  }
-}
+    Equation { weights, total }
+  })
 
-fn Equation.scale(edit self, factor: Fraction) {
-  @known = @known.times(factor)
-  for edit share in @through { share = share.times(factor) }
-}
-
-fn Equation.add(edit self, factor: Fraction, other: Equation) {
-  @known = @known.plus(other.known.times(factor))
-  for at, share in other.through {
-    if not share.is_zero() { @through[at] = @through[at].plus(share.times(factor)) }
-  }
+  solved = fraction.solve(equations) else panic("part of a traced ring is held from outside it")
+  for at, member in members { stakes[member] = solved[at] }
 }
 
 fn meets(stake: Fraction, threshold: Threshold) -> Bool {
