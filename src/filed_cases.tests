@@ -222,3 +222,10 @@ test "the workings refuse the same entries as a schedule" {
   expect workings.stakes_on(refused, builders.date("2025-01-01")) fails :over_filed(_, _, _, _)
   expect workings.qualifying_pairs(accepted).size == 3
 }
+
+test "identical entries add up" {
+  companies = [company("P", [year(2025, 100_000, 30)]), company("S", [year(2025, -100_000)])]
+  half = filed("S", 2025, "P", "2025-01-01", "2025-12-31", 50_000)
+  expect outcome(groups(companies, [half, half]))
+    == ["S 2025 gives P 2025 100000.00, 100000.00 filed", "P pays S 30000.00, 0.00 due"]
+}

@@ -1,6 +1,8 @@
 // These tests run the real main on a simulated machine.
 import tasks
 import server/scenarios { CommandResult, run_command, start_command }
+import ./builders { company, holds, usual_rules, year }
+import ./money { Percentage }
 
 const demo: Str = embed "../demo/group.json"
 const demo_schedule: Str = embed "../demo/schedule.txt"
@@ -166,6 +168,35 @@ test "bad input exits with 1, and a missing file with 2" with scenarios {
     expect run_command("schedule x")
       == CommandResult { exit_code: 2, stderr: "relief: \"x\": no such file or folder\n" }
   })
+}
+
+// P earns 100,000 and S loses as much. Each of P's holdings in S is a percentage and a year.
+fn group_holding(lots: [(Int, Int)]) -> Text {
+  companies = [company("P", [year(2025, 100_000)]), company("S", [year(2025, -100_000)])]
+  holdings = lots.map(((percent, since)) => holds("P", Percentage(percent), "S", "{since}-01-01"))
+  json.encode(Group { rules: usual_rules, companies, holdings })
+}
+
+test "every command refuses a holding that's listed twice, next to itself or not" with scenarios {
+  inputs = [
+    group_holding([(40, 2010), (40, 2010)]),
+    group_holding([(40, 2010), (1, 2012), (40, 2010)]),
+  ]
+  stderr = "relief: P's holding in S from 2010-01-01 is listed twice\n"
+  with_tool(() => {
+    for input in inputs {
+      for command in ["schedule -", "filing -", "pairs -", "stakes - --on 2025-01-01"] {
+        expect run_command(command, input) == CommandResult { exit_code: 1, stderr }
+      }
+    }
+  })
+}
+
+test "holdings that differ in their dates or percentages add up" {
+  input = group_holding([(40, 2010), each((40, 2012), (35, 2010))])
+  expect Report.of(Group.from_json(input)).transfers
+      .map(row => "{row.loss_company} gives {row.amount}")
+    == ["S gives 100000.00"]
 }
 
 test "damaged input is refused or answered, with no panic or hang" (position: u16, new_byte: u8?) {
