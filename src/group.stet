@@ -205,6 +205,10 @@ pub type CheckedGroup {
   claim every later, company in @companies {
     every earlier in 0..later { @companies[earlier].name != company.name }
   }
+  // No holding counts twice.
+  claim every later, link in @links {
+    every earlier in 0..later { @links[earlier] != link }
+  }
 
 // A holding whose names have been looked up.
 pub data Link { owner: CompanyId, company: CompanyId, percent: Percent, days: Span }
