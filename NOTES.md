@@ -18,6 +18,7 @@
 12. No new relief, own use or transfer, takes a period's taxable profit below what it keeps, even if a loss then expires. Filed relief counts first. By rule 6, no more tax saving is given up than that requires.
 13. No new transfer is made, even in part, where own use ties with it and could replace it with no other relief changed. A company doesn't give a loss that could relieve a profit of its own that ties with the one relieved, and isn't given one where it could use a loss of its own that ties with it.
 14. Whether a stake meets the threshold is decided exactly, however close it is.
+15. A holding that's listed twice never counts twice.
 
 ## Other rules that a user would notice
 - A jurisdiction has four limits: the ownership threshold, the years that a loss lasts, who may use a carried loss, and a cap on the relief of each profit. The cap is for each company and counts all relief. There's no allowance shared by a whole group, no cap on carried losses alone, and no carrying back.
@@ -43,4 +44,5 @@
 - Losses with the same company, dates and expiry count as one for entries, which may exceed their days by 0.05 for each of them. They keep their own rows, and the smallest is used first. An entry can't say which of them it took, so filing can change how relief is split between their rows, and with that a cent of a row's rounding.
 - `filing` adds up repeated entries, and lists new relief a stretch at a time, since that's where it's even. Its list is sorted by names and dates.
 - A refused entry is named as in `filed[0]`, which is the first. `pairs` and `stakes` refuse the same groups as `schedule`.
+- A holding with no `to` has the same dates as one to 9999-12-31, so together they can be a holding that's listed twice. So can two of 0%.
 - Input is refused if a field is unknown, a company is listed twice or not at all, a company's periods overlap, more than 100% of one is held on any day, a loss brought forward isn't from before its company's first period or expires before its own period ends, or the profits and losses add up to more than 92,233,720,368,547,758.07. Names are compared exactly.

@@ -55,8 +55,8 @@ demo/group.json is an example. Dates include both ends, amounts are in one curre
 | … `periods` | `from`, `to`, `result` (below zero for a loss) and `tax_rate` in percent. With `"closed": true`, its profit gets only what's filed, though its loss can still be used. |
 | … `keep_taxable` | In a period, an amount of its profit to leave taxable, as described below. By default it's 0, and it can't be less. |
 | … `brought_forward` | Losses from before the first period: `from` and `to` for when each arose, its `amount`, and `expires` to override the rules. The JSON schedule's `carried_parts` have this form, for a run that leaves out the earlier periods and their entries. |
-| `holdings` | `owner`, `company`, `percent`, `from`, and `to` unless it's still held. They should go back as far as the losses do. |
-| `filed` | Relief that's already filed, for transfers and own use alike. Each entry has `loss_company`, `loss_period`, `profit_company`, `days` and an `amount` that's spread evenly over them. Its loss has to be listed at its full amount. |
+| `holdings` | `owner`, `company`, `percent`, `from`, and `to` unless it's still held. They should go back as far as the losses do. The group is refused if two have the same owner, company, percentage and dates, so put two equal lots in one line. Holdings that differ in any of those add up. |
+| `filed` | Relief that's already filed, for transfers and own use alike. Each entry has `loss_company`, `loss_period`, `profit_company`, `days` and an `amount` that's spread evenly over them. Its loss has to be listed at its full amount. Repeated entries add up. |
 | … `days` | The days relieved, in one of the profit company's periods. They're wholly within the loss's period, and take the loss of the same days, or wholly after it. |
 | … `arose` | After the loss's period, the days whose loss is taken. By default it's the whole period. |
 | … `expires` | Picks one of several losses with the same dates, and is left out for one that never expires. Losses that share that too count as one. |
@@ -108,6 +108,7 @@ Most of the claims are on `Report.of` in src/report.stet, and compare every repo
 If two of a company's losses brought forward have the same dates, the proofs about transfers and own use don't tell which one a row took.
 
 **Proved:**
+- A group is only accepted if no holding is listed twice.
 - There's one row for each loss and each profit that was supplied, with its company, dates and amount.
 - Each loss's used, expired and carried amounts add up to it exactly, and none is below zero.
 - A loss's expiry date is the one that the rules give. What's left has expired exactly when its company's periods reach that date, or any company's period begins after it.

@@ -90,7 +90,14 @@ pub fn draw_group(edit rng: Rng) -> Group {
     larger = [50, 60, 75, 80, 100][rng.below(5)]
     for percent in [larger, 100 - larger] {
       owner = rng.below(if has_rings { 4 } else { held })
-      holdings.push(draw_holding(edit rng, calendar, owner, held, percent))
+      lot = draw_holding(edit rng, calendar, owner, held, percent)
+
+      // Two equal lots go in one line.
+      if holdings.find(lot) is some(at) {
+        holdings[at].percent += lot.percent
+      } else {
+        holdings.push(lot)
+      }
     }
   }
 

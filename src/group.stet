@@ -69,7 +69,7 @@ pub data EarlierLoss { from: Date, to: Date, amount: Amount, expires: Date? = no
   where from <= to, "ends before it begins"
 
 // Shares that are held on each day from `from` to `to`, or still held if there's no `to`. Holdings
-// with the same owner and company add up.
+// with the same owner and company add up, but two with the same percentage and days are refused.
 pub data Holding { owner: Name, company: Name, percent: Percent, from: Date, to: Date? = none }
   where from <= (to else from), "ends before it begins"
 
@@ -112,6 +112,7 @@ pub type Problem =
   | overlapping_periods(name: Text, on: Date)
   | loss_not_earlier(name: Text, arose: Span)
   | loss_expires_early(name: Text, arose: Span)
+  | repeated_holding(owner: Text, company: Text, from: Date)
   | over_owned(name: Text, on: Date)
   | amounts_too_large
   | filed_too_large
@@ -131,6 +132,8 @@ pub Problem is Shown {
         "{name} brings forward a loss of {arose}, which isn't before its first period"
       :loss_expires_early(name, arose) =>
         "{name} brings forward a loss of {arose}, which expires before that period ends"
+      :repeated_holding(owner, company, from) =>
+        "{owner}'s holding in {company} from {from} is listed twice"
       :over_owned(name, on) => "more than 100% of {name} is held on {on}"
       :amounts_too_large => "the profits and losses add up to more than {most_money}"
       :filed_too_large =>
@@ -246,14 +249,20 @@ internal fn Group.checked(self) -> CheckedGroup fails Problem {
     check_dates(company)
   }
 
-  var links = List<Link>()
+  var links = List<Link>(), seen = Set<Link>()
   for done, holding in @holdings {
     invariant links.size == done
     invariant every at, link in links { is_link_for(link, @holdings[at], @companies) }
+    invariant every link in links { seen.has(link) }
 
     owner = ids.get(holding.owner) else fail :unknown_company(holding.owner)
     company = ids.get(holding.company) else fail :unknown_company(holding.company)
-    links.push(Link { owner, company, percent: holding.percent, days: holding.days() })
+    link = Link { owner, company, percent: holding.percent, days: holding.days() }
+    if not seen.add(link) {
+      fail :repeated_holding(holding.owner, holding.company, holding.from)
+    }
+
+    links.push(link)
   }
 
   for _, holdings in @holdings.group_by(holding => holding.company) { check_shares(holdings) }

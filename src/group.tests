@@ -41,6 +41,23 @@ test "a buyer and a seller can't both hold the shares on the day of the sale" {
   )
 }
 
+test "a holding is only repeated if its owner, company, percentage and days are all the same" {
+  companies = [company("A"), company("B"), company("C")]
+  holdings: List<Holding> = [
+    holds("A", 10, "C"),
+    holds("B", 10, "C"),
+    holds("A", 10, "B"),
+    holds("A", 10.000001, "C"),
+    holds("A", 10, "C", "2000-01-02"),
+    holds("A", 10, "C", to: "9999-12-30"),
+  ]
+
+  expect group_of(companies, holdings) succeeds
+  for repeat in holdings + [holds("A", 10, "C", to: "9999-12-31")] {
+    expect group_of(companies, holdings + [repeat]) fails :repeated_holding(_, _, _)
+  }
+}
+
 type Near = Int where 1 <= it <= 9
 type Quarters = Int where 0 <= it <= 4
 
@@ -60,7 +77,7 @@ test "periods are refused exactly when some day is in two of them" (ends: [(Near
   }
 }
 
-test "holdings are refused exactly when they pass 100% on some day" (
+test "holdings are refused exactly when one is repeated, or they pass 100% on some day" (
   drawn: [(Near, Near, Quarters); 3],
 ) {
   holdings = drawn.map(((a, b, quarters)) => {
@@ -74,7 +91,9 @@ test "holdings are refused exactly when they pass 100% on some day" (
   }
 
   companies = [company("A"), company("B")]
-  if is_over {
+  if holdings.any(holding => holdings.count(other => other == holding) > 1) {
+    expect group_of(companies, holdings) fails :repeated_holding("A", "B", _)
+  } else if is_over {
     expect group_of(companies, holdings) fails :over_owned("B", _)
   } else {
     expect group_of(companies, holdings) succeeds

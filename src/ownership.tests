@@ -1,4 +1,5 @@
 import random
+import time { Date }
 import ./builders { company, date, group_of, holds }
 import ./group { Holding }
 import ./money { Percentage }
@@ -65,10 +66,11 @@ test "stakes are the limit of following ever longer chains" (
   drawn: List<(Member, Member, Tenths)>,
 ) {
   var holdings = List<Holding>(), tenths_held = [[0; 4]; 4]
-  for (owner, held, wanted) in drawn {
+  for at, (owner, held, wanted) in drawn {
     tenths = min(wanted, 10 - tenths_held[held].sum())
     tenths_held[held][owner] += tenths
-    holdings.push(holds(names[owner], Percentage(tenths * 10), names[held]))
+    lot = holds(names[owner], Percentage(tenths * 10), names[held])
+    holdings.push(Holding { ..lot, from: Date.from_day_number(at) })
   }
 
   var expected = [1.0, 0.0, 0.0, 0.0]

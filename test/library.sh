@@ -32,6 +32,9 @@ fn main() {
   keeping.companies[0].periods[0].keep_taxable = 600
   for row in Report.of(keeping).profits { Console.print("kept {row.taxable}") }
 
+  pasted = Group { ..group, holdings: group.holdings + group.holdings }
+  _ = Report.of(pasted) catch problem { Console.print("{problem}") }
+
   twins = `{"rules":{"ownership":{"at_least":75}},"companies":[{"name":"P"},{"name":"P"}],"holdings":[]}`
   _ = Report.of(Group.from_json(twins)) catch relief.Problem(problem) { Console.print("{problem}") }
 }
@@ -44,5 +47,6 @@ filed 400.00
 P with S
 P has 80.000000
 kept 600.00
+P's holding in S from 2025-01-01 is listed twice
 P is listed twice
 END
