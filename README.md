@@ -43,6 +43,10 @@ A year later, keep those periods as they were, add the new ones, and give that l
 
 The filed 275,000 stays, and P's first period gets 90,000 more, which it wouldn't with `"closed": true`. What's due is the payment, less what the filed parts alone would cost. The JSON always has `filed` and `due`, and the tables have them if there are entries. `tmp/main filing demo/second_year.json --json` then lists both years' relief, to replace `filed` in the third.
 
+**Dropping an old period brings a used loss back.** If you remove a relieved period and its entries, but keep the loss that relieved it, what they used of that loss is offered again. The input can't show that it was used, so there's no warning. Keep the period and its entries, closed if need be, for as long as the loss is listed in full.
+
+**Filed relief is priced at the rates and terms now given,** since the input doesn't say what was paid. If 100,000 was filed at 25%, and the rate is corrected to 30%, the payment is 30,000 with 0 due. Settle any such difference by hand.
+
 Entries may also be written by hand. The group is refused if one breaks a rule that new relief keeps, or if together they exceed a loss, a profit or a cap by even a cent. **On part of a period, they may exceed the loss or the profit of any run of days by 0.05, and never by 0.06.** Losses that count as one are allowed 0.05 each.
 
 ## The input

@@ -229,3 +229,24 @@ test "identical entries add up" {
   expect outcome(groups(companies, [half, half]))
     == ["S 2025 gives P 2025 100000.00, 100000.00 filed", "P pays S 30000.00, 0.00 due"]
 }
+
+test "a used loss comes back if the period that it relieved is dropped, but not if it's closed" {
+  loser = company("S", [year(2025, -100_000), year(2026, 0)])
+  entry = filed("S", 2025, "P", "2025-01-01", "2025-12-31", 100_000)
+  kept = company("P", [closed(year(2025, 100_000)), year(2026, 100_000)])
+  expect outcome(groups([kept, loser], [entry])) == [
+    "S 2025 gives P 2025 100000.00, 100000.00 filed",
+    "P pays S 25000.00, 0.00 due",
+    "P 2026 is taxed on 100000.00",
+  ]
+
+  expect outcome(groups([company("P", [year(2026, 100_000)]), loser], []))
+    == ["S 2025 gives P 2026 100000.00, 0.00 filed", "P pays S 25000.00, 25000.00 due"]
+}
+
+test "a rate that's corrected after filing changes the payment, and leaves nothing due" {
+  loser = company("S", [year(2025, -100_000)])
+  entries = filing.entries_of(groups([company("P", [year(2025, 100_000, 25)]), loser], [])[0])
+  expect outcome(groups([company("P", [year(2025, 100_000, 30)]), loser], entries))
+    == ["S 2025 gives P 2025 100000.00, 100000.00 filed", "P pays S 30000.00, 0.00 due"]
+}
