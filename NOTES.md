@@ -1,7 +1,7 @@
 # Notes
 
 ## Open questions for the owner
-- What if filed entries already leave less taxable than a period's `keep_taxable`? The ticket doesn't say. For now the group is accepted, the entries stay, and the period gets no new relief, so its taxable profit is below what it keeps. Reducing the entries would break rule 10. Refusing them would break rule 11, since `keep_taxable` is the company's choice and not a fact behind the relief. The output doesn't point out the shortfall.
+None.
 
 ## Rules that must always hold
 1. No unit of loss is used twice, by filed and new relief together.
@@ -15,7 +15,7 @@
 9. The same group gives the same transfers, payments and losses left over, however its lists are ordered. No tax saved is given up to settle a tie.
 10. Filed relief is never reduced, or moved to another loss, profit or day. A closed period's profit gets nothing else.
 11. Relief that the program itself listed is never refused while the facts behind it stand, however often it's filed again. Filed with the same group, it leaves nothing new and nothing due.
-12. No new relief, own use or transfer, takes a period's taxable profit below what it keeps, even if a loss then expires. Filed relief counts first. By rule 6, no more tax saving is given up than that requires.
+12. No new relief, own use or transfer, takes a period's taxable profit below what it keeps, even if a loss then expires. Filed relief counts first. If it already leaves less, the group is accepted, the entries stay, and the period gets nothing new. By rule 6, no more tax saving is given up than this requires.
 13. No new transfer is made, even in part, where own use ties with it and could replace it with no other relief changed. A company doesn't give a loss that could relieve a profit of its own that ties with the one relieved, and isn't given one where it could use a loss of its own that ties with it.
 14. Whether a stake meets the threshold is decided exactly, however close it is.
 15. A holding that's listed twice never counts twice.
