@@ -177,6 +177,24 @@ test "a company gives one loss and is given another, if that saves more tax" {
   expect report.tax_saved == 25_000
 }
 
+test "once own use has replaced a transfer, the first by name still gets all the relief that it can" {
+  // For 2025, S uses its own 100, and both of T's later losses go to P.
+  expect settled([
+    company("P", [year(2023, 300), year(2024, 0), year(2025, 200)]),
+    company("S", [year(2023, -200), year(2024, -100), year(2025, 200)]),
+    company("T", [year(2023, -100), year(2024, -100), year(2025, -100)]),
+  ])
+    == [
+      "S gives P 200.00",
+      "T gives P 100.00",
+      "T gives P 100.00",
+      "T gives P 100.00",
+      "P pays S 50.00",
+      "P pays T 75.00",
+      "S is taxed on 100.00",
+    ]
+}
+
 test "own use isn't raised a cent at a time, where names would hand each cent back" {
   // Each cent that S takes back from P leaves room for another, and P's name comes first.
   expect settled([
