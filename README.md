@@ -16,7 +16,7 @@ Each takes `--json`, and `-` for standard input. The exit code is 1 for a group 
 
 - Two companies qualify on a day if one's stake in the other meets the threshold, or a third company's stakes in both do.
 - Each profit and loss is spread evenly over the days of its period. During that period, a day's loss can only relieve the same day's profit.
-- What's left after the period can relieve later profits, the company's own or a partner's, until it expires.
+- What's left after the period can relieve later profits, the company's own or a partner's, until it expires. It's never carried back.
 - Both companies need an accounting period on the day that's relieved. So give a dormant company periods with a result of 0, or its losses won't be used.
 - What's left of a loss has expired if its own company's periods reach its expiry date, or if that date is before the latest day on which any listed company's period begins. Otherwise it's carried. So a loss that runs out on or after that day, and after its own company's periods, stays carried until a run has later periods. With no periods at all, nothing expires.
 - Where losses or profits tie, no new transfer is made that own use could simply replace, with no other relief changed. After that, the company whose name comes first goes first. The order of the input's lists only affects the order of the rows.
@@ -24,6 +24,8 @@ Each takes `--json`, and `-` for standard input. The exit code is 1 for a group 
 NOTES.md has the finer rules.
 
 ## Filing a year at a time
+
+Adding a period can change earlier relief, unless it's listed in `filed`.
 
 In demo/first_year.json, S loses 365,000 in 2025, and P earns as much in the year from 2025-04-01. They overlap for 275 days, so `tmp/main filing demo/first_year.json --json` lists one entry:
 
