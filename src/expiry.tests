@@ -5,7 +5,7 @@ import ./report { LossRow, Report }
 
 const one_year = Rules { ..usual_rules, carry_forward_years: 1 }
 
-fn outcome(row: LossRow) -> Text {
+fn fate(row: LossRow) -> Text {
   "{row.company}: {row.used} used, {row.expired} expired, {row.carried} carried"
 }
 
@@ -14,7 +14,7 @@ test "a dormant company's loss that ran out years ago has expired" {
   for input in under_p(companies, one_year) {
     report = Report.of(input)
     expect report.transfers.is_empty()
-    expect report.losses.map(outcome) == ["S: 0.00 used, 5000.00 expired, 0.00 carried"]
+    expect report.losses.map(fate) == ["S: 0.00 used, 5000.00 expired, 0.00 carried"]
     expect report.losses[0].expires == date("2016-12-31")
     expect report.losses[0].carried_parts.is_empty()
   }
@@ -28,7 +28,7 @@ test "a loss is carried if it lasts until the day that the latest period begins"
 
   dormant = company("S", [], [loss_of(2015, 5000, expires)])
   for input in under_p([company("P", [year(2025, 100_000)]), dormant], one_year) {
-    expect Report.of(input).losses.map(outcome) == [expected]
+    expect Report.of(input).losses.map(fate) == [expected]
   }
 }
 
@@ -36,11 +36,11 @@ test "a loss that its company's next period could use is carried, until a later 
   behind =
     company("S", [period("2024-04-01", "2025-03-31", 0)], [loss_of(2020, 5000, "2025-06-30")])
   for input in under_p([company("P", [year(2025, 0)]), behind]) {
-    expect Report.of(input).losses.map(outcome) == ["S: 0.00 used, 0.00 expired, 5000.00 carried"]
+    expect Report.of(input).losses.map(fate) == ["S: 0.00 used, 0.00 expired, 5000.00 carried"]
   }
 
   for input in under_p([company("P", [year(2026, 0), year(2025, 0)]), behind]) {
-    expect Report.of(input).losses.map(outcome) == ["S: 0.00 used, 5000.00 expired, 0.00 carried"]
+    expect Report.of(input).losses.map(fate) == ["S: 0.00 used, 5000.00 expired, 0.00 carried"]
   }
 }
 
@@ -55,7 +55,7 @@ test "a loss that outlives its company's periods takes its turn among those that
     report = Report.of(input)
     expect report.payments.map(row => "{row.payer} pays {row.payee} {row.amount}")
       == ["P pays S 250.00"]
-    expect report.losses.map(outcome).sorted() == [
+    expect report.losses.map(fate).sorted() == [
       "S: 1000.00 used, 0.00 expired, 0.00 carried",
       "T: 0.00 used, 1000.00 expired, 0.00 carried",
     ]

@@ -3,6 +3,7 @@ import ./builders { closed, company, dates, filed, holds, period, under_p, usual
 import ./filing
 import ./group { Company, FiledEntry, Group, ProfitCap, Rules }
 import ./money { Money }
+import ./outcomes { outcome }
 import ./report { Report }
 import ./workings
 
@@ -22,31 +23,6 @@ fn groups(
   })
 }
 
-// Returns what's given, paid and left, or why not, and expects the same of every order.
-fn outcome(inputs: [Group]) -> List<Text> {
-  answers = inputs.map(summary)
-  for answer in answers { expect answer == answers[0] }
-  answers[0]
-}
-
-fn summary(input: Group) -> List<Text> {
-  report = Report.of(input) catch problem { return ["{problem}"] }
-  given = report.transfers.map(row => {
-    "{row.loss_company} {row.loss_period.from.year} gives {row.profit_company} "
-      + "{row.profit_period.from.year} {row.amount}, {row.filed} filed"
-  })
-
-  paid = report.payments.map(row => "{row.payer} pays {row.payee} {row.amount}, {row.due} due")
-  carried = report.losses.flat_map(row => row.carried_parts.map(part => {
-    "{row.company} carries {part.amount} of {part.days()}"
-  }))
-
-  taxable = report.profits
-    .filter(row => row.taxable > 0)
-    .map(row => "{row.company} {row.period.from.year} is taxed on {row.taxable}")
-  given.sorted() + paid.sorted() + carried.sorted() + taxable.sorted()
-}
-
 const first_period = period("2025-04-01", "2026-03-31", 365_000)
 
 fn second_run(amount: Money, is_closed: Bool = false, rules: Rules = usual_rules) -> List<Group> {
@@ -59,43 +35,43 @@ fn second_run(amount: Money, is_closed: Bool = false, rules: Rules = usual_rules
   groups(companies, [filed("S", 2025, "P", "2025-04-01", "2025-12-31", amount)], rules)
 }
 
-test "1. the first run gives one entry" {
+test "the first run gives one entry" {
   for input in under_p([company("P", [first_period]), company("S", [year(2025, -365_000)])]) {
     expect filing.entries_of(input) == [filed("S", 2025, "P", "2025-04-01", "2025-12-31", 275_000)]
   }
 }
 
-test "1. a filed period shares its last days with the next year's loss" {
+test "a filed period shares its last days with the next year's loss" {
   expect outcome(second_run(275_000)) == [
     "S 2025 gives P 2025 365000.00, 275000.00 filed",
-    "S 2026 gives P 2026 275000.00, 0.00 filed",
+    "S 2026 gives P 2026 275000.00",
     "P pays S 160000.00, 91250.00 due",
     "S carries 90000.00 of 2026-01-01 to 2026-12-31",
-    "P 2026 is taxed on 90000.00",
+    "P 2026 is taxed on 90000.00 of 365000.00",
   ]
 }
 
-test "2. a closed period gets only what's filed" {
+test "a closed period gets only what's filed" {
   expect outcome(second_run(275_000, is_closed: true)) == [
     "S 2025 gives P 2025 275000.00, 275000.00 filed",
-    "S 2025 gives P 2026 90000.00, 0.00 filed",
-    "S 2026 gives P 2026 185000.00, 0.00 filed",
+    "S 2025 gives P 2026 90000.00",
+    "S 2026 gives P 2026 185000.00",
     "P pays S 137500.00, 68750.00 due",
     "S carries 180000.00 of 2026-01-01 to 2026-12-31",
-    "P 2025 is taxed on 90000.00",
-    "P 2026 is taxed on 90000.00",
+    "P 2025 is taxed on 90000.00 of 365000.00",
+    "P 2026 is taxed on 90000.00 of 365000.00",
   ]
 }
 
-test "3. filed relief counts toward the cap" {
+test "filed relief counts toward the cap" {
   rules = Rules { ..usual_rules, profit_cap: ProfitCap { percent: 50 } }
   expect outcome(second_run(182_500, rules: rules)) == [
     "S 2025 gives P 2025 182500.00, 182500.00 filed",
-    "S 2025 gives P 2026 182500.00, 0.00 filed",
+    "S 2025 gives P 2026 182500.00",
     "P pays S 91250.00, 45625.00 due",
     "S carries 365000.00 of 2026-01-01 to 2026-12-31",
-    "P 2025 is taxed on 182500.00",
-    "P 2026 is taxed on 182500.00",
+    "P 2025 is taxed on 182500.00 of 365000.00",
+    "P 2026 is taxed on 182500.00 of 365000.00",
   ]
 
   expect outcome(second_run(182_500.01, rules: rules))
@@ -112,14 +88,14 @@ fn with_a_lower_rate(loss: Money) -> List<Group> {
   groups(companies, [filed("S", 2025, "A", "2025-01-01", "2025-12-31", 60_000)])
 }
 
-test "4. an entry stays though it isn't the best, unless its loss is restated" {
+test "an entry stays though it isn't the best, unless its loss is restated" {
   expect outcome(with_a_lower_rate(100_000)) == [
     "S 2025 gives A 2025 60000.00, 60000.00 filed",
-    "S 2025 gives P 2025 40000.00, 0.00 filed",
+    "S 2025 gives P 2025 40000.00",
     "A pays S 11400.00, 0.00 due",
-    "P pays S 10000.00, 10000.00 due",
-    "A 2025 is taxed on 40000.00",
-    "P 2025 is taxed on 60000.00",
+    "P pays S 10000.00",
+    "A 2025 is taxed on 40000.00 of 100000.00",
+    "P 2025 is taxed on 60000.00 of 100000.00",
   ]
 
   for input in with_a_lower_rate(100_000) { expect Report.of(input).tax_saved == 21_400 }
@@ -141,15 +117,15 @@ fn with_a_late_joiner(others: [FiledEntry]) -> List<Group> {
   )
 }
 
-test "5. an entry for the whole year takes its share of each day" {
+test "an entry for the whole year takes its share of each day" {
   expect outcome(with_a_late_joiner([])) == [
     "S 2025 gives P 2025 292000.00, 292000.00 filed",
-    "T 2025 gives P 2025 18400.00, 0.00 filed",
+    "T 2025 gives P 2025 18400.00",
     "P pays S 73000.00, 0.00 due",
-    "P pays T 4600.00, 4600.00 due",
+    "P pays T 4600.00",
     "T carries 273000.00 of 2025-01-01 to 2025-09-30",
     "T carries 73600.00 of 2025-10-01 to 2025-12-31",
-    "P 2025 is taxed on 54600.00",
+    "P 2025 is taxed on 54600.00 of 365000.00",
   ]
 
   for input in with_a_late_joiner([]) {
@@ -164,7 +140,7 @@ fn with_entry_from_t(from: Str, amount: Money) -> List<Group> {
   with_a_late_joiner([filed("T", 2025, "P", from, "2025-12-31", amount)])
 }
 
-test "6. an entry has to qualify on all of its days, and fit their profit" {
+test "an entry has to qualify on all of its days, and fit their profit" {
   expect outcome(with_entry_from_t("2025-01-01", 1_000))
     == ["filed[1]: T and P didn't qualify under the ownership threshold on 2025-01-01"]
   expect outcome(with_entry_from_t("2025-10-01", 20_000))
@@ -175,7 +151,7 @@ test "6. an entry has to qualify on all of its days, and fit their profit" {
   expect accepted.has("P pays T 4600.00, 2100.00 due")
 }
 
-test "7. a carried loss comes from the days in `arose`" {
+test "a carried loss comes from the days in `arose`" {
   companies = [
     company("P", [year(2025, 0), year(2026, 365_000)]),
     company("S", [year(2025, -365_000), year(2026, 0)]),
@@ -187,7 +163,7 @@ test "7. a carried loss comes from the days in `arose`" {
     "S 2025 gives P 2026 92000.00, 50000.00 filed",
     "P pays S 23000.00, 10500.00 due",
     "S carries 273000.00 of 2025-01-01 to 2025-09-30",
-    "P 2026 is taxed on 273000.00",
+    "P 2026 is taxed on 273000.00 of 365000.00",
   ]
 
   expect outcome(groups(companies, [entry], bought: "S")) == [
@@ -196,7 +172,7 @@ test "7. a carried loss comes from the days in `arose`" {
   ]
 }
 
-test "8. what was listed is accepted, though an unrelated company changes the rounding" {
+test "what was listed is accepted, though an unrelated company changes the rounding" {
   companies = [
     company("P", [year(2025, 107_000)]),
     company("A", [year(2025, -98_000)]),
@@ -237,11 +213,11 @@ test "a used loss comes back if the period that it relieved is dropped, but not 
   expect outcome(groups([kept, loser], [entry])) == [
     "S 2025 gives P 2025 100000.00, 100000.00 filed",
     "P pays S 25000.00, 0.00 due",
-    "P 2026 is taxed on 100000.00",
+    "P 2026 is taxed on 100000.00 of 100000.00",
   ]
 
   expect outcome(groups([company("P", [year(2026, 100_000)]), loser], []))
-    == ["S 2025 gives P 2026 100000.00, 0.00 filed", "P pays S 25000.00, 25000.00 due"]
+    == ["S 2025 gives P 2026 100000.00", "P pays S 25000.00"]
 }
 
 test "a rate that's corrected after filing changes the payment, and leaves nothing due" {

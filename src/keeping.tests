@@ -1,33 +1,12 @@
-// Tests periods that keep some profit taxable. The numbered cases are the owner's.
+// Tests periods that keep some profit taxable.
 import random
 import ./builders { company, filed, holds, keeping, loss_of, under_p, usual_rules, year }
 import ./drawn
 import ./filing
 import ./group { Group, ProfitCap, Rules }
 import ./money { Amount, Money }
+import ./outcomes { outcome }
 import ./report { Report }
-
-// Returns what's used, paid and left, and expects the same of every order of the companies.
-fn outcome(inputs: [Group]) -> List<Text> {
-  answers = inputs.map(input => summary(Report.of(input)))
-  for answer in answers { expect answer == answers[0] }
-  answers[0]
-}
-
-fn summary(report: Report) -> List<Text> {
-  given = (report.transfers + report.own_use).map(row => {
-    "{row.loss_company} gives {row.profit_company} {row.profit_period.from.year} {row.amount}"
-  })
-
-  paid = report.payments.map(row => "{row.payer} pays {row.payee} {row.amount}")
-  left = report.losses
-    .filter(row => row.used < row.loss)
-    .map(row => "{row.company} carries {row.carried}, and {row.expired} expires")
-  taxable = report.profits
-    .filter(row => row.taxable > 0)
-    .map(row => "{row.company} {row.period.from.year} is taxed on {row.taxable} of {row.profit}")
-  given.sorted() + paid.sorted() + left.sorted() + taxable.sorted()
-}
 
 const loser = company("S", [year(2025, -100_000)])
 
@@ -35,11 +14,11 @@ fn p_keeps(amount: Amount, rules: Rules = usual_rules) -> List<Group> {
   under_p([company("P", [keeping(amount, year(2025, 100_000))]), loser], rules)
 }
 
-test "1. a period keeps some profit taxable, and the loss that's freed is carried" {
+test "a period keeps some profit taxable, and the loss that's freed is carried" {
   expect outcome(p_keeps(30_000)) == [
-    "S gives P 2025 70000.00",
+    "S 2025 gives P 2025 70000.00",
     "P pays S 17500.00",
-    "S carries 30000.00, and 0.00 expires",
+    "S carries 30000.00 of 2025-01-01 to 2025-12-31",
     "P 2025 is taxed on 30000.00 of 100000.00",
   ]
 
@@ -48,7 +27,7 @@ test "1. a period keeps some profit taxable, and the loss that's freed is carrie
   }
 }
 
-test "2. the loss that's freed goes to another profit" {
+test "the loss that's freed goes to another profit" {
   inputs = under_p([
     company("P", [keeping(30_000, year(2025, 100_000))]),
     company("A", [year(2025, 50_000, 19)]),
@@ -56,8 +35,8 @@ test "2. the loss that's freed goes to another profit" {
   ])
 
   expect outcome(inputs) == [
-    "S gives A 2025 30000.00",
-    "S gives P 2025 70000.00",
+    "S 2025 gives A 2025 30000.00",
+    "S 2025 gives P 2025 70000.00",
     "A pays S 5700.00",
     "P pays S 17500.00",
     "A 2025 is taxed on 20000.00 of 50000.00",
@@ -74,62 +53,63 @@ fn bought_in_october(kept: Amount) -> List<Group> {
   ]).map(input => Group { ..input, holdings: [holds("P", 100, "S", "2025-10-01")] })
 }
 
-test "3. what's kept isn't spread over days" {
+test "what's kept isn't spread over days" {
   expect outcome(bought_in_october(100_000)) == outcome(bought_in_october(0))
-  expect outcome(bought_in_october(100_000)).has("S gives P 2025 92000.00")
+  expect outcome(bought_in_october(100_000)).has("S 2025 gives P 2025 92000.00")
   expect outcome(bought_in_october(300_000)) == [
-    "S gives P 2025 65000.00",
+    "S 2025 gives P 2025 65000.00",
     "P pays S 16250.00",
-    "S carries 300000.00, and 0.00 expires",
+    "S carries 27000.00 of 2025-10-01 to 2025-12-31",
+    "S carries 273000.00 of 2025-01-01 to 2025-09-30",
     "P 2025 is taxed on 300000.00 of 365000.00",
   ]
 }
 
 const half_cap = Rules { ..usual_rules, profit_cap: ProfitCap { percent: 50 } }
 
-test "4. the cap is of the whole profit, and whichever leaves more taxable applies" {
-  expect outcome(p_keeps(30_000, half_cap)).has("S gives P 2025 50000.00")
+test "the cap is of the whole profit, and whichever leaves more taxable applies" {
+  expect outcome(p_keeps(30_000, half_cap)).has("S 2025 gives P 2025 50000.00")
   expect outcome(p_keeps(60_000.01, half_cap)) == [
-    "S gives P 2025 39999.99",
+    "S 2025 gives P 2025 39999.99",
     "P pays S 9999.99",
-    "S carries 60000.01, and 0.00 expires",
+    "S carries 60000.01 of 2025-01-01 to 2025-12-31",
     "P 2025 is taxed on 60000.01 of 100000.00",
   ]
 }
 
-test "5. it limits own use too, though a loss then expires" {
+test "`keep_taxable` limits own use too, though a loss then expires" {
   expect outcome(under_p([
     company("P", [keeping(40_000, year(2025, 100_000))], [loss_of(2024, 80_000, "2025-12-31")]),
     company("S", [year(2025, -50_000)]),
   ]))
     == [
-      "P gives P 2025 60000.00",
-      "P carries 0.00, and 20000.00 expires",
-      "S carries 50000.00, and 0.00 expires",
+      "P 2024 gives P 2025 60000.00",
+      "P 2024 lets 20000.00 expire",
+      "S carries 50000.00 of 2025-01-01 to 2025-12-31",
       "P 2025 is taxed on 40000.00 of 100000.00",
     ]
 }
 
-test "6. a period that keeps all of its profit, or more, gets no relief" {
+test "a period that keeps all of its profit, or more, gets no relief" {
   kept = each(Money(70_000), 50_000, Money.units(Int.max_value()))
   expect outcome(under_p([
     company("P", [keeping(kept, year(2025, 50_000)), year(2026, 50_000)]),
     company("S", [year(2025, -100_000), year(2026, 0)]),
   ]))
     == [
-      "S gives P 2026 50000.00",
+      "S 2025 gives P 2026 50000.00",
       "P pays S 12500.00",
-      "S carries 50000.00, and 0.00 expires",
+      "S carries 50000.00 of 2025-01-01 to 2025-12-31",
       "P 2025 is taxed on 50000.00 of 50000.00",
     ]
 }
 
-test "7. it does nothing on a loss or a result of 0, or if it's 0" {
+test "`keep_taxable` does nothing on a loss or a result of 0, or if it's 0" {
   expect outcome(under_p([
     company("P", [keeping(30_000, year(2025, 100_000))]),
     company("S", [keeping(10_000, year(2025, -100_000)), keeping(10_000, year(2026, 0))]),
   ])) == outcome(p_keeps(30_000))
-  expect outcome(p_keeps(0)) == ["S gives P 2025 100000.00", "P pays S 25000.00"]
+  expect outcome(p_keeps(0)) == ["S 2025 gives P 2025 100000.00", "P pays S 25000.00"]
 }
 
 fn with_filed(amount: Money, inputs: [Group]) -> List<Group> {
@@ -138,17 +118,22 @@ fn with_filed(amount: Money, inputs: [Group]) -> List<Group> {
 }
 
 test "filed relief counts first, and new relief only takes the rest of what isn't kept" {
-  amount = each(Money(50_000), 69_999.99, 70_000)
-  expect outcome(with_filed(amount, p_keeps(30_000))) == outcome(p_keeps(30_000))
+  (amount, due) = each((Money(50_000), Money(5000)), (69_999.99, 0.01), (70_000, 0))
+  expect outcome(with_filed(amount, p_keeps(30_000))) == [
+    "S 2025 gives P 2025 70000.00, {amount} filed",
+    "P pays S 17500.00, {due} due",
+    "S carries 30000.00 of 2025-01-01 to 2025-12-31",
+    "P 2025 is taxed on 30000.00 of 100000.00",
+  ]
 }
 
 test "filed relief stays though it leaves less than is kept, and nothing is added to it" {
   kept = each(Money(20_000.01), 100_000, Money.units(Int.max_value()))
   inputs = with_filed(80_000, p_keeps(kept))
   expect outcome(inputs) == [
-    "S gives P 2025 80000.00",
-    "P pays S 20000.00",
-    "S carries 20000.00, and 0.00 expires",
+    "S 2025 gives P 2025 80000.00, 80000.00 filed",
+    "P pays S 20000.00, 0.00 due",
+    "S carries 20000.00 of 2025-01-01 to 2025-12-31",
     "P 2025 is taxed on 20000.00 of 100000.00",
   ]
 

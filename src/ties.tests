@@ -7,106 +7,118 @@ import ./drawn {
 import ./filing
 import ./group { Company, EarlierLoss, Group, Rules }
 import ./money { Percent }
+import ./outcomes { outcome }
 import ./report { Report }
 
-// Returns what's given, paid and left, and expects the same of every order of the companies.
-fn settled(companies: [Company], rules: Rules = usual_rules) -> List<Text> {
-  answers = under_p(companies, rules).map(input => summary(Report.of(input)))
-  for answer in answers { expect answer == answers[0] }
-  answers[0]
-}
-
-fn summary(report: Report) -> List<Text> {
-  given = report.transfers.map(row => "{row.loss_company} gives {row.profit_company} {row.amount}")
-  paid = report.payments.map(row => "{row.payer} pays {row.payee} {row.amount}")
-  carried =
-    report.losses.filter(row => row.carried > 0).map(row => "{row.company} carries {row.carried}")
-  taxable = report.profits
-    .filter(row => row.taxable > 0)
-    .map(row => "{row.company} is taxed on {row.taxable}")
-  given.sorted() + paid.sorted() + carried.sorted() + taxable.sorted()
-}
-
 test "of two losses that tie, the first by name is given" {
-  expect settled([
+  expect outcome(under_p([
     company("P", [year(2025, 100_000)]),
     company("A", [year(2025, -100_000)]),
     company("B", [year(2025, -100_000)]),
-  ]) == ["A gives P 100000.00", "P pays A 25000.00", "B carries 100000.00"]
+  ]))
+    == [
+      "A 2025 gives P 2025 100000.00",
+      "P pays A 25000.00",
+      "B carries 100000.00 of 2025-01-01 to 2025-12-31",
+    ]
 }
 
 test "of two profits that tie, the first by name is relieved" {
-  expect settled([
+  expect outcome(under_p([
     company("P", [year(2025, -100_000)]),
     company("A", [year(2025, 80_000)]),
     company("B", [year(2025, 80_000)]),
-  ])
+  ]))
     == [
-      "P gives A 80000.00",
-      "P gives B 20000.00",
+      "P 2025 gives A 2025 80000.00",
+      "P 2025 gives B 2025 20000.00",
       "A pays P 20000.00",
       "B pays P 5000.00",
-      "B is taxed on 60000.00",
+      "B 2025 is taxed on 60000.00 of 80000.00",
     ]
 }
 
 test "the first by name is relieved in full, though another company's dates cut its year" {
-  expect settled([
+  expect outcome(under_p([
     company("P", [year(2025, 0)], [loss_of(2024, 100_000)]),
     company("A", [year(2025, 80_000)]),
     company("B", [year(2025, 80_000)]),
     company("C", [period("2025-07-01", "2026-06-30", 0)]),
-  ])
+  ]))
     == [
-      "P gives A 80000.00",
-      "P gives B 20000.00",
+      "P 2024 gives A 2025 80000.00",
+      "P 2024 gives B 2025 20000.00",
       "A pays P 20000.00",
       "B pays P 5000.00",
-      "B is taxed on 60000.00",
+      "B 2025 is taxed on 60000.00 of 80000.00",
     ]
 }
 
 test "names are compared by their code points" {
   // In UTF-16, the last pair would be the other way around.
   (first, second) = each(("Z", "a"), ("z", "É"), ("C10", "C9"), ("A", "A B"), ("Ａ", "𝐀"))
-  expect settled([
+  expect outcome(under_p([
     company("P", [year(2025, 100)]),
     company(first, [year(2025, -100)]),
     company(second, [year(2025, -100)]),
-  ]) == ["{first} gives P 100.00", "P pays {first} 25.00", "{second} carries 100.00"]
+  ]))
+    == [
+      "{first} 2025 gives P 2025 100.00",
+      "P pays {first} 25.00",
+      "{second} carries 100.00 of 2025-01-01 to 2025-12-31",
+    ]
 }
 
 test "a company's own loss goes before one whose name comes first" {
-  expect settled([
+  expect outcome(under_p([
     company("P"),
     company("A", [year(2024, -50_000), year(2025, 0)]),
     company("B", [year(2024, -50_000), year(2025, 50_000)]),
-  ]) == ["A carries 50000.00"]
+  ])) == ["B 2024 gives B 2025 50000.00", "A carries 50000.00 of 2024-01-01 to 2024-12-31"]
 }
 
 test "a company's own loss still goes first when its older one is needed elsewhere" {
-  expect settled([
+  expect outcome(under_p([
     company("P", [year(2023, 100, 30)]),
     company("A", [year(2024, -100), year(2025, 0)]),
     company("B", [year(2023, 0), year(2024, -100), year(2025, 100)], [loss_of(2022, 100)]),
-  ]) == ["B gives P 100.00", "P pays B 30.00", "A carries 100.00"]
+  ]))
+    == [
+      "B 2022 gives P 2023 100.00",
+      "B 2024 gives B 2025 100.00",
+      "P pays B 30.00",
+      "A carries 100.00 of 2024-01-01 to 2024-12-31",
+    ]
 }
 
 test "a company's own loss fills the gap that's left when part of its older one is given away" {
-  expect settled([
+  expect outcome(under_p([
     company("P", [year(2023, 100)]),
     company("A", [year(2024, -100), year(2025, 0)]),
     company("B", [year(2023, -200), year(2024, -100), year(2025, 200)]),
-  ]) == ["B gives P 100.00", "P pays B 25.00", "A carries 100.00"]
+  ]))
+    == [
+      "B 2023 gives B 2025 100.00",
+      "B 2023 gives P 2023 100.00",
+      "B 2024 gives B 2025 100.00",
+      "P pays B 25.00",
+      "A carries 100.00 of 2024-01-01 to 2024-12-31",
+    ]
 }
 
 test "own use moves to other days, if that lets the first by name give all of its loss" {
-  expect settled([
+  expect outcome(under_p([
     company("P", [year(2025, 365)], [loss_of(2024, 73)]),
     company("A", [year(2025, -292)]),
     company("B", [year(2025, -365)]),
     company("C", [period("2025-07-01", "2026-06-30", 0)]),
-  ]) == ["A gives P 292.00", "P pays A 73.00", "B carries 365.00"]
+  ]))
+    == [
+      "A 2025 gives P 2025 292.00",
+      "P 2024 gives P 2025 73.00",
+      "P pays A 73.00",
+      "B carries 365.00 of 2025-01-01 to 2025-12-31",
+    ]
 }
 
 // P's loss is needed for 2023, which leaves S's loss and two profits for 2025.
@@ -118,8 +130,12 @@ fn two_profits_in_2025(rate_of_p: Percent = 25) -> List<Company> {
 }
 
 test "a company doesn't give a loss while its own profit ties with the one relieved" {
-  expect settled(two_profits_in_2025())
-    == ["P gives S 100000.00", "S pays P 25000.00", "P is taxed on 100000.00"]
+  expect outcome(under_p(two_profits_in_2025())) == [
+    "P 2023 gives S 2023 100000.00",
+    "S 2024 gives S 2025 100000.00",
+    "S pays P 25000.00",
+    "P 2025 is taxed on 100000.00 of 100000.00",
+  ]
   expect filing.entries_of(under_p(two_profits_in_2025())[0]) == [
     filed("P", 2023, "S", "2023-01-01", "2023-12-31", 100_000),
     filed("S", 2024, "S", "2025-01-01", "2025-12-31", 100_000),
@@ -127,29 +143,27 @@ test "a company doesn't give a loss while its own profit ties with the one relie
 }
 
 test "a higher rate goes before own use" {
-  expect settled(two_profits_in_2025(rate_of_p: 26)) == [
-    "P gives S 100000.00",
-    "S gives P 100000.00",
+  expect outcome(under_p(two_profits_in_2025(rate_of_p: 26))) == [
+    "P 2023 gives S 2023 100000.00",
+    "S 2024 gives P 2025 100000.00",
     "P pays S 26000.00",
     "S pays P 25000.00",
-    "S is taxed on 100000.00",
+    "S 2025 is taxed on 100000.00 of 100000.00",
   ]
 }
 
 test "a filed transfer stays though it ties with own use, which gets the rest" {
   entry = filed("S", 2024, "P", "2025-01-01", "2025-12-31", 40_000)
-  for input in under_p(two_profits_in_2025()) {
-    report = Report.of(Group { ..input, filed: [entry] })
-    expect summary(report) == [
-      "P gives S 100000.00",
-      "S gives P 40000.00",
-      "P pays S 10000.00",
+  expect outcome(under_p(two_profits_in_2025()).map(input => Group { ..input, filed: [entry] }))
+    == [
+      "P 2023 gives S 2023 100000.00",
+      "S 2024 gives P 2025 40000.00, 40000.00 filed",
+      "S 2024 gives S 2025 60000.00",
+      "P pays S 10000.00, 0.00 due",
       "S pays P 25000.00",
-      "P is taxed on 60000.00",
-      "S is taxed on 40000.00",
+      "P 2025 is taxed on 60000.00 of 100000.00",
+      "S 2025 is taxed on 40000.00 of 100000.00",
     ]
-    expect report.payments.first_where(row => row.payer == "P")?.due == 0
-  }
 }
 
 // B and Z don't qualify, so Z's loss, which is the oldest, can only go to A.
@@ -166,54 +180,65 @@ fn chain_of_three(losses_of_b: [EarlierLoss]) -> Group {
 }
 
 test "a company isn't given a loss while it has one that ties with it" {
-  expect summary(Report.of(chain_of_three([loss_of(2024, 50_000)])))
-    == ["Z gives A 50000.00", "A pays Z 12500.00", "A carries 50000.00"]
+  expect outcome([chain_of_three([loss_of(2024, 50_000)])]) == [
+    "B 2024 gives B 2025 50000.00",
+    "Z 2023 gives A 2025 50000.00",
+    "A pays Z 12500.00",
+    "A carries 50000.00 of 2024-01-01 to 2024-12-31",
+  ]
 }
 
 test "a company gives one loss and is given another, if that saves more tax" {
-  report = Report.of(chain_of_three([]))
-  expect summary(report)
-    == ["A gives B 50000.00", "Z gives A 50000.00", "A pays Z 12500.00", "B pays A 12500.00"]
-  expect report.tax_saved == 25_000
+  input = chain_of_three([])
+  expect outcome([input]) == [
+    "A 2024 gives B 2025 50000.00",
+    "Z 2023 gives A 2025 50000.00",
+    "A pays Z 12500.00",
+    "B pays A 12500.00",
+  ]
+  expect Report.of(input).tax_saved == 25_000
 }
 
 test "once own use has replaced a transfer, the first by name still gets all the relief that it can" {
   // For 2025, S uses its own 100, and both of T's later losses go to P.
-  expect settled([
+  expect outcome(under_p([
     company("P", [year(2023, 300), year(2024, 0), year(2025, 200)]),
     company("S", [year(2023, -200), year(2024, -100), year(2025, 200)]),
     company("T", [year(2023, -100), year(2024, -100), year(2025, -100)]),
-  ])
+  ]))
     == [
-      "S gives P 200.00",
-      "T gives P 100.00",
-      "T gives P 100.00",
-      "T gives P 100.00",
+      "S 2023 gives P 2023 200.00",
+      "S 2024 gives S 2025 100.00",
+      "T 2023 gives P 2023 100.00",
+      "T 2024 gives P 2025 100.00",
+      "T 2025 gives P 2025 100.00",
       "P pays S 50.00",
       "P pays T 75.00",
-      "S is taxed on 100.00",
+      "S 2025 is taxed on 100.00 of 200.00",
     ]
 }
 
 test "own use isn't raised a cent at a time, where names would hand each cent back" {
   // Each cent that S takes back from P leaves room for another, and P's name comes first.
-  expect settled([
+  expect outcome(under_p([
     company("P", [year(2023, 0), year(2024, -10_000_000), year(2025, 10_000_000.01)]),
     company("S", [year(2023, 10_000_000), year(2024, -10_000_000), year(2025, 10_000_000)]),
     company("T", [year(2023, -10_000_000), year(2024, 0), year(2025, 10_000_000)]),
-  ])
+  ]))
     == [
-      "T gives S 10000000.00",
+      "P 2024 gives P 2025 10000000.00",
+      "S 2024 gives S 2025 10000000.00",
+      "T 2023 gives S 2023 10000000.00",
       "S pays T 2500000.00",
-      "P is taxed on 0.01",
-      "T is taxed on 10000000.00",
+      "P 2025 is taxed on 0.01 of 10000000.01",
+      "T 2025 is taxed on 10000000.00 of 10000000.00",
     ]
 }
 
 test "a fixed price is paid even where it's more than the tax saved" {
   companies = [company("P", [year(2025, 1000, 10)]), company("S", [year(2025, -1000)])]
   rules = Rules { ..usual_rules, compensation: :percent_of_loss(20) }
-  expect settled(companies, rules) == ["S gives P 1000.00", "P pays S 200.00"]
+  expect outcome(under_p(companies, rules)) == ["S 2025 gives P 2025 1000.00", "P pays S 200.00"]
   expect Report.of(under_p(companies, rules)[0]).tax_saved == 100
 }
 
