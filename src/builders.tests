@@ -68,12 +68,20 @@ pub fn group_of(
   Group { rules, companies, holdings }.checked()
 }
 
-// Returns a group in which P has held all of each other company since 2010, once for each order in
-// which its companies can be listed.
-pub fn under_p(companies: [Company], rules: Rules = usual_rules) -> List<Group> {
-  holdings =
-    companies.filter(held => held.name != "P").map(held => holds("P", 100, held.name, "2010-01-01"))
-  orders_of(companies).map(order => Group { rules, companies: order, holdings })
+// Returns a group in which P holds all of each other company, once for each order in which its
+// companies can be listed. P has held them since 2010, apart from any that it bought on 2025-10-01.
+pub fn under_p(
+  companies: [Company],
+  rules: Rules = usual_rules,
+  entries: [FiledEntry] = [],
+  bought_in_october: Str? = none,
+) -> List<Group> {
+  holdings = companies.filter(held => held.name != "P").map(held => {
+    since = if bought_in_october == held.name { "2025-10-01" } else { "2010-01-01" }
+    holds("P", 100, held.name, since)
+  })
+
+  orders_of(companies).map(order => Group { rules, companies: order, holdings, filed: entries })
 }
 
 fn orders_of(companies: [Company]) -> List<List<Company>> {

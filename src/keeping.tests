@@ -1,6 +1,6 @@
 // Tests periods that keep some profit taxable.
 import random
-import ./builders { company, filed, holds, keeping, loss_of, under_p, usual_rules, year }
+import ./builders { company, filed, keeping, loss_of, under_p, usual_rules, year }
 import ./drawn
 import ./filing
 import ./group { Group, ProfitCap, Rules }
@@ -47,10 +47,8 @@ test "the loss that's freed goes to another profit" {
 }
 
 fn bought_in_october(kept: Amount) -> List<Group> {
-  under_p([
-    company("P", [keeping(kept, year(2025, 365_000))]),
-    company("S", [year(2025, -365_000)]),
-  ]).map(input => Group { ..input, holdings: [holds("P", 100, "S", "2025-10-01")] })
+  parent = company("P", [keeping(kept, year(2025, 365_000))])
+  under_p([parent, company("S", [year(2025, -365_000)])], bought_in_october: "S")
 }
 
 test "what's kept isn't spread over days" {

@@ -1,5 +1,7 @@
-import ./builders { company, filed, group_of, holds, usual_rules, year }
+import ./builders { company, filed, group_of, holds, under_p, usual_rules, year }
 import ./group { Compensation, Group, Rules }
+import ./outcomes { outcome }
+import ./report { Report }
 
 // S's loss relieves two of P's profits, and one of its own.
 fn settle(compensation: Compensation) -> Settlement {
@@ -23,6 +25,13 @@ test "a company pays the tax that another's loss saved it, and nothing for its o
 test "a group may agree on a fixed price, or on none" {
   expect settle(:percent_of_loss(50)).payments[p_pays_s] == 150.01
   expect settle(:percent_of_loss(0)).payments.is_empty()
+}
+
+test "a fixed price is paid even where it's more than the tax saved" {
+  companies = [company("P", [year(2025, 1000, 10)]), company("S", [year(2025, -1000)])]
+  rules = Rules { ..usual_rules, compensation: :percent_of_loss(20) }
+  expect outcome(under_p(companies, rules)) == ["S 2025 gives P 2025 1000.00", "P pays S 200.00"]
+  expect Report.of(under_p(companies, rules)[0]).tax_saved == 100
 }
 
 test "what's due is the payment less the cost of what's filed, each rounded down for its row" {

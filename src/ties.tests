@@ -5,7 +5,7 @@ import ./drawn {
   draw_group_with_odd_cents, draw_group_with_one_rate, draw_group_with_ties, shuffled,
 }
 import ./filing
-import ./group { Company, EarlierLoss, Group, Rules }
+import ./group { Company, EarlierLoss, Group }
 import ./money { Percent }
 import ./outcomes { outcome }
 import ./report { Report }
@@ -154,16 +154,15 @@ test "a higher rate goes before own use" {
 
 test "a filed transfer stays though it ties with own use, which gets the rest" {
   entry = filed("S", 2024, "P", "2025-01-01", "2025-12-31", 40_000)
-  expect outcome(under_p(two_profits_in_2025()).map(input => Group { ..input, filed: [entry] }))
-    == [
-      "P 2023 gives S 2023 100000.00",
-      "S 2024 gives P 2025 40000.00, 40000.00 filed",
-      "S 2024 gives S 2025 60000.00",
-      "P pays S 10000.00, 0.00 due",
-      "S pays P 25000.00",
-      "P 2025 is taxed on 60000.00 of 100000.00",
-      "S 2025 is taxed on 40000.00 of 100000.00",
-    ]
+  expect outcome(under_p(two_profits_in_2025(), entries: [entry])) == [
+    "P 2023 gives S 2023 100000.00",
+    "S 2024 gives P 2025 40000.00, 40000.00 filed",
+    "S 2024 gives S 2025 60000.00",
+    "P pays S 10000.00, 0.00 due",
+    "S pays P 25000.00",
+    "P 2025 is taxed on 60000.00 of 100000.00",
+    "S 2025 is taxed on 40000.00 of 100000.00",
+  ]
 }
 
 // B and Z don't qualify, so Z's loss, which is the oldest, can only go to A.
@@ -233,13 +232,6 @@ test "own use isn't raised a cent at a time, where names would hand each cent ba
       "P 2025 is taxed on 0.01 of 10000000.01",
       "T 2025 is taxed on 10000000.00 of 10000000.00",
     ]
-}
-
-test "a fixed price is paid even where it's more than the tax saved" {
-  companies = [company("P", [year(2025, 1000, 10)]), company("S", [year(2025, -1000)])]
-  rules = Rules { ..usual_rules, compensation: :percent_of_loss(20) }
-  expect outcome(under_p(companies, rules)) == ["S 2025 gives P 2025 1000.00", "P pays S 200.00"]
-  expect Report.of(under_p(companies, rules)[0]).tax_saved == 100
 }
 
 // Returns every field of every row, but not the order of the rows.
