@@ -1,8 +1,9 @@
 import random
-import ./builders { closed, company, group_of, holds, loss_of, period, usual_rules, year }
+import ./builders { closed, company, group_of, holds, loss_of, period, under_p, usual_rules, year }
 import ./drawn
 import ./filing
 import ./group { Company, Holding, ProfitCap, Rules }
+import ./outcomes { outcome }
 
 // Returns who uses each loss, as in "S 2024 > P 2025: 10.00". A period is named by the year it
 // ends.
@@ -55,6 +56,25 @@ test "a loss goes to the highest rate, and the one that expires first is used fi
   expiring = company("T", [year(2025, 0)], [loss_of(2023, 70, "2026-12-31")])
   expect uses_of([company("P", [year(2025, 100)]), old_loss, expiring], p_owns_both)
     == ["S 2020 > P 2025: 30.00", "T 2023 > P 2025: 70.00"]
+}
+
+test "a loss waits for a higher rate, unless it would expire first" {
+  companies = [
+    company("P", [year(2025, 100_000, 19), year(2026, 100_000)]),
+    company("S", [year(2025, -100_000), year(2026, 0)]),
+  ]
+
+  expect outcome(under_p(companies)) == [
+    "S 2025 gives P 2026 100000.00",
+    "P pays S 25000.00",
+    "P 2025 is taxed on 100000.00 of 100000.00",
+  ]
+
+  expect outcome(under_p(companies, Rules { ..usual_rules, carry_forward_years: 0 })) == [
+    "S 2025 gives P 2025 100000.00",
+    "P pays S 19000.00",
+    "P 2026 is taxed on 100000.00 of 100000.00",
+  ]
 }
 
 test "a loss that could go anywhere leaves room for one that can't" {

@@ -3,6 +3,7 @@ import tasks
 import server/scenarios { CommandResult, run_command, start_command }
 import ./builders { company, holds, usual_rules, year }
 import ./money { Percentage }
+import ./outcomes { outcome }
 
 const demo: Str = embed "../demo/group.json"
 const demo_schedule: Str = embed "../demo/schedule.txt"
@@ -167,6 +168,47 @@ test "bad input exits with 1, and a missing file with 2" with scenarios {
 
     expect run_command("schedule x")
       == CommandResult { exit_code: 2, stderr: "relief: \"x\": no such file or folder\n" }
+  })
+}
+
+test "an empty group has an empty answer from every command" with scenarios {
+  input = `{"rules": {"ownership": {"at_least": 75}}, "companies": [], "holdings": []}`
+  empty_schedule = "Transfers: none\n\nOwn losses used: none\n\nCompensation: none\n\n"
+    + "Profits: none\n\nLosses: none\n\nTax saved: 0.00\n"
+
+  with_tool(() => {
+    expect run_command("schedule -", input) == CommandResult { stdout: empty_schedule }
+    expect run_command("filing -", input) == CommandResult { stdout: "Relief to file: none\n" }
+    expect run_command("filing - --json", input) == CommandResult { stdout: "[]\n" }
+    expect run_command("pairs -", input) == CommandResult { stdout: "Qualifying pairs: none\n" }
+    expect run_command("stakes - --on 2025-01-01", input)
+      == CommandResult { stdout: "Stakes: none\n" }
+  })
+}
+
+test "names that differ only in case are different companies" with scenarios {
+  input = Group {
+    rules: usual_rules,
+    companies: [
+      company("P", [year(2025, 100_000)]),
+      company("S", [year(2025, -40_000)]),
+      company("s", [year(2025, -60_000)]),
+    ],
+    holdings: [holds("P", 100, "S", "2010-01-01")],
+  }
+
+  expect outcome([input]) == [
+    "S 2025 gives P 2025 40000.00",
+    "P pays S 10000.00",
+    "s carries 60000.00 of 2025-01-01 to 2025-12-31",
+    "P 2025 is taxed on 60000.00 of 100000.00",
+  ]
+
+  holdings = [holds("P", 100, "s", "2010-01-01")]
+  misnamed = json.encode(Group { ..input, companies: input.companies[..2], holdings })
+  stderr = "relief: a holding names s, which isn't one of the companies\n"
+  with_tool(() => {
+    expect run_command("schedule -", input: misnamed) == CommandResult { exit_code: 1, stderr }
   })
 }
 

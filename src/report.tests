@@ -1,6 +1,7 @@
 import random
-import ./builders { company, date, holds, loss_of, period, usual_rules, year }
+import ./builders { company, date, holds, loss_of, period, under_p, usual_rules, year }
 import ./group { Company, Period, ProfitCap, Rules }
+import ./outcomes { outcome }
 
 test "a report names the companies, and keeps transfers apart from a company's own use" {
   report = Report.of(Group {
@@ -51,6 +52,32 @@ test "a loss is carried, and not paid for, if the only profit is taxed at 0%" {
 
   expect report.losses[0].carried == 1000
   expect report.transfers.is_empty() and report.payments.is_empty()
+}
+
+test "a cap is for the whole period, so all the profit of a few days can be relieved" {
+  input = Group {
+    rules: Rules { ..usual_rules, profit_cap: ProfitCap { percent: 50 } },
+    companies: [company("P", [year(2025, 365_000)]), company("S", [year(2025, -730_000)])],
+    holdings: [holds("P", 100, "S", "2025-12-01")],
+  }
+
+  expect outcome([input]) == [
+    "S 2025 gives P 2025 31000.00",
+    "P pays S 7750.00",
+    "S carries 31000.00 of 2025-12-01 to 2025-12-31",
+    "S carries 668000.00 of 2025-01-01 to 2025-11-30",
+    "P 2025 is taxed on 334000.00 of 365000.00",
+  ]
+}
+
+test "a long period gets an allowance for each of its days but 29 February" {
+  rules = Rules { ..usual_rules, profit_cap: ProfitCap { yearly_allowance: 365_000, percent: 50 } }
+  alone = company("P", [period("2024-01-01", "2025-06-30", 1_000_000)], [loss_of(2023, 2_000_000)])
+  expect outcome(under_p([alone], rules)) == [
+    "P 2023 gives P 2024 773000.00",
+    "P carries 1227000.00 of 2023-01-01 to 2023-12-31",
+    "P 2024 is taxed on 227000.00 of 1000000.00",
+  ]
 }
 
 test "two halves of a leap year share one year's allowance" {

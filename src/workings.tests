@@ -1,5 +1,43 @@
-import ./builders { company, date, holds, year }
+import ./builders { company, date, dates, holds, under_p, usual_rules, year }
 import ./group { Rules, Threshold }
+import ./outcomes { outcome }
+import ./report { Report }
+
+test "a pair names first the company that was listed first" {
+  inputs = under_p([company("P", [year(2025, 100_000)]), company("S", [year(2025, -100_000)])])
+  expect outcome(inputs) == ["S 2025 gives P 2025 100000.00", "P pays S 25000.00"]
+  for input in inputs {
+    (one, other) = (input.companies[0].name, input.companies[1].name)
+    expect qualifying_pairs(input)
+      == [PairRow { one, other, days: [dates("2010-01-01", "9999-12-31")] }]
+  }
+}
+
+test "a company that's sold pairs with each owner in turn, and they don't with each other" {
+  input = Group {
+    rules: usual_rules,
+    companies: [
+      company("P", [year(2025, 365_000)]),
+      company("Q", [year(2025, 73_000)]),
+      company("S", [year(2025, -365_000)]),
+    ],
+    holdings: [
+      holds("P", 100, "S", "2010-01-01", "2025-06-30"),
+      holds("Q", 100, "S", "2025-07-01"),
+    ],
+  }
+
+  expect qualifying_pairs(input).map(row => "{row.one} {row.other}") == ["P S", "Q S"]
+  expect outcome([input]) == [
+    "S 2025 gives P 2025 181000.00",
+    "S 2025 gives Q 2025 36800.00",
+    "P pays S 45250.00",
+    "Q pays S 9200.00",
+    "S carries 147200.00 of 2025-07-01 to 2025-12-31",
+    "P 2025 is taxed on 184000.00 of 365000.00",
+    "Q 2025 is taxed on 36200.00 of 73000.00",
+  ]
+}
 
 test "a stake that's a hair over the threshold meets it, though it's shown rounded down" {
   // A's stake in C is 50.0000005%.
@@ -45,7 +83,7 @@ test "a stake that's at the threshold, or off it in the 34th decimal place, is d
   input = long_ring(threshold, share_of_first)
   expect stakes_on(input, date("2025-01-01"))
     .has(StakeRow { owner: "P", company: "C40", percent, meets_threshold })
-  given = report.Report.of(input).transfers
+  given = Report.of(input).transfers
     .map(row => "{row.loss_company} gives {row.profit_company} {row.amount}")
   expect given.join("; ") == if meets_threshold { "C40 gives P 100000.00" } else { "" }
 }
