@@ -140,7 +140,7 @@ Three finer rules are checked as each piece of relief is assigned. They aren't p
 - Until its period ends, a loss only relieves profit of the days on which it arose.
 - Under `same_group`, a carried loss comes only from the days when both companies qualified. So a buyer gets none from before it bought.
 
-**Only tested.** A report that gave no relief, or a program that refused every group, would meet all of the claims above. So drawn groups of four companies are compared with an independent model, in src/model.tests. They have cross-holdings, caps with allowances, profit that's kept taxable, losses that last whole years, and amounts with odd cents.
+**Only tested.** A report that gave no relief, or a program that refused every group, would meet all of the claims above. So drawn groups of four companies are compared with an independent model, in src/model/. They have cross-holdings, caps with allowances, profit that's kept taxable, losses that last whole years, and amounts with odd cents.
 - Tracing one day's stakes, and comparing them with the threshold. src/ownership.tests compares the answers from bounds with exact fractions, and test/cross_holdings.py checks and times rings of 80 companies.
 - That valid groups are accepted and others refused, and that the checks above never fail.
 - That no other assignment saves more tax or lets less expire, and that losses and profits go in the order in NOTES.md. With odd cents, the schedule is exactly the best for the rounded shares, and misses the best for exact shares by no more than was rounded off. The rule on rounding in NOTES.md says how much that can be.

@@ -3,7 +3,8 @@ import random { Rng }
 import time { Date }
 import ./drawn { draw_group, draw_group_with_odd_cents }
 import ./group { Group }
-import ./model { Model, World }
+import ./model/best { Model }
+import ./model/world { World, cent, id_of }
 import ./money { Money }
 import ./report { Report }
 
@@ -56,7 +57,7 @@ test "the same companies qualified on all the days of a part, where that matters
     input.rules.carried_losses = :same_group
     world = World.of(input)
     for row in Report.of(input).losses {
-      id = model.id_of(row.company)
+      id = id_of(row.company)
       for part in row.carried_parts {
         for day in part.from.day_number()..=part.to.day_number() {
           for other in 0..4 {
@@ -77,7 +78,7 @@ test "two runs use no loss twice, and gain no relief that one run couldn't give"
     whole = Report.of(input)
     expect used(filed) + expired(filed) + used(next) + expired(next) + carried(next)
       == whole.losses.sum(row => row.loss)
-    expect (used(filed) + used(next)).units * model.cent <= Model.of(input).most_used()
+    expect (used(filed) + used(next)).units * cent <= Model.of(input).most_used()
   }
 }
 
