@@ -1,7 +1,7 @@
 // Tests what README.md tells its users to do each year: start the next run from `carried_parts`.
 import random { Rng }
 import time { Date }
-import ./drawn { draw_group, draw_group_with_odd_cents }
+import ./drawn { draw_group, draw_group_with_odd_cents, several }
 import ./group { Group }
 import ./model/best { Model }
 import ./model/world { World, cent, id_of }
@@ -33,9 +33,8 @@ fn expired(report: Report) -> Money { report.losses.sum(row => row.expired) }
 fn carried(report: Report) -> Money { report.losses.sum(row => row.carried) }
 
 test "a part keeps its loss's expiry, and holds no more than arose on its days" (seed: u64) {
-  var rng = random.new(seed)
-  for _ in 0..5 {
-    for row in Report.of(draw_group_with_odd_cents(edit rng)).losses {
+  for input in several(5, seed, draw_group_with_odd_cents) {
+    for row in Report.of(input).losses {
       var days_left = row.period.from.through(row.period.to)
       day_count = days_left.size
       for part in row.carried_parts {

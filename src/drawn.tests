@@ -21,6 +21,12 @@ const four_springs = [
   span("2025-02-26", "2025-03-02"),
 ]
 
+// Returns as many groups as a test wants, all drawn from its seed.
+pub fn several(count: Size, seed: u64, draw: fn(edit Rng) -> Group) -> List<Group> {
+  var rng = random.new(seed)
+  List.filled_by(count, _ => draw(edit rng))
+}
+
 fn date(day: Int) -> Date { Date.from_day_number(day) }
 
 // Returns one of the calendar's days, no earlier than `earliest`.

@@ -1,10 +1,13 @@
 // Compares drawn groups' answers with those of the slow model in model/, which goes a day at a time
 // and shares no code with the library.
-import random
+import random { Rng }
 import ./builders
-import ./drawn { draw_group, draw_group_with_odd_cents, draw_group_with_ties }
+import ./drawn {
+  draw_group, draw_group_with_odd_cents, draw_group_with_one_rate, draw_group_with_ties, several,
+}
 import ./filing
-import ./model/best { Model }
+import ./group { Group }
+import ./model/best { Model, Spread }
 import ./model/entries { days_relieved, days_taken, most_over }
 import ./model/world { World, cent, date }
 import ./money { Money }
@@ -12,51 +15,63 @@ import ./report { Report }
 import ./schedule { Schedule }
 import ./workings
 
+fn expect_best_totals(input: Group, spread: Spread) {
+  model = Model.of(input, spread)
+  expect model.totals_of(Report.of(input)) == model.best_totals()
+}
+
+fn expect_best_totals_and_ties(input: Group) {
+  (model, report) = (Model.of(input, :by_stretch), Report.of(input))
+  expect model.totals_of(report) == model.best_totals()
+  expect model.ties_of(report) == model.best_ties(Schedule.of(input.checked()))
+}
+
 test "a schedule saves the most tax, lets the least expire, and keeps to the order" (seed: u64) {
-  var rng = random.new(seed)
-  for _ in 0..5 {
-    input = draw_group(edit rng)
-    model = Model.of(input)
-    expect model.totals_of(Report.of(input)) == model.best_totals()
-  }
+  for input in several(5, seed, draw_group) { expect_best_totals(input, :exactly) }
 }
 
 test "with odd cents, a schedule is the best that the rounded shares allow" (seed: u64) {
-  var rng = random.new(seed)
-  for _ in 0..5 {
-    input = draw_group_with_odd_cents(edit rng)
-    model = Model.of(input, :by_stretch)
-    expect model.totals_of(Report.of(input)) == model.best_totals()
+  for input in several(5, seed, draw_group_with_odd_cents) {
+    expect_best_totals(input, :by_stretch)
   }
 }
 
 test "once own use is settled, ties go by name, and cost no tax" (seed: u64) {
-  var rng = random.new(seed)
-  for _ in 0..3 {
-    for input in [draw_group_with_ties(edit rng), draw_group_with_odd_cents(edit rng)] {
-      (model, report) = (Model.of(input, :by_stretch), Report.of(input))
-      expect model.totals_of(report) == model.best_totals()
-      expect model.ties_of(report) == model.best_ties(Schedule.of(input.checked()))
-    }
-  }
+  inputs = several(3, seed, draw_group_with_ties) + several(3, seed, draw_group_with_odd_cents)
+  for input in inputs { expect_best_totals_and_ties(input) }
 }
 
 test "ties still go by name where own use often ties with a transfer" (seed: u64) {
+  for input in several(10, seed, draw_group_with_one_rate) { expect_best_totals_and_ties(input) }
+}
+
+fn draw_group_with_closed_periods(edit rng: Rng) -> Group {
+  var input = draw_group(edit rng)
+  drawn.close_some_periods(edit rng, edit input)
+  input
+}
+
+test "with some periods closed, a schedule is the best for the others" (seed: u64) {
+  for input in several(3, seed, draw_group_with_closed_periods) {
+    expect_best_totals(input, :exactly)
+  }
+}
+
+test "with some profit kept taxable, a schedule is the best for the rest, ties and all" (
+  seed: u64,
+) {
   var rng = random.new(seed)
-  for _ in 0..10 {
-    input = drawn.draw_group_with_one_rate(edit rng)
-    (model, report) = (Model.of(input, :by_stretch), Report.of(input))
-    expect model.totals_of(report) == model.best_totals()
-    expect model.ties_of(report) == model.best_ties(Schedule.of(input.checked()))
+  var inputs = several(3, seed, draw_group_with_ties) + several(3, seed, draw_group_with_odd_cents)
+  for edit input in inputs {
+    drawn.keep_some_taxable(edit rng, edit input)
+    expect_best_totals_and_ties(input)
   }
 }
 
 // Rounding a running total moves less than a cent from one stretch to the next, and that can't cost
 // or gain more than what was moved. So where nothing is rounded, this allows no difference.
 test "a schedule misses the best with exact shares by no more than was rounded off" (seed: u64) {
-  var rng = random.new(seed)
-  for _ in 0..5 {
-    input = draw_group_with_odd_cents(edit rng)
+  for input in several(5, seed, draw_group_with_odd_cents) {
     model = Model.of(input, :exactly)
     (best, actual) = (model.best_totals(), model.totals_of(Report.of(input)))
     rounded_off = Model.of(input, :by_stretch).rounded_off
@@ -67,18 +82,21 @@ test "a schedule misses the best with exact shares by no more than was rounded o
   }
 }
 
-test "nothing is transferred if the companies' own losses do as well" (seed: u64) {
-  var rng = random.new(seed)
-  for _ in 0..5 {
-    // With the same periods and rates in every company, their profits tie.
-    var input = draw_group(edit rng)
-    for edit company in input.companies {
-      company.periods = [
-        builders.period("2024-01-03", "2024-01-08", Money.units(60 * rng.below(3)), 20),
-        builders.period("2024-01-09", "2024-01-14", Money.units(60 * rng.below(3)), 30),
-      ]
-    }
+// With the same periods and rates in every company, their profits tie.
+fn draw_group_in_step(edit rng: Rng) -> Group {
+  var input = draw_group(edit rng)
+  for edit company in input.companies {
+    company.periods = [
+      builders.period("2024-01-03", "2024-01-08", Money.units(60 * rng.below(3)), 20),
+      builders.period("2024-01-09", "2024-01-14", Money.units(60 * rng.below(3)), 30),
+    ]
+  }
 
+  input
+}
+
+test "nothing is transferred if the companies' own losses do as well" (seed: u64) {
+  for input in several(5, seed, draw_group_in_step) {
     alone = Model.of(input, allows_transfers: false).best_totals()
     expect Report.of(input).transfers.is_empty() == (alone == Model.of(input).best_totals())
   }
@@ -127,31 +145,6 @@ test "the workings show the pairs and the stakes that the model finds" (seed: u6
   }
 }
 
-test "with some periods closed, a schedule is the best for the others" (seed: u64) {
-  var rng = random.new(seed)
-  for _ in 0..3 {
-    var input = draw_group(edit rng)
-    drawn.close_some_periods(edit rng, edit input)
-    model = Model.of(input)
-    expect model.totals_of(Report.of(input)) == model.best_totals()
-  }
-}
-
-test "with some profit kept taxable, a schedule is the best for the rest, ties and all" (
-  seed: u64,
-) {
-  var rng = random.new(seed)
-  for _ in 0..3 {
-    var inputs = [draw_group_with_ties(edit rng), draw_group_with_odd_cents(edit rng)]
-    for edit input in inputs {
-      drawn.keep_some_taxable(edit rng, edit input)
-      (model, report) = (Model.of(input, :by_stretch), Report.of(input))
-      expect model.totals_of(report) == model.best_totals()
-      expect model.ties_of(report) == model.best_ties(Schedule.of(input.checked()))
-    }
-  }
-}
-
 test "entries are refused just when the model finds a broken rule or too much" (seed: u64) {
   var rng = random.new(seed)
   var input = draw_group_with_odd_cents(edit rng)
@@ -173,8 +166,7 @@ test "a schedule is the best for what its entries leave" (seed: u64) {
   keeps_some = each(false, true)
   var rng = random.new(seed)
   for _ in 0..3 {
-    var input = draw_group(edit rng)
-    drawn.close_some_periods(edit rng, edit input)
+    var input = draw_group_with_closed_periods(edit rng)
     if keeps_some { drawn.keep_some_taxable(edit rng, edit input) }
     world = World.of(input)
     for _ in 0..60 {
@@ -186,7 +178,6 @@ test "a schedule is the best for what its entries leave" (seed: u64) {
       if most_over(world, input.filed + [entry]) == 0 { input.filed.push(entry) }
     }
 
-    model = Model.of(input)
-    expect model.totals_of(Report.of(input)) == model.best_totals()
+    expect_best_totals(input, :exactly)
   }
 }
