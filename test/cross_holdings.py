@@ -1,16 +1,16 @@
 #!/usr/bin/env python3
 """Runs groups with many cross-holdings through $PROGRAM, and allows each command ten seconds."""
-import json
-import os
 import random
-import subprocess
 from decimal import ROUND_FLOOR, Decimal, getcontext
 
+from program import run
+
 COUNT = 80
+TIMEOUT = 10
 getcontext().prec = 70
 
 
-def run(holdings, command, *options):
+def group_with(holdings):
     companies = [
         {"name": f"C{number}", "periods": [
             {"from": f"{year}-01-01", "to": f"{year}-12-31", "result": 1000 * (number * year % 19 - 9), "tax_rate": 25}
@@ -18,10 +18,7 @@ def run(holdings, command, *options):
         ]}
         for number in range(COUNT)
     ]
-    group = {"rules": {"ownership": {"at_least": 75}}, "companies": companies, "holdings": holdings}
-    arguments = [os.environ["PROGRAM"], command, "-", "--json", *options]
-    output = subprocess.check_output(arguments, input=json.dumps(group).encode(), timeout=10)
-    return json.loads(output, parse_float=Decimal)
+    return {"rules": {"ownership": {"at_least": 75}}, "companies": companies, "holdings": holdings}
 
 
 def holding(owner, percent, company, since="2010-01-01"):
@@ -41,11 +38,12 @@ def check_small_holdings():
         for k in (3, 7)
         if (owner := 1 + k * number % 79) != number
     ]
-    assert run(parents, "schedule")["tax_saved"] == Decimal("245714.70")
+    plain, crossed = group_with(parents), group_with(parents + sisters)
+    assert run(plain, "schedule", timeout=TIMEOUT)["tax_saved"] == Decimal("245714.70")
     for command in ["schedule", "filing", "pairs"]:
-        assert run(parents + sisters, command) == run(parents, command)
+        assert run(crossed, command, timeout=TIMEOUT) == run(plain, command, timeout=TIMEOUT)
 
-    stakes = run(parents + sisters, "stakes", "--on", "2025-12-31")
+    stakes = run(crossed, "stakes", "--on", "2025-12-31", timeout=TIMEOUT)
     assert [row["owner"] for row in stakes if row["meets_threshold"]] == ["C0"] * 79
 
 
@@ -85,8 +83,8 @@ def check_drawn_rings():
     rng = random.Random(1)
     for sister_count, sisters_total, parent_part in [(1, 20, 0.75), (2, 6, 1), (3, 40, 0.8), (10, 20, 1), (3, 99.9, 1)]:
         holdings = draw_ring(rng, sister_count, sisters_total, parent_part)
-        run(holdings, "schedule")
-        rows = run(holdings, "stakes", "--on", "2025-12-31")
+        run(group_with(holdings), "schedule", timeout=TIMEOUT)
+        rows = run(group_with(holdings), "stakes", "--on", "2025-12-31", timeout=TIMEOUT)
         assert {(row["owner"], row["company"]): (row["percent"], row["meets_threshold"]) for row in rows} == {
             pair: (stake.quantize(Decimal("0.000001"), ROUND_FLOOR), stake >= 75)
             for pair, stake in stakes_by_inversion(holdings).items()

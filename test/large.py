@@ -1,12 +1,10 @@
 #!/usr/bin/env python3
 """Runs a large group through each command of $PROGRAM, and adds up the schedule independently."""
-import json
-import os
 import random
-import subprocess
 from collections import Counter
 from datetime import date, timedelta
-from decimal import Decimal
+
+from program import run
 
 
 def make_group(company_count, year_count, purchase_count):
@@ -39,13 +37,6 @@ def make_group(company_count, year_count, purchase_count):
         "profit_cap": {"yearly_allowance": 5_000_000, "percent": 50},
     }
     return {"rules": rules, "companies": companies, "holdings": holdings}
-
-
-def run(group, command, *options):
-    arguments = [os.environ["PROGRAM"], command, "-", "--json", *options]
-    text = json.dumps(group, default=float)  # The amounts are short enough to be written exactly.
-    output = subprocess.check_output(arguments, input=text.encode(), timeout=60)
-    return json.loads(output, parse_float=Decimal)
 
 
 def check_totals(group, report):
