@@ -215,7 +215,7 @@ fn relief_cap(profit: Amount, period: Span, cap: ProfitCap) -> Amount {
   cents = i128(cap.yearly_allowance.units) * day_count / 365
   if cents >= profit.units { return profit }
   allowance = Money.units(Int(cents))
-  allowance + money.percent_of(profit - allowance, cap.percent, :floor)
+  allowance + money.percent_of(profit - allowance, cap.percent)
 }
 
 fn leap_days(from: Date, to: Date) -> Int {

@@ -22,8 +22,6 @@ pub fn Fraction.to_percent(self) -> Percent {
   Percentage.units(Int(units else panic("a stake is at most the whole")))
 }
 
-pub fn Fraction.is_zero(self) -> Bool { @numerator.is_zero() }
-
 // Returns a number below, at or above 0, as this is less than, equal to or more than `other`.
 pub fn Fraction.compare(self, other: Fraction) -> Int {
   @numerator.mul(other.denominator).compare(other.numerator.mul(@denominator))

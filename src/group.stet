@@ -100,7 +100,16 @@ pub fn FiledEntry.loss_days(self) -> Span {
 pub type PositiveAmount = Money where it > 0, "must be more than 0"
 pub data Dates { from: Date, to: Date }
 
-pub fn Dates.of(span: Span) -> Dates { Dates { from: span.from(), to: span.to() } }
+pub spec fn are_dates_of(shown: Dates, span: Span) -> Bool {
+  shown.from.day_number() == span.first and shown.to.day_number() == span.last
+}
+
+pub fn Dates.of(span: Span) -> Dates {
+  claim are_dates_of(result, span)
+
+  Dates { from: span.from(), to: span.to() }
+}
+
 pub fn Dates.span(self) -> Span { Span.between(@from, @to) }
 pub fn Period.days(self) -> Span { Span.between(@from, @to) }
 pub fn EarlierLoss.days(self) -> Span { Span.between(@from, @to) }

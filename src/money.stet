@@ -10,11 +10,12 @@ pub type Percent = Percentage where 0 <= it <= 100
 // The `units` of 100%.
 pub const whole_units = 100_000_000
 
-pub fn percent_of(amount: Amount, percent: Percent, rounding: Round) -> Amount {
+// Rounds down.
+pub fn percent_of(amount: Amount, percent: Percent) -> Amount {
   claim result <= amount
-  claim if rounding == :floor { result.units == amount.units * percent.units / 100_000_000 }
+  claim result.units == amount.units * percent.units / 100_000_000
 
-  Money.units(amount.units.mul_div(percent.units, whole_units, rounding) else never)
+  Money.units(amount.units.mul_div(percent.units, whole_units, :floor) else never)
 }
 
 // Returns the part of `amount` that falls on `part`, when it's spread evenly over `period`. It's

@@ -7,8 +7,7 @@ test "the odd cent falls on the last day, and days outside the period get nothin
 test "the largest amount can be spread over all of time" {
   most = Money.units(Int.max_value())
   expect apportion(most, days.all_time, days.all_time) == most
-  expect percent_of(most, 100, :half_up) == most
+  expect percent_of(most, 100) == most
 }
 
-expect percent_of(0.10, 25, :half_up) == 0.03
-expect percent_of(0.10, 25, :floor) == 0.02
+expect percent_of(0.10, 25) == 0.02

@@ -5,7 +5,7 @@ part report_terms, proofs/report
 import json { Json }
 import time { Date }
 import ./days { Span }
-import ./group { CheckedGroup, Dates, EarlierLoss, Group, Period, Problem, Rules }
+import ./group { CheckedGroup, Dates, EarlierLoss, Group, Period, Problem, Rules, are_dates_of }
 import ./money { Money }
 import ./schedule { LossOutcome, ProfitOutcome, Relief, Schedule }
 import ./settlement { Parties, Price, Settlement }
@@ -260,12 +260,6 @@ fn lay_out(names: [Text], plan: Schedule) -> Report {
   }
 }
 
-pub fn dates(span: Span) -> Dates {
-  claim are_dates_of(result, span)
-
-  Dates.of(span)
-}
-
 fn relief_row(names: [Text], plan: Schedule, relief: Relief, price: Price) -> ReliefRow {
   claim if settlement.is_price(plan, relief, price) { shows_relief(result, names, plan, relief) }
   claim if days.are_in_order(relief.days) { lists_each_day_once(result) }
@@ -273,10 +267,10 @@ fn relief_row(names: [Text], plan: Schedule, relief: Relief, price: Price) -> Re
   (loss, profit) = (plan.losses[relief.loss].loss, plan.profits[relief.profit].profit)
   ReliefRow {
     loss_company: names[loss.company],
-    loss_period: dates(loss.days),
+    loss_period: Dates.of(loss.days),
     profit_company: names[profit.company],
-    profit_period: dates(profit.days),
-    days_relieved: relief.days.map(dates),
+    profit_period: Dates.of(profit.days),
+    days_relieved: relief.days.map(Dates.of),
     amount: relief.amount,
     filed: relief.filed,
     tax_saved: price.tax_saved,
@@ -287,7 +281,7 @@ fn relief_row(names: [Text], plan: Schedule, relief: Relief, price: Price) -> Re
 fn profit_row(names: [Text], outcome: ProfitOutcome) -> ProfitRow {
   ProfitRow {
     company: names[outcome.profit.company],
-    period: dates(outcome.profit.days),
+    period: Dates.of(outcome.profit.days),
     profit: outcome.profit.amount,
     relief: outcome.relief,
     taxable: outcome.taxable,
@@ -297,7 +291,7 @@ fn profit_row(names: [Text], outcome: ProfitOutcome) -> ProfitRow {
 fn loss_row(names: [Text], outcome: LossOutcome) -> LossRow {
   LossRow {
     company: names[outcome.loss.company],
-    period: dates(outcome.loss.days),
+    period: Dates.of(outcome.loss.days),
     expires: outcome.loss.expires,
     loss: outcome.loss.amount,
     used: outcome.used,

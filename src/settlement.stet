@@ -82,7 +82,7 @@ fn price_of(plan: Schedule, relief: Relief) -> Price {
 
   profit = plan.profits[relief.profit].profit
   parties = Parties { payer: profit.company, payee: plan.losses[relief.loss].loss.company }
-  tax_saved = money.percent_of(relief.amount, profit.tax_rate, :floor)
+  tax_saved = money.percent_of(relief.amount, profit.tax_rate)
   if parties.payer == parties.payee { return Price { parties, tax_saved, compensation: 0, due: 0 } }
 
   rate = match plan.rules.compensation {
@@ -90,7 +90,7 @@ fn price_of(plan: Schedule, relief: Relief) -> Price {
     :percent_of_loss(percent) => percent
   }
 
-  compensation = money.percent_of(relief.amount, rate, :floor)
-  due = compensation - money.percent_of(relief.filed, rate, :floor)
+  compensation = money.percent_of(relief.amount, rate)
+  due = compensation - money.percent_of(relief.filed, rate)
   Price { parties, tax_saved, compensation, due }
 }

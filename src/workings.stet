@@ -7,7 +7,6 @@ import ./group { CheckedGroup, Dates, Group, Problem }
 import ./membership { Membership }
 import ./money { Percent }
 import ./ownership { Register }
-import ./report
 
 // `percent` is the direct and indirect stake, rounded down. The threshold is tested before that.
 pub data StakeRow { owner: Text, company: Text, percent: Percent, meets_threshold: Bool }
@@ -54,7 +53,7 @@ pub fn qualifying_pairs(input: Group) -> List<PairRow> fails Problem {
       rows.push(PairRow {
         one: one.name,
         other: input.companies[other].name,
-        days: spans.map(report.dates),
+        days: spans.map(Dates.of),
       })
     }
   }

@@ -3,13 +3,9 @@ part of report
 
 import ../accounts
 
-spec fn are_dates_of(shown: Dates, span: Span) -> Bool {
-  shown.from.day_number() == span.first and shown.to.day_number() == span.last
-}
-
 spec fn is_loss_row(row: LossRow, names: [Text], outcome: LossOutcome) -> Bool {
   names.get(outcome.loss.company) == row.company
-    and row.period == dates(outcome.loss.days)
+    and row.period == Dates.of(outcome.loss.days)
     and row.expires == outcome.loss.expires
     and row.loss == outcome.loss.amount
     and row.used == outcome.used
@@ -20,7 +16,7 @@ spec fn is_loss_row(row: LossRow, names: [Text], outcome: LossOutcome) -> Bool {
 
 spec fn is_profit_row(row: ProfitRow, names: [Text], outcome: ProfitOutcome) -> Bool {
   names.get(outcome.profit.company) == row.company
-    and row.period == dates(outcome.profit.days)
+    and row.period == Dates.of(outcome.profit.days)
     and row.profit == outcome.profit.amount
     and row.relief == outcome.relief
     and row.taxable == outcome.taxable
@@ -32,8 +28,8 @@ spec fn shows_relief(row: ReliefRow, names: [Text], plan: Schedule, relief: Reli
   (loss, profit) = (plan.losses[relief.loss].loss, plan.profits[relief.profit].profit)
   names.get(loss.company) == row.loss_company
     and names.get(profit.company) == row.profit_company
-    and row.loss_period == dates(loss.days)
-    and row.profit_period == dates(profit.days)
+    and row.loss_period == Dates.of(loss.days)
+    and row.profit_period == Dates.of(profit.days)
     and row.days_relieved.size == relief.days.size
     and (every at, span in relief.days { are_dates_of(row.days_relieved[at], span) })
     and row.amount == relief.amount
@@ -224,7 +220,7 @@ proof fn row_has_allowed_days(
   require losses.size == plan.losses.size
   require every at, outcome in plan.losses {
     names.get(outcome.loss.company) == losses[at].company
-      and losses[at].period == dates(outcome.loss.days)
+      and losses[at].period == Dates.of(outcome.loss.days)
       and losses[at].loss == outcome.loss.amount
       and losses[at].expires == outcome.loss.expires
   }
