@@ -8,22 +8,26 @@
 // edge for every pair of parts.
 //
 // The flow settles ties by the order of the nodes and edges, so that must never follow the input's.
-import ./accounts { Accounts, Loss, LossId, Profit, ProfitId, StretchId }
+import ./accounts { Accounts, Loss, LossId, Profit, ProfitId, StretchId, are_for }
 import ./days { Span }
-import ./filed { Filed }
+import ./filed { Filed, accounts_and_filed }
 import ./flow { Network, Node }
-import ./group { CompanyId }
+import ./group { CheckedGroup, CompanyId, Problem }
 import ./ledger { Entry, Ledger }
 import ./membership { CircleId }
 import ./money { Money }
 import ./own_use { End }
 
-pub fn best_ledger(take accounts: Accounts, take filed: Filed = Filed.empty()) -> Ledger {
-  claim identical(result.accounts, old accounts) and identical(result.filed, old filed)
+// Returns a ledger with the group's filed relief, and the best new relief for what that leaves.
+pub fn best_ledger(group: CheckedGroup) -> Ledger fails Problem {
+  claim if succeeds { are_for(result.accounts, group) }
+  claim if succeeds {
+    accounts_and_filed(group) returns _
+      and identical((result.accounts, result.filed), accounts_and_filed(group))
+  }
 
-  entries = best_entries(accounts, filed)
-  var book = Ledger(accounts, filed)
-  for entry in entries {
+  var book = Ledger.of(group)
+  for entry in best_entries(book.accounts, book.filed) {
     book.post(entry) catch _ { panic("the network only has routes that the rules allow") }
   }
 

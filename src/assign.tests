@@ -8,7 +8,7 @@ import ./outcomes { outcome }
 // Returns who uses each loss, as in "S 2024 > P 2025: 10.00". A period is named by the year it
 // ends.
 fn uses_of(companies: [Company], holdings: [Holding], rules: Rules = usual_rules) -> List<Text> {
-  book = best_ledger(Accounts.of(group_of(companies, holdings, rules)))
+  book = best_ledger(group_of(companies, holdings, rules))
   var totals = Map<Text, Money>()
   for entry in book.entries {
     (loss, profit) = (book.accounts.losses[entry.loss], book.accounts.profits[entry.profit])
@@ -164,12 +164,11 @@ fn own_uses_like(accounts: Accounts, transfer: Entry) -> List<Entry> {
   own_uses
 }
 
-// Whether a ledger accepts the same entries, with `other` in place of part of one of them.
-fn could_replace(book: Ledger, at: Int, other: Entry) -> Bool {
-  var entries = book.entries + [other], changed = Ledger(book.accounts, book.filed)
+// Whether a ledger accepts all of the entries, with `other` in place of part of one of them.
+fn could_replace(take book: Ledger, take entries: List<Entry>, at: Int, other: Entry) -> Bool {
   entries[at].amount -= other.amount
-  for entry in entries {
-    changed.post(entry) catch _ { return false }
+  for entry in entries + [other] {
+    book.post(entry) catch _ { return false }
   }
 
   true
@@ -191,11 +190,12 @@ test "own use can't replace even a cent of a new transfer that it ties with" (se
     if rng.below(4) == 0 { drawn.keep_some_taxable(edit rng, edit input) }
     if rng.below(4) == 0 { drawn.close_some_periods(edit rng, edit input) }
 
-    results = Accounts.of(input.checked())
-    book = best_ledger(results, Filed.of(results, input.filed))
-    for at, entry in book.entries {
-      if results.losses[entry.loss].company == results.profits[entry.profit].company { continue }
-      expect own_uses_like(results, entry).filter(own => could_replace(book, at, own)) == []
+    (unassigned, best) = (Ledger.of(input.checked()), best_ledger(input.checked()))
+    accounts = best.accounts
+    for at, entry in best.entries {
+      if accounts.losses[entry.loss].company == accounts.profits[entry.profit].company { continue }
+      own_uses = own_uses_like(accounts, entry)
+      expect own_uses.filter(own => could_replace(unassigned, best.entries, at, own)) == []
     }
   }
 }

@@ -1,7 +1,7 @@
 // A group's filed relief, and what it leaves of each loss and profit for new relief.
 import ./accounts { Accounts, LossId, ProfitId, StretchId }
 import ./days { Span }
-import ./group { FiledEntry, Limit, Problem }
+import ./group { CheckedGroup, FiledEntry, Limit, Problem }
 import ./lookup { FiledRelief, Index }
 import ./money { Amount, Money }
 import ./remainder { Portion }
@@ -24,13 +24,18 @@ pub type Filed {
       == @reliefs.sum(relief => if relief.profit == id { relief.amount } else { 0 })
   }
 
-pub fn Filed.empty() -> Filed { Filed {} }
+// Returns a group's accounts and its filed relief. They're only made together, since the accounts'
+// stretches have to be cut by the dates of the same entries.
+pub fn accounts_and_filed(group: CheckedGroup) -> (Accounts, Filed) fails Problem {
+  accounts = Accounts.of(group)
+  filed = Filed.of(accounts, group.filed)
+  (accounts, filed)
+}
 
-// The accounts' stretches have to be cut by the entries' dates.
-pub fn Filed.of(accounts: Accounts, entries: [FiledEntry]) -> Filed fails Problem {
+fn Filed.of(accounts: Accounts, entries: [FiledEntry]) -> Filed fails Problem {
   claim if entries.is_empty() { succeeds and result.is_empty() }
 
-  var filed = Filed.empty()
+  var filed = Filed {}
   if entries.is_empty() { return filed }
 
   index = Index.of(accounts)

@@ -10,8 +10,7 @@ fn file(
   rules: Rules = usual_rules,
 ) -> (Accounts, Filed) {
   holdings = [holds("P", 100, "S")]
-  accounts = Accounts.of(Group { rules, companies, holdings, filed: entries }.checked())
-  (accounts, Filed.of(accounts, entries))
+  accounts_and_filed(Group { rules, companies, holdings, filed: entries }.checked())
 }
 
 fn refusal(companies: [Company], entries: [FiledEntry], rules: Rules = usual_rules) -> Text {

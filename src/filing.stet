@@ -1,15 +1,12 @@
 // Lists all of a schedule's relief, filed and new, as the entries for the next run's `filed`.
-import ./accounts { Accounts }
 import ./assign
-import ./filed { Filed }
 import ./group { FiledEntry, Group, Problem }
 import ./lookup { FiledRelief, Index }
 
 // New relief is listed a stretch at a time. An entry is spread evenly over its days, so one that
 // joined several stretches would move relief from one day to another.
 pub fn entries_of(input: Group) -> List<FiledEntry> fails Problem {
-  results = Accounts.of(input.checked())
-  book = assign.best_ledger(results, Filed.of(results, input.filed))
+  book = assign.best_ledger(input.checked())
   new_reliefs = book.entries.map(entry => {
     FiledRelief {
       loss: entry.loss,

@@ -4,8 +4,8 @@ part proofs/ledger
 
 import ./accounts { Accounts, Loss, LossId, Profit, ProfitId, StretchId }
 import ./days { Span }
-import ./filed { Filed }
-import ./group { CompanyId }
+import ./filed { Filed, accounts_and_filed }
+import ./group { CheckedGroup, CompanyId, Problem }
 import ./lookup
 import ./money { Amount, Money }
 
@@ -86,7 +86,13 @@ spec fn relief_in(entries: [Entry], profit: Int, stretch: Int) -> Money {
   })
 }
 
-pub fn Ledger.new(take accounts: Accounts, take filed: Filed = Filed.empty()) -> Ledger {
+// Returns a ledger with the group's filed relief, and no new relief yet.
+pub fn Ledger.of(group: CheckedGroup) -> Ledger fails Problem {
+  (accounts, filed) = accounts_and_filed(group)
+  Ledger(accounts, filed)
+}
+
+fn Ledger.new(take accounts: Accounts, take filed: Filed) -> Ledger {
   require filed.keeps_the_rules(accounts)
 
   Ledger { accounts, filed }

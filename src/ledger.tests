@@ -15,7 +15,7 @@ table When          | stretch: Size {
 fn ledger_with(rules: Rules = usual_rules, yearly_profit: Money = 730) -> Ledger {
   parent = company("P", [2024, 2025, 2026, 2027].map(number => year(number, yearly_profit)))
   companies = [parent, company("S", [year(2024, 0), year(2025, -365), year(2026, 0)])]
-  Ledger(Accounts.of(group_of(companies, [holds("P", 100, "S", "2025-12-01")], rules)))
+  Ledger.of(group_of(companies, [holds("P", 100, "S", "2025-12-01")], rules))
 }
 
 fn entry(arose: When, earned: When, amount: Amount = 1) -> Entry {
@@ -50,7 +50,7 @@ test "relief stops at the cap" {
 
 test "relief stops at what the period keeps taxable" {
   companies = [company("P", [keeping(700, year(2025, 730))]), company("S", [year(2025, -365)])]
-  var ledger = Ledger(Accounts.of(group_of(companies, [holds("P", 100, "S")])))
+  var ledger = Ledger.of(group_of(companies, [holds("P", 100, "S")]))
   relief = Entry { loss: 0, arose: 1, profit: 0, earned: 1, amount: 30 }
   ledger.post(relief)
   expect ledger.post(Entry { ..relief, amount: 0.01 }) fails :profit_kept
@@ -82,7 +82,7 @@ test "an expired loss is refused" {
 
 test "a closed period's profit is refused" {
   companies = [company("P", [closed(year(2025, 730))]), company("S", [year(2025, -365)])]
-  var ledger = Ledger(Accounts.of(group_of(companies, [holds("P", 100, "S")])))
+  var ledger = Ledger.of(group_of(companies, [holds("P", 100, "S")]))
   expect ledger.post(Entry {
     loss: 0,
     arose: 1,
@@ -100,8 +100,7 @@ test "new relief only gets what filed relief has left, in all and in each stretc
     filed: [builders.filed("S", 2025, "P", "2025-12-01", "2025-12-31", 30)],
   }
 
-  results = Accounts.of(input.checked())
-  var ledger = Ledger(results, Filed.of(results, input.filed))
+  var ledger = Ledger.of(input.checked())
   in_december = Entry { loss: 0, arose: 2, profit: 0, earned: 2, amount: 1 }
   expect ledger.post(Entry { ..in_december, amount: 32.01 }) fails :loss_used_up
   expect ledger.post(Entry { ..in_december, amount: 1.01 }) fails :profit_used_up

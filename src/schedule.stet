@@ -4,7 +4,6 @@ part proofs/schedule
 import ./accounts { Accounts, Loss, LossId, Profit, ProfitId }
 import ./assign
 import ./days { Day, Span }
-import ./filed { Filed }
 import ./group { CheckedGroup, EarlierLoss, Problem, Rules, starting_loss }
 import ./ledger { Entry, Ledger, Side, relief_of, used_of }
 import ./lookup { FiledRelief }
@@ -172,8 +171,7 @@ pub fn Schedule.of(group: CheckedGroup) -> Schedule fails Problem {
       == group.companies.sum(company => starting_loss(company))
   }
 
-  results = Accounts.of(group)
-  book = assign.best_ledger(results, Filed.of(results, group.filed))
+  book = assign.best_ledger(group)
   plan = summarize(book)
   prove every relief in plan.reliefs {
     are_allowed_days(

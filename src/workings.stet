@@ -1,8 +1,7 @@
 // The workings behind a schedule, by names and dates: who owned what, and who qualified when.
 import json { Json }
 import time { Date }
-import ./accounts { Accounts }
-import ./filed { Filed }
+import ./filed { accounts_and_filed }
 import ./group { CheckedGroup, Dates, Group, Problem }
 import ./membership { Membership }
 import ./money { Percent }
@@ -18,7 +17,7 @@ pub PairRow is Json
 // Refuses the same groups as a schedule does.
 fn accepted(input: Group) -> CheckedGroup fails Problem {
   checked = input.checked()
-  if not checked.filed.is_empty() { _ = Filed.of(Accounts.of(checked), checked.filed) }
+  if not checked.filed.is_empty() { _ = accounts_and_filed(checked) }
   checked
 }
 
