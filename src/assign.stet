@@ -13,7 +13,7 @@ import ./days { Span }
 import ./filed { Filed, accounts_and_filed }
 import ./flow { Network, Node }
 import ./group { CheckedGroup, CompanyId, Problem }
-import ./ledger { Entry, Ledger }
+import ./ledger { NewRelief, Ledger }
 import ./membership { CircleId }
 import ./money { Money }
 import ./own_use { End }
@@ -27,8 +27,8 @@ pub fn best_ledger(group: CheckedGroup) -> Ledger fails Problem {
   }
 
   var book = Ledger.of(group)
-  for entry in best_entries(book.accounts, book.filed) {
-    book.post(entry) catch _ { panic("the network only has routes that the rules allow") }
+  for relief in best_reliefs(book.accounts, book.filed) {
+    book.post(relief) catch _ { panic("the network only has routes that the rules allow") }
   }
 
   book
@@ -47,7 +47,7 @@ fn loss_rank(loss: Loss) -> Rank {
 // Profits with the highest rate go first, then those whose tax is due soonest.
 fn profit_rank(profit: Profit) -> Rank { (-profit.tax_rate.units, profit.days.last, 0) }
 
-fn best_entries(accounts: Accounts, filed: Filed) -> List<Entry> {
+fn best_reliefs(accounts: Accounts, filed: Filed) -> List<NewRelief> {
   var layout = Layout {}
   for id in profits_by_name(accounts) { layout.add_profit(accounts, filed, id) }
   for id in losses_by_name(accounts) { layout.add_loss(accounts, filed, id) }
@@ -57,7 +57,7 @@ fn best_entries(accounts: Accounts, filed: Filed) -> List<Entry> {
     (given, relieved) = own_use.parts_of(route)
     (loss, arose) = layout.loss_at[given]
     (profit, earned) = layout.profit_at[relieved]
-    Entry { loss, arose, profit, earned, amount: Money.units(route.amount) }
+    NewRelief { loss, arose, profit, earned, amount: Money.units(route.amount) }
   })
 }
 

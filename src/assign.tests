@@ -10,11 +10,11 @@ import ./outcomes { outcome }
 fn uses_of(companies: [Company], holdings: [Holding], rules: Rules = usual_rules) -> List<Text> {
   book = best_ledger(group_of(companies, holdings, rules))
   var totals = Map<Text, Money>()
-  for entry in book.entries {
-    (loss, profit) = (book.accounts.losses[entry.loss], book.accounts.profits[entry.profit])
+  for relief in book.new_reliefs {
+    (loss, profit) = (book.accounts.losses[relief.loss], book.accounts.profits[relief.profit])
     from = "{companies[loss.company].name} {loss.days.to().year}"
     to = "{companies[profit.company].name} {profit.days.to().year}"
-    totals.get_or_insert("{from} > {to}", 0) += entry.amount
+    totals.get_or_insert("{from} > {to}", 0) += relief.amount
   }
 
   totals.map((pair, amount) => "{pair}: {amount}").sorted()
@@ -140,14 +140,14 @@ test "a closed period's profit gets no relief, but its loss can still be used" {
 }
 
 // Returns a cent of each own use that ties with a transfer, whether or not the rules allow it.
-fn own_uses_like(accounts: Accounts, transfer: Entry) -> List<Entry> {
+fn own_uses_like(accounts: Accounts, transfer: NewRelief) -> List<NewRelief> {
   (given, relieved) = (accounts.losses[transfer.loss], accounts.profits[transfer.profit])
-  var own_uses = List<Entry>()
+  var own_uses = List<NewRelief>()
   for at, stretch in accounts.stretches {
     for id, own in accounts.profits {
       ties = own.tax_rate == relieved.tax_rate and own.days.last == relieved.days.last
       if ties and own.company == given.company and own.days.covers(stretch) {
-        own_uses.push(Entry { ..transfer, profit: id, earned: at, amount: 0.01 })
+        own_uses.push(NewRelief { ..transfer, profit: id, earned: at, amount: 0.01 })
       }
     }
 
@@ -156,7 +156,7 @@ fn own_uses_like(accounts: Accounts, transfer: Entry) -> List<Entry> {
         and own.expires == given.expires
         and own.days.last == given.days.last
       if ties and own.company == relieved.company and own.days.covers(stretch) {
-        own_uses.push(Entry { ..transfer, loss: id, arose: at, amount: 0.01 })
+        own_uses.push(NewRelief { ..transfer, loss: id, arose: at, amount: 0.01 })
       }
     }
   }
@@ -164,11 +164,16 @@ fn own_uses_like(accounts: Accounts, transfer: Entry) -> List<Entry> {
   own_uses
 }
 
-// Whether a ledger accepts all of the entries, with `other` in place of part of one of them.
-fn could_replace(take book: Ledger, take entries: List<Entry>, at: Int, other: Entry) -> Bool {
-  entries[at].amount -= other.amount
-  for entry in entries + [other] {
-    book.post(entry) catch _ { return false }
+// Whether a ledger accepts all of the reliefs, with `other` in place of part of one of them.
+fn could_replace(
+  take book: Ledger,
+  take reliefs: List<NewRelief>,
+  at: Int,
+  other: NewRelief,
+) -> Bool {
+  reliefs[at].amount -= other.amount
+  for relief in reliefs + [other] {
+    book.post(relief) catch _ { return false }
   }
 
   true
@@ -192,10 +197,13 @@ test "own use can't replace even a cent of a new transfer that it ties with" (se
 
     (unassigned, best) = (Ledger.of(input.checked()), best_ledger(input.checked()))
     accounts = best.accounts
-    for at, entry in best.entries {
-      if accounts.losses[entry.loss].company == accounts.profits[entry.profit].company { continue }
-      own_uses = own_uses_like(accounts, entry)
-      expect own_uses.filter(own => could_replace(unassigned, best.entries, at, own)) == []
+    for at, relief in best.new_reliefs {
+      if accounts.losses[relief.loss].company == accounts.profits[relief.profit].company {
+        continue
+      }
+
+      own_uses = own_uses_like(accounts, relief)
+      expect own_uses.filter(own => could_replace(unassigned, best.new_reliefs, at, own)) == []
     }
   }
 }

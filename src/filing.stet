@@ -1,24 +1,27 @@
 // Lists all of a schedule's relief, filed and new, as the entries for the next run's `filed`.
+import ./accounts { Accounts }
 import ./assign
 import ./group { FiledEntry, Group, Problem }
+import ./ledger { NewRelief }
 import ./lookup { FiledRelief, Index }
 
-// New relief is listed a stretch at a time. An entry is spread evenly over its days, so one that
-// joined several stretches would move relief from one day to another.
 pub fn entries_of(input: Group) -> List<FiledEntry> fails Problem {
   book = assign.best_ledger(input.checked())
-  new_reliefs = book.entries.map(entry => {
-    FiledRelief {
-      loss: entry.loss,
-      arose: book.accounts.stretches[entry.arose],
-      profit: entry.profit,
-      days: book.accounts.stretches[entry.earned],
-      amount: entry.amount,
-    }
-  })
-
+  reliefs = book.filed.reliefs + book.new_reliefs.map(relief => once_filed(book.accounts, relief))
   index = Index.of(book.accounts)
-  added_up((book.filed.reliefs + new_reliefs).map(relief => index.entry_for(book.accounts, relief)))
+  added_up(reliefs.map(relief => index.entry_for(book.accounts, relief)))
+}
+
+// New relief is filed a stretch at a time. An entry is spread evenly over its days, so one that
+// joined several stretches would move relief from one day to another.
+fn once_filed(accounts: Accounts, relief: NewRelief) -> FiledRelief {
+  FiledRelief {
+    loss: relief.loss,
+    arose: accounts.stretches[relief.arose],
+    profit: relief.profit,
+    days: accounts.stretches[relief.earned],
+    amount: relief.amount,
+  }
 }
 
 // Sorts the entries, and joins those that differ only in their amounts.

@@ -1,5 +1,5 @@
 // The record of which loss relieves which profit. A schedule can only be made from a Ledger, and a
-// Ledger refuses any entry that would break a rule, so the rules don't depend on the optimizer.
+// Ledger refuses any relief that would break a rule, so the rules don't depend on the optimizer.
 part proofs/ledger
 
 import ./accounts { Accounts, Loss, LossId, Profit, ProfitId, StretchId }
@@ -9,8 +9,9 @@ import ./group { CheckedGroup, CompanyId, Problem }
 import ./lookup
 import ./money { Amount, Money }
 
-// Sets part of the loss that arose in one stretch against the profit that was earned in one.
-pub data Entry {
+// Relief that this run assigns. It sets part of the loss that arose in one stretch against the
+// profit that was earned in one.
+pub data NewRelief {
   loss: LossId,
   arose: StretchId,
   profit: ProfitId,
@@ -23,64 +24,69 @@ pub type Refusal = not_allowed | loss_used_up | profit_used_up | profit_kept
 pub type Ledger {
   pub readonly accounts: Accounts,
   pub readonly filed: Filed,
-  pub readonly entries: List<Entry> = [],  // the new relief
+  pub readonly new_reliefs: List<NewRelief> = [],
   used: Map<LossId, Money> = Map(),
   relieved: Map<ProfitId, Money> = Map(),
   used_by_stretch: Map<(LossId, StretchId), Money> = Map(),
   relieved_by_stretch: Map<(ProfitId, StretchId), Money> = Map(),
 }
-  claim every entry in @entries { is_allowed(@accounts, entry) }
+  claim every relief in @new_reliefs { is_allowed(@accounts, relief) }
   claim every relief in @filed.reliefs { lookup.is_allowed(@accounts, relief) }
   // No unit of loss is used twice, in all or within any stretch of its days.
   claim every id, loss in @accounts.losses {
-    @filed.total(:loss(id)) + used_of(@entries, id) <= loss.amount
+    @filed.total(:loss(id)) + used_of(@new_reliefs, id) <= loss.amount
   }
   claim every id, loss in @accounts.losses {
     every at, stretch in @accounts.stretches {
-      used_in(@entries, id, at).units
+      used_in(@new_reliefs, id, at).units
         <= max(@filed.cents_left(:loss(id), loss.amount, loss.days, stretch), 0)
     }
   }
   // No profit is relieved beyond its cap, or beyond what it earned in any stretch of its days.
   claim every id, profit in @accounts.profits {
-    @filed.total(:profit(id)) + relief_of(@entries, id) <= profit.relief_cap
+    @filed.total(:profit(id)) + relief_of(@new_reliefs, id) <= profit.relief_cap
   }
   claim every id, profit in @accounts.profits {
     every at, stretch in @accounts.stretches {
-      relief_in(@entries, id, at).units
+      relief_in(@new_reliefs, id, at).units
         <= max(@filed.cents_left(:profit(id), profit.amount, profit.days, stretch), 0)
     }
   }
   // A profit only gets new relief if all of its relief leaves what it keeps taxable.
   claim every id, profit in @accounts.profits {
-    relief_of(@entries, id) == 0
-      or profit.amount - @filed.total(:profit(id)) - relief_of(@entries, id) >= profit.keep_taxable
+    relief_of(@new_reliefs, id) == 0
+      or profit.amount - @filed.total(:profit(id)) - relief_of(@new_reliefs, id)
+        >= profit.keep_taxable
   }
-  // The running totals agree with the entries.
-  claim every id: LossId { (@used.get(id) else 0) == used_of(@entries, id) }
-  claim every id: ProfitId { (@relieved.get(id) else 0) == relief_of(@entries, id) }
+  // The running totals agree with the new reliefs.
+  claim every id: LossId { (@used.get(id) else 0) == used_of(@new_reliefs, id) }
+  claim every id: ProfitId { (@relieved.get(id) else 0) == relief_of(@new_reliefs, id) }
   claim every key: (LossId, StretchId) {
-    (@used_by_stretch.get(key) else 0) == used_in(@entries, key.0, key.1)
+    (@used_by_stretch.get(key) else 0) == used_in(@new_reliefs, key.0, key.1)
   }
   claim every key: (ProfitId, StretchId) {
-    (@relieved_by_stretch.get(key) else 0) == relief_in(@entries, key.0, key.1)
+    (@relieved_by_stretch.get(key) else 0) == relief_in(@new_reliefs, key.0, key.1)
   }
 
-pub spec fn used_of(entries: [Entry], loss: Int) -> Money {
-  entries.sum(entry => if entry.loss == loss { entry.amount } else { 0 })
+pub spec fn used_of(reliefs: [NewRelief], loss: Int) -> Money {
+  reliefs.sum(relief => if relief.loss == loss { relief.amount } else { 0 })
 }
 
-pub spec fn relief_of(entries: [Entry], profit: Int) -> Money {
-  entries.sum(entry => if entry.profit == profit { entry.amount } else { 0 })
+pub spec fn relief_of(reliefs: [NewRelief], profit: Int) -> Money {
+  reliefs.sum(relief => if relief.profit == profit { relief.amount } else { 0 })
 }
 
-pub spec fn used_in(entries: [Entry], loss: Int, stretch: Int) -> Money {
-  entries.sum(entry => if entry.loss == loss and entry.arose == stretch { entry.amount } else { 0 })
+pub spec fn used_in(reliefs: [NewRelief], loss: Int, stretch: Int) -> Money {
+  reliefs.sum(relief => if relief.loss == loss and relief.arose == stretch {
+    relief.amount
+  } else {
+    0
+  })
 }
 
-spec fn relief_in(entries: [Entry], profit: Int, stretch: Int) -> Money {
-  entries.sum(entry => if entry.profit == profit and entry.earned == stretch {
-    entry.amount
+spec fn relief_in(reliefs: [NewRelief], profit: Int, stretch: Int) -> Money {
+  reliefs.sum(relief => if relief.profit == profit and relief.earned == stretch {
+    relief.amount
   } else {
     0
   })
@@ -108,43 +114,47 @@ pub fn Ledger.profit_relieved(self, id: ProfitId) -> Money {
 }
 
 pub fn Ledger.loss_used_in(self, id: LossId, arose: StretchId) -> Money {
-  claim result == used_in(@entries, id, arose)
+  claim result == used_in(@new_reliefs, id, arose)
 
   @used_by_stretch.get((id, arose)) else 0
 }
 
-pub fn Ledger.post(edit self, entry: Entry) fails Refusal {
-  claim if succeeds { @entries == old @entries + [entry] } else { identical(self, old self) }
+pub fn Ledger.post(edit self, relief: NewRelief) fails Refusal {
+  claim if succeeds {
+    @new_reliefs == old @new_reliefs + [relief]
+  } else {
+    identical(self, old self)
+  }
 
-  if not is_allowed(@accounts, entry) { fail :not_allowed }
-  loss = @accounts.losses[entry.loss]
-  profit = @accounts.profits[entry.profit]
+  if not is_allowed(@accounts, relief) { fail :not_allowed }
+  loss = @accounts.losses[relief.loss]
+  profit = @accounts.profits[relief.profit]
 
-  used = @loss_used(entry.loss) + entry.amount
-  used_here = @loss_used_in(entry.loss, entry.arose) + entry.amount
-  loss_here = @filed.loss_left(@accounts, entry.loss, entry.arose)
+  used = @loss_used(relief.loss) + relief.amount
+  used_here = @loss_used_in(relief.loss, relief.arose) + relief.amount
+  loss_here = @filed.loss_left(@accounts, relief.loss, relief.arose)
   if used > loss.amount or used_here > loss_here { fail :loss_used_up }
 
-  relieved = @profit_relieved(entry.profit) + entry.amount
-  relieved_here = (@relieved_by_stretch.get((entry.profit, entry.earned)) else 0) + entry.amount
-  profit_here = @filed.profit_left(@accounts, entry.profit, entry.earned)
+  relieved = @profit_relieved(relief.profit) + relief.amount
+  relieved_here = (@relieved_by_stretch.get((relief.profit, relief.earned)) else 0) + relief.amount
+  profit_here = @filed.profit_left(@accounts, relief.profit, relief.earned)
   if relieved > profit.relief_cap or relieved_here > profit_here { fail :profit_used_up }
   if profit.amount - relieved < profit.keep_taxable { fail :profit_kept }
 
-  @entries.push(entry)
-  @used.get_or_insert(entry.loss, 0) += entry.amount
-  @relieved.get_or_insert(entry.profit, 0) += entry.amount
-  @used_by_stretch[(entry.loss, entry.arose)] = used_here
-  @relieved_by_stretch[(entry.profit, entry.earned)] = relieved_here
+  @new_reliefs.push(relief)
+  @used.get_or_insert(relief.loss, 0) += relief.amount
+  @relieved.get_or_insert(relief.profit, 0) += relief.amount
+  @used_by_stretch[(relief.loss, relief.arose)] = used_here
+  @relieved_by_stretch[(relief.profit, relief.earned)] = relieved_here
 }
 
-// Whether the rules about days, ownership, expiry and closed periods allow an entry, whatever its
+// Whether the rules about days, ownership, expiry and closed periods allow a relief, whatever its
 // amount.
-pub fn is_allowed(accounts: Accounts, entry: Entry) -> Bool {
-  loss = accounts.losses.get(entry.loss) else return false
-  profit = accounts.profits.get(entry.profit) else return false
-  arose = accounts.stretches.get(entry.arose) else return false
-  earned = accounts.stretches.get(entry.earned) else return false
+pub fn is_allowed(accounts: Accounts, relief: NewRelief) -> Bool {
+  loss = accounts.losses.get(relief.loss) else return false
+  profit = accounts.profits.get(relief.profit) else return false
+  arose = accounts.stretches.get(relief.arose) else return false
+  earned = accounts.stretches.get(relief.earned) else return false
   not profit.is_closed
     and loss.days.covers(arose)
     and profit.days.covers(earned)
@@ -175,12 +185,12 @@ fn may_carry(accounts: Accounts, loss: Loss, arose: Span, profit: Profit) -> Boo
 
 // On every day whose profit is relieved, both companies were in an accounting period and in one
 // group, and the loss had begun to arise and hadn't expired.
-pub proof fn relief_is_only_for_qualifying_days(ledger: Ledger, entry: Entry, day: days.Day) {
-  require ledger.entries.has(entry)
-  require ledger.accounts.stretches.get(entry.earned) is some(earned) and earned.has(day)
+pub proof fn relief_is_only_for_qualifying_days(ledger: Ledger, relief: NewRelief, day: days.Day) {
+  require ledger.new_reliefs.has(relief)
+  require ledger.accounts.stretches.get(relief.earned) is some(earned) and earned.has(day)
 
-  spec loss = ledger.accounts.losses[entry.loss]
-  spec profit = ledger.accounts.profits[entry.profit]
+  spec loss = ledger.accounts.losses[relief.loss]
+  spec profit = ledger.accounts.profits[relief.profit]
 
   claim profit.days.has(day)
   claim any period in ledger.accounts.periods[loss.company] { period.has(day) }
@@ -195,13 +205,13 @@ pub proof fn relief_is_only_for_qualifying_days(ledger: Ledger, entry: Entry, da
 // Until its period ends, a day's loss stays in its own stretch. Afterward, under `same_group`, it
 // only goes to a company that qualified on that very day, so a buyer gets none from before it
 // bought.
-pub proof fn each_days_loss_stays_with_its_group(ledger: Ledger, entry: Entry, day: days.Day) {
-  require ledger.entries.has(entry)
-  require ledger.accounts.stretches.get(entry.arose) is some(arose) and arose.has(day)
+pub proof fn each_days_loss_stays_with_its_group(ledger: Ledger, relief: NewRelief, day: days.Day) {
+  require ledger.new_reliefs.has(relief)
+  require ledger.accounts.stretches.get(relief.arose) is some(arose) and arose.has(day)
 
-  spec loss = ledger.accounts.losses[entry.loss]
-  spec profit = ledger.accounts.profits[entry.profit]
-  spec earned = ledger.accounts.stretches[entry.earned]
+  spec loss = ledger.accounts.losses[relief.loss]
+  spec profit = ledger.accounts.profits[relief.profit]
+  spec earned = ledger.accounts.stretches[relief.earned]
 
   claim loss.days.has(day)
   claim earned.has(day) or loss.days.last < earned.first

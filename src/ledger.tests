@@ -18,7 +18,7 @@ fn ledger_with(rules: Rules = usual_rules, yearly_profit: Money = 730) -> Ledger
   Ledger.of(group_of(companies, [holds("P", 100, "S", "2025-12-01")], rules))
 }
 
-fn entry(arose: When, earned: When, amount: Amount = 1) -> Entry {
+fn relief(arose: When, earned: When, amount: Amount = 1) -> NewRelief {
   profit = match earned {
     :year_before => 0
     :before_joining | :after_joining => 1
@@ -26,34 +26,34 @@ fn entry(arose: When, earned: When, amount: Amount = 1) -> Entry {
     :after_last_period => 3
   }
 
-  Entry { loss: 0, arose: arose.stretch, profit, earned: earned.stretch, amount }
+  NewRelief { loss: 0, arose: arose.stretch, profit, earned: earned.stretch, amount }
 }
 
 test "the loss of the overlapping days can be used once" {
   var ledger = ledger_with()
-  ledger.post(entry(:after_joining, :after_joining, 30))
-  expect ledger.post(entry(:after_joining, :year_after, 1.01)) fails :loss_used_up
-  ledger.post(entry(:after_joining, :year_after, 1))
+  ledger.post(relief(:after_joining, :after_joining, 30))
+  expect ledger.post(relief(:after_joining, :year_after, 1.01)) fails :loss_used_up
+  ledger.post(relief(:after_joining, :year_after, 1))
 }
 
 test "the profit of the overlapping days can be relieved once" {
   var ledger = ledger_with(yearly_profit: 36.50)
-  ledger.post(entry(:after_joining, :after_joining, 3.10))
-  expect ledger.post(entry(:after_joining, :after_joining, 0.01)) fails :profit_used_up
+  ledger.post(relief(:after_joining, :after_joining, 3.10))
+  expect ledger.post(relief(:after_joining, :after_joining, 0.01)) fails :profit_used_up
 }
 
 test "relief stops at the cap" {
   var ledger = ledger_with(Rules { ..usual_rules, profit_cap: ProfitCap { percent: 1 } })
-  ledger.post(entry(:after_joining, :after_joining, 7.30))
-  expect ledger.post(entry(:after_joining, :after_joining, 0.01)) fails :profit_used_up
+  ledger.post(relief(:after_joining, :after_joining, 7.30))
+  expect ledger.post(relief(:after_joining, :after_joining, 0.01)) fails :profit_used_up
 }
 
 test "relief stops at what the period keeps taxable" {
   companies = [company("P", [keeping(700, year(2025, 730))]), company("S", [year(2025, -365)])]
   var ledger = Ledger.of(group_of(companies, [holds("P", 100, "S")]))
-  relief = Entry { loss: 0, arose: 1, profit: 0, earned: 1, amount: 30 }
-  ledger.post(relief)
-  expect ledger.post(Entry { ..relief, amount: 0.01 }) fails :profit_kept
+  unkept = NewRelief { loss: 0, arose: 1, profit: 0, earned: 1, amount: 30 }
+  ledger.post(unkept)
+  expect ledger.post(NewRelief { ..unkept, amount: 0.01 }) fails :profit_kept
 }
 
 test "only these days can be set against each other" {
@@ -68,22 +68,22 @@ test "only these days can be set against each other" {
 
   var ledger = ledger_with(Rules { ..usual_rules, carried_losses })
   if expected {
-    ledger.post(entry(arose, earned))
+    ledger.post(relief(arose, earned))
   } else {
-    expect ledger.post(entry(arose, earned)) fails :not_allowed
+    expect ledger.post(relief(arose, earned)) fails :not_allowed
   }
 }
 
 test "an expired loss is refused" {
   var ledger = ledger_with(Rules { ..usual_rules, carry_forward_years: 0 })
-  ledger.post(entry(:after_joining, :after_joining))
-  expect ledger.post(entry(:after_joining, :year_after)) fails :not_allowed
+  ledger.post(relief(:after_joining, :after_joining))
+  expect ledger.post(relief(:after_joining, :year_after)) fails :not_allowed
 }
 
 test "a closed period's profit is refused" {
   companies = [company("P", [closed(year(2025, 730))]), company("S", [year(2025, -365)])]
   var ledger = Ledger.of(group_of(companies, [holds("P", 100, "S")]))
-  expect ledger.post(Entry {
+  expect ledger.post(NewRelief {
     loss: 0,
     arose: 1,
     profit: 0,
@@ -101,12 +101,12 @@ test "new relief only gets what filed relief has left, in all and in each stretc
   }
 
   var ledger = Ledger.of(input.checked())
-  in_december = Entry { loss: 0, arose: 2, profit: 0, earned: 2, amount: 1 }
-  expect ledger.post(Entry { ..in_december, amount: 32.01 }) fails :loss_used_up
-  expect ledger.post(Entry { ..in_december, amount: 1.01 }) fails :profit_used_up
+  in_december = NewRelief { loss: 0, arose: 2, profit: 0, earned: 2, amount: 1 }
+  expect ledger.post(NewRelief { ..in_december, amount: 32.01 }) fails :loss_used_up
+  expect ledger.post(NewRelief { ..in_december, amount: 1.01 }) fails :profit_used_up
   ledger.post(in_december)
 
-  earlier = Entry { loss: 0, arose: 1, profit: 0, earned: 1, amount: 151.50 }
-  expect ledger.post(Entry { ..earlier, amount: 151.51 }) fails :profit_used_up
-  ledger.post(earlier)
+  until_december = NewRelief { loss: 0, arose: 1, profit: 0, earned: 1, amount: 151.50 }
+  expect ledger.post(NewRelief { ..until_december, amount: 151.51 }) fails :profit_used_up
+  ledger.post(until_december)
 }

@@ -5,7 +5,7 @@ import ./accounts { Accounts, Loss, LossId, Profit, ProfitId }
 import ./assign
 import ./days { Day, Span }
 import ./group { CheckedGroup, EarlierLoss, Problem, Rules, starting_loss }
-import ./ledger { Entry, Ledger, Side, relief_of, used_of }
+import ./ledger { NewRelief, Ledger, Side, relief_of, used_of }
 import ./lookup { FiledRelief }
 import ./money { Amount, Money }
 import ./remainder
@@ -181,7 +181,7 @@ pub fn Schedule.of(group: CheckedGroup) -> Schedule fails Problem {
       relief.days,
     )
   } by {
-    entered_days_are_allowed(group, book, relief)
+    ledger_days_are_allowed(group, book, relief)
   }
 
   plan
@@ -190,7 +190,7 @@ pub fn Schedule.of(group: CheckedGroup) -> Schedule fails Problem {
 fn summarize(book: Ledger) -> Schedule {
   claim result.rules == book.accounts.rules and result.has_filed == not book.filed.is_empty()
   claim keeps_filed(result.reliefs, book.filed.reliefs)
-  claim every relief in result.reliefs { has_entered_days(book, relief) }
+  claim every relief in result.reliefs { has_ledger_days(book, relief) }
 
   // No loss or profit is left out.
   claim result.losses.map(outcome => outcome.loss) == book.accounts.losses
@@ -205,39 +205,37 @@ fn summarize(book: Ledger) -> Schedule {
   }
 }
 
-// Whether each of a relief's days is a day of one of its entries, filed or new.
-spec fn has_entered_days(book: Ledger, relief: Relief) -> Bool {
+// Whether each of a relief's days is a day of one of the ledger's reliefs, filed or new.
+spec fn has_ledger_days(book: Ledger, relief: Relief) -> Bool {
   every day: Day {
     if days.includes(relief.days, day) {
-      (any entry in book.entries { is_entry_on(book, entry, relief.loss, relief.profit, day) })
-        or any earlier in book.filed.reliefs {
-          is_filed_on(earlier, relief.loss, relief.profit, day)
-        }
+      (any new in book.new_reliefs { is_new_on(book, new, relief.loss, relief.profit, day) })
+        or any filed in book.filed.reliefs { is_filed_on(filed, relief.loss, relief.profit, day) }
     }
   }
 }
 
-spec fn is_entry_on(book: Ledger, entry: Entry, loss: Int, profit: Int, day: Int) -> Bool {
-  entry.loss == loss
-    and entry.profit == profit
-    and book.accounts.stretches.get(entry.earned) is some(earned)
+spec fn is_new_on(book: Ledger, new: NewRelief, loss: Int, profit: Int, day: Int) -> Bool {
+  new.loss == loss
+    and new.profit == profit
+    and book.accounts.stretches.get(new.earned) is some(earned)
     and earned.has(day)
 }
 
-spec fn is_filed_on(earlier: FiledRelief, loss: Int, profit: Int, day: Int) -> Bool {
-  earlier.loss == loss and earlier.profit == profit and earlier.days.has(day)
+spec fn is_filed_on(filed: FiledRelief, loss: Int, profit: Int, day: Int) -> Bool {
+  filed.loss == loss and filed.profit == profit and filed.days.has(day)
 }
 
 // Whether filed relief is neither reduced, nor moved to another loss, profit or day.
-spec fn keeps_filed(reliefs: [Relief], filed: [FiledRelief]) -> Bool {
-  (every pair: (LossId, ProfitId) { filed_between(reliefs, pair) == filed_for(filed, pair) })
-    and every earlier in filed {
-      any relief in reliefs { is_within(filed_piece(earlier), relief) }
+spec fn keeps_filed(reliefs: [Relief], all_filed: [FiledRelief]) -> Bool {
+  (every pair: (LossId, ProfitId) { filed_between(reliefs, pair) == filed_for(all_filed, pair) })
+    and every filed in all_filed {
+      any relief in reliefs { is_within(filed_piece(filed), relief) }
     }
 }
 
-spec fn filed_for(filed: [FiledRelief], pair: (LossId, ProfitId)) -> Money {
-  filed.sum(earlier => if (earlier.loss, earlier.profit) == pair { earlier.amount } else { 0 })
+spec fn filed_for(all_filed: [FiledRelief], pair: (LossId, ProfitId)) -> Money {
+  all_filed.sum(filed => if (filed.loss, filed.profit) == pair { filed.amount } else { 0 })
 }
 
 spec fn filed_between(reliefs: [Relief], pair: (LossId, ProfitId)) -> Money {
@@ -254,11 +252,11 @@ spec fn is_within(piece: Relief, relief: Relief) -> Bool {
 // Returns one relief for each loss and profit, with what's filed and what's new together.
 fn reliefs_of(book: Ledger) -> List<Relief> {
   claim every id: LossId {
-    given(result, id) == book.filed.total(:loss(id)) + used_of(book.entries, id)
+    given(result, id) == book.filed.total(:loss(id)) + used_of(book.new_reliefs, id)
   }
 
   claim every id: ProfitId {
-    received(result, id) == book.filed.total(:profit(id)) + relief_of(book.entries, id)
+    received(result, id) == book.filed.total(:profit(id)) + relief_of(book.new_reliefs, id)
   }
 
   claim every id: ProfitId { filed_against(result, id) == book.filed.total(:profit(id)) }
@@ -267,7 +265,7 @@ fn reliefs_of(book: Ledger) -> List<Relief> {
   }
 
   claim every relief in result { days.are_in_order(relief.days) }
-  claim every relief in result { has_entered_days(book, relief) }
+  claim every relief in result { has_ledger_days(book, relief) }
   claim every relief in result {
     fits_its_days(
       relief,
@@ -283,17 +281,17 @@ fn reliefs_of(book: Ledger) -> List<Relief> {
 
   claim keeps_filed(result, book.filed.reliefs)
 
-  pieces = book.filed.reliefs.map(earlier => filed_piece(earlier))
-    + book.entries.map(entry => new_piece(book, entry))
+  pieces = book.filed.reliefs.map(filed => filed_piece(filed))
+    + book.new_reliefs.map(new => new_piece(book, new))
   reliefs = joined(pieces)
   prove every id: LossId {
-    given(pieces, id) == book.filed.total(:loss(id)) + used_of(book.entries, id)
+    given(pieces, id) == book.filed.total(:loss(id)) + used_of(book.new_reliefs, id)
   } by {
     pieces_add_up(book, pieces, id)
   }
 
   prove every id: ProfitId {
-    received(pieces, id) == book.filed.total(:profit(id)) + relief_of(book.entries, id)
+    received(pieces, id) == book.filed.total(:profit(id)) + relief_of(book.new_reliefs, id)
       and filed_against(pieces, id) == book.filed.total(:profit(id))
   } by {
     pieces_add_up(book, pieces, id)
@@ -306,8 +304,8 @@ fn reliefs_of(book: Ledger) -> List<Relief> {
     closed_profits_get_nothing_new(book, pieces, relief)
   }
 
-  prove every relief in reliefs { has_entered_days(book, relief) } by {
-    joined_days_were_entered(book, pieces, relief)
+  prove every relief in reliefs { has_ledger_days(book, relief) } by {
+    joined_days_are_the_ledgers(book, pieces, relief)
   }
 
   if book.filed.is_empty() {
@@ -328,19 +326,19 @@ fn reliefs_of(book: Ledger) -> List<Relief> {
   reliefs
 }
 
-fn filed_piece(earlier: FiledRelief) -> Relief {
+fn filed_piece(filed: FiledRelief) -> Relief {
   Relief {
-    loss: earlier.loss,
-    profit: earlier.profit,
-    amount: earlier.amount,
-    filed: earlier.amount,
-    days: [earlier.days],
+    loss: filed.loss,
+    profit: filed.profit,
+    amount: filed.amount,
+    filed: filed.amount,
+    days: [filed.days],
   }
 }
 
-fn new_piece(book: Ledger, entry: Entry) -> Relief {
-  earned = book.accounts.stretches[entry.earned]
-  Relief { loss: entry.loss, profit: entry.profit, amount: entry.amount, days: [earned] }
+fn new_piece(book: Ledger, new: NewRelief) -> Relief {
+  earned = book.accounts.stretches[new.earned]
+  Relief { loss: new.loss, profit: new.profit, amount: new.amount, days: [earned] }
 }
 
 // The ledger takes on trust what filed relief leaves of each stretch, so this checks the outcome.
@@ -401,7 +399,7 @@ fn loss_outcome(book: Ledger, id: LossId) -> LossOutcome {
 // next run would spread it evenly again, and give a buyer part of a loss from before it bought.
 fn carried_parts(book: Ledger, id: LossId) -> List<EarlierLoss> {
   claim result.sum(part => part.amount)
-    == book.accounts.losses[id].amount - book.filed.total(:loss(id)) - used_of(book.entries, id)
+    == book.accounts.losses[id].amount - book.filed.total(:loss(id)) - used_of(book.new_reliefs, id)
   claim every part in result { is_part_of(part, book.accounts.losses[id]) }
 
   loss = book.accounts.losses[id]

@@ -1,13 +1,13 @@
 // The ledger limits each stretch. These lemmas show that it therefore limits any set of days.
 part of ledger
 
-// The entries that relieve one profit, or those that use one loss on the days when it arose.
+// The new reliefs of one profit, or those that use one loss on the days when it arose.
 pub type Side = profit(ProfitId) | loss(LossId)
 
-pub spec fn is_on(entry: Entry, side: Side) -> Bool {
+pub spec fn is_on(relief: NewRelief, side: Side) -> Bool {
   match side {
-    :profit(id) => entry.profit == id
-    :loss(id) => entry.loss == id and entry.arose == entry.earned
+    :profit(id) => relief.profit == id
+    :loss(id) => relief.loss == id and relief.arose == relief.earned
   }
 }
 
@@ -26,9 +26,9 @@ pub spec fn is_covered(stretches: [Span], at: Int, spans: [Span]) -> Bool {
 }
 
 // A side's total in the stretches that any of `spans` covers.
-pub spec fn total_on(entries: [Entry], stretches: [Span], side: Side, spans: [Span]) -> Money {
-  entries.sum(entry => if is_on(entry, side) and is_covered(stretches, entry.earned, spans) {
-    entry.amount
+pub spec fn total_on(reliefs: [NewRelief], stretches: [Span], side: Side, spans: [Span]) -> Money {
+  reliefs.sum(relief => if is_on(relief, side) and is_covered(stretches, relief.earned, spans) {
+    relief.amount
   } else {
     0
   })
@@ -36,12 +36,12 @@ pub spec fn total_on(entries: [Entry], stretches: [Span], side: Side, spans: [Sp
 
 // A side's total in those of the first `count` stretches that `span` covers.
 spec fn total_until(ledger: Ledger, side: Side, span: Span, count: Int) -> Money {
-  ledger.entries.sum(
-    entry => if is_on(entry, side)
-        and entry.earned < count
-        and ledger.accounts.stretches.get(entry.earned) is some(stretch)
+  ledger.new_reliefs.sum(
+    relief => if is_on(relief, side)
+        and relief.earned < count
+        and ledger.accounts.stretches.get(relief.earned) is some(stretch)
         and span.covers(stretch) {
-      entry.amount
+      relief.amount
     } else {
       0
     }
@@ -61,7 +61,7 @@ pub proof fn days_limit_relief(
 
   require ledger.filed.is_empty(), is_result_of(ledger.accounts, side, amount, period)
 
-  claim total_on(ledger.entries, stretches, side, spans).units
+  claim total_on(ledger.new_reliefs, stretches, side, spans).units
     <= money.shares_in_cents(amount, period, spans)
 
   if spans.last() is some(span) {
@@ -106,8 +106,8 @@ proof fn span_limits_relief(
     )
     money.running_total_rises(amount, period, stretches[count - 1].last, last)
     spec added = total_until(ledger, side, span, count) - total_until(ledger, side, span, count - 1)
-    if side is :profit(id) { prove added <= relief_in(ledger.entries, id, count - 1) }
-    if side is :loss(id) { prove added <= used_in(ledger.entries, id, count - 1) }
+    if side is :profit(id) { prove added <= relief_in(ledger.new_reliefs, id, count - 1) }
+    if side is :loss(id) { prove added <= used_in(ledger.new_reliefs, id, count - 1) }
   } else {
     span_limits_relief(ledger, side, amount, period, span, count - 1, last)
     prove total_until(ledger, side, span, count) == total_until(ledger, side, span, count - 1)

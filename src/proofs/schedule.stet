@@ -1,15 +1,15 @@
-// Lemmas that carry what the ledger knows of its entries over to a schedule.
+// Lemmas that carry what the ledger knows of its reliefs over to a schedule.
 part of schedule
 
 import ../group { CompanyId }
 import ../membership
 
-proof fn entered_days_are_allowed(group: CheckedGroup, book: Ledger, relief: Relief) {
+proof fn ledger_days_are_allowed(group: CheckedGroup, book: Ledger, relief: Relief) {
   spec loss = book.accounts.losses[relief.loss]
   spec profit = book.accounts.profits[relief.profit]
 
   require relief.loss < book.accounts.losses.size, relief.profit < book.accounts.profits.size
-  require accounts.are_for(book.accounts, group), has_entered_days(book, relief)
+  require accounts.are_for(book.accounts, group), has_ledger_days(book, relief)
 
   claim are_allowed_days(group, loss, profit, relief.days)
 
@@ -18,62 +18,61 @@ proof fn entered_days_are_allowed(group: CheckedGroup, book: Ledger, relief: Rel
       profit.days.has(day) and supplied.may_relieve_on(group, dated(loss), profit.company, day)
     }
   } by {
-    if book.entries.first_where(entry => is_entry_on(book, entry, relief.loss, relief.profit, day))
-        is some(entry) {
-      entered_day_is_allowed(group, book, entry, day)
+    if book.new_reliefs.first_where(new => is_new_on(book, new, relief.loss, relief.profit, day))
+        is some(new) {
+      new_day_is_allowed(group, book, new, day)
     }
 
-    if book.filed.reliefs.first_where(
-      earlier => is_filed_on(earlier, relief.loss, relief.profit, day)
-    ) is some(earlier) {
-      filed_day_is_allowed(group, book, earlier, day)
+    if book.filed.reliefs.first_where(filed => is_filed_on(filed, relief.loss, relief.profit, day))
+        is some(filed) {
+      filed_day_is_allowed(group, book, filed, day)
     }
   }
 }
 
-proof fn entered_day_is_allowed(group: CheckedGroup, book: Ledger, entry: Entry, day: Day) {
-  require accounts.are_for(book.accounts, group), book.entries.has(entry)
-  require book.accounts.stretches.get(entry.earned) is some(earned) and earned.has(day)
+proof fn new_day_is_allowed(group: CheckedGroup, book: Ledger, new: NewRelief, day: Day) {
+  require accounts.are_for(book.accounts, group), book.new_reliefs.has(new)
+  require book.accounts.stretches.get(new.earned) is some(earned) and earned.has(day)
 
-  spec loss = book.accounts.losses[entry.loss]
-  spec profit = book.accounts.profits[entry.profit]
+  spec loss = book.accounts.losses[new.loss]
+  spec profit = book.accounts.profits[new.profit]
 
   claim profit.days.has(day)
   claim supplied.may_relieve_on(group, dated(loss), profit.company, day)
 
-  ledger.relief_is_only_for_qualifying_days(book, entry, day)
-  spec arose = book.accounts.stretches[entry.arose]
-  together_means_qualified(group, book.accounts, loss.company, profit.company, day)
-  together_means_qualified(group, book.accounts, loss.company, profit.company, arose.first)
+  ledger.relief_is_only_for_qualifying_days(book, new, day)
+  spec arose = book.accounts.stretches[new.arose]
+  together_means_qualified(group, book, loss.company, profit.company, day)
+  together_means_qualified(group, book, loss.company, profit.company, arose.first)
   prove if day > loss.days.last { supplied.may_carry(group, dated(loss), profit.company) }
 }
 
-proof fn filed_day_is_allowed(group: CheckedGroup, book: Ledger, earlier: FiledRelief, day: Day) {
-  require accounts.are_for(book.accounts, group), lookup.is_allowed(book.accounts, earlier)
-  require earlier.days.has(day)
+proof fn filed_day_is_allowed(group: CheckedGroup, book: Ledger, filed: FiledRelief, day: Day) {
+  require accounts.are_for(book.accounts, group), lookup.is_allowed(book.accounts, filed)
+  require filed.days.has(day)
 
-  spec loss = book.accounts.losses[earlier.loss]
-  spec profit = book.accounts.profits[earlier.profit]
+  spec loss = book.accounts.losses[filed.loss]
+  spec profit = book.accounts.profits[filed.profit]
 
   claim profit.days.has(day)
   claim supplied.may_relieve_on(group, dated(loss), profit.company, day)
 
-  together_means_qualified(group, book.accounts, loss.company, profit.company, day)
-  together_means_qualified(group, book.accounts, loss.company, profit.company, earlier.arose.first)
+  together_means_qualified(group, book, loss.company, profit.company, day)
+  together_means_qualified(group, book, loss.company, profit.company, filed.arose.first)
   prove days.includes(book.accounts.periods[loss.company], day)
   prove if day > loss.days.last { supplied.may_carry(group, dated(loss), profit.company) }
 }
 
 proof fn together_means_qualified(
   group: CheckedGroup,
-  results: Accounts,
+  book: Ledger,
   one: CompanyId,
   other: CompanyId,
   day: Day,
 ) {
-  require accounts.are_for(results, group)
+  require accounts.are_for(book.accounts, group)
 
-  claim if results.membership.has_together(one, other, day) {
+  claim if book.accounts.membership.has_together(one, other, day) {
     membership.qualify_on(group, one, other, day)
   }
 }
@@ -187,28 +186,28 @@ proof fn order_is_ignored(reliefs: [Relief], in_order: [Relief], pieces: [Relief
   }
 }
 
-// Whether these are the ledger's filed reliefs, and then its entries.
+// Whether these are the ledger's filed reliefs, and then its new ones.
 spec fn are_pieces_of(pieces: [Relief], book: Ledger) -> Bool {
   pieces
-    == book.filed.reliefs.map(earlier => filed_piece(earlier))
-      + book.entries.map(entry => new_piece(book, entry))
+    == book.filed.reliefs.map(filed => filed_piece(filed))
+      + book.new_reliefs.map(new => new_piece(book, new))
 }
 
 proof fn pieces_add_up(book: Ledger, pieces: [Relief], id: Size) {
   require are_pieces_of(pieces, book)
 
-  claim given(pieces, id) == book.filed.total(:loss(id)) + used_of(book.entries, id)
-  claim received(pieces, id) == book.filed.total(:profit(id)) + relief_of(book.entries, id)
+  claim given(pieces, id) == book.filed.total(:loss(id)) + used_of(book.new_reliefs, id)
+  claim received(pieces, id) == book.filed.total(:profit(id)) + relief_of(book.new_reliefs, id)
   claim filed_against(pieces, id) == book.filed.total(:profit(id))
 
-  spec earlier = book.filed.reliefs.map(relief => filed_piece(relief))
-  spec later = book.entries.map(entry => new_piece(book, entry))
-  prove given(earlier, id) == book.filed.total(:loss(id))
-  prove received(earlier, id) == book.filed.total(:profit(id))
-  prove filed_against(earlier, id) == book.filed.total(:profit(id))
-  prove filed_against(later, id) == 0
-  prove given(later, id) == used_of(book.entries, id)
-  prove received(later, id) == relief_of(book.entries, id)
+  spec filed_pieces = book.filed.reliefs.map(relief => filed_piece(relief))
+  spec new_pieces = book.new_reliefs.map(new => new_piece(book, new))
+  prove given(filed_pieces, id) == book.filed.total(:loss(id))
+  prove received(filed_pieces, id) == book.filed.total(:profit(id))
+  prove filed_against(filed_pieces, id) == book.filed.total(:profit(id))
+  prove filed_against(new_pieces, id) == 0
+  prove given(new_pieces, id) == used_of(book.new_reliefs, id)
+  prove received(new_pieces, id) == relief_of(book.new_reliefs, id)
 }
 
 proof fn filed_pieces_are_kept(book: Ledger, pieces: [Relief], reliefs: [Relief]) {
@@ -233,10 +232,10 @@ proof fn closed_profits_get_nothing_new(book: Ledger, pieces: [Relief], relief: 
   }
 }
 
-proof fn joined_days_were_entered(book: Ledger, pieces: [Relief], relief: Relief) {
+proof fn joined_days_are_the_ledgers(book: Ledger, pieces: [Relief], relief: Relief) {
   require are_pieces_of(pieces, book), is_made_of(relief, pieces)
 
-  claim has_entered_days(book, relief)
+  claim has_ledger_days(book, relief)
 }
 
 proof fn backed_relief_fits(book: Ledger, pieces: [Relief], relief: Relief) {
@@ -249,16 +248,17 @@ proof fn backed_relief_fits(book: Ledger, pieces: [Relief], relief: Relief) {
   claim fits_its_days(relief, loss, profit, false)
 
   spec stretches = book.accounts.stretches
-  spec backed = book.entries.sum(entry => if is_within(new_piece(book, entry), relief) {
-    entry.amount
+  spec backed = book.new_reliefs.sum(new => if is_within(new_piece(book, new), relief) {
+    new.amount
   } else {
     0
   })
 
   prove backing(pieces, relief) == backed
-  prove backed <= ledger.total_on(book.entries, stretches, Side.profit(relief.profit), relief.days)
+  prove backed
+    <= ledger.total_on(book.new_reliefs, stretches, Side.profit(relief.profit), relief.days)
   prove if not days.reach_past(relief.days, loss.days.last) {
-    backed <= ledger.total_on(book.entries, stretches, Side.loss(relief.loss), relief.days)
+    backed <= ledger.total_on(book.new_reliefs, stretches, Side.loss(relief.loss), relief.days)
   }
 
   ledger.days_limit_relief(book, Side.loss(relief.loss), loss.amount, loss.days, relief.days)
@@ -278,11 +278,11 @@ spec fn left_before(book: Ledger, id: LossId, count: Int) -> Int {
   stretch = book.accounts.stretches.get(count - 1) else return 0
   money.cents_by(loss.amount, loss.days.first, loss.days.last, stretch.last)
     - book.filed.taken_by(:loss(id), loss.days, stretch.last).units
-    - used_before(book.entries, id, count).units
+    - used_before(book.new_reliefs, id, count).units
 }
 
-spec fn used_before(entries: [Entry], id: Int, count: Int) -> Money {
-  entries.sum(entry => if entry.loss == id and entry.arose < count { entry.amount } else { 0 })
+spec fn used_before(new_reliefs: [NewRelief], id: Int, count: Int) -> Money {
+  new_reliefs.sum(new => if new.loss == id and new.arose < count { new.amount } else { 0 })
 }
 
 proof fn next_stretch_adds_its_remainder(book: Ledger, id: LossId, at: Size) {
@@ -294,13 +294,13 @@ proof fn next_stretch_adds_its_remainder(book: Ledger, id: LossId, at: Size) {
 
   claim left_before(book, id, at + 1) - left_before(book, id, at)
     == if loss.days.covers(stretch) {
-      share - ledger.used_in(book.entries, id, at).units
+      share - ledger.used_in(book.new_reliefs, id, at).units
     } else {
       0
     }
 
-  prove used_before(book.entries, id, at + 1)
-    == used_before(book.entries, id, at) + ledger.used_in(book.entries, id, at)
+  prove used_before(book.new_reliefs, id, at + 1)
+    == used_before(book.new_reliefs, id, at) + ledger.used_in(book.new_reliefs, id, at)
 }
 
 proof fn remainders_add_up(book: Ledger, id: LossId) {
@@ -309,8 +309,9 @@ proof fn remainders_add_up(book: Ledger, id: LossId) {
   claim left_before(book, id, 0) == 0
   claim left_before(book, id, book.accounts.stretches.size)
     == (
-      book.accounts.losses[id].amount - book.filed.total(:loss(id)) - used_of(book.entries, id)
+      book.accounts.losses[id].amount - book.filed.total(:loss(id)) - used_of(book.new_reliefs, id)
     ).units
 
-  prove used_before(book.entries, id, book.accounts.stretches.size) == used_of(book.entries, id)
+  prove used_before(book.new_reliefs, id, book.accounts.stretches.size)
+    == used_of(book.new_reliefs, id)
 }
