@@ -148,13 +148,13 @@ fn losses_of(group: CheckedGroup, id: CompanyId, latest: Date?) -> List<Loss> {
   claim result.sum(loss => loss.amount) == starting_loss(group.companies[id])
 
   (company, life) = (group.companies[id], group.rules.carry_forward_years)
-  earlier = company.brought_forward.map(loss => {
+  brought_forward = company.brought_forward.map(loss => {
     expires = loss.expires else expiry(loss.to, life)
     lapses = has_run_out(company, expires, latest)
     Loss { company: id, days: loss.days(), amount: loss.amount, expires, lapses }
   })
 
-  earlier + company.periods.filter(period => period.result < 0).map(period => {
+  brought_forward + company.periods.filter(period => period.result < 0).map(period => {
     expires = expiry(period.to, life)
     lapses = has_run_out(company, expires, latest)
     Loss { company: id, days: period.days(), amount: -period.result, expires, lapses }

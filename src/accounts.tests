@@ -29,8 +29,8 @@ test "the cap is the allowance for the period's length, and a share of the rest"
 
 test "a loss lapses if its own company's periods reach its expiry, or another's begin after it" {
   (latest, lapses) = each((2025, [true, false, false]), (2030, [true, true, true]))
-  earlier = [loss_of(2022, 1), loss_of(2022, 2, "2025-01-01")]
-  companies = [company("A", [year(2024, -3)], earlier), company("B", [year(latest, 0)])]
+  brought_forward = [loss_of(2022, 1), loss_of(2022, 2, "2025-01-01")]
+  companies = [company("A", [year(2024, -3)], brought_forward), company("B", [year(latest, 0)])]
   accounts = Accounts.of(group_of(companies, [], Rules { ..usual_rules, carry_forward_years: 2 }))
   expect accounts.losses.filter_map(loss => loss.expires)
     == ["2024-12-31", "2025-01-01", "2026-12-31"].map(date)

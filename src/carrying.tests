@@ -1,4 +1,4 @@
-// Tests what README.md tells its users to do each year: start the next run from `carried_parts`.
+// Tests `carried_parts`, and a later run that brings them forward in place of their periods.
 import random { Rng }
 import time { Date }
 import ./drawn { draw_group, draw_group_with_odd_cents, several }
@@ -13,19 +13,22 @@ fn draw_period_end(edit rng: Rng, input: Group) -> Date {
   ends[rng.below(ends.size)]
 }
 
-// Files the periods that have ended by `filed_on`, and then runs the others.
-fn run_twice(input: Group, filed_on: Date) -> (Report, Report) {
-  var earlier = copy input, later = copy input
-  for edit company in earlier.companies { company.periods.retain(period => period.to <= filed_on) }
-  filed = Report.of(earlier)
-
-  for edit company in later.companies {
-    company.periods.retain(period => period.to > filed_on)
-    company.brought_forward =
-      filed.losses.filter(row => row.company == company.name).flat_map(row => row.carried_parts)
+// Runs the periods that have ended by `cutoff`, and then the others with what those carry.
+fn run_twice(input: Group, cutoff: Date) -> (Report, Report) {
+  var until_cutoff = copy input, after_cutoff = copy input
+  for edit company in until_cutoff.companies {
+    company.periods.retain(period => period.to <= cutoff)
   }
 
-  (filed, Report.of(later))
+  first = Report.of(until_cutoff)
+
+  for edit company in after_cutoff.companies {
+    company.periods.retain(period => period.to > cutoff)
+    company.brought_forward =
+      first.losses.filter(row => row.company == company.name).flat_map(row => row.carried_parts)
+  }
+
+  (first, Report.of(after_cutoff))
 }
 
 fn used(report: Report) -> Money { report.losses.sum(row => row.used) }
@@ -73,11 +76,11 @@ test "two runs use no loss twice, and gain no relief that one run couldn't give"
   var rng = random.new(seed)
   for _ in 0..5 {
     input = draw_group(edit rng)
-    (filed, next) = run_twice(input, draw_period_end(edit rng, input))
+    (first, second) = run_twice(input, draw_period_end(edit rng, input))
     whole = Report.of(input)
-    expect used(filed) + expired(filed) + used(next) + expired(next) + carried(next)
+    expect used(first) + expired(first) + used(second) + expired(second) + carried(second)
       == whole.losses.sum(row => row.loss)
-    expect (used(filed) + used(next)).units * cent <= Model.of(input).most_used()
+    expect (used(first) + used(second)).units * cent <= Model.of(input).most_used()
   }
 }
 
@@ -85,18 +88,18 @@ test "if the first run had no profit to relieve, two runs do just as well as one
   var rng = random.new(seed)
   for _ in 0..5 {
     var input = draw_group(edit rng)
-    filed_on = draw_period_end(edit rng, input)
+    cutoff = draw_period_end(edit rng, input)
     for edit company in input.companies {
-      // A period that's in the later run can't share its days with one that was filed.
-      company.periods.retain(period => not (period.from <= filed_on < period.to))
+      // A period that's in the second run can't share its days with one in the first.
+      company.periods.retain(period => not (period.from <= cutoff < period.to))
       for edit period in company.periods {
-        if period.to <= filed_on { period.result = -period.result.abs() }
+        if period.to <= cutoff { period.result = -period.result.abs() }
       }
     }
 
-    (filed, next) = run_twice(input, filed_on)
+    (first, second) = run_twice(input, cutoff)
     whole = Report.of(input)
-    expect used(next) == used(whole)
-    expect expired(filed) + expired(next) == expired(whole)
+    expect used(second) == used(whole)
+    expect expired(first) + expired(second) == expired(whole)
   }
 }

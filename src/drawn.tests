@@ -125,7 +125,7 @@ pub fn draw_group_with_odd_cents(edit rng: Rng) -> Group {
 // nearly the same rates. Their holdings and expiry dates still differ, which tangles the ties.
 pub fn draw_group_with_ties(edit rng: Rng) -> Group {
   var input = draw_group(edit rng)
-  earlier = span("2024-01-01", "2024-01-02")
+  arose = span("2024-01-01", "2024-01-02")
   runs = [
     span("2024-01-03", "2024-01-06"),
     span("2024-01-07", "2024-01-11"),
@@ -145,8 +145,8 @@ pub fn draw_group_with_ties(edit rng: Rng) -> Group {
 
     company.brought_forward = List.filled_by(rng.below(3), _ => {
       expires: Date? = if rng.below(3) == 0 { date(runs[1].last - rng.below(2)) } else { none }
-      from = date(earlier.first + rng.below(2))
-      EarlierLoss { from, to: earlier.to(), amount: Money.units(10 * rng.below(4)), expires }
+      from = date(arose.first + rng.below(2))
+      EarlierLoss { from, to: arose.to(), amount: Money.units(10 * rng.below(4)), expires }
     })
   }
 

@@ -2,10 +2,10 @@ import ./builders { company, date, dates, holds, loss_of, usual_rules, year }
 import ./group { Rules }
 
 test "an entry has `expires` and `arose` only where they're needed" {
-  earlier = [loss_of(2023, 1), loss_of(2024, 2), loss_of(2024, 3, "2026-12-31")]
+  brought_forward = [loss_of(2023, 1), loss_of(2024, 2), loss_of(2024, 3, "2026-12-31")]
   entries = entries_of(Group {
     rules: Rules { ..usual_rules, carry_forward_years: 5 },
-    companies: [company("S", [year(2025, 999)], earlier)],
+    companies: [company("S", [year(2025, 999)], brought_forward)],
     holdings: [],
   })
 

@@ -5,7 +5,7 @@ import ./group { CarriedLosses, Rules }
 
 // S loses in 2025, and joins P in October. It has no period from July 2026 to the end of that year.
 fn looked_up(entry: FiledEntry, rules: Rules = usual_rules) -> FiledRelief {
-  earlier = [
+  brought_forward = [
     loss_of(2021, 5),
     loss_of(2021, 5, "2025-11-30"),
     loss_of(2022, 5, "2026-12-31"),
@@ -17,7 +17,7 @@ fn looked_up(entry: FiledEntry, rules: Rules = usual_rules) -> FiledRelief {
   later = [period("2026-01-01", "2026-03-31", 0), period("2026-04-01", "2026-06-30", 40)]
   companies = [
     company("P", [year(2024, 9), year(2025, 365), year(2026, 365), year(2027, 9, 0)]),
-    company("S", [year(2025, -365)] + later, earlier),
+    company("S", [year(2025, -365)] + later, brought_forward),
     company("T", [period("2025-11-01", "2026-10-31", 365), period("2026-11-01", "2026-11-30", 0)]),
   ]
 
@@ -44,7 +44,7 @@ test "an entry takes the loss of its own days, or after the period, of those in 
   expect looked_up(carried, any_group).arose == span("2025-01-01", "2025-12-31")
 }
 
-fn from_earlier(number: Int, expires: Str? = none) -> FiledEntry {
+fn from_loss_of(number: Int, expires: Str? = none) -> FiledEntry {
   FiledEntry {
     ..filed("S", number, "P", "2025-10-01", "2025-11-30", 1),
     expires: expires.map(date),
@@ -52,21 +52,21 @@ fn from_earlier(number: Int, expires: Str? = none) -> FiledEntry {
 }
 
 test "`expires` picks one of the losses with the same dates" {
-  expect looked_up(from_earlier(2021), any_group).loss == 0
-  expect looked_up(from_earlier(2021, "2025-11-30"), any_group).loss == 1
-  expect looked_up(from_earlier(2022, "2027-12-31"), any_group).loss == 3
-  expect looked_up(from_earlier(2023), any_group).loss == 4
-  expect looked_up(from_earlier(2023, "2027-12-31"), any_group).loss == 4
-  expect refusal(from_earlier(2022))
+  expect looked_up(from_loss_of(2021), any_group).loss == 0
+  expect looked_up(from_loss_of(2021, "2025-11-30"), any_group).loss == 1
+  expect looked_up(from_loss_of(2022, "2027-12-31"), any_group).loss == 3
+  expect looked_up(from_loss_of(2023), any_group).loss == 4
+  expect looked_up(from_loss_of(2023, "2027-12-31"), any_group).loss == 4
+  expect refusal(from_loss_of(2022))
     == "S has several losses of 2022-01-01 to 2022-12-31, so `expires` has to pick one"
-  expect refusal(from_earlier(2023, "2027-12-30"))
+  expect refusal(from_loss_of(2023, "2027-12-30"))
     == "S has no loss of 2023-01-01 to 2023-12-31 that expires on 2027-12-30"
 }
 
 test "an entry has to name a listed loss, and days in one period that has a profit" {
   expect refusal(FiledEntry { ..in_period, loss_company: "X" }) == "X isn't one of the companies"
   expect refusal(FiledEntry { ..in_period, profit_company: "X" }) == "X isn't one of the companies"
-  expect refusal(from_earlier(2020)) == "S has no loss of 2020-01-01 to 2020-12-31"
+  expect refusal(from_loss_of(2020)) == "S has no loss of 2020-01-01 to 2020-12-31"
   expect refusal(filed("S", 2025, "P", "2025-12-31", "2026-01-01", 1))
     == "its days don't lie in one of P's periods"
   expect refusal(filed("S", 2025, "T", "2026-11-01", "2026-11-02", 7))
@@ -96,7 +96,7 @@ test "an entry keeps to ownership, periods, expiry and rates on each of its days
   expect refusal(filed("S", 2025, "P", "2026-01-01", "2026-07-01", 1), any_group)
     == "S has no accounting period on 2026-07-01"
   expect refusal(
-    FiledEntry { ..from_earlier(2021, "2025-11-30"), days: dates("2025-10-01", "2025-12-01") },
+    FiledEntry { ..from_loss_of(2021, "2025-11-30"), days: dates("2025-10-01", "2025-12-01") },
     any_group,
   ) == "the loss expired on 2025-11-30"
   expect refusal(filed("S", 2025, "P", "2027-01-01", "2027-01-31", 1))

@@ -75,7 +75,7 @@ test "a schedule misses the best with exact shares by no more than was rounded o
     model = Model.of(input, :exactly)
     (best, actual) = (model.best_totals(), model.totals_of(Report.of(input)))
     rounded_off = Model.of(input, :by_stretch).rounded_off
-    top_rate = model.profit_ranks.map((_, rank) => 100 - rank.percent_kept).max() else 0
+    top_rate = model.profit_ranks.map((_, rank) => 100 - rank.percent_after_tax).max() else 0
     expect (actual.used.values().sum() - best.used.values().sum()).abs() <= rounded_off
     expect (actual.expired - best.expired).abs() <= rounded_off
     expect (actual.tax_saved - best.tax_saved).abs() <= rounded_off * top_rate

@@ -11,12 +11,12 @@ test "a relief lists the days that it covers, either side of a gap" {
 }
 
 test "what's left of a loss expires or is carried" {
-  earlier = [
+  brought_forward = [
     loss_of(2019, 5, "2024-12-31"),
     loss_of(2020, 50, "2025-12-31"),
     loss_of(2021, 7, "2026-01-01"),
   ]
-  plan = Schedule.of(group_of([company("S", [year(2025, 20)], earlier)]))
+  plan = Schedule.of(group_of([company("S", [year(2025, 20)], brought_forward)]))
   expect plan.losses.map(outcome => "{outcome.used} {outcome.expired} {outcome.carried}")
     == ["0.00 5.00 0.00", "20.00 30.00 0.00", "0.00 0.00 7.00"]
 }

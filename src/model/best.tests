@@ -9,7 +9,7 @@ import ./world { Share, World, cap_of, cent, day_of, id_of, last_day_of_use, los
 
 // NOTES.md gives the order in which losses are used and profits are relieved. Lower goes first.
 pub data LossRank { can_be_carried: Bool, expires: Int, period_end: Int }
-pub data ProfitRank { percent_kept: Int, period_end: Int }
+pub data ProfitRank { percent_after_tax: Int, period_end: Int }
 
 LossRank is Ordered
 ProfitRank is Ordered
@@ -112,9 +112,9 @@ fn Model.add_loss(edit self, company: Int, loss: EarlierLoss) {
 
 fn Model.add_profit(edit self, company: Int, period: Period) {
   period_end = day_of(period.to)
-  percent_kept = 100 - period.tax_rate.to_int(:floor)
+  percent_after_tax = 100 - period.tax_rate.to_int(:floor)
   (whole, edge) = (@new_node(), @edges.size)
-  @profit_ranks[edge] = ProfitRank { percent_kept, period_end }
+  @profit_ranks[edge] = ProfitRank { percent_after_tax, period_end }
   cap = if period.closed { 0 } else { cap_of(@world.input.rules, period) }
   unkept = max(period.result.units - period.keep_taxable.units, 0)
   @edges.push(Edge { from: whole, to: sink, capacity: min(cap, unkept) * cent, cost: company })
@@ -181,7 +181,7 @@ pub fn Model.best_totals(self) -> Totals {
   for at, rank in @profit_ranks {
     relief = Int(flows[at]) + (@filed.get(at) else 0)
     totals.relieved.get_or_insert(rank, 0) += relief
-    totals.tax_saved += relief * (100 - rank.percent_kept)
+    totals.tax_saved += relief * (100 - rank.percent_after_tax)
   }
 
   totals
@@ -202,7 +202,7 @@ pub fn Model.totals_of(self, report: Report) -> Totals {
   for at, rank in @profit_ranks.values() {
     relief = report.profits[at].relief.units * cent
     totals.relieved.get_or_insert(rank, 0) += relief
-    totals.tax_saved += relief * (100 - rank.percent_kept)
+    totals.tax_saved += relief * (100 - rank.percent_after_tax)
   }
 
   totals
