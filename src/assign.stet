@@ -1,22 +1,23 @@
 // Chooses which loss relieves which profit, as a flow of cents through this network:
 //
-//   rank -> loss -> part of it -> own use           -> part of a profit -> profit -> rank
-//                              -> (carried) -> pool ->
+//   source -> loss -> part of it -> own use           -> part of a profit -> profit -> sink
+//                                -> (carried) -> pool ->
 //
-// A part is what filed relief has left in one stretch. A loss passes through a pool to reach other
-// companies, and first through `carried` if that's in a later stretch. Those spare the network an
-// edge for every pair of parts.
+// Each rank of loss has a source, and each rank of profit a sink. A loss passes through a pool to
+// reach other companies, and first through `carried` if that's in a later stretch. Those spare the
+// network an edge for every pair of parts.
 //
 // The flow settles ties by the order of the nodes and edges, so that must never follow the input's.
 import ./accounts { Accounts, Loss, LossId, Profit, ProfitId, StretchId, are_for }
 import ./days { Span }
 import ./filed { Filed, accounts_and_filed }
-import ./flow { Network, Node }
+import ./flow { FavoredEdge, Network, Node, Route }
 import ./group { CheckedGroup, CompanyId, Problem }
-import ./ledger { NewRelief, Ledger }
+import ./ledger { Ledger, NewRelief }
 import ./membership { CircleId }
 import ./money { Money }
-import ./own_use { End }
+import ./own_use
+import ./parts { Part, Parts, parts_on }
 
 // Returns a ledger with the group's filed relief, and the best new relief for what that leaves.
 pub fn best_ledger(group: CheckedGroup) -> Ledger fails Problem {
@@ -53,12 +54,16 @@ fn best_reliefs(accounts: Accounts, filed: Filed) -> List<NewRelief> {
   for id in losses_by_name(accounts) { layout.add_loss(accounts, filed, id) }
 
   best = layout.network.best_flow(by_rank(layout.sources), by_rank(layout.sinks))
-  own_use.without_needless_transfers(best, layout.ends).map(route => {
-    (given, relieved) = own_use.parts_of(route)
-    (loss, arose) = layout.loss_at[given]
-    (profit, earned) = layout.profit_at[relieved]
-    NewRelief { loss, arose, profit, earned, amount: Money.units(route.amount) }
-  })
+  routes = own_use.without_needless_transfers(best, layout.parts)
+  routes.map(route => relief_along(route, layout.parts))
+}
+
+fn relief_along(route: Route, parts: Parts) -> NewRelief {
+  (given, relieved) = parts_on(route, parts)
+  (:loss(loss), :profit(profit)) =
+    (given.account, relieved.account) else panic("a route leads from a loss to a profit")
+  amount = Money.units(route.amount)
+  NewRelief { loss, arose: given.stretch, profit, earned: relieved.stretch, amount }
 }
 
 fn profits_by_name(accounts: Accounts) -> List<ProfitId> {
@@ -86,10 +91,8 @@ type Layout {
   sources: Map<Rank, Node> = Map(),
   sinks: Map<Rank, Node> = Map(),
   pools: Map<Pool, Node> = Map(),
-  profit_nodes: Map<(CompanyId, StretchId), Node> = Map(),
-  loss_at: Map<Node, (LossId, StretchId)> = Map(),
-  profit_at: Map<Node, (ProfitId, StretchId)> = Map(),
-  ends: Map<Node, End> = Map(),  // by part
+  parts: Parts = Map(),
+  profit_nodes: Map<(CompanyId, StretchId), Node> = Map(),  // for a loss to find a profit's part
 }
 
 fn Layout.add_profit(edit self, accounts: Accounts, filed: Filed, id: ProfitId) {
@@ -101,11 +104,17 @@ fn Layout.add_profit(edit self, accounts: Accounts, filed: Filed, id: ProfitId) 
 
   for earned, stretch in accounts.stretches {
     if not profit.days.covers(stretch) { continue }
-    part = @network.add_node()
-    @network.connect(part, whole, filed.profit_left(accounts, id, earned).units)
-    @profit_nodes[(profit.company, earned)] = part
-    @profit_at[part] = (id, earned)
-    @ends[part] = End { company: profit.company, rank: sink, nodes: [part, whole, sink] }
+    node = @network.add_node()
+    @network.connect(node, whole, filed.profit_left(accounts, id, earned).units)
+    @profit_nodes[(profit.company, earned)] = node
+    @parts[node] = Part {
+      account: :profit(id),
+      stretch: earned,
+      company: profit.company,
+      node,
+      whole,
+      terminal: sink,
+    }
   }
 }
 
@@ -126,21 +135,28 @@ fn Layout.add_loss(edit self, accounts: Accounts, filed: Filed, id: LossId) {
   var carried_nodes = Map<CircleId, Node?>()
   for arose, stretch in accounts.stretches {
     if not loss.days.covers(stretch) { continue }
-    part = @network.add_node()
-    @network.connect(whole, part, filed.loss_left(accounts, id, arose).units)
-    @loss_at[part] = (id, arose)
-    @ends[part] = End { company: loss.company, rank: source, nodes: [source, whole, part], own }
+    node = @network.add_node()
+    @network.connect(whole, node, filed.loss_left(accounts, id, arose).units)
+    @parts[node] = Part {
+      account: :loss(id),
+      stretch: arose,
+      company: loss.company,
+      node,
+      whole,
+      terminal: source,
+      own_use: own,
+    }
 
     circle = accounts.membership.circle_of(loss.company, stretch.first)
     if is_available(accounts, loss, stretch) {
       pool = @pool_node(accounts, Pool { earned: arose, circle, earlier_circle: circle })
-      @network.connect_as_detour(part, pool)
+      @network.connect_as_detour(node, pool)
     }
 
-    if own is some((entrance, _)) { @network.connect(part, entrance) }
+    if own is some(edge) { @network.connect(node, edge.from) }
     carried =
       carried_nodes.get_or_insert_by(circle, () => @add_carried(accounts, loss, later, circle))
-    if carried is some(node) { @network.connect_as_detour(part, node) }
+    if carried is some(entrance) { @network.connect_as_detour(node, entrance) }
   }
 }
 
@@ -156,13 +172,13 @@ fn later_stretches(accounts: Accounts, loss: Loss) -> List<StretchId> {
 
 // The way to a company's own later profits passes along one favored edge. So settling a tie can
 // move that use to other days, but can't turn any of it into a transfer.
-fn Layout.add_own_use(edit self, loss: Loss, later: [StretchId]) -> (Node, Node)? {
-  parts = later.filter_map(earned => @profit_nodes.get((loss.company, earned)))
-  if parts.is_empty() { return none }
+fn Layout.add_own_use(edit self, loss: Loss, later: [StretchId]) -> FavoredEdge? {
+  targets = later.filter_map(earned => @profit_nodes.get((loss.company, earned)))
+  if targets.is_empty() { return none }
   (entrance, exit) = (@network.add_node(), @network.add_node())
-  @network.connect_as_favored(entrance, exit)
-  for part in parts { @network.connect(exit, part) }
-  (entrance, exit)
+  edge = @network.connect_as_favored(entrance, exit)
+  for target in targets { @network.connect(exit, target) }
+  edge
 }
 
 // Adds the way to other companies' later profits, for what arose in one circle. It takes two nodes,
@@ -207,13 +223,13 @@ fn Layout.pool_node(edit self, accounts: Accounts, pool: Pool) -> Node {
 fn Layout.add_pool(edit self, circles: [Set<CompanyId>], pool: Pool) {
   node = @network.add_node()
   @pools[pool] = node
-  var parts = List<Node>()
+  var targets = List<Node>()
   for company in circles[pool.circle] {
     if not circles[pool.earlier_circle].has(company) { continue }
-    if @profit_nodes.get((company, pool.earned)) is some(part) { parts.push(part) }
+    if @profit_nodes.get((company, pool.earned)) is some(target) { targets.push(target) }
   }
 
   // A circle is in the order of the input, but the nodes were numbered by name.
-  parts.sort()
-  for part in parts { @network.connect(node, part) }
+  targets.sort()
+  for target in targets { @network.connect(node, target) }
 }

@@ -43,10 +43,13 @@ pub fn Network.connect_as_detour(edit self, from: Node, to: Node) {
   @connect(from, to)
 }
 
-// Adds an unlimited edge that gives up none of what it carries to settle a tie.
-pub fn Network.connect_as_favored(edit self, from: Node, to: Node) {
+// An unlimited edge that gives up none of what it carries to settle a tie.
+pub data FavoredEdge { from: Node, to: Node }
+
+pub fn Network.connect_as_favored(edit self, from: Node, to: Node) -> FavoredEdge {
   @favored.push(@capacities.size)
   @connect(from, to)
+  FavoredEdge { from, to }
 }
 
 // Returns a flow in which, for every n, the first n sources send as much as they could in any flow,
@@ -162,14 +165,14 @@ pub fn Flow.divert(edit self, edit route: Route, path: [Node]) -> Bool {
 }
 
 // Gives a favored edge all that it can carry, by moving anything but what the favored edges carry.
-pub fn Flow.fill_favored(edit self, from: Node, to: Node) {
+pub fn Flow.fill_favored(edit self, edge: FavoredEdge) {
   kept = @search.set_aside_favored(@network)
-  @search.room[from] = unlimited
+  @search.room[edge.from] = unlimited
   @search.restart()
-  gained = @search.send(@network, Quota { node: to, amount: unlimited })
-  @search.room[from] = 0
+  gained = @search.send(@network, Quota { node: edge.to, amount: unlimited })
+  @search.room[edge.from] = 0
   @search.restore_favored(@network, kept)
-  @add_along([from, to], gained)
+  @add_along([edge.from, edge.to], gained)
 }
 
 // Fills the edges of each source and each sink in order again, as `best_flow` left them.

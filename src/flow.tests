@@ -33,7 +33,7 @@ test "the first edge of a source or a sink is filled first, even if its path is 
 test "a favored edge keeps what it carries, though a source's first edge could take it over" {
   var network = network_of(5, [(0, 1, 5), (0, 2, 5), (3, 4, 7)])
   network.connect_as_detour(1, 3)
-  network.connect_as_favored(2, 3)
+  _ = network.connect_as_favored(2, 3)
   expect network.best_flow([0], [4]).routes()
     == [Route { nodes: [0, 2, 3, 4], amount: 5 }, Route { nodes: [0, 1, 3, 4], amount: 2 }]
 }
@@ -50,10 +50,10 @@ test "a route is diverted as far as the other path has room, counting the edges 
 
 test "a favored edge is filled from the other edges, but not from one that's also favored" {
   var network = network_of(6, [(0, 1, 2), (0, 2, 3), (0, 3, 9), (1, 4, 9), (4, 5, 5)])
-  network.connect_as_favored(2, 4)
-  network.connect_as_favored(3, 4)
+  _ = network.connect_as_favored(2, 4)
+  edge = network.connect_as_favored(3, 4)
   var best = network.best_flow([0], [5])
-  best.fill_favored(3, 4)
+  best.fill_favored(edge)
   expect best.routes()
     == [Route { nodes: [0, 3, 4, 5], amount: 2 }, Route { nodes: [0, 2, 4, 5], amount: 3 }]
 }
