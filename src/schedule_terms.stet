@@ -76,6 +76,31 @@ pub spec fn keeps_to_allowed_days(plan: Schedule, group: CheckedGroup) -> Bool {
   }
 }
 
+// Whether these are all of a ledger's relief, filed and new, and nothing else.
+spec fn are_reliefs_of(reliefs: [Relief], book: Ledger) -> Bool {
+  (every id: LossId {
+    given(reliefs, id) == book.filed.total(:loss(id)) + used_of(book.new_reliefs, id)
+  })
+    and (every id: ProfitId {
+      received(reliefs, id) == book.filed.total(:profit(id)) + relief_of(book.new_reliefs, id)
+        and filed_against(reliefs, id) == book.filed.total(:profit(id))
+    })
+    and keeps_filed(reliefs, book.filed.reliefs)
+    and every relief in reliefs {
+      relief.loss < book.accounts.losses.size
+        and relief.profit < book.accounts.profits.size
+        and days.are_in_order(relief.days)
+        and has_ledger_days(book, relief)
+        and has_its_filed_part(relief, book.accounts.profits[relief.profit])
+    }
+}
+
+spec fn fits_its_days_in(book: Ledger, relief: Relief) -> Bool {
+  loss = book.accounts.losses.get(relief.loss) else return false
+  profit = book.accounts.profits.get(relief.profit) else return false
+  fits_its_days(relief, loss, profit, not book.filed.is_empty())
+}
+
 // Whether each of a relief's days is a day of one of the ledger's reliefs, filed or new.
 spec fn has_ledger_days(book: Ledger, relief: Relief) -> Bool {
   every day: Day {

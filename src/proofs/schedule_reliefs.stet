@@ -117,6 +117,45 @@ spec fn are_pieces_of(pieces: [Relief], book: Ledger) -> Bool {
       + book.new_reliefs.map(new => new_piece(book, new))
 }
 
+proof fn joined_pieces_are_the_reliefs(book: Ledger, pieces: [Relief], reliefs: [Relief]) {
+  require are_pieces_of(pieces, book), are_joined(reliefs, pieces)
+
+  claim are_reliefs_of(reliefs, book)
+  claim if book.filed.is_empty() {
+    every relief in reliefs { fits_its_days_in(book, relief) }
+  }
+
+  prove every id: LossId {
+    given(pieces, id) == book.filed.total(:loss(id)) + used_of(book.new_reliefs, id)
+  } by {
+    pieces_add_up(book, pieces, id)
+  }
+
+  prove every id: ProfitId {
+    received(pieces, id) == book.filed.total(:profit(id)) + relief_of(book.new_reliefs, id)
+      and filed_against(pieces, id) == book.filed.total(:profit(id))
+  } by {
+    pieces_add_up(book, pieces, id)
+  }
+
+  filed_pieces_are_kept(book, pieces, reliefs)
+  prove every relief in reliefs {
+    has_its_filed_part(relief, book.accounts.profits[relief.profit])
+  } by {
+    closed_profits_get_nothing_new(book, pieces, relief)
+  }
+
+  prove every relief in reliefs { has_ledger_days(book, relief) } by {
+    joined_days_are_the_ledgers(book, pieces, relief)
+  }
+
+  if book.filed.is_empty() {
+    prove every relief in reliefs { fits_its_days_in(book, relief) } by {
+      backed_relief_fits(book, pieces, relief)
+    }
+  }
+}
+
 proof fn pieces_add_up(book: Ledger, pieces: [Relief], id: Size) {
   require are_pieces_of(pieces, book)
 
