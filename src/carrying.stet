@@ -4,7 +4,7 @@ part proofs/carrying
 import ./accounts { Accounts, Loss, LossId }
 import ./days { Day }
 import ./group { EarlierLoss }
-import ./ledger { Ledger, used_of }
+import ./ledger { Ledger, NewRelief, used_of }
 
 pub spec fn is_part_of(part: EarlierLoss, loss: Loss) -> Bool {
   loss.days.first <= part.from.day_number()

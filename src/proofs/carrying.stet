@@ -1,7 +1,7 @@
 // Lemmas which show that what's left in each stretch adds up to what's left of a loss.
 part of carrying
 
-import ../money
+import ../money { Money }
 
 // The cents that are left of a loss in the first `count` stretches.
 spec fn left_before(book: Ledger, id: LossId, count: Int) -> Int {
@@ -13,7 +13,7 @@ spec fn left_before(book: Ledger, id: LossId, count: Int) -> Int {
     - used_before(book.new_reliefs, id, count).units
 }
 
-spec fn used_before(new_reliefs: [ledger.NewRelief], id: Int, count: Int) -> money.Money {
+spec fn used_before(new_reliefs: [NewRelief], id: Int, count: Int) -> Money {
   new_reliefs.sum(new => if new.loss == id and new.arose < count { new.amount } else { 0 })
 }
 

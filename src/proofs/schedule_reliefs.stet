@@ -125,14 +125,9 @@ proof fn joined_pieces_are_the_reliefs(book: Ledger, pieces: [Relief], reliefs: 
     every relief in reliefs { fits_its_days_in(book, relief) }
   }
 
-  prove every id: LossId {
+  prove every id: Size {
     given(pieces, id) == book.filed.total(:loss(id)) + used_of(book.new_reliefs, id)
-  } by {
-    pieces_add_up(book, pieces, id)
-  }
-
-  prove every id: ProfitId {
-    received(pieces, id) == book.filed.total(:profit(id)) + relief_of(book.new_reliefs, id)
+      and received(pieces, id) == book.filed.total(:profit(id)) + relief_of(book.new_reliefs, id)
       and filed_against(pieces, id) == book.filed.total(:profit(id))
   } by {
     pieces_add_up(book, pieces, id)
