@@ -45,6 +45,15 @@ test "the demo's filing is accepted again, and leaves nothing due" with scenario
 
 const first_year: Str = embed "../demo/first_year.json"
 const second_year: Str = embed "../demo/second_year.json"
+const readme: Str = embed "../README.md"
+
+test "README.md shows its first input, and the whole schedule for it" with scenarios {
+  expect readme.contains("```json\n{first_year}```")
+  with_tool(() => {
+    printed = run_command("schedule -", input: first_year).stdout
+    expect readme.contains("```text\n{printed}```")
+  })
+}
 
 test "the two years in README.md are filed in turn" with scenarios {
   expected = """
