@@ -70,7 +70,7 @@ Every command takes `--json` to print JSON, and `-` to read standard input. The 
 - What's left after the period can relieve later profits, the company's own or a partner's, until it expires. It's never carried back.
 - Both companies need an accounting period on the day that's relieved. So give a dormant company periods with a result of 0, or its losses won't be used.
 - What's left of a loss has expired if its own company's periods reach its expiry date, or if that date is before the latest day on which any listed company's period begins. Otherwise it's carried. So a loss that runs out on or after that day, and after its own company's periods, stays carried until a run has later periods. With no periods at all, nothing expires.
-- Where losses or profits tie, no new transfer is made that a company's use of its own loss could simply replace. After that, names decide. The order of the input's lists changes no amount.
+- Where losses or profits tie, no new transfer is made that a company's use of its own loss could replace with no other relief changed. After that, the company whose name comes first goes first. The order of the input's lists changes no amount.
 
 NOTES.md has the finer rules, such as those on ties and rounding.
 
